@@ -1,0 +1,143 @@
+// The help desk: who is connected, what they asked, and which question each of them follows.
+must only panic explicitly
+
+import ./meaning { Meaning, Wording }
+import ./question { Ask, CookId, Origin, Question, QuestionId, Ticket }
+
+pub const max_waiting_per_cook = 20
+
+pub type Refusal = too_many
+
+// Where a cook's ask is waiting. The wording is the question's, which may be another cook's.
+pub data Place {
+  ticket: Ticket,
+  origin: Origin,
+  question: QuestionId,
+  waiting: Size,
+  wording: Frozen<Wording>,
+}
+
+pub type Desk {
+  // Each connected cook, and the questions that they follow.
+  pub readonly cooks: Map<CookId, Set<QuestionId>> = Map(),
+  pub readonly questions: Map<QuestionId, Question> = Map(),
+  // The question that a new ask with each meaning joins.
+  by_meaning: Map<Meaning, QuestionId> = Map(),
+  last_cook: Int = 0,
+  last_question: Int = 0,
+  last_ticket: Int = 0,
+}
+  // Only connected cooks follow questions, and the two tables agree on who follows what.
+  claim every cook: CookId, id: QuestionId {
+    @follows(cook, id) == (@cooks.has(cook) and @cooks[cook].has(id))
+  }
+  claim every meaning, id in @by_meaning {
+    @questions.has(id) and @questions[id].wording.meaning == meaning
+  }
+
+  // No id is given out twice.
+  claim every cook, _ in @cooks { Int(cook) <= @last_cook }
+  claim every id, _ in @questions { Int(id) <= @last_question }
+
+pub spec fn Desk.follows(self, cook: CookId, id: QuestionId) -> Bool {
+  @questions.has(id) and @questions[id].followers.has(cook)
+}
+
+pub fn Desk.new() -> Desk { Desk {} }
+
+// ## Cooks
+
+pub fn Desk.connect(edit self) -> CookId {
+  claim @cooks.has(result) and not (old @cooks).has(result)
+
+  @last_cook += 1
+  cook = CookId(@last_cook)
+  @cooks[cook] = Set()
+  cook
+}
+
+// Does nothing if the cook has already gone.
+pub fn Desk.disconnect(edit self, cook: CookId) {
+  claim not @cooks.has(cook)
+
+  if not @cooks.has(cook) { return }
+  while not @cooks[cook].is_empty() {
+    invariant @cooks.has(cook)
+
+    @unfollow(cook, @cooks[cook].key_at(0))
+  }
+
+  @cooks.swap_remove(cook)
+}
+
+// A cook who is already waiting for the same thing keeps the place that they have.
+pub fn Desk.ask(edit self, cook: CookId, wording: Frozen<Wording>) -> Place fails Refusal {
+  proved require @cooks.has(cook)
+  claim if succeeds { @follows(cook, result.question) }
+
+  var waiting_asks = 0
+  for id in @cooks[cook] {
+    for ask in @questions[id].followers[cook] {
+      if ask.wording.meaning == wording.meaning { return @place_of(id, ask) }
+      waiting_asks += 1
+    }
+  }
+
+  if waiting_asks >= max_waiting_per_cook { fail Refusal.too_many }
+  @last_ticket += 1
+  @match_or_open(cook, Ticket(@last_ticket), wording)
+}
+
+// ## Steps that the commands share
+
+fn Desk.place_of(self, id: QuestionId, ask: Ask) -> Place {
+  proved require @questions.has(id)
+
+  question = @questions[id]
+  Place {
+    ticket: ask.ticket,
+    origin: ask.origin,
+    question: id,
+    waiting: question.waiting(),
+    wording: question.wording,
+  }
+}
+
+fn Desk.match_or_open(edit self, cook: CookId, ticket: Ticket, wording: Frozen<Wording>) -> Place {
+  proved require @cooks.has(cook)
+  claim @follows(cook, result.question)
+
+  existing = copy @by_meaning.get(wording.meaning)
+  ask = Ask { ticket, wording, origin: if existing is none { :opened } else { :matched } }
+  id = existing else @open(wording)
+  @follow(cook, id, ask)
+  @place_of(id, ask)
+}
+
+fn Desk.open(edit self, wording: Frozen<Wording>) -> QuestionId {
+  @last_question += 1
+  id = QuestionId(@last_question)
+  @questions[id] = Question.new(wording)
+  @by_meaning[wording.meaning] = id
+  id
+}
+
+fn Desk.follow(edit self, cook: CookId, id: QuestionId, ask: Ask) {
+  proved require @cooks.has(cook) and @questions.has(id)
+  proved require ask.wording.meaning == @questions[id].wording.meaning
+
+  @questions[id].add(cook, ask)
+  @cooks[cook].add(id)
+}
+
+// A question is forgotten when its last follower goes.
+fn Desk.unfollow(edit self, cook: CookId, id: QuestionId) {
+  proved require @follows(cook, id)
+
+  @cooks[cook].swap_remove(id)
+  @questions[id].remove_follower(cook)
+  if @questions[id].followers.is_empty() {
+    @by_meaning.swap_remove(@questions[id].wording.meaning)
+    @questions.swap_remove(id)
+  }
+}

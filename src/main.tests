@@ -1,0 +1,107 @@
+// These tests run the real main on a simulated network and clock, so a wait takes no time and a
+// race can be repeated.
+import tasks
+import server/scenarios { checkpoint, close, send_sigterm, wait, write_bytes }
+
+with scenarios
+
+// Starts the server, connects the cooks, and runs `scenario`.
+fn with_cooks(cooks: [Str], scenario: fn()) {
+  scenarios.run(main, settings: ["--listen", "127.0.0.1:8090"], () => {
+    for cook in cooks { expect send(cook, "COOK") == "OK cook\n" }
+
+    scenario()
+  })
+}
+
+// Sends a line on the named connection, which stays open, and returns what arrives within a second.
+fn send(connection: Str, line: Str) -> Text {
+  write_bytes(connection, "{line}\n", 1s).bytes().utf8_lossy()
+}
+
+fn receive(connection: Str) -> Text { write_bytes(connection, "", 1s).bytes().utf8_lossy() }
+
+// ## Asking
+
+test "a cook joins a matching question, or opens a new one" {
+  with_cooks(["ann", "bo"], () => {
+    expect send("ann", "ASK Can I freeze gravy?") == "OK opened t1 q1 1 Can I freeze gravy?\n"
+    expect send("bo", "ask can i freeze GRAVY?\r") == "OK matched t2 q1 2 Can I freeze gravy?\n"
+    expect send("bo", "ASK Can I freeze ham?") == "OK opened t3 q2 1 Can I freeze ham?\n"
+  })
+}
+
+test "a cook who asks twice is counted once, and keeps their ticket" {
+  with_cooks(["ann"], () => {
+    expect send("ann", "ASK freeze gravy") == "OK opened t1 q1 1 freeze gravy\n"
+    expect send("ann", "ASK Freeze gravy") == "OK opened t1 q1 1 freeze gravy\n"
+  })
+}
+
+test "a cook who has gone isn't counted, and a question goes with its last cook" {
+  with_cooks(["ann", "bo", "cy"], () => {
+    _ = send("ann", "ASK freeze gravy")
+    _ = send("bo", "ASK freeze gravy")
+    close("ann")
+    wait(1s)
+    expect send("bo", "ASK freeze gravy") == "OK matched t2 q1 1 freeze gravy\n"
+    expect send("bo", "QUIT") == "OK bye\n"
+    expect send("cy", "ASK freeze gravy") == "OK opened t3 q2 1 freeze gravy\n"
+  })
+}
+
+test "cooks who ask at once share one question" {
+  with_cooks(["0", "1", "2"], () => {
+    replies = simulate(only: [], () => tasks.map_index(3, i => send("{i}", "ASK freeze gravy")))
+    expect replies.sorted() == [
+      "OK matched t2 q1 2 freeze gravy\n",
+      "OK matched t3 q1 3 freeze gravy\n",
+      "OK opened t1 q1 1 freeze gravy\n",
+    ]
+  })
+}
+
+test "a cook can wait for twenty things at a time" {
+  with_cooks(["ann"], () => {
+    for n in 1..=20 {
+      expect send("ann", "ASK boil {n} eggs").starts_with("OK opened t{n} ")
+    }
+
+    expect send("ann", "ASK boil 21 eggs") == "ERR too-many\n"
+    expect send("ann", "ASK boil 1 eggs") == "OK opened t1 q1 1 boil 1 eggs\n"
+  })
+}
+
+// ## Connections
+
+test "a bad greeting closes the connection" {
+  with_cooks([], () => {
+    reply = write_bytes("ann", "ASK freeze gravy\nCOOK\n", 1s)
+    expect reply.bytes() == "ERR bad-command\n"
+    expect reply.is_closed()
+  })
+}
+
+test "a mistake or a long silence doesn't cost a cook their place" {
+  with_cooks(["ann"], () => {
+    _ = send("ann", "ASK freeze gravy")
+    expect send("ann", "AKS freeze ham") == "ERR bad-command\n"
+    expect send("ann", "ASK") == "ERR no-question\n"
+    expect send("ann", "ASK ham\rANSWER q1 1 eat it raw") == "ERR bad-text\n"
+    expect write_bytes("ann", concat(["ASK ", [255], "\n"]), 1s).bytes() == "ERR bad-text\n"
+    expect send("ann", "ASK {"x".repeat(each(501, 10_000))}") == "ERR too-long\n"
+    wait(5m)
+    expect send("ann", "ASK freeze gravy") == "OK opened t1 q1 1 freeze gravy\n"
+  })
+}
+
+test "a shutdown tells waiting cooks, and doesn't wait for them" {
+  with_cooks(["ann"], () => {
+    _ = send("ann", "ASK freeze gravy")
+    since = checkpoint()
+    send_sigterm()
+    expect since.exit_codes() == [0]
+    expect checkpoint().at - since.at < 1000
+    expect receive("ann") == "BYE shutting-down\n"
+  })
+}

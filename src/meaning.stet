@@ -1,0 +1,14 @@
+// Reduces a question to its meaning. Two questions match exactly when their meanings are equal.
+import unicode
+
+pub data Meaning { terms: List<Text> }
+
+// A question as a cook typed it.
+pub type Wording { pub readonly text: Text, pub readonly meaning: Meaning }
+
+// Returns none if the text asks nothing.
+pub fn read(text: Str) -> Frozen<Wording>? {
+  terms = unicode.lower(text).words().map(word => Text(word))
+  if terms.is_empty() { return none }
+  Frozen.of(Wording { text, meaning: Meaning { terms } })
+}

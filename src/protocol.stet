@@ -1,0 +1,55 @@
+// The lines that clients send, and the lines that they're sent. README.md describes both.
+import ./desk { Place }
+import ./meaning { Wording }
+import ./question { QuestionId, Ticket }
+
+pub const max_question_size = 500
+pub const max_line_size = 2100
+
+// Why a line wasn't accepted.
+pub type BadLine = bad_command | bad_text | too_long | no_question
+
+pub type Greeting = cook
+pub type CookCommand = ask(Frozen<Wording>) | quit
+
+// ## Reading
+
+pub fn parse_greeting(line: [u8]) -> Greeting {
+  match split_command(line) {
+    ("COOK", "") => :cook
+    else => fail BadLine.bad_command
+  }
+}
+
+pub fn parse_cook_command(line: [u8]) -> CookCommand {
+  match split_command(line) {
+    ("ASK", text) => {
+      if text.size > max_question_size { fail BadLine.too_long }
+      :ask(meaning.read(text) else fail BadLine.no_question)
+    }
+    ("QUIT", "") => :quit
+    else => fail BadLine.bad_command
+  }
+}
+
+// Returns the first word in capitals, and the rest of the line. What one client types is shown to
+// others, so it can't have a character that could forge a line or take over a terminal.
+fn split_command(line: [u8]) -> (Text, Text) {
+  text = (line.utf8() else fail BadLine.bad_text).replace("\t", " ")
+  if text.chars.any(char => char.is_unsafe_to_print()) { fail BadLine.bad_text }
+  (verb, rest) = text.trim().cut(' ')
+  (verb.upper_ascii(), Text((rest else "").trim()))
+}
+
+// ## Writing
+
+pub fn error_line(reason: Str) -> Text { "ERR {reason.replace("_", "-")}\n" }
+
+pub fn place_line(place: Place) -> Text {
+  ids = "{show_ticket(place.ticket)} {show_id(place.question)}"
+  "OK {place.origin.name} {ids} {place.waiting} {place.wording.text}\n"
+}
+
+fn show_ticket(ticket: Ticket) -> Text { "t{Int(ticket)}" }
+
+fn show_id(id: QuestionId) -> Text { "q{Int(id)}" }

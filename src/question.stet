@@ -1,0 +1,37 @@
+// One question, and the cooks who follow it.
+must only panic explicitly
+
+import ./meaning { Wording }
+
+pub type CookId = distinct Int
+pub type QuestionId = distinct Int
+
+// A place in line. Tickets count up, so a lower one was asked earlier.
+pub type Ticket = distinct Int
+
+// How an ask came to be with its question.
+pub type Origin = opened | matched
+
+// What one cook asked, in their own words.
+pub data Ask { ticket: Ticket, wording: Frozen<Wording>, origin: Origin }
+
+pub type Question {
+  pub readonly wording: Frozen<Wording>,
+  pub readonly followers: Map<CookId, List<Ask>> = Map(),
+}
+  // **Matching.** Every ask means just what its question means.
+  claim every _, asks in @followers {
+    every ask in asks { ask.wording.meaning == @wording.meaning }
+  }
+
+pub fn Question.new(wording: Frozen<Wording>) -> Question { Question { wording } }
+
+pub fn Question.waiting(self) -> Size { @followers.size }
+
+pub fn Question.add(edit self, cook: CookId, ask: Ask) {
+  proved require ask.wording.meaning == @wording.meaning
+
+  @followers.get_or_insert(cook, []).push(ask)
+}
+
+pub fn Question.remove_follower(edit self, cook: CookId) { @followers.swap_remove(cook) }

@@ -1,0 +1,78 @@
+// Handles one connection, from its greeting to its end.
+import net
+import tasks
+import server/config
+import server/listener
+import ./broker { Hub }
+import ./desk { Refusal }
+import ./meaning { Wording }
+import ./protocol { BadLine, error_line, max_line_size }
+import ./question { CookId }
+
+pub const options: listener.Options = listener.Options {
+  shutdown_timeout: 4s,
+  files_per_connection: 0,
+  memory_per_connection: 64 << 10,
+  limits: tasks.Limits { cpu: :per_slice(10s), memory: 32 << 20 },
+}
+
+// However a cook's connection ends, this is dropped, and they stop being counted.
+unique type Visit { cook: CookId } cleanup Hub.disconnect(cook)
+
+pub fn handle_connection(edit connection: listener.Connection) {
+  connection.mark_idle()
+
+  // A bad greeting closes the connection, since the client may be speaking some other protocol.
+  greeting = protocol.parse_greeting(connection.read_line(max_line_size)) catch BadLine(why) {
+    return connection.send(error_line(why.name))
+  }
+
+  // A wait for an answer can be long and silent. TCP keepalive drops a client that has died.
+  connection.read_timeout = connection.idle_timeout
+  connection.idle_timeout = forever
+  match greeting {
+    :cook => serve_cook(edit connection)
+  }
+}
+
+fn serve_cook(edit connection: listener.Connection) {
+  if not config.has_memory_for_growth() { fail listener.EndReason.full }
+  visit = Visit { cook: Hub.connect() }
+  connection.send("OK cook\n")
+  loop {
+    connection.mark_idle()
+    reply = {
+      match protocol.parse_cook_command(read_command(edit connection)) {
+        :ask(wording) => ask(visit.cook, wording)
+        :quit => return connection.send("OK bye\n")
+      }
+    } catch BadLine(why) {
+      error_line(why.name)
+    }
+
+    connection.send(reply)
+  }
+}
+
+fn ask(cook: CookId, wording: Frozen<Wording>) -> Text {
+  if not config.has_memory_for_growth() { return error_line("full") }
+  place = Hub.ask(cook, wording) catch Refusal(why) { return error_line(why.name) }
+  protocol.place_line(place else panic("a cook is connected until their visit is dropped"))
+}
+
+// A line that's too long doesn't end the connection, which would cost a cook their places.
+fn read_command(edit connection: listener.Connection) -> List<u8> {
+  connection.read_line(max_line_size) catch :too_long {
+    connection.skip_line()
+    fail BadLine.too_long
+  }
+}
+
+// The listener calls this whenever a connection ends, unless handle_connection returned normally.
+pub fn send_goodbye(socket: net.Conn, reason: listener.EndReason) {
+  match reason {
+    :full => _ = Net.write(socket, "BYE full\n")
+    :draining => _ = Net.write(socket, "BYE shutting-down\n")
+    :idle | :too_long | :stopped(_) | :closed | :aborted => {}
+  }
+}
