@@ -1,5 +1,5 @@
 // Reduces a question to its meaning. Two questions match exactly when their meanings are equal.
-import unicode
+import ./tokens
 
 pub data Meaning { terms: List<Text> }
 
@@ -8,7 +8,7 @@ pub type Wording { pub readonly text: Text, pub readonly meaning: Meaning }
 
 // Returns none if the text asks nothing.
 pub fn read(text: Str) -> Frozen<Wording>? {
-  terms = unicode.lower(text).words().map(word => Text(word))
+  terms = tokens.split(text).filter(token => token != tokens.pause)
   if terms.is_empty() { return none }
   Frozen.of(Wording { text, meaning: Meaning { terms } })
 }
