@@ -1,0 +1,76 @@
+// The parts of a question that carry its meaning, and which differences in their order matter.
+
+pub type Kind =
+  | topic   // what the cook wants to know, such as "how long"
+  | action  // something that's done to food
+  | state   // a condition that food is in, such as "frozen"
+  | ingredient
+  | negation
+  | word  // anything else. It may be an ingredient that isn't in the lists.
+  | link  // a pause or a word such as "in", which only matters between two things
+
+// All the synonyms of a term have the same name.
+pub data Term { kind: Kind, name: Text }
+
+pub spec fn without_links(terms: [Term]) -> [Term] { terms.filter(term => term.kind is not :link) }
+
+// Puts terms in a standard form, so that lists that ask the same thing become equal.
+pub fn arrange(terms: [Term]) -> List<Term> {
+  // **Details.** Nothing but a link is ever dropped, and nothing is added.
+  claim is_permutation(without_links(result), without_links(terms))
+
+  // **Negations.** In a question with a negation, every term stays in its order.
+  claim if terms.any(term => term.kind is :negation) {
+    without_links(result) == without_links(terms)
+  }
+
+  var kept = without_idle_links(terms)
+  if not can_reorder(kept) { return kept }
+  spec unsorted = kept
+  kept.sort_by(term => Int(term.kind))
+  proof permutation_filter(kept, unsorted, term => term.kind is not :link)
+  kept
+}
+
+// "Fry in butter" isn't "fry butter", but "how long to fry" is "how long do I fry".
+fn without_idle_links(terms: [Term]) -> List<Term> {
+  claim without_links(result) == without_links(terms)
+
+  var kept = List<Term>(), links = List<Term>()
+  for at, term in terms {
+    invariant without_links(links).size == 0
+    invariant without_links(kept) == without_links(terms[..at])
+
+    if term.kind is :link {
+      links.push(term)
+      continue
+    }
+
+    follows_thing = kept.last() is some(last) and last.kind is not :topic
+    if follows_thing and term.kind is not :topic | :action { kept.extend(links) }
+    links.clear()
+    kept.push(term)
+  }
+
+  kept
+}
+
+// Order is what tells "butter instead of oil" from "oil instead of butter", and "not safe to
+// freeze" from "safe not to freeze". It can only be ignored when there's at most one term in each
+// role, so that there's just one way to put them together.
+fn can_reorder(terms: [Term]) -> Bool {
+  claim if result { terms.all(term => term.kind is not :negation) }
+
+  var roles = Set<Kind>()
+  for term in terms {
+    role: Kind = match term.kind {
+      :negation | :link => return false
+      :ingredient | :word => :ingredient
+      :topic | :action | :state => term.kind
+    }
+
+    if not roles.add(role) { return false }
+  }
+
+  true
+}

@@ -1,0 +1,89 @@
+# Each line is one meaning, under all of its phrasings. Where several fit, the longest is used.
+# terms.stet says what each section is for.
+[topic]
+how long, for how long, how much time, time, timing, how long do i need to, how long does it take
+temperature, temp, what temperature, what temp, how hot
+how, best way, what is the best way, what's the best way
+how much, how many
+safe, safely
+
+[action]
+cook, cooking
+roast, roasting
+bake, baking
+boil, boiling
+fry, frying
+deep fry, deep frying
+smoke, smoking
+brine, brining
+baste, basting
+carve, carving
+rest, resting
+wash, washing, rinse, rinsing
+freeze, freezing
+thaw, thawing, defrost, defrosting, unfreeze
+refrigerate, refrigerating, chill, chilling
+reheat, reheating, re heat, warm up
+store, storing, keep
+make, making, prepare, preparing
+thicken, thickening
+fix, rescue
+
+[state]
+raw, uncooked
+cooked
+precooked, pre cooked
+undercooked, underdone
+overcooked, overdone
+burnt, burned
+fresh
+frozen
+thawed, defrosted
+stuffed
+unstuffed
+boneless, deboned
+bone in
+whole
+leftover, leftovers, left over
+canned, tinned
+lumpy
+runny, watery
+
+[negation]
+not, don't, dont, doesn't, doesnt, isn't, isnt, aren't, arent, shouldn't, shouldnt
+cannot, can not, can't, cant
+won't, wont, will not
+didn't, didnt, did not
+no
+non
+never
+without, w/o, with no
+free
+
+# "Substitute butter for oil" is the opposite of "substitute butter with oil", so a bare
+# "substitute" isn't here.
+[word]
+instead of, in place of, substitute for, sub for, replacement for, alternative to, replace
+must, do i need to, do i have to
+fridge, refrigerator
+stovetop, stove top, hob
+slow cooker, crockpot, crock pot
+ahead, ahead of time, in advance, beforehand
+people, guests, persons
+with, w/
+per, each
+
+[link]
+and, &
+at, @
+for
+in
+on
+to
+
+# A bare "can" isn't here, since it may be a can of pumpkin.
+[filler]
+a, an, the, of, i, i'm, me, my, we, our, you, your, it, is, are, be, do, does, should
+can i, can we, can you, could i, is it ok, is it okay, is it possible
+what is, what's, whats, what can i use, can i use
+hi, hello, hey, please, pls, thanks, thank you, quick question
