@@ -2,9 +2,11 @@
 //
 // There's no score for being close. A missed match costs an expert one MERGE, while a wrong one
 // could send a cook the roasting time for someone else's bird.
-import ./terms { Term }
+import ./amounts { Amount }
+import ./numbers
+import ./terms { Kind, Term }
 import ./tokens
-import ./vocabulary
+import ./vocabulary { Phrase }
 
 pub data Meaning { terms: List<Term> }
 
@@ -18,17 +20,46 @@ pub fn read(text: Str) -> Frozen<Wording>? {
   Frozen.of(Wording { text, meaning: Meaning { terms: arranged } })
 }
 
+// A bare number may share the unit of a later one, and "1 to 2 lb" isn't "1 to 32 oz". So units are
+// converted only in a question that has no such number.
 fn find_terms(words: [Text]) -> List<Term> {
+  written = read_terms(words, Amount.as_written)
+  if written.any(term => term.kind is :number) { return written }
+  read_terms(words, Amount.converted)
+}
+
+fn read_terms(words: [Text], amount_term: fn(Amount) -> Term) -> List<Term> {
   var found = List<Term>(), rest = words
   while rest.first() is some(word) {
-    if vocabulary.phrase_at(rest) is some(phrase) {
-      if phrase.sense is :term(term) { found.push(term) }
-      rest = rest[phrase.size..]
-    } else {
-      found.push(Term { kind: if word == tokens.pause { :link } else { :word }, name: word })
-      rest = rest[1..]
+    phrase = vocabulary.phrase_at(rest) else unlisted(word)
+
+    // The longer reading wins, so "a cup" is an amount, and "half and half" is an ingredient.
+    if amounts.amount_at(rest) is some(amount) and amount.size >= phrase.size {
+      found.push(amount_term(amount))
+      rest = rest[amount.size..]
+      continue
     }
+
+    match phrase.sense {
+      :term(term) => found.push(term)
+      :unit(unit) => found.push(Term { kind: :word, name: unit.name })
+      :filler => {}
+    }
+
+    rest = rest[phrase.size..]
   }
 
   found
+}
+
+fn unlisted(word: Str) -> Phrase {
+  kind: Kind = if word == tokens.pause {
+    :link
+  } else if numbers.is_in_digits(word) {
+    :number
+  } else {
+    :word
+  }
+
+  Phrase { sense: :term(Term { kind, name: word }), size: 1 }
 }

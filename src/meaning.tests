@@ -92,6 +92,97 @@ test "order matters wherever it could change the meaning" {
   expect_all_different(["rice, how much water", "how much rice, water"])
 }
 
+test "one quantity matches however it's written" {
+  expect_same([
+    "How long do I roast a 12 lb turkey?",
+    "roasting time for a twelve-pound turkey",
+    "How long does it take to roast 192oz of turkey",
+    "My turkey is 12.0 lbs. How long to roast?",
+  ])
+  expect_same([
+    "1.5 cups milk",
+    "1 1/2 cups of milk",
+    "1½ cup milk",
+    "one and a half cups milk",
+    "24 tbsp milk",
+  ])
+  expect_same(["half a cup", "a half cup", "1/2 of a cup", ".5 cups", "4 fl oz"])
+  expect_same(["bake at 350°F", "bake at 350 degrees Fahrenheit", "bake at 350f"])
+  expect_same(["boil a dozen eggs", "boil 12 eggs", "boil twelve eggs"])
+  expect_same(["rest an hour", "rest 60 minutes"])
+  expect_same(["twenty-five kilos", "25000 g"])
+}
+
+test "different quantities don't match" {
+  expect_all_different([
+    "turkey",
+    "12 lb turkey",
+    "14 lb turkey",
+    "12 kg turkey",
+    "12 oz turkey",
+    "1.2 lb turkey",
+    "1/2 lb turkey",
+    "1-2 lb turkey",
+    "1-32 oz turkey",
+    "1,2 lb turkey",
+    "12 turkeys",
+    "turkey for 12",
+    "2 12 lb turkeys",
+    "12.01 lb turkey",
+    "1234567890 lb turkey",
+    "1234567891 lb turkey",
+  ])
+  expect_all_different([
+    "1½ cups", "11/2 cups", "5.5 cups", "2 1/2 cups", "two half cups", "a cup", "cups",
+  ])
+  expect_all_different(["1 T salt", "1 t salt", "1 oz salt", "1 fl oz salt"])
+  expect_all_different(["at 18C", "at -18C", "at 18F", "at 18 degrees", "at 18"])
+  expect_all_different(["1.000 g", "1 g", "1,000 g"])
+  expect_all_different(["00 flour", "0 flour", "80/20 beef", "4 beef"])
+  expect_all_different(["a pound cake", "a pound of cake", "half and half", "half", "1"])
+  expect_all_different(["roast at 165F", "roast to 165F"])
+}
+
+test "a quantity stays with its ingredient" {
+  expect_all_different([
+    "2 cups flour and 1 cup sugar",
+    "1 cup flour and 2 cups sugar",
+    "flour 2 cups, sugar",
+    "flour, 2 cups sugar",
+    "2 cups flour, sugar",
+  ])
+}
+
+// What each is in teaspoons, from a cookbook and not from units.txt.
+table Measure | teaspoons: Int {
+  tsp         | 1
+  tablespoons | 3
+  cups        | 48
+}
+
+type Quarters = Int where 1 <= it <= 200
+
+fn written(quarters: Quarters, is_decimal: Bool) -> Text {
+  fraction = if is_decimal { ["", ".25", ".5", ".75"] } else { ["", " 1/4", "½", " and 3/4"] }
+  "{quarters / 4}{fraction[quarters % 4]}"
+}
+
+test "two volumes match exactly when they're equal" (a: Quarters, b: Quarters, is_decimal: Bool) {
+  for first in Measure.all {
+    for second in Measure.all {
+      one = meaning_of("{written(a, is_decimal)} {first.name} of milk")
+      other = meaning_of("{written(b, true)} {second.name} milk")
+      expect (one == other) == (a * first.teaspoons == b * second.teaspoons)
+    }
+  }
+}
+
+test "the largest numbers don't overflow" {
+  numeral =
+    each("999999999 15/16", "9999.99999", ".999999999", "9".repeat(400), "0/1", "1/0", "0.0")
+  expect read("{numeral} weeks") is not none
+}
+
 test "text with no question in it is refused" {
   expect read(each("", "?!", "Hi, can I please?")) is none
 }

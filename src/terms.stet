@@ -5,6 +5,8 @@ pub type Kind =
   | action  // something that's done to food
   | state   // a condition that food is in, such as "frozen"
   | ingredient
+  | amount  // a number with a unit
+  | number  // a number without one
   | negation
   | word  // anything else. It may be an ingredient that isn't in the lists.
   | link  // a pause or a word such as "in", which only matters between two things
@@ -64,9 +66,9 @@ fn can_reorder(terms: [Term]) -> Bool {
   var roles = Set<Kind>()
   for term in terms {
     role: Kind = match term.kind {
-      :negation | :link => return false
+      :negation | :number | :link => return false
       :ingredient | :word => :ingredient
-      :topic | :action | :state => term.kind
+      :topic | :action | :state | :amount => term.kind
     }
 
     if not roles.add(role) { return false }

@@ -3,15 +3,19 @@
 import ./terms { Kind, Term }
 import ./tokens
 
+// One of this unit is `factor` of the unit named `base`. A dozen has no base.
+pub data Unit { name: Text, factor: Int, base: Text? }
+
 // What a phrase stands for. A filler is dropped from the question.
-pub type Sense = term(Term) | filler
+pub type Sense = term(Term) | unit(Unit) | filler
 
 // A phrase that was found, and how many tokens it has.
 pub data Phrase { sense: Sense, size: Size }
 
 const ingredients: [u8] = embed "words/ingredients.txt"
 const synonyms: [u8] = embed "words/synonyms.txt"
-const senses: Map<List<Text>, Sense> = read_lists([ingredients, synonyms])
+const units: [u8] = embed "words/units.txt"
+const senses: Map<List<Text>, Sense> = read_lists([ingredients, synonyms, units])
 const longest_phrase: Size = senses.keys().map(phrase => phrase.size).max() else 0
 
 // Finds the longest listed phrase that `words` begins with, so "peanut butter" isn't butter.
@@ -34,8 +38,9 @@ fn read_lists(lists: [[u8]]) -> Map<List<Text>, Sense> {
         continue
       }
 
-      phrases = line.split(',').list()
-      sense = sense_in(section, phrases[0])
+      (names, definition) = line.cut('=')
+      phrases = names.split(',').list()
+      sense = sense_in(section, phrases[0].trim(), definition)
       for phrase in phrases {
         if found.put(tokens.split(phrase), sense) is not none { panic("{phrase} is listed twice") }
       }
@@ -45,7 +50,13 @@ fn read_lists(lists: [[u8]]) -> Map<List<Text>, Sense> {
   found
 }
 
-fn sense_in(section: Str, name: Str) -> Sense {
+fn sense_in(section: Str, name: Str, definition: Str?) -> Sense {
   if section == "filler" { return :filler }
+  if section == "unit" { return :unit(read_unit(name, definition)) }
   :term(Term { kind: Kind.from_name(section) else panic("no section is named {section}"), name })
+}
+
+fn read_unit(name: Str, definition: Str?) -> Unit {
+  (digits, base) = (definition else return Unit { name, factor: 1, base: name }).trim().cut(' ')
+  Unit { name, factor: digits.to_int() else panic("{name} has no factor"), base }
 }

@@ -1,0 +1,47 @@
+// Reads quantities, such as "12-lb", "half a cup" and "2".
+import ./numbers { Number, Numeral }
+import ./terms { Term }
+import ./vocabulary { Unit }
+
+// An amount that was found, and how many tokens it has.
+pub data Amount { number: Number, unit: Unit?, size: Size }
+
+// Finds the amount that `words` begins with.
+pub fn amount_at(words: [Text]) -> Amount? {
+  numeral = numbers.numeral_at(words) else {
+    // "A cup" is one cup, but "an egg" is just eggs.
+    if words.first() is not some("a" | "an") { return none }
+    return with_unit(Number(1), words, 1)
+  }
+
+  // "Half a cup" and "3/4 of a cup".
+  gap = match words[numeral.size..] {
+    ["of", "a" | "an", ..] if numeral.number.is_fraction() => 2
+    ["a" | "an", ..] if numeral.number.is_fraction() => 1
+    else => 0
+  }
+
+  with_unit(numeral.number, words, numeral.size + gap)
+    else Amount { number: numeral.number, unit: none, size: numeral.size }
+}
+
+fn with_unit(number: Number, words: [Text], unit_start: Size) -> Amount? {
+  phrase = try vocabulary.phrase_at(words[unit_start..])
+  :unit(unit) = phrase.sense else return none
+  Amount { number, unit, size: unit_start + phrase.size }
+}
+
+pub fn Amount.as_written(self) -> Term { term_for(@number, @unit?.name) }
+
+// The same amount in the smallest unit of its kind.
+pub fn Amount.converted(self) -> Term {
+  unit = @unit else return @as_written()
+  term_for(@number.times(unit.factor), unit.base)
+}
+
+fn term_for(number: Number, unit: Text?) -> Term {
+  match unit {
+    some(name) => Term { kind: :amount, name: "{number} {name}" }
+    none => Term { kind: :number, name: "{number}" }
+  }
+}
