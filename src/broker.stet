@@ -5,11 +5,12 @@
 // have every guard proved, and don't call `panic`.
 must only panic explicitly
 
+import ./board { Row }
 import ./desk { Desk, Place, Refusal }
 import ./meaning { Wording }
 import ./question { CookId }
 
-pub shared port Hub = Broker { connect, disconnect, ask }
+pub shared port Hub = Broker { connect, disconnect, ask, top }
 
 pub type Broker { desk: Desk = Desk.new() }
 
@@ -23,3 +24,5 @@ pub fn Broker.disconnect(edit self, cook: CookId) { @desk.disconnect(cook) }
 pub fn Broker.ask(edit self, cook: CookId, wording: Frozen<Wording>) -> Place? fails Refusal {
   if @desk.cooks.has(cook) { @desk.ask(cook, wording) } else { none }
 }
+
+pub fn Broker.top(self, limit: Size) -> List<Row> { board.top(@desk, limit) }

@@ -43,7 +43,23 @@ pub spec fn Desk.follows(self, cook: CookId, id: QuestionId) -> Bool {
   @questions.has(id) and @questions[id].followers.has(cook)
 }
 
+// The connected cooks who follow a question. Each is there once, since they're a Map's keys.
+pub spec fn Desk.cooks_following(self, id: QuestionId) -> [CookId] {
+  @cooks.keys().filter(cook => @follows(cook, id))
+}
+
 pub fn Desk.new() -> Desk { Desk {} }
+
+// Every count that a client sees comes from here.
+pub fn Desk.waiting(self, id: QuestionId) -> Size {
+  proved require @questions.has(id)
+  claim result == @cooks_following(id).size
+
+  spec followers = @questions[id].followers.keys()
+  proof pigeonhole(followers, cook => cook, @cooks_following(id))
+  proof pigeonhole(@cooks_following(id), cook => cook, followers)
+  @questions[id].followers.size
+}
 
 // ## Cooks
 
@@ -74,6 +90,7 @@ pub fn Desk.disconnect(edit self, cook: CookId) {
 pub fn Desk.ask(edit self, cook: CookId, wording: Frozen<Wording>) -> Place fails Refusal {
   proved require @cooks.has(cook)
   claim if succeeds { @follows(cook, result.question) }
+  claim if succeeds { result.waiting == @cooks_following(result.question).size }
 
   var waiting_asks = 0
   for id in @cooks[cook] {
@@ -93,13 +110,12 @@ pub fn Desk.ask(edit self, cook: CookId, wording: Frozen<Wording>) -> Place fail
 fn Desk.place_of(self, id: QuestionId, ask: Ask) -> Place {
   proved require @questions.has(id)
 
-  question = @questions[id]
   Place {
     ticket: ask.ticket,
     origin: ask.origin,
     question: id,
-    waiting: question.waiting(),
-    wording: question.wording,
+    waiting: @waiting(id),
+    wording: @questions[id].wording,
   }
 }
 

@@ -1,10 +1,11 @@
-// broker --listen HOST:PORT
+// EXPERTS=name:token,… broker --listen HOST:PORT
 //
 // Merges cooks' questions, and copies each answer to everyone who asked. README.md has the
 // protocol.
 import cli
 import net
 import tasks
+import server/config
 import server/listener
 import ./broker { Broker, Hub }
 import ./talk
@@ -16,13 +17,14 @@ data Options is cli.Cli {
 // The exit code is 2 for a bad setting, and 1 for any other failure.
 fn main() {
   Options { listen: address } = cli.read<Options>("broker")
+  experts = config.tokens_from_env("EXPERTS")
   with Hub = Broker.new() {
     has_listened = listener.serve(
       address.host,
       address.port,
       talk.options,
       port => Console.line("listening on {address.line_with_port(port)}"),
-      connection => talk.handle_connection(edit connection),
+      connection => talk.handle_connection(edit connection, experts),
       talk.send_goodbye,
     )
     if not has_listened { tasks.quit(1) }

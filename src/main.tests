@@ -5,9 +5,14 @@ import server/scenarios { checkpoint, close, send_sigterm, wait, write_bytes }
 
 with scenarios
 
-// Starts the server, connects the cooks, and runs `scenario`.
+const eve_token = "eve-0123456789abcdef"
+const max_token = "max-0123456789abcdef"
+
+// Starts the server, connects the cooks and an expert named eve, and runs `scenario`.
 fn with_cooks(cooks: [Str], scenario: fn()) {
-  scenarios.run(main, settings: ["--listen", "127.0.0.1:8090"], () => {
+  settings = ["--listen", "127.0.0.1:8090", "EXPERTS=eve:{eve_token},max:{max_token}"]
+  scenarios.run(main, settings: settings.map(setting => setting[..]), () => {
+    expect send("eve", "EXPERT {eve_token}") == "OK expert eve\n"
     for cook in cooks { expect send(cook, "COOK") == "OK cook\n" }
 
     scenario()
@@ -69,6 +74,39 @@ test "a cook can wait for twenty things at a time" {
 
     expect send("ann", "ASK boil 21 eggs") == "ERR too-many\n"
     expect send("ann", "ASK boil 1 eggs") == "OK opened t1 q1 1 boil 1 eggs\n"
+  })
+}
+
+// ## The board
+
+test "experts see the most cooks first, and then the oldest ticket" {
+  with_cooks(["ann", "bo", "cy"], () => {
+    expect send("eve", "TOP") == "OK 0\n"
+    _ = send("ann", "ASK thaw ham")
+    _ = send("ann", "ASK roast a 12 lb turkey")
+    _ = send("bo", "ASK roast a 14 lb turkey")
+    _ = send("cy", "ASK Roasting a fourteen-pound turkey?")
+    _ = send("cy", "ASK defrost ham")
+    _ = send("cy", "ASK thawing ham")
+    expect send("eve", "TOP")
+      == "OK 3\nq1 2 t1 thaw ham\nq3 2 t3 roast a 14 lb turkey\nq2 1 t2 roast a 12 lb turkey\n"
+
+    close("ann")
+    close("bo")
+    wait(1s)
+    expect send("eve", "TOP") == "OK 2\nq3 1 t4 roast a 14 lb turkey\nq1 1 t5 thaw ham\n"
+    expect send("eve", "TOP 1") == "OK 1\nq3 1 t4 roast a 14 lb turkey\n"
+    expect send("eve", "TOP {each("0", "1001", "x")}") == "ERR bad-command\n"
+  })
+}
+
+test "only an expert's token opens an expert's commands" {
+  with_cooks(["ann"], () => {
+    expect send("ann", each("TOP", "EXPERT {eve_token}")) == "ERR bad-command\n"
+
+    reply = write_bytes("bo", "EXPERT {each("", "eve", "eve-0123456789abcdeF")}\nTOP\n", 1s)
+    expect reply.bytes() == "ERR bad-token\n"
+    expect reply.is_closed()
   })
 }
 

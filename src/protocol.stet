@@ -1,22 +1,28 @@
 // The lines that clients send, and the lines that they're sent. README.md describes both.
+import ./board { Row }
 import ./desk { Place }
 import ./meaning { Wording }
 import ./question { QuestionId, Ticket }
 
 pub const max_question_size = 500
 pub const max_line_size = 2100
+const default_rows = 10
+
+pub type RowLimit = Int where 1 <= it <= 1000
 
 // Why a line wasn't accepted.
 pub type BadLine = bad_command | bad_text | too_long | no_question
 
-pub type Greeting = cook
+pub type Greeting = cook | expert(token: Text)
 pub type CookCommand = ask(Frozen<Wording>) | quit
+pub type ExpertCommand = top(RowLimit) | quit
 
 // ## Reading
 
 pub fn parse_greeting(line: [u8]) -> Greeting {
   match split_command(line) {
     ("COOK", "") => :cook
+    ("EXPERT", token) => :expert(token)
     else => fail BadLine.bad_command
   }
 }
@@ -30,6 +36,19 @@ pub fn parse_cook_command(line: [u8]) -> CookCommand {
     ("QUIT", "") => :quit
     else => fail BadLine.bad_command
   }
+}
+
+pub fn parse_expert_command(line: [u8]) -> ExpertCommand {
+  match split_command(line) {
+    ("TOP", limit) => :top(parse_limit(limit))
+    ("QUIT", "") => :quit
+    else => fail BadLine.bad_command
+  }
+}
+
+fn parse_limit(word: Str) -> RowLimit {
+  if word.is_empty() { return default_rows }
+  RowLimit.of(word.to_int() else fail BadLine.bad_command) else fail BadLine.bad_command
 }
 
 // Returns the first word in capitals, and the rest of the line. What one client types is shown to
@@ -49,6 +68,13 @@ pub fn place_line(place: Place) -> Text {
   ids = "{show_ticket(place.ticket)} {show_id(place.question)}"
   "OK {place.origin.name} {ids} {place.waiting} {place.wording.text}\n"
 }
+
+pub fn row_lines(rows: [Row]) -> List<Text> {
+  rows.map(row => "{show_id(row.id)} {row.waiting} {show_ticket(row.oldest)} {row.wording.text}\n")
+}
+
+// A heading with the number of lines, and then the lines.
+pub fn listing(heading: Str, lines: [Text]) -> Text { "{heading} {lines.size}\n{lines.join("")}" }
 
 fn show_ticket(ticket: Ticket) -> Text { "t{Int(ticket)}" }
 

@@ -26,8 +26,6 @@ pub type Question {
 
 pub fn Question.new(wording: Frozen<Wording>) -> Question { Question { wording } }
 
-pub fn Question.waiting(self) -> Size { @followers.size }
-
 pub fn Question.add(edit self, cook: CookId, ask: Ask) {
   proved require ask.wording.meaning == @wording.meaning
 

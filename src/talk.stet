@@ -1,6 +1,7 @@
 // Handles one connection, from its greeting to its end.
 import net
 import tasks
+import server/auth_throttle
 import server/config
 import server/listener
 import ./broker { Hub }
@@ -19,7 +20,7 @@ pub const options: listener.Options = listener.Options {
 // However a cook's connection ends, this is dropped, and they stop being counted.
 unique type Visit { cook: CookId } cleanup Hub.disconnect(cook)
 
-pub fn handle_connection(edit connection: listener.Connection) {
+pub fn handle_connection(edit connection: listener.Connection, experts: config.Tokens) {
   connection.mark_idle()
 
   // A bad greeting closes the connection, since the client may be speaking some other protocol.
@@ -32,8 +33,15 @@ pub fn handle_connection(edit connection: listener.Connection) {
   connection.idle_timeout = forever
   match greeting {
     :cook => serve_cook(edit connection)
+    :expert(token) => match auth_throttle.verify_token_text(connection.socket, token, experts) {
+      :valid(name) => serve_expert(edit connection, name)
+      :invalid => connection.send(error_line("bad_token"))
+      :try_later => connection.send(error_line("try_later"))
+    }
   }
 }
+
+// ## Cooks
 
 fn serve_cook(edit connection: listener.Connection) {
   if not config.has_memory_for_growth() { fail listener.EndReason.full }
@@ -59,6 +67,27 @@ fn ask(cook: CookId, wording: Frozen<Wording>) -> Text {
   place = Hub.ask(cook, wording) catch Refusal(why) { return error_line(why.name) }
   protocol.place_line(place else panic("a cook is connected until their visit is dropped"))
 }
+
+// ## Experts
+
+fn serve_expert(edit connection: listener.Connection, name: Str) {
+  connection.send("OK expert {name}\n")
+  loop {
+    connection.mark_idle()
+    reply = {
+      match protocol.parse_expert_command(read_command(edit connection)) {
+        :top(limit) => protocol.listing("OK", protocol.row_lines(Hub.top(limit)))
+        :quit => return connection.send("OK bye\n")
+      }
+    } catch BadLine(why) {
+      error_line(why.name)
+    }
+
+    connection.send(reply)
+  }
+}
+
+// ## Both
 
 // A line that's too long doesn't end the connection, which would cost a cook their places.
 fn read_command(edit connection: listener.Connection) -> List<u8> {

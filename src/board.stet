@@ -1,0 +1,34 @@
+// What experts see: the questions with the most cooks waiting.
+import ./desk { Desk }
+import ./meaning { Wording }
+import ./question { Question, QuestionId, Ticket }
+
+pub data Row { id: QuestionId, waiting: Size, oldest: Ticket, wording: Frozen<Wording> }
+
+// The first `limit` questions, with the most cooks first, and the oldest ticket first among equals.
+pub fn top(desk: Desk, limit: Size) -> List<Row> {
+  // **Counts.** Each count is the number of connected cooks who follow that question.
+  claim every row in result { row.waiting == desk.cooks_following(row.id).size }
+  claim every i in 1..result.size { result[i - 1].waiting >= result[i].waiting }
+
+  var rows = List<Row>()
+  for id, question in desk.questions {
+    invariant every row in rows { row.waiting == desk.cooks_following(row.id).size }
+
+    rows.push(Row {
+      id,
+      waiting: desk.waiting(id),
+      oldest: oldest_ticket(question),
+      wording: question.wording,
+    })
+  }
+
+  rows.sort_by(row => (-row.waiting, Int(row.oldest)))
+  rows.truncate(limit)
+  rows
+}
+
+fn oldest_ticket(question: Question) -> Ticket {
+  tickets = question.followers.filter_map((_, asks) => asks.map(ask => Int(ask.ticket)).min())
+  Ticket(tickets.min() else panic("an open question has someone waiting"))
+}
