@@ -1,4 +1,4 @@
-// What experts see: the questions with the most cooks waiting.
+// What experts see: the open questions with the most cooks waiting.
 import ./desk { Desk }
 import ./meaning { Wording }
 import ./question { Question, QuestionId, Ticket }
@@ -15,6 +15,7 @@ pub fn top(desk: Desk, limit: Size) -> List<Row> {
   for id, question in desk.questions {
     invariant every row in rows { row.waiting == desk.cooks_following(row.id).size }
 
+    if not question.is_open() { continue }
     rows.push(Row {
       id,
       waiting: desk.waiting(id),

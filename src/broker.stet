@@ -5,24 +5,76 @@
 // have every guard proved, and don't call `panic`.
 must only panic explicitly
 
+import tasks
 import ./board { Row }
 import ./desk { Desk, Place, Refusal }
+import ./mail { Mail, Notice, Outbox }
 import ./meaning { Wording }
-import ./question { CookId }
+import ./question { Answer, CookId, QuestionId }
 
-pub shared port Hub = Broker { connect, disconnect, ask, top }
+pub shared port Hub = Broker { connect, disconnect, ask, has_mail, collect_mail, top, answer }
 
-pub type Broker { desk: Desk = Desk.new() }
+const mail_sent = tasks.Notify.new()
+
+// What a cook's task waits on.
+pub fn doorbell(cook: CookId) -> tasks.Notify { mail_sent.derive(Int(cook)) }
+
+pub type Broker { desk: Desk = Desk.new(), mail: Mail = Mail.new() }
 
 pub fn Broker.new() -> Broker { Broker {} }
 
+// ## Cooks
+
 pub fn Broker.connect(edit self) -> CookId { @desk.connect() }
 
-pub fn Broker.disconnect(edit self, cook: CookId) { @desk.disconnect(cook) }
+pub fn Broker.disconnect(edit self, cook: CookId) {
+  @desk.disconnect(cook)
+  _ = @mail.collect(cook)
+}
 
 // Returns none if the cook isn't connected.
 pub fn Broker.ask(edit self, cook: CookId, wording: Frozen<Wording>) -> Place? fails Refusal {
   if @desk.cooks.has(cook) { @desk.ask(cook, wording) } else { none }
 }
 
+pub fn Broker.has_mail(self, cook: CookId) -> Bool { @mail.has_any(cook) }
+
+pub fn Broker.collect_mail(edit self, cook: CookId) -> Outbox { @mail.collect(cook) }
+
+// ## Experts
+
 pub fn Broker.top(self, limit: Size) -> List<Row> { board.top(@desk, limit) }
+
+// Returns the number of cooks who were sent it.
+pub fn Broker.answer(edit self, id: QuestionId, text: Frozen<Text>) -> Size fails Refusal {
+  // **Answers.** An open question can be answered, and the answer goes to its cooks and no others.
+  claim succeeds == (old @desk).is_open(id)
+  claim if succeeds {
+    tells_followers(old self, self, id, :answer(id, Answer { text }))
+  }
+
+  answer = @desk.answer(id, text)
+  @tell(@desk.questions[id].followers.keys(), :answer(id, answer))
+}
+
+// ## Sending
+
+// Each cook who followed the question has been sent the notice, and nobody else was sent anything.
+spec fn tells_followers(before: Broker, after: Broker, id: QuestionId, notice: Notice) -> Bool {
+  every cook: CookId {
+    if before.desk.follows(cook, id) {
+      mail.is_sent(before.mail.outbox(cook), after.mail.outbox(cook), notice)
+    } else {
+      after.mail.outbox(cook) == before.mail.outbox(cook)
+    }
+  }
+}
+
+fn Broker.tell(edit self, cooks: [CookId], notice: Notice) -> Size {
+  proved require cooks.all_distinct(cook => cook)
+
+  @mail.send(cooks, notice)
+  for cook in cooks { doorbell(cook).wake_all() }
+
+  cooks.size
+}

@@ -2,11 +2,11 @@
 must only panic explicitly
 
 import ./meaning { Meaning, Wording }
-import ./question { Ask, CookId, Origin, Question, QuestionId, Ticket }
+import ./question { Answer, Ask, CookId, Origin, Question, QuestionId, Ticket }
 
 pub const max_waiting_per_cook = 20
 
-pub type Refusal = too_many
+pub type Refusal = too_many | no_such_question | already_answered
 
 // Where a cook's ask is waiting. The wording is the question's, which may be another cook's.
 pub data Place {
@@ -21,7 +21,7 @@ pub type Desk {
   // Each connected cook, and the questions that they follow.
   pub readonly cooks: Map<CookId, Set<QuestionId>> = Map(),
   pub readonly questions: Map<QuestionId, Question> = Map(),
-  // The question that a new ask with each meaning joins.
+  // The open question that a new ask with each meaning joins.
   by_meaning: Map<Meaning, QuestionId> = Map(),
   last_cook: Int = 0,
   last_question: Int = 0,
@@ -32,7 +32,7 @@ pub type Desk {
     @follows(cook, id) == (@cooks.has(cook) and @cooks[cook].has(id))
   }
   claim every meaning, id in @by_meaning {
-    @questions.has(id) and @questions[id].wording.meaning == meaning
+    @is_open(id) and @questions[id].wording.meaning == meaning
   }
 
   // No id is given out twice.
@@ -41,6 +41,10 @@ pub type Desk {
 
 pub spec fn Desk.follows(self, cook: CookId, id: QuestionId) -> Bool {
   @questions.has(id) and @questions[id].followers.has(cook)
+}
+
+pub spec fn Desk.is_open(self, id: QuestionId) -> Bool {
+  @questions.has(id) and @questions[id].answer is none
 }
 
 // The connected cooks who follow a question. Each is there once, since they're a Map's keys.
@@ -89,11 +93,15 @@ pub fn Desk.disconnect(edit self, cook: CookId) {
 // A cook who is already waiting for the same thing keeps the place that they have.
 pub fn Desk.ask(edit self, cook: CookId, wording: Frozen<Wording>) -> Place fails Refusal {
   proved require @cooks.has(cook)
-  claim if succeeds { @follows(cook, result.question) }
+  claim if succeeds {
+    @follows(cook, result.question) and @is_open(result.question)
+  }
+
   claim if succeeds { result.waiting == @cooks_following(result.question).size }
 
   var waiting_asks = 0
   for id in @cooks[cook] {
+    if not @questions[id].is_open() { continue }
     for ask in @questions[id].followers[cook] {
       if ask.wording.meaning == wording.meaning { return @place_of(id, ask) }
       waiting_asks += 1
@@ -103,6 +111,25 @@ pub fn Desk.ask(edit self, cook: CookId, wording: Frozen<Wording>) -> Place fail
   if waiting_asks >= max_waiting_per_cook { fail Refusal.too_many }
   @last_ticket += 1
   @match_or_open(cook, Ticket(@last_ticket), wording)
+}
+
+// ## Experts
+
+// The cooks stay with the question, which is kept for as long as any of them is connected.
+pub fn Desk.answer(edit self, id: QuestionId, text: Frozen<Text>) -> Answer fails Refusal {
+  claim succeeds == (old self).is_open(id)
+  claim if succeeds {
+    @questions.has(id) and not @is_open(id) and result.text == text
+  }
+
+  claim every cook: CookId { @follows(cook, id) == (old self).follows(cook, id) }
+
+  if not @questions.has(id) { fail Refusal.no_such_question }
+  if not @questions[id].is_open() { fail Refusal.already_answered }
+  @stop_matching(id)
+  answer = Answer { text }
+  @questions[id].set_answer(answer)
+  answer
 }
 
 // ## Steps that the commands share
@@ -121,7 +148,7 @@ fn Desk.place_of(self, id: QuestionId, ask: Ask) -> Place {
 
 fn Desk.match_or_open(edit self, cook: CookId, ticket: Ticket, wording: Frozen<Wording>) -> Place {
   proved require @cooks.has(cook)
-  claim @follows(cook, result.question)
+  claim @follows(cook, result.question) and @is_open(result.question)
 
   existing = copy @by_meaning.get(wording.meaning)
   ask = Ask { ticket, wording, origin: if existing is none { :opened } else { :matched } }
@@ -153,7 +180,15 @@ fn Desk.unfollow(edit self, cook: CookId, id: QuestionId) {
   @cooks[cook].swap_remove(id)
   @questions[id].remove_follower(cook)
   if @questions[id].followers.is_empty() {
-    @by_meaning.swap_remove(@questions[id].wording.meaning)
+    @stop_matching(id)
     @questions.swap_remove(id)
   }
+}
+
+// A newer question may have the same meaning, and that one goes on matching.
+fn Desk.stop_matching(edit self, id: QuestionId) {
+  proved require @questions.has(id)
+
+  meaning = @questions[id].wording.meaning
+  if @by_meaning.get(meaning) == id { @by_meaning.swap_remove(meaning) }
 }

@@ -110,6 +110,72 @@ test "only an expert's token opens an expert's commands" {
   })
 }
 
+// ## Answers
+
+test "an answer goes once to each cook who asked, and to nobody else" {
+  with_cooks(["ann", "bo", "cy"], () => {
+    _ = send("ann", "ASK Can I freeze gravy?")
+    _ = send("bo", "ASK freezing gravy")
+    _ = send("bo", "ASK is it ok to freeze gravy")
+    _ = send("cy", "ASK Can I not freeze gravy?")
+    expect send("eve", "ANSWER q1 Yes, for four months.") == "OK 2\n"
+    expect receive("ann") == "ANSWER q1 Yes, for four months.\n"
+    expect receive("bo") == "ANSWER q1 Yes, for four months.\n"
+    expect receive("cy") == ""
+    expect send("eve", "TOP") == "OK 1\nq2 1 t3 Can I not freeze gravy?\n"
+  })
+}
+
+test "an answered question is closed, and asking it again opens a new one" {
+  with_cooks(["ann", "bo"], () => {
+    _ = send("ann", "ASK freeze gravy")
+    _ = send("eve", "ANSWER q1 Yes.")
+    expect send("eve", "ANSWER q1 No.") == "ERR already-answered\n"
+    expect send("bo", "ASK freeze gravy") == "OK opened t2 q2 1 freeze gravy\n"
+    expect send("ann", "ASK freeze gravy") == "ANSWER q1 Yes.\nOK matched t3 q2 2 freeze gravy\n"
+  })
+}
+
+test "a bad answer isn't sent" {
+  with_cooks(["ann", "bo"], () => {
+    _ = send("ann", "ASK freeze gravy")
+    expect send("bo", "ANSWER q1 No.") == "ERR bad-command\n"
+    expect send("eve", "ANSWER q2 No.") == "ERR no-such-question\n"
+    expect send("eve", each("ANSWER q1", "ANSWER q1  ", "ANSWER t1 No.")) == "ERR bad-command\n"
+    expect send("eve", "ANSWER q1 {"x".repeat(2001)}") == "ERR too-long\n"
+    expect receive("ann") == ""
+  })
+}
+
+test "an answer reaches a cook who is halfway through typing" {
+  with_cooks(["ann"], () => {
+    _ = send("ann", "ASK freeze gravy")
+    _ = write_bytes("ann", "ASK thaw", 1s)
+    _ = send("eve", "ANSWER q1 Yes.")
+    expect receive("ann") == "ANSWER q1 Yes.\n"
+    expect send("ann", " ham") == "OK opened t2 q2 1 thaw ham\n"
+  })
+}
+
+test "when two experts answer as a cook asks, one answer wins, and the cook isn't lost" {
+  with_cooks(["ann", "bo"], () => {
+    _ = send("max", "EXPERT {max_token}")
+    _ = send("ann", "ASK freeze gravy")
+    steps = [("eve", "ANSWER q1 Yes."), ("max", "ANSWER q1 No."), ("bo", "ASK freeze gravy")]
+    replies = simulate(only: [], () => tasks.map(steps, ((who, line)) => send(who, line)))
+    (winner, answer) = if replies[0].starts_with("OK") { (0, "Yes.") } else { (1, "No.") }
+    expect replies[1 - winner] == "ERR already-answered\n"
+    expect receive("ann") == "ANSWER q1 {answer}\n"
+
+    expect replies[2] + receive("bo")
+      == if replies[winner] == "OK 2\n" {
+        "OK matched t2 q1 2 freeze gravy\nANSWER q1 {answer}\n"
+      } else {
+        "OK opened t2 q2 1 freeze gravy\n"
+      }
+  })
+}
+
 // ## Connections
 
 test "a bad greeting closes the connection" {

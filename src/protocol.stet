@@ -1,11 +1,13 @@
 // The lines that clients send, and the lines that they're sent. README.md describes both.
 import ./board { Row }
 import ./desk { Place }
+import ./mail { Notice }
 import ./meaning { Wording }
 import ./question { QuestionId, Ticket }
 
 pub const max_question_size = 500
-pub const max_line_size = 2100
+pub const max_answer_size = 2000
+pub const max_line_size = max_answer_size + 100
 const default_rows = 10
 
 pub type RowLimit = Int where 1 <= it <= 1000
@@ -15,7 +17,7 @@ pub type BadLine = bad_command | bad_text | too_long | no_question
 
 pub type Greeting = cook | expert(token: Text)
 pub type CookCommand = ask(Frozen<Wording>) | quit
-pub type ExpertCommand = top(RowLimit) | quit
+pub type ExpertCommand = top(RowLimit) | answer(QuestionId, Frozen<Text>) | quit
 
 // ## Reading
 
@@ -41,9 +43,24 @@ pub fn parse_cook_command(line: [u8]) -> CookCommand {
 pub fn parse_expert_command(line: [u8]) -> ExpertCommand {
   match split_command(line) {
     ("TOP", limit) => :top(parse_limit(limit))
+    ("ANSWER", rest) => {
+      (id, text) = parse_answer(rest)
+      :answer(id, text)
+    }
     ("QUIT", "") => :quit
     else => fail BadLine.bad_command
   }
+}
+
+fn parse_answer(arguments: Str) -> (QuestionId, Frozen<Text>) {
+  (id, rest) = arguments.cut(' ')
+  text = (rest else fail BadLine.bad_command).trim()
+  if text.size > max_answer_size { fail BadLine.too_long }
+  (parse_id(id), Frozen.of(Text(text)))
+}
+
+fn parse_id(word: Str) -> QuestionId {
+  QuestionId(word.strip_prefix("q")?.to_int() else fail BadLine.bad_command)
 }
 
 fn parse_limit(word: Str) -> RowLimit {
@@ -67,6 +84,12 @@ pub fn error_line(reason: Str) -> Text { "ERR {reason.replace("_", "-")}\n" }
 pub fn place_line(place: Place) -> Text {
   ids = "{show_ticket(place.ticket)} {show_id(place.question)}"
   "OK {place.origin.name} {ids} {place.waiting} {place.wording.text}\n"
+}
+
+pub fn notice_line(notice: Notice) -> Text {
+  match notice {
+    :answer(id, answer) => "ANSWER {show_id(id)} {answer.text.value}\n"
+  }
 }
 
 pub fn row_lines(rows: [Row]) -> List<Text> {

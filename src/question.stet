@@ -15,9 +15,13 @@ pub type Origin = opened | matched
 // What one cook asked, in their own words.
 pub data Ask { ticket: Ticket, wording: Frozen<Wording>, origin: Origin }
 
+// Every cook's copy shares the text.
+pub data Answer { text: Frozen<Text> }
+
 pub type Question {
   pub readonly wording: Frozen<Wording>,
   pub readonly followers: Map<CookId, List<Ask>> = Map(),
+  pub readonly answer: Answer? = none,
 }
   // **Matching.** Every ask means just what its question means.
   claim every _, asks in @followers {
@@ -33,3 +37,7 @@ pub fn Question.add(edit self, cook: CookId, ask: Ask) {
 }
 
 pub fn Question.remove_follower(edit self, cook: CookId) { @followers.swap_remove(cook) }
+
+pub fn Question.is_open(self) -> Bool { @answer is none }
+
+pub fn Question.set_answer(edit self, answer: Answer) { @answer = answer }

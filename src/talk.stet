@@ -46,19 +46,26 @@ pub fn handle_connection(edit connection: listener.Connection, experts: config.T
 fn serve_cook(edit connection: listener.Connection) {
   if not config.has_memory_for_growth() { fail listener.EndReason.full }
   visit = Visit { cook: Hub.connect() }
-  connection.send("OK cook\n")
+  var reply = "OK cook\n"
   loop {
+    // Nothing has waited since the command ran, so these notices are all older than its reply.
+    outbox = Hub.collect_mail(visit.cook)
+    for notice in outbox.notices { connection.send(protocol.notice_line(notice)) }
+
+    if outbox.is_overflowed { return connection.send("BYE too-slow\n") }
+    connection.send(reply)
     connection.mark_idle()
     reply = {
-      match protocol.parse_cook_command(read_command(edit connection)) {
-        :ask(wording) => ask(visit.cook, wording)
-        :quit => return connection.send("OK bye\n")
+      line =
+        read_command(edit connection, broker.doorbell(visit.cook), () => Hub.has_mail(visit.cook))
+      match line.map(bytes => protocol.parse_cook_command(bytes)) {
+        none => ""
+        some(:ask(wording)) => ask(visit.cook, wording)
+        some(:quit) => return connection.send("OK bye\n")
       }
     } catch BadLine(why) {
       error_line(why.name)
     }
-
-    connection.send(reply)
   }
 }
 
@@ -75,8 +82,10 @@ fn serve_expert(edit connection: listener.Connection, name: Str) {
   loop {
     connection.mark_idle()
     reply = {
-      match protocol.parse_expert_command(read_command(edit connection)) {
+      line = read_command(edit connection, tasks.Notify.new(), () => false) else continue
+      match protocol.parse_expert_command(line) {
         :top(limit) => protocol.listing("OK", protocol.row_lines(Hub.top(limit)))
+        :answer(id, text) => report(() => Hub.answer(id, text))
         :quit => return connection.send("OK bye\n")
       }
     } catch BadLine(why) {
@@ -87,11 +96,22 @@ fn serve_expert(edit connection: listener.Connection, name: Str) {
   }
 }
 
+// Makes a change, and replies with the number of cooks who were told of it.
+fn report(change: fn() -> Size fails Refusal) -> Text {
+  told = change() catch Refusal(why) { return error_line(why.name) }
+  "OK {told}\n"
+}
+
 // ## Both
 
-// A line that's too long doesn't end the connection, which would cost a cook their places.
-fn read_command(edit connection: listener.Connection) -> List<u8> {
-  connection.read_line(max_line_size) catch :too_long {
+// Returns none if there's news to send first. A line that's too long doesn't end the connection,
+// which would cost a cook their places.
+fn read_command(
+  edit connection: listener.Connection,
+  news: tasks.Notify,
+  has_news: concurrent nonblocking fn() -> Bool,
+) -> List<u8>? {
+  connection.read_line_or(max_line_size, news, has_news) catch :too_long {
     connection.skip_line()
     fail BadLine.too_long
   }
