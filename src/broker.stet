@@ -12,7 +12,16 @@ import ./mail { Mail, Notice, Outbox }
 import ./meaning { Wording }
 import ./question { Answer, CookId, QuestionId }
 
-pub shared port Hub = Broker { connect, disconnect, ask, has_mail, collect_mail, top, answer }
+pub shared port Hub = Broker {
+  connect,
+  disconnect,
+  ask,
+  has_mail,
+  collect_mail,
+  top,
+  answer,
+  correct,
+}
 
 const mail_sent = tasks.Notify.new()
 
@@ -42,19 +51,32 @@ pub fn Broker.has_mail(self, cook: CookId) -> Bool { @mail.has_any(cook) }
 pub fn Broker.collect_mail(edit self, cook: CookId) -> Outbox { @mail.collect(cook) }
 
 // ## Experts
+// Each change returns the number of cooks who were told of it.
 
 pub fn Broker.top(self, limit: Size) -> List<Row> { board.top(@desk, limit) }
 
-// Returns the number of cooks who were sent it.
 pub fn Broker.answer(edit self, id: QuestionId, text: Frozen<Text>) -> Size fails Refusal {
   // **Answers.** An open question can be answered, and the answer goes to its cooks and no others.
   claim succeeds == (old @desk).is_open(id)
   claim if succeeds {
-    tells_followers(old self, self, id, :answer(id, Answer { text }))
+    tells_followers(old self, self, id, :answer(id, Answer { version: 1, text }))
   }
 
   answer = @desk.answer(id, text)
   @tell(@desk.questions[id].followers.keys(), :answer(id, answer))
+}
+
+pub fn Broker.correct(edit self, id: QuestionId, text: Frozen<Text>) -> Size fails Refusal {
+  // **Corrections.** An answer can be corrected, and that goes to its recipients and no others.
+  claim succeeds == (old @desk).is_answered(id)
+  claim if succeeds {
+    @desk.questions[id].answer is some(answer)
+      and answer.text == text
+      and tells_followers(old self, self, id, :correction(id, answer))
+  }
+
+  answer = @desk.correct(id, text)
+  @tell(@desk.questions[id].followers.keys(), :correction(id, answer))
 }
 
 // ## Sending

@@ -6,7 +6,7 @@ import ./question { Answer, Ask, CookId, Origin, Question, QuestionId, Ticket }
 
 pub const max_waiting_per_cook = 20
 
-pub type Refusal = too_many | no_such_question | already_answered
+pub type Refusal = too_many | no_such_question | already_answered | not_answered
 
 // Where a cook's ask is waiting. The wording is the question's, which may be another cook's.
 pub data Place {
@@ -35,6 +35,14 @@ pub type Desk {
     @is_open(id) and @questions[id].wording.meaning == meaning
   }
 
+  // **Recipients.** A cook who has had an answer stays with its question until they disconnect.
+  // `unfollow` is one step of a command, and the commands that use it are covered.
+  claim every method except [unfollow] {
+    every cook: CookId, id: QuestionId {
+      if (old self).has_received(cook, id) and @cooks.has(cook) { @has_received(cook, id) }
+    }
+  }
+
   // No id is given out twice.
   claim every cook, _ in @cooks { Int(cook) <= @last_cook }
   claim every id, _ in @questions { Int(id) <= @last_question }
@@ -45,6 +53,14 @@ pub spec fn Desk.follows(self, cook: CookId, id: QuestionId) -> Bool {
 
 pub spec fn Desk.is_open(self, id: QuestionId) -> Bool {
   @questions.has(id) and @questions[id].answer is none
+}
+
+pub spec fn Desk.is_answered(self, id: QuestionId) -> Bool {
+  @questions.has(id) and @questions[id].answer is not none
+}
+
+pub spec fn Desk.has_received(self, cook: CookId, id: QuestionId) -> Bool {
+  @follows(cook, id) and @is_answered(id)
 }
 
 // The connected cooks who follow a question. Each is there once, since they're a Map's keys.
@@ -83,6 +99,9 @@ pub fn Desk.disconnect(edit self, cook: CookId) {
   if not @cooks.has(cook) { return }
   while not @cooks[cook].is_empty() {
     invariant @cooks.has(cook)
+    invariant every other: CookId, id: QuestionId {
+      other == cook or @has_received(other, id) == (old self).has_received(other, id)
+    }
 
     @unfollow(cook, @cooks[cook].key_at(0))
   }
@@ -118,16 +137,30 @@ pub fn Desk.ask(edit self, cook: CookId, wording: Frozen<Wording>) -> Place fail
 // The cooks stay with the question, which is kept for as long as any of them is connected.
 pub fn Desk.answer(edit self, id: QuestionId, text: Frozen<Text>) -> Answer fails Refusal {
   claim succeeds == (old self).is_open(id)
-  claim if succeeds {
-    @questions.has(id) and not @is_open(id) and result.text == text
-  }
+  claim if succeeds { @is_answered(id) and result == Answer { version: 1, text } }
 
   claim every cook: CookId { @follows(cook, id) == (old self).follows(cook, id) }
 
   if not @questions.has(id) { fail Refusal.no_such_question }
   if not @questions[id].is_open() { fail Refusal.already_answered }
   @stop_matching(id)
-  answer = Answer { text }
+  answer = Answer { version: 1, text }
+  @questions[id].set_answer(answer)
+  answer
+}
+
+pub fn Desk.correct(edit self, id: QuestionId, text: Frozen<Text>) -> Answer fails Refusal {
+  claim succeeds == (old self).is_answered(id)
+  claim if succeeds {
+    @is_answered(id) and @questions[id].answer == result and result.text == text
+  }
+
+  claim every cook: CookId { @follows(cook, id) == (old self).follows(cook, id) }
+
+  if not @questions.has(id) { fail Refusal.no_such_question }
+  var answer = @questions[id].answer else fail Refusal.not_answered
+  answer.version += 1
+  answer.text = text
   @questions[id].set_answer(answer)
   answer
 }

@@ -8,7 +8,7 @@ import ./question { Answer, CookId, QuestionId }
 // notice missing.
 pub const max_notices = 1000
 
-pub type Notice = answer(QuestionId, Answer)
+pub type Notice = answer(QuestionId, Answer) | correction(QuestionId, Answer)
 
 pub data Outbox { notices: List<Notice> = [], is_overflowed: Bool = false }
 

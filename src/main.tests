@@ -1,7 +1,7 @@
 // These tests run the real main on a simulated network and clock, so a wait takes no time and a
 // race can be repeated.
 import tasks
-import server/scenarios { checkpoint, close, send_sigterm, wait, write_bytes }
+import server/scenarios { checkpoint, close, send_sigterm, wait, write_bytes, write_bytes_until }
 
 with scenarios
 
@@ -119,8 +119,8 @@ test "an answer goes once to each cook who asked, and to nobody else" {
     _ = send("bo", "ASK is it ok to freeze gravy")
     _ = send("cy", "ASK Can I not freeze gravy?")
     expect send("eve", "ANSWER q1 Yes, for four months.") == "OK 2\n"
-    expect receive("ann") == "ANSWER q1 Yes, for four months.\n"
-    expect receive("bo") == "ANSWER q1 Yes, for four months.\n"
+    expect receive("ann") == "ANSWER q1 v1 Yes, for four months.\n"
+    expect receive("bo") == "ANSWER q1 v1 Yes, for four months.\n"
     expect receive("cy") == ""
     expect send("eve", "TOP") == "OK 1\nq2 1 t3 Can I not freeze gravy?\n"
   })
@@ -132,7 +132,7 @@ test "an answered question is closed, and asking it again opens a new one" {
     _ = send("eve", "ANSWER q1 Yes.")
     expect send("eve", "ANSWER q1 No.") == "ERR already-answered\n"
     expect send("bo", "ASK freeze gravy") == "OK opened t2 q2 1 freeze gravy\n"
-    expect send("ann", "ASK freeze gravy") == "ANSWER q1 Yes.\nOK matched t3 q2 2 freeze gravy\n"
+    expect send("ann", "ASK freeze gravy") == "ANSWER q1 v1 Yes.\nOK matched t3 q2 2 freeze gravy\n"
   })
 }
 
@@ -152,7 +152,7 @@ test "an answer reaches a cook who is halfway through typing" {
     _ = send("ann", "ASK freeze gravy")
     _ = write_bytes("ann", "ASK thaw", 1s)
     _ = send("eve", "ANSWER q1 Yes.")
-    expect receive("ann") == "ANSWER q1 Yes.\n"
+    expect receive("ann") == "ANSWER q1 v1 Yes.\n"
     expect send("ann", " ham") == "OK opened t2 q2 1 thaw ham\n"
   })
 }
@@ -165,14 +165,73 @@ test "when two experts answer as a cook asks, one answer wins, and the cook isn'
     replies = simulate(only: [], () => tasks.map(steps, ((who, line)) => send(who, line)))
     (winner, answer) = if replies[0].starts_with("OK") { (0, "Yes.") } else { (1, "No.") }
     expect replies[1 - winner] == "ERR already-answered\n"
-    expect receive("ann") == "ANSWER q1 {answer}\n"
+    expect receive("ann") == "ANSWER q1 v1 {answer}\n"
 
     expect replies[2] + receive("bo")
       == if replies[winner] == "OK 2\n" {
-        "OK matched t2 q1 2 freeze gravy\nANSWER q1 {answer}\n"
+        "OK matched t2 q1 2 freeze gravy\nANSWER q1 v1 {answer}\n"
       } else {
         "OK opened t2 q2 1 freeze gravy\n"
       }
+  })
+}
+
+// ## Corrections
+
+test "a correction reaches the connected cooks who had the answer, and no later asker" {
+  with_cooks(["ann", "bo", "cy"], () => {
+    _ = send("ann", "ASK safe temperature for turkey")
+    _ = send("bo", "ASK safe temp for turkey")
+    expect send("eve", "CORRECT q1 165F.") == "ERR not-answered\n"
+    expect send("eve", "ANSWER q1 145F.") == "OK 2\n"
+    _ = send("cy", "ASK safe temp for turkey")
+    close("bo")
+    wait(1s)
+    expect send("cy", "CORRECT q1 100F.") == "ERR bad-command\n"
+    expect send("eve", "CORRECT q1 165F.") == "OK 1\n"
+    expect send("eve", "CORRECT q1 165F, in the thigh.") == "OK 1\n"
+    expect receive("ann")
+      == "ANSWER q1 v1 145F.\nCORRECTION q1 v2 165F.\nCORRECTION q1 v3 165F, in the thigh.\n"
+    expect receive("cy") == ""
+
+    _ = send("ann", "QUIT")
+    expect send("eve", "CORRECT q1 74C.") == "ERR no-such-question\n"
+  })
+}
+
+test "cooks see corrections from two experts in the same order" {
+  with_cooks(["ann", "bo"], () => {
+    _ = send("max", "EXPERT {max_token}")
+    for cook in ["ann", "bo"] { _ = send(cook, "ASK freeze gravy") }
+
+    _ = send("eve", "ANSWER q1 No.")
+    experts = ["eve", "max"]
+    _ = simulate(only: [], () => tasks.map(experts, name => send(name, "CORRECT q1 {name}")))
+    seen = receive("ann")
+    expect receive("bo") == seen
+    expect seen.lines().map(line => line.cut_last(' ').0)
+      == ["ANSWER q1 v1", "CORRECTION q1 v2", "CORRECTION q1 v3"]
+  })
+}
+
+test "a cook who stops reading is cut off, without a gap in what they were sent" {
+  with_cooks(["ann"], () => {
+    _ = send("ann", "ASK freeze gravy")
+    _ = send("eve", "ANSWER q1 No.")
+    for _ in 0..15 {
+      _ = send("eve", "CORRECT q1 {"x".repeat(200)}\n".repeat(100).trim())
+    }
+
+    reply = write_bytes_until("ann", "", 10s, _ => false)
+    expect reply.is_closed()
+    text = reply.bytes().utf8_lossy()
+    lines = text.lines()
+    expect lines.last() == "BYE too-slow"
+    for version in 2..lines.size {
+      expect lines[version - 1].starts_with("CORRECTION q1 v{version} ")
+    }
+
+    expect send("eve", "CORRECT q1 Yes.") == "ERR no-such-question\n"
   })
 }
 

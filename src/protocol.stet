@@ -3,7 +3,7 @@ import ./board { Row }
 import ./desk { Place }
 import ./mail { Notice }
 import ./meaning { Wording }
-import ./question { QuestionId, Ticket }
+import ./question { Answer, QuestionId, Ticket }
 
 pub const max_question_size = 500
 pub const max_answer_size = 2000
@@ -17,7 +17,12 @@ pub type BadLine = bad_command | bad_text | too_long | no_question
 
 pub type Greeting = cook | expert(token: Text)
 pub type CookCommand = ask(Frozen<Wording>) | quit
-pub type ExpertCommand = top(RowLimit) | answer(QuestionId, Frozen<Text>) | quit
+
+pub type ExpertCommand =
+  | top(RowLimit)
+  | answer(QuestionId, Frozen<Text>)
+  | correct(QuestionId, Frozen<Text>)
+  | quit
 
 // ## Reading
 
@@ -46,6 +51,10 @@ pub fn parse_expert_command(line: [u8]) -> ExpertCommand {
     ("ANSWER", rest) => {
       (id, text) = parse_answer(rest)
       :answer(id, text)
+    }
+    ("CORRECT", rest) => {
+      (id, text) = parse_answer(rest)
+      :correct(id, text)
     }
     ("QUIT", "") => :quit
     else => fail BadLine.bad_command
@@ -88,7 +97,8 @@ pub fn place_line(place: Place) -> Text {
 
 pub fn notice_line(notice: Notice) -> Text {
   match notice {
-    :answer(id, answer) => "ANSWER {show_id(id)} {answer.text.value}\n"
+    :answer(id, answer) => "ANSWER {show_id(id)} {show_answer(answer)}\n"
+    :correction(id, answer) => "CORRECTION {show_id(id)} {show_answer(answer)}\n"
   }
 }
 
@@ -98,6 +108,8 @@ pub fn row_lines(rows: [Row]) -> List<Text> {
 
 // A heading with the number of lines, and then the lines.
 pub fn listing(heading: Str, lines: [Text]) -> Text { "{heading} {lines.size}\n{lines.join("")}" }
+
+fn show_answer(answer: Answer) -> Text { "v{answer.version} {answer.text.value}" }
 
 fn show_ticket(ticket: Ticket) -> Text { "t{Int(ticket)}" }
 

@@ -15,8 +15,8 @@ pub type Origin = opened | matched
 // What one cook asked, in their own words.
 pub data Ask { ticket: Ticket, wording: Frozen<Wording>, origin: Origin }
 
-// Every cook's copy shares the text.
-pub data Answer { text: Frozen<Text> }
+// The first answer is version 1, and each correction adds one. Every cook's copy shares the text.
+pub data Answer { version: Int, text: Frozen<Text> }
 
 pub type Question {
   pub readonly wording: Frozen<Wording>,

@@ -86,6 +86,7 @@ fn serve_expert(edit connection: listener.Connection, name: Str) {
       match protocol.parse_expert_command(line) {
         :top(limit) => protocol.listing("OK", protocol.row_lines(Hub.top(limit)))
         :answer(id, text) => report(() => Hub.answer(id, text))
+        :correct(id, text) => report(() => Hub.correct(id, text))
         :quit => return connection.send("OK bye\n")
       }
     } catch BadLine(why) {
