@@ -8,7 +8,7 @@ must only panic explicitly
 import tasks
 import ./board { Row }
 import ./desk { Desk, Place, Refusal }
-import ./mail { Mail, Notice, Outbox }
+import ./mail { Mail, Merge, Notice, Outbox }
 import ./meaning { Wording }
 import ./question { Answer, CookId, QuestionId }
 
@@ -21,6 +21,7 @@ pub shared port Hub = Broker {
   top,
   answer,
   correct,
+  merge,
 }
 
 const mail_sent = tasks.Notify.new()
@@ -77,6 +78,24 @@ pub fn Broker.correct(edit self, id: QuestionId, text: Frozen<Text>) -> Size fai
 
   answer = @desk.correct(id, text)
   @tell(@desk.questions[id].followers.keys(), :correction(id, answer))
+}
+
+pub fn Broker.merge(edit self, from: QuestionId, into: QuestionId) -> Size fails Refusal {
+  // Each cook who is moved is told, and gets the answer if there is one.
+  claim if succeeds {
+    tells_followers(old self, self, from, :merged(@merge_notice(from, into)))
+  }
+
+  moved = @desk.merge(from, into)
+  @tell(moved, :merged(@merge_notice(from, into)))
+}
+
+fn Broker.merge_notice(self, from: QuestionId, into: QuestionId) -> Merge {
+  proved require @desk.questions.has(into)
+  claim result.answer == @desk.questions[into].answer
+
+  question = @desk.questions[into]
+  Merge { from, into, wording: question.wording, answer: question.answer }
 }
 
 // ## Sending

@@ -6,7 +6,7 @@ import ./question { Answer, Ask, CookId, Origin, Question, QuestionId, Ticket }
 
 pub const max_waiting_per_cook = 20
 
-pub type Refusal = too_many | no_such_question | already_answered | not_answered
+pub type Refusal = too_many | no_such_question | already_answered | not_answered | same_question
 
 // Where a cook's ask is waiting. The wording is the question's, which may be another cook's.
 pub data Place {
@@ -165,7 +165,72 @@ pub fn Desk.correct(edit self, id: QuestionId, text: Frozen<Text>) -> Answer fai
   answer
 }
 
+// Moves an open question's cooks to another question, which may have been answered. Returns those
+// cooks.
+pub fn Desk.merge(edit self, from: QuestionId, into: QuestionId) -> List<CookId> fails Refusal {
+  claim succeeds == ((old self).is_open(from) and (old @questions).has(into) and from != into)
+  claim if succeeds {
+    @questions.has(into) and @questions[into].answer == old @questions[into].answer
+  }
+
+  claim if succeeds {
+    result.all_distinct(cook => cook)
+      and every cook: CookId { result.has(cook) == (old self).follows(cook, from) }
+  }
+
+  // **Merges.** Nobody is lost or left behind, and nobody else is brought in.
+  claim if succeeds {
+    every cook: CookId {
+      not @follows(cook, from)
+        and @follows(cook, into)
+          == ((old self).follows(cook, into) or (old self).follows(cook, from))
+    }
+  }
+
+  if not @questions.has(from) or not @questions.has(into) { fail Refusal.no_such_question }
+  if from == into { fail Refusal.same_question }
+  if not @questions[from].is_open() { fail Refusal.already_answered }
+
+  cooks = @questions[from].followers.keys()
+  for at, cook in cooks {
+    invariant @questions.has(into) and @questions[into].answer == old @questions[into].answer
+    invariant not @is_answered(from)
+    invariant every each: CookId {
+      @follows(each, from) == ((old self).follows(each, from) and not cooks[..at].has(each))
+        and @follows(each, into) == ((old self).follows(each, into) or cooks[..at].has(each))
+    }
+
+    invariant every each: CookId, id: QuestionId {
+      if (old self).has_received(each, id) { @has_received(each, id) }
+    }
+
+    @move_follower(cook, from, into)
+  }
+
+  cooks
+}
+
+fn Desk.move_follower(edit self, cook: CookId, from: QuestionId, into: QuestionId) {
+  proved require @follows(cook, from) and @is_open(from) and @questions.has(into) and from != into
+  claim @questions.has(into) and @questions[into].answer == old @questions[into].answer
+  claim not @is_answered(from)
+  claim every each: CookId {
+    @follows(each, from) == ((old self).follows(each, from) and each != cook)
+      and @follows(each, into) == ((old self).follows(each, into) or each == cook)
+  }
+
+  asks = @questions[from].followers[cook].map(ask => Ask { ..ask, origin: :merged })
+  @follow(cook, into, asks)
+  @unfollow(cook, from)
+}
+
 // ## Steps that the commands share
+
+spec fn keeps_answers(before: Desk, after: Desk) -> Bool {
+  every id, question in after.questions {
+    before.questions.has(id) and question.answer == before.questions[id].answer
+  }
+}
 
 fn Desk.place_of(self, id: QuestionId, ask: Ask) -> Place {
   proved require @questions.has(id)
@@ -186,7 +251,7 @@ fn Desk.match_or_open(edit self, cook: CookId, ticket: Ticket, wording: Frozen<W
   existing = copy @by_meaning.get(wording.meaning)
   ask = Ask { ticket, wording, origin: if existing is none { :opened } else { :matched } }
   id = existing else @open(wording)
-  @follow(cook, id, ask)
+  @follow(cook, id, [ask])
   @place_of(id, ask)
 }
 
@@ -198,17 +263,36 @@ fn Desk.open(edit self, wording: Frozen<Wording>) -> QuestionId {
   id
 }
 
-fn Desk.follow(edit self, cook: CookId, id: QuestionId, ask: Ask) {
+fn Desk.follow(edit self, cook: CookId, id: QuestionId, asks: [Ask]) {
   proved require @cooks.has(cook) and @questions.has(id)
-  proved require ask.wording.meaning == @questions[id].wording.meaning
+  proved require asks.size > 0 and every ask in asks { @questions[id].admits(ask) }
+  claim every each: CookId, question: QuestionId {
+    @follows(each, question)
+      == ((old self).follows(each, question) or (each == cook and question == id))
+  }
 
-  @questions[id].add(cook, ask)
+  claim every each: CookId { @cooks.has(each) == (old @cooks).has(each) }
+  claim every each: QuestionId { @questions.has(each) == (old @questions).has(each) }
+  claim keeps_answers(old self, self)
+
+  @questions[id].add(cook, asks)
   @cooks[cook].add(id)
 }
 
 // A question is forgotten when its last follower goes.
 fn Desk.unfollow(edit self, cook: CookId, id: QuestionId) {
   proved require @follows(cook, id)
+  claim every each: CookId, question: QuestionId {
+    @follows(each, question)
+      == ((old self).follows(each, question) and (each != cook or question != id))
+  }
+
+  claim every each: CookId { @cooks.has(each) == (old @cooks).has(each) }
+  claim every each: QuestionId {
+    each == id or @questions.has(each) == (old @questions).has(each)
+  }
+
+  claim keeps_answers(old self, self)
 
   @cooks[cook].swap_remove(id)
   @questions[id].remove_follower(cook)

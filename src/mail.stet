@@ -2,13 +2,17 @@
 // reader holds up nobody else.
 must only panic explicitly
 
+import ./meaning { Wording }
 import ./question { Answer, CookId, QuestionId }
 
 // A cook who falls further behind than this is disconnected, so nobody stays connected with a
 // notice missing.
 pub const max_notices = 1000
 
-pub type Notice = answer(QuestionId, Answer) | correction(QuestionId, Answer)
+// A merge into a question that has been answered carries its latest answer.
+pub data Merge { from: QuestionId, into: QuestionId, wording: Frozen<Wording>, answer: Answer? }
+
+pub type Notice = answer(QuestionId, Answer) | correction(QuestionId, Answer) | merged(Merge)
 
 pub data Outbox { notices: List<Notice> = [], is_overflowed: Bool = false }
 

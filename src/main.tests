@@ -235,6 +235,58 @@ test "a cook who stops reading is cut off, without a gap in what they were sent"
   })
 }
 
+// ## Merges
+
+test "a cook who followed both merged questions is counted once, and answered once" {
+  with_cooks(["ann", "bo", "cy"], () => {
+    _ = send("ann", "ASK fix lumpy gravy")
+    _ = send("bo", "ASK fix lumpy gravy")
+    _ = send("bo", "ASK gravy has lumps")
+    _ = send("cy", "ASK gravy has lumps")
+    expect send("eve", "MERGE q1 q2") == "OK 2\n"
+    expect send("eve", "TOP") == "OK 1\nq2 3 t1 gravy has lumps\n"
+    expect send("eve", "ANSWER q1 Sieve it.") == "ERR no-such-question\n"
+    expect send("eve", "ANSWER q2 Sieve it.") == "OK 3\n"
+    expect receive(each("ann", "bo")) == "MERGED q1 q2 gravy has lumps\nANSWER q2 v1 Sieve it.\n"
+    expect receive("cy") == "ANSWER q2 v1 Sieve it.\n"
+  })
+}
+
+test "an expert's merge doesn't make later questions match" {
+  with_cooks(["ann", "bo", "cy"], () => {
+    _ = send("ann", "ASK roast a 12 lb turkey")
+    _ = send("bo", "ASK roast a 13 lb turkey")
+    _ = send("eve", "MERGE q2 q1")
+    expect send("cy", "ASK roast a 13 lb turkey") == "OK opened t3 q3 1 roast a 13 lb turkey\n"
+  })
+}
+
+test "a merge into an answered question sends its latest answer, and later corrections" {
+  with_cooks(["ann", "bo"], () => {
+    _ = send("ann", "ASK freeze gravy")
+    _ = send("eve", "ANSWER q1 No.\nCORRECT q1 Yes.")
+    _ = receive("ann")
+    _ = send("bo", "ASK freezing gravy")
+    expect send("eve", "MERGE q2 q1\nCORRECT q1 Yes, for months.\nTOP") == "OK 1\nOK 2\nOK 0\n"
+    expect receive("ann") == "CORRECTION q1 v3 Yes, for months.\n"
+    expect receive("bo")
+      == "MERGED q2 q1 freeze gravy\nANSWER q1 v2 Yes.\nCORRECTION q1 v3 Yes, for months.\n"
+  })
+}
+
+test "a bad merge moves nobody" {
+  with_cooks(["ann"], () => {
+    _ = send("ann", "ASK freeze gravy\nASK freeze ham")
+    expect send("ann", "MERGE q1 q2") == "ERR bad-command\n"
+    _ = send("eve", "ANSWER q2 Yes.")
+    expect send("eve", "MERGE q1 q1") == "ERR same-question\n"
+    expect send("eve", each("MERGE q1 q3", "MERGE q3 q1")) == "ERR no-such-question\n"
+    expect send("eve", "MERGE q2 q1") == "ERR already-answered\n"
+    expect send("eve", "MERGE q1") == "ERR bad-command\n"
+    expect receive("ann") == "ANSWER q2 v1 Yes.\n"
+  })
+}
+
 // ## Connections
 
 test "a bad greeting closes the connection" {

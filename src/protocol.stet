@@ -22,6 +22,7 @@ pub type ExpertCommand =
   | top(RowLimit)
   | answer(QuestionId, Frozen<Text>)
   | correct(QuestionId, Frozen<Text>)
+  | merge(from: QuestionId, into: QuestionId)
   | quit
 
 // ## Reading
@@ -55,6 +56,10 @@ pub fn parse_expert_command(line: [u8]) -> ExpertCommand {
     ("CORRECT", rest) => {
       (id, text) = parse_answer(rest)
       :correct(id, text)
+    }
+    ("MERGE", rest) => {
+      [from, into] = rest.words().list() else fail BadLine.bad_command
+      :merge(parse_id(from), parse_id(into))
     }
     ("QUIT", "") => :quit
     else => fail BadLine.bad_command
@@ -97,9 +102,18 @@ pub fn place_line(place: Place) -> Text {
 
 pub fn notice_line(notice: Notice) -> Text {
   match notice {
-    :answer(id, answer) => "ANSWER {show_id(id)} {show_answer(answer)}\n"
+    :answer(id, answer) => answer_line(id, answer)
     :correction(id, answer) => "CORRECTION {show_id(id)} {show_answer(answer)}\n"
+    :merged(merge) => {
+      line = "MERGED {show_id(merge.from)} {show_id(merge.into)} {merge.wording.text}\n"
+      answer = merge.answer else return line
+      line + answer_line(merge.into, answer)
+    }
   }
+}
+
+fn answer_line(id: QuestionId, answer: Answer) -> Text {
+  "ANSWER {show_id(id)} {show_answer(answer)}\n"
 }
 
 pub fn row_lines(rows: [Row]) -> List<Text> {

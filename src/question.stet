@@ -9,8 +9,8 @@ pub type QuestionId = distinct Int
 // A place in line. Tickets count up, so a lower one was asked earlier.
 pub type Ticket = distinct Int
 
-// How an ask came to be with its question.
-pub type Origin = opened | matched
+// How an ask came to be with its question. A match is automatic, and a merge is an expert's.
+pub type Origin = opened | matched | merged
 
 // What one cook asked, in their own words.
 pub data Ask { ticket: Ticket, wording: Frozen<Wording>, origin: Origin }
@@ -23,17 +23,26 @@ pub type Question {
   pub readonly followers: Map<CookId, List<Ask>> = Map(),
   pub readonly answer: Answer? = none,
 }
-  // **Matching.** Every ask means just what its question means.
+  // **Matching.** Every ask means just what its question means, unless an expert merged it.
   claim every _, asks in @followers {
-    every ask in asks { ask.wording.meaning == @wording.meaning }
+    every ask in asks { @admits(ask) }
   }
+
+  // Nobody is counted as waiting without an ask of their own.
+  claim @answer is not none or every _, asks in @followers { asks.size > 0 }
+
+pub spec fn Question.admits(self, ask: Ask) -> Bool {
+  ask.origin is :merged or ask.wording.meaning == @wording.meaning
+}
+
+pub spec fn Question.asks_of(self, cook: CookId) -> [Ask] { @followers.get(cook) else [] }
 
 pub fn Question.new(wording: Frozen<Wording>) -> Question { Question { wording } }
 
-pub fn Question.add(edit self, cook: CookId, ask: Ask) {
-  proved require ask.wording.meaning == @wording.meaning
+pub fn Question.add(edit self, cook: CookId, asks: [Ask]) {
+  proved require asks.size > 0 and every ask in asks { @admits(ask) }
 
-  @followers.get_or_insert(cook, []).push(ask)
+  @followers.get_or_insert(cook, []).extend(asks)
 }
 
 pub fn Question.remove_follower(edit self, cook: CookId) { @followers.swap_remove(cook) }

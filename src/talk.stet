@@ -87,6 +87,7 @@ fn serve_expert(edit connection: listener.Connection, name: Str) {
         :top(limit) => protocol.listing("OK", protocol.row_lines(Hub.top(limit)))
         :answer(id, text) => report(() => Hub.answer(id, text))
         :correct(id, text) => report(() => Hub.correct(id, text))
+        :merge(from, into) => report(() => Hub.merge(from, into))
         :quit => return connection.send("OK bye\n")
       }
     } catch BadLine(why) {
