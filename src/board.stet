@@ -3,7 +3,13 @@ import ./desk { Desk }
 import ./meaning { Wording }
 import ./question { Question, QuestionId, Ticket }
 
-pub data Row { id: QuestionId, waiting: Size, oldest: Ticket, wording: Frozen<Wording> }
+pub data Row {
+  id: QuestionId,
+  waiting: Size,
+  oldest: Ticket,
+  is_apart: Bool,
+  wording: Frozen<Wording>,
+}
 
 // The first `limit` questions, with the most cooks first, and the oldest ticket first among equals.
 pub fn top(desk: Desk, limit: Size) -> List<Row> {
@@ -20,6 +26,7 @@ pub fn top(desk: Desk, limit: Size) -> List<Row> {
       id,
       waiting: desk.waiting(id),
       oldest: oldest_ticket(question),
+      is_apart: question.is_apart,
       wording: question.wording,
     })
   }

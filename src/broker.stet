@@ -10,12 +10,13 @@ import ./board { Row }
 import ./desk { Desk, Place, Refusal }
 import ./mail { Mail, Merge, Notice, Outbox }
 import ./meaning { Wording }
-import ./question { Answer, CookId, QuestionId }
+import ./question { Answer, CookId, QuestionId, Ticket }
 
 pub shared port Hub = Broker {
   connect,
   disconnect,
   ask,
+  reject,
   has_mail,
   collect_mail,
   top,
@@ -45,6 +46,11 @@ pub fn Broker.disconnect(edit self, cook: CookId) {
 // Returns none if the cook isn't connected.
 pub fn Broker.ask(edit self, cook: CookId, wording: Frozen<Wording>) -> Place? fails Refusal {
   if @desk.cooks.has(cook) { @desk.ask(cook, wording) } else { none }
+}
+
+// Returns none if the cook isn't connected.
+pub fn Broker.reject(edit self, cook: CookId, ticket: Ticket) -> Place? fails Refusal {
+  if @desk.cooks.has(cook) { @desk.reject(cook, ticket) } else { none }
 }
 
 pub fn Broker.has_mail(self, cook: CookId) -> Bool { @mail.has_any(cook) }

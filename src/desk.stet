@@ -6,7 +6,14 @@ import ./question { Answer, Ask, CookId, Origin, Question, QuestionId, Ticket }
 
 pub const max_waiting_per_cook = 20
 
-pub type Refusal = too_many | no_such_question | already_answered | not_answered | same_question
+pub type Refusal =
+  | too_many
+  | no_such_question
+  | already_answered
+  | not_answered
+  | same_question
+  | no_such_ticket
+  | not_a_match
 
 // Where a cook's ask is waiting. The wording is the question's, which may be another cook's.
 pub data Place {
@@ -31,8 +38,11 @@ pub type Desk {
   claim every cook: CookId, id: QuestionId {
     @follows(cook, id) == (@cooks.has(cook) and @cooks[cook].has(id))
   }
-  claim every meaning, id in @by_meaning {
-    @is_open(id) and @questions[id].wording.meaning == meaning
+  claim every meaning, id in @by_meaning { @is_match(id, meaning) }
+  claim every id, question in @questions {
+    question.answer is not none
+      or question.is_apart
+      or @by_meaning.get(question.wording.meaning) == id
   }
 
   // **Recipients.** A cook who has had an answer stays with its question until they disconnect.
@@ -53,6 +63,18 @@ pub spec fn Desk.follows(self, cook: CookId, id: QuestionId) -> Bool {
 
 pub spec fn Desk.is_open(self, id: QuestionId) -> Bool {
   @questions.has(id) and @questions[id].answer is none
+}
+
+pub spec fn Desk.is_match(self, id: QuestionId, meaning: Meaning) -> Bool {
+  @is_open(id) and not @questions[id].is_apart and @questions[id].wording.meaning == meaning
+}
+
+// The cook is waiting at this place, with its ticket.
+pub spec fn Desk.holds(self, cook: CookId, place: Place) -> Bool {
+  @is_open(place.question)
+    and @follows(cook, place.question)
+    and place.waiting == @cooks_following(place.question).size
+    and any ask in @questions[place.question].asks_of(cook) { ask.ticket == place.ticket }
 }
 
 pub spec fn Desk.is_answered(self, id: QuestionId) -> Bool {
@@ -112,11 +134,7 @@ pub fn Desk.disconnect(edit self, cook: CookId) {
 // A cook who is already waiting for the same thing keeps the place that they have.
 pub fn Desk.ask(edit self, cook: CookId, wording: Frozen<Wording>) -> Place fails Refusal {
   proved require @cooks.has(cook)
-  claim if succeeds {
-    @follows(cook, result.question) and @is_open(result.question)
-  }
-
-  claim if succeeds { result.waiting == @cooks_following(result.question).size }
+  claim if succeeds { @holds(cook, result) }
 
   var waiting_asks = 0
   for id in @cooks[cook] {
@@ -129,7 +147,57 @@ pub fn Desk.ask(edit self, cook: CookId, wording: Frozen<Wording>) -> Place fail
 
   if waiting_asks >= max_waiting_per_cook { fail Refusal.too_many }
   @last_ticket += 1
-  @match_or_open(cook, Ticket(@last_ticket), wording)
+  @match_or_open(cook, Ticket(@last_ticket), wording, false)
+}
+
+// Takes an ask out of the question that it was matched or merged with. It keeps its ticket.
+pub fn Desk.reject(edit self, cook: CookId, ticket: Ticket) -> Place fails Refusal {
+  proved require @cooks.has(cook)
+  claim if succeeds { result.ticket == ticket and @holds(cook, result) }
+
+  (id, index) = @find_ticket(cook, ticket) else fail Refusal.no_such_ticket
+  if @questions[id].followers[cook][index].origin is :opened { fail Refusal.not_a_match }
+  @split_off(cook, id, index)
+}
+
+// Returns the question that has the cook's ticket, and its position among their asks there.
+fn Desk.find_ticket(self, cook: CookId, ticket: Ticket) -> (QuestionId, Size)? {
+  proved require @cooks.has(cook)
+  claim if result is some((id, index)) {
+    @follows(cook, id) and @questions[id].followers[cook].get(index)?.ticket == ticket
+  }
+
+  for id in @cooks[cook] {
+    if @questions[id].followers[cook].find_where(ask => ask.ticket == ticket) is some(index) {
+      return (id, index)
+    }
+  }
+
+  none
+}
+
+// Cooks who reject an expert's merge get back together with those who asked the same as they did.
+fn Desk.split_off(edit self, cook: CookId, id: QuestionId, index: Size) -> Place {
+  proved require @follows(cook, id) and index < @questions[id].asks_of(cook).size
+
+  // **Rejections.** The ask keeps its ticket, and waits at another question, with its own meaning.
+  spec rejected = (old @questions)[id].asks_of(cook)[index]
+
+  claim result.ticket == rejected.ticket and @holds(cook, result)
+  claim result.question != id
+  claim @questions[result.question].wording.meaning == rejected.wording.meaning
+
+  ask = copy @questions[id].followers[cook][index]
+  is_apart = ask.is_apart or ask.wording.meaning == @questions[id].wording.meaning
+
+  // A cook who has had the answer stays a follower, to get its corrections.
+  if @questions[id].is_open() and @questions[id].followers[cook].size == 1 {
+    @unfollow(cook, id)
+  } else {
+    @questions[id].remove_ask(cook, index)
+  }
+
+  @match_or_open(cook, ask.ticket, ask.wording, is_apart)
 }
 
 // ## Experts
@@ -143,7 +211,7 @@ pub fn Desk.answer(edit self, id: QuestionId, text: Frozen<Text>) -> Answer fail
 
   if not @questions.has(id) { fail Refusal.no_such_question }
   if not @questions[id].is_open() { fail Refusal.already_answered }
-  @stop_matching(id)
+  stop_matching(edit @by_meaning, id, @questions[id].wording.meaning)
   answer = Answer { version: 1, text }
   @questions[id].set_answer(answer)
   answer
@@ -226,9 +294,11 @@ fn Desk.move_follower(edit self, cook: CookId, from: QuestionId, into: QuestionI
 
 // ## Steps that the commands share
 
-spec fn keeps_answers(before: Desk, after: Desk) -> Bool {
+spec fn keeps_questions(before: Desk, after: Desk) -> Bool {
   every id, question in after.questions {
-    before.questions.has(id) and question.answer == before.questions[id].answer
+    before.questions.has(id)
+      and question.answer == before.questions[id].answer
+      and identical(question.wording, before.questions[id].wording)
   }
 }
 
@@ -244,22 +314,44 @@ fn Desk.place_of(self, id: QuestionId, ask: Ask) -> Place {
   }
 }
 
-fn Desk.match_or_open(edit self, cook: CookId, ticket: Ticket, wording: Frozen<Wording>) -> Place {
+// Finds a question for an ask that has none.
+fn Desk.match_or_open(
+  edit self,
+  cook: CookId,
+  ticket: Ticket,
+  wording: Frozen<Wording>,
+  is_apart: Bool,
+) -> Place {
   proved require @cooks.has(cook)
-  claim @follows(cook, result.question) and @is_open(result.question)
+  claim result.ticket == ticket and @holds(cook, result)
+  claim @questions[result.question].wording.meaning == wording.meaning
+  claim Int(result.question) > old @last_question
+    or (not is_apart and (old self).is_match(result.question, wording.meaning))
 
-  existing = copy @by_meaning.get(wording.meaning)
-  ask = Ask { ticket, wording, origin: if existing is none { :opened } else { :matched } }
-  id = existing else @open(wording)
+  // A new question is opened only if there's none to join.
+  claim every id: QuestionId {
+    if not is_apart and (old self).is_match(id, wording.meaning) { result.question == id }
+  }
+
+  prove every id: QuestionId {
+    if @is_match(id, wording.meaning) { @by_meaning.get(wording.meaning) == id }
+  }
+
+  existing = if is_apart { none } else { copy @by_meaning.get(wording.meaning) }
+  ask = Ask { ticket, wording, origin: if existing is none { :opened } else { :matched }, is_apart }
+  id = existing else @open(wording, is_apart)
   @follow(cook, id, [ask])
+  prove @questions[id].asks_of(cook).last() == ask
   @place_of(id, ask)
 }
 
-fn Desk.open(edit self, wording: Frozen<Wording>) -> QuestionId {
+fn Desk.open(edit self, wording: Frozen<Wording>, is_apart: Bool) -> QuestionId {
+  proved require is_apart or not @by_meaning.has(wording.meaning)
+
   @last_question += 1
   id = QuestionId(@last_question)
-  @questions[id] = Question.new(wording)
-  @by_meaning[wording.meaning] = id
+  @questions[id] = Question(wording, is_apart)
+  if not is_apart { @by_meaning[wording.meaning] = id }
   id
 }
 
@@ -273,7 +365,8 @@ fn Desk.follow(edit self, cook: CookId, id: QuestionId, asks: [Ask]) {
 
   claim every each: CookId { @cooks.has(each) == (old @cooks).has(each) }
   claim every each: QuestionId { @questions.has(each) == (old @questions).has(each) }
-  claim keeps_answers(old self, self)
+  claim @questions[id].asks_of(cook) == (old @questions)[id].asks_of(cook) + asks
+  claim keeps_questions(old self, self)
 
   @questions[id].add(cook, asks)
   @cooks[cook].add(id)
@@ -292,20 +385,17 @@ fn Desk.unfollow(edit self, cook: CookId, id: QuestionId) {
     each == id or @questions.has(each) == (old @questions).has(each)
   }
 
-  claim keeps_answers(old self, self)
+  claim keeps_questions(old self, self)
 
   @cooks[cook].swap_remove(id)
   @questions[id].remove_follower(cook)
   if @questions[id].followers.is_empty() {
-    @stop_matching(id)
+    stop_matching(edit @by_meaning, id, @questions[id].wording.meaning)
     @questions.swap_remove(id)
   }
 }
 
-// A newer question may have the same meaning, and that one goes on matching.
-fn Desk.stop_matching(edit self, id: QuestionId) {
-  proved require @questions.has(id)
-
-  meaning = @questions[id].wording.meaning
-  if @by_meaning.get(meaning) == id { @by_meaning.swap_remove(meaning) }
+// Another question may have the same meaning, and that one goes on matching.
+fn stop_matching(edit by_meaning: Map<Meaning, QuestionId>, id: QuestionId, meaning: Meaning) {
+  if by_meaning.get(meaning) == id { by_meaning.swap_remove(meaning) }
 }

@@ -89,13 +89,13 @@ test "experts see the most cooks first, and then the oldest ticket" {
     _ = send("cy", "ASK defrost ham")
     _ = send("cy", "ASK thawing ham")
     expect send("eve", "TOP")
-      == "OK 3\nq1 2 t1 thaw ham\nq3 2 t3 roast a 14 lb turkey\nq2 1 t2 roast a 12 lb turkey\n"
+      == "OK 3\nq1 2 t1 open thaw ham\nq3 2 t3 open roast a 14 lb turkey\nq2 1 t2 open roast a 12 lb turkey\n"
 
     close("ann")
     close("bo")
     wait(1s)
-    expect send("eve", "TOP") == "OK 2\nq3 1 t4 roast a 14 lb turkey\nq1 1 t5 thaw ham\n"
-    expect send("eve", "TOP 1") == "OK 1\nq3 1 t4 roast a 14 lb turkey\n"
+    expect send("eve", "TOP") == "OK 2\nq3 1 t4 open roast a 14 lb turkey\nq1 1 t5 open thaw ham\n"
+    expect send("eve", "TOP 1") == "OK 1\nq3 1 t4 open roast a 14 lb turkey\n"
     expect send("eve", "TOP {each("0", "1001", "x")}") == "ERR bad-command\n"
   })
 }
@@ -122,7 +122,7 @@ test "an answer goes once to each cook who asked, and to nobody else" {
     expect receive("ann") == "ANSWER q1 v1 Yes, for four months.\n"
     expect receive("bo") == "ANSWER q1 v1 Yes, for four months.\n"
     expect receive("cy") == ""
-    expect send("eve", "TOP") == "OK 1\nq2 1 t3 Can I not freeze gravy?\n"
+    expect send("eve", "TOP") == "OK 1\nq2 1 t3 open Can I not freeze gravy?\n"
   })
 }
 
@@ -244,7 +244,7 @@ test "a cook who followed both merged questions is counted once, and answered on
     _ = send("bo", "ASK gravy has lumps")
     _ = send("cy", "ASK gravy has lumps")
     expect send("eve", "MERGE q1 q2") == "OK 2\n"
-    expect send("eve", "TOP") == "OK 1\nq2 3 t1 gravy has lumps\n"
+    expect send("eve", "TOP") == "OK 1\nq2 3 t1 open gravy has lumps\n"
     expect send("eve", "ANSWER q1 Sieve it.") == "ERR no-such-question\n"
     expect send("eve", "ANSWER q2 Sieve it.") == "OK 3\n"
     expect receive(each("ann", "bo")) == "MERGED q1 q2 gravy has lumps\nANSWER q2 v1 Sieve it.\n"
@@ -284,6 +284,87 @@ test "a bad merge moves nobody" {
     expect send("eve", "MERGE q2 q1") == "ERR already-answered\n"
     expect send("eve", "MERGE q1") == "ERR bad-command\n"
     expect receive("ann") == "ANSWER q2 v1 Yes.\n"
+  })
+}
+
+// ## Rejections
+
+test "a cook who rejects a match goes ahead of those who asked later, in their own words" {
+  with_cooks(["ann", "bo", "cy"], () => {
+    _ = send("ann", "ASK Can I wash a turkey?")
+    _ = send("bo", "ASK Should I rinse the turkey?")
+    _ = send("cy", "ASK thaw ham")
+    expect send("bo", "REJECT t2") == "OK opened t2 q3 1 Should I rinse the turkey?\n"
+    expect send("eve", "TOP").lines() == [
+      "OK 3",
+      "q1 1 t1 open Can I wash a turkey?",
+      "q3 1 t2 apart Should I rinse the turkey?",
+      "q2 1 t3 open thaw ham",
+    ]
+
+    // Asking again doesn't undo it, and later cooks still join the first question.
+    expect send("bo", "ASK wash turkey") == "OK opened t2 q3 1 Should I rinse the turkey?\n"
+    expect send("cy", "ASK wash turkey") == "OK matched t4 q1 2 Can I wash a turkey?\n"
+    expect send("eve", "ANSWER q1 You can.") == "OK 2\n"
+    expect receive("bo") == ""
+  })
+}
+
+test "cooks who reject an expert's merge get back together" {
+  with_cooks(["ann", "bo", "cy"], () => {
+    _ = send("ann", "ASK roast a duck")
+    _ = send("bo", "ASK roasting duck")
+    _ = send("cy", "ASK roast a goose")
+    _ = send("eve", "MERGE q1 q2")
+    expect send("bo", "REJECT t2")
+      == "MERGED q1 q2 roast a goose\nOK opened t2 q3 1 roasting duck\n"
+    expect send("ann", "REJECT t1")
+      == "MERGED q1 q2 roast a goose\nOK matched t1 q3 2 roasting duck\n"
+    expect send("eve", "TOP") == "OK 2\nq3 2 t1 open roasting duck\nq2 1 t3 open roast a goose\n"
+  })
+}
+
+test "a cook who rejects one of two merged asks still waits for the other" {
+  with_cooks(["ann"], () => {
+    _ = send("ann", "ASK roast a duck\nASK roast a goose")
+    _ = send("eve", "MERGE q1 q2")
+    _ = send("ann", "REJECT t1")
+    expect send("eve", "TOP") == "OK 2\nq3 1 t1 open roast a duck\nq2 1 t2 open roast a goose\n"
+  })
+}
+
+test "a cook can reject a match after its answer, and still gets the corrections" {
+  with_cooks(["ann", "bo"], () => {
+    _ = send("ann", "ASK wash turkey")
+    _ = send("bo", "ASK rinse turkey")
+    _ = send("eve", "ANSWER q1 Yes.")
+    _ = send("ann", "QUIT")
+    expect send("bo", "REJECT t2") == "ANSWER q1 v1 Yes.\nOK opened t2 q2 1 rinse turkey\n"
+    expect send("eve", "CORRECT q1 No, it spreads germs.") == "OK 1\n"
+    expect receive("bo") == "CORRECTION q1 v2 No, it spreads germs.\n"
+  })
+}
+
+test "a cook can reject only their own matches" {
+  with_cooks(["ann", "bo"], () => {
+    _ = send("ann", "ASK wash turkey")
+    _ = send("bo", "ASK rinse turkey")
+    expect send("ann", "REJECT t1") == "ERR not-a-match\n"
+    expect send("ann", each("REJECT t2", "REJECT t3")) == "ERR no-such-ticket\n"
+    expect send("bo", each("REJECT", "REJECT q1")) == "ERR bad-command\n"
+    expect send("eve", "TOP") == "OK 1\nq1 2 t1 open wash turkey\n"
+  })
+}
+
+test "a rejection that races a merge and an answer always leaves the cook waiting" {
+  with_cooks(["ann", "bo"], () => {
+    _ = send("max", "EXPERT {max_token}")
+    _ = send("ann", "ASK wash turkey\nASK wash duck")
+    _ = send("bo", "ASK rinse turkey")
+    steps = [("eve", "MERGE q1 q2"), ("max", "ANSWER q2 No."), ("bo", "REJECT t3")]
+    replies = simulate(only: [], () => tasks.map(steps, ((who, line)) => send(who, line)))
+    expect replies[2].ends_with("OK opened t3 q3 1 rinse turkey\n")
+    expect send("eve", "TOP").starts_with("OK 1\nq3 1 t3 ")
   })
 }
 

@@ -16,7 +16,7 @@ pub type RowLimit = Int where 1 <= it <= 1000
 pub type BadLine = bad_command | bad_text | too_long | no_question
 
 pub type Greeting = cook | expert(token: Text)
-pub type CookCommand = ask(Frozen<Wording>) | quit
+pub type CookCommand = ask(Frozen<Wording>) | reject(Ticket) | quit
 
 pub type ExpertCommand =
   | top(RowLimit)
@@ -41,6 +41,7 @@ pub fn parse_cook_command(line: [u8]) -> CookCommand {
       if text.size > max_question_size { fail BadLine.too_long }
       :ask(meaning.read(text) else fail BadLine.no_question)
     }
+    ("REJECT", ticket) => :reject(parse_ticket(ticket))
     ("QUIT", "") => :quit
     else => fail BadLine.bad_command
   }
@@ -75,6 +76,10 @@ fn parse_answer(arguments: Str) -> (QuestionId, Frozen<Text>) {
 
 fn parse_id(word: Str) -> QuestionId {
   QuestionId(word.strip_prefix("q")?.to_int() else fail BadLine.bad_command)
+}
+
+fn parse_ticket(word: Str) -> Ticket {
+  Ticket(word.strip_prefix("t")?.to_int() else fail BadLine.bad_command)
 }
 
 fn parse_limit(word: Str) -> RowLimit {
@@ -117,7 +122,10 @@ fn answer_line(id: QuestionId, answer: Answer) -> Text {
 }
 
 pub fn row_lines(rows: [Row]) -> List<Text> {
-  rows.map(row => "{show_id(row.id)} {row.waiting} {show_ticket(row.oldest)} {row.wording.text}\n")
+  rows.map(row => {
+    status = if row.is_apart { "apart" } else { "open" }
+    "{show_id(row.id)} {row.waiting} {show_ticket(row.oldest)} {status} {row.wording.text}\n"
+  })
 }
 
 // A heading with the number of lines, and then the lines.

@@ -12,14 +12,17 @@ pub type Ticket = distinct Int
 // How an ask came to be with its question. A match is automatic, and a merge is an expert's.
 pub type Origin = opened | matched | merged
 
-// What one cook asked, in their own words.
-pub data Ask { ticket: Ticket, wording: Frozen<Wording>, origin: Origin }
+// What one cook asked, in their own words. It's apart once they've rejected a question with the
+// same meaning, since their words must then say something that the meaning leaves out.
+pub data Ask { ticket: Ticket, wording: Frozen<Wording>, origin: Origin, is_apart: Bool }
 
 // The first answer is version 1, and each correction adds one. Every cook's copy shares the text.
 pub data Answer { version: Int, text: Frozen<Text> }
 
 pub type Question {
   pub readonly wording: Frozen<Wording>,
+  // It was opened for an ask that is apart, so nothing joins it automatically.
+  pub readonly is_apart: Bool,
   pub readonly followers: Map<CookId, List<Ask>> = Map(),
   pub readonly answer: Answer? = none,
 }
@@ -37,12 +40,22 @@ pub spec fn Question.admits(self, ask: Ask) -> Bool {
 
 pub spec fn Question.asks_of(self, cook: CookId) -> [Ask] { @followers.get(cook) else [] }
 
-pub fn Question.new(wording: Frozen<Wording>) -> Question { Question { wording } }
+pub fn Question.new(wording: Frozen<Wording>, is_apart: Bool) -> Question {
+  Question { wording, is_apart }
+}
 
 pub fn Question.add(edit self, cook: CookId, asks: [Ask]) {
   proved require asks.size > 0 and every ask in asks { @admits(ask) }
+  claim @asks_of(cook) == (old self).asks_of(cook) + asks
 
   @followers.get_or_insert(cook, []).extend(asks)
+}
+
+// The cook stays a follower, so on an open question this can't be their only ask.
+pub fn Question.remove_ask(edit self, cook: CookId, index: Size) {
+  proved require index < @asks_of(cook).size and (@answer is not none or @asks_of(cook).size > 1)
+
+  _ = @followers[cook].remove(index)
 }
 
 pub fn Question.remove_follower(edit self, cook: CookId) { @followers.swap_remove(cook) }

@@ -5,7 +5,7 @@ import server/auth_throttle
 import server/config
 import server/listener
 import ./broker { Hub }
-import ./desk { Refusal }
+import ./desk { Place, Refusal }
 import ./meaning { Wording }
 import ./protocol { BadLine, error_line, max_line_size }
 import ./question { CookId }
@@ -61,6 +61,7 @@ fn serve_cook(edit connection: listener.Connection) {
       match line.map(bytes => protocol.parse_cook_command(bytes)) {
         none => ""
         some(:ask(wording)) => ask(visit.cook, wording)
+        some(:reject(ticket)) => report_place(() => Hub.reject(visit.cook, ticket))
         some(:quit) => return connection.send("OK bye\n")
       }
     } catch BadLine(why) {
@@ -71,7 +72,11 @@ fn serve_cook(edit connection: listener.Connection) {
 
 fn ask(cook: CookId, wording: Frozen<Wording>) -> Text {
   if not config.has_memory_for_growth() { return error_line("full") }
-  place = Hub.ask(cook, wording) catch Refusal(why) { return error_line(why.name) }
+  report_place(() => Hub.ask(cook, wording))
+}
+
+fn report_place(change: fn() -> Place? fails Refusal) -> Text {
+  place = change() catch Refusal(why) { return error_line(why.name) }
   protocol.place_line(place else panic("a cook is connected until their visit is dropped"))
 }
 
