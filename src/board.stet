@@ -1,7 +1,9 @@
-// What experts see: the open questions with the most cooks waiting.
-import ./desk { Desk }
+// What experts see of the desk.
+import ./desk { Desk, Refusal }
 import ./meaning { Wording }
-import ./question { Question, QuestionId, Ticket }
+import ./question { Answer, Question, QuestionId, Ticket }
+
+const max_wordings_shown = 100
 
 pub data Row {
   id: QuestionId,
@@ -11,7 +13,13 @@ pub data Row {
   wording: Frozen<Wording>,
 }
 
-// The first `limit` questions, with the most cooks first, and the oldest ticket first among equals.
+pub data AnsweredRow { id: QuestionId, recipients: Size, version: Int, wording: Frozen<Wording> }
+
+// One question in full. `asked` has the cooks' own words, and how many asks used each.
+pub data Detail { wording: Frozen<Wording>, answer: Answer?, asked: List<(Text, Int)> }
+
+// The first `limit` open questions, with the most cooks first, and the oldest ticket first among
+// equals.
 pub fn top(desk: Desk, limit: Size) -> List<Row> {
   // **Counts.** Each count is the number of connected cooks who follow that question.
   claim every row in result { row.waiting == desk.cooks_following(row.id).size }
@@ -34,6 +42,33 @@ pub fn top(desk: Desk, limit: Size) -> List<Row> {
   rows.sort_by(row => (-row.waiting, Int(row.oldest)))
   rows.truncate(limit)
   rows
+}
+
+// The newest `limit` questions whose answers can still be corrected.
+pub fn answered(desk: Desk, limit: Size) -> List<AnsweredRow> {
+  var rows = desk.questions.filter_map((id, question) => AnsweredRow {
+    id,
+    recipients: question.followers.size,
+    version: (try question.answer).version,
+    wording: question.wording,
+  })
+
+  rows.sort_by(row => -Int(row.id))
+  rows.truncate(limit)
+  rows
+}
+
+// The commonest wordings come first.
+pub fn detail(desk: Desk, id: QuestionId) -> Detail fails Refusal {
+  question = desk.questions.get(id) else fail Refusal.no_such_question
+  var counts = Map<Str, Int>()
+  for _, asks in question.followers {
+    for ask in asks { counts.increment(ask.wording.text) }
+  }
+
+  commonest = counts.into_list().sorted_by(((text, count)) => (-count, text))
+  asked = commonest.first_items(max_wordings_shown).map(((text, count)) => (Text(text), count))
+  Detail { wording: question.wording, answer: question.answer, asked }
 }
 
 fn oldest_ticket(question: Question) -> Ticket {

@@ -6,7 +6,7 @@
 must only panic explicitly
 
 import tasks
-import ./board { Row }
+import ./board { AnsweredRow, Detail, Row }
 import ./desk { Desk, Place, Refusal }
 import ./mail { Mail, Merge, Notice, Outbox }
 import ./meaning { Wording }
@@ -20,6 +20,8 @@ pub shared port Hub = Broker {
   has_mail,
   collect_mail,
   top,
+  answered,
+  detail,
   answer,
   correct,
   merge,
@@ -57,10 +59,16 @@ pub fn Broker.has_mail(self, cook: CookId) -> Bool { @mail.has_any(cook) }
 
 pub fn Broker.collect_mail(edit self, cook: CookId) -> Outbox { @mail.collect(cook) }
 
-// ## Experts
-// Each change returns the number of cooks who were told of it.
+// ## What experts see
 
 pub fn Broker.top(self, limit: Size) -> List<Row> { board.top(@desk, limit) }
+
+pub fn Broker.answered(self, limit: Size) -> List<AnsweredRow> { board.answered(@desk, limit) }
+
+pub fn Broker.detail(self, id: QuestionId) -> Detail fails Refusal { board.detail(@desk, id) }
+
+// ## What experts do
+// Each change returns the number of cooks who were told of it.
 
 pub fn Broker.answer(edit self, id: QuestionId, text: Frozen<Text>) -> Size fails Refusal {
   // **Answers.** An open question can be answered, and the answer goes to its cooks and no others.

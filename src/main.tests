@@ -100,6 +100,27 @@ test "experts see the most cooks first, and then the oldest ticket" {
   })
 }
 
+test "an expert can see the cooks' own words, and find an answer to correct" {
+  with_cooks(["ann", "bo", "cy"], () => {
+    _ = send("ann", "ASK Can I freeze gravy?\nASK thaw ham\nASK carve duck")
+    for cook in ["bo", "cy"] { _ = send(cook, "ASK freezing gravy") }
+
+    expect send("eve", "SHOW q2") == "OK 2\nquestion thaw ham\nasked 1 thaw ham\n"
+    expect send("eve", "SHOW q4") == "ERR no-such-question\n"
+
+    _ = send("eve", "ANSWER q1 No.\nCORRECT q1 Yes.\nANSWER q3 Thinly.")
+    expect send("eve", "ANSWERED") == "OK 2\nq3 1 v1 carve duck\nq1 3 v2 Can I freeze gravy?\n"
+    expect send("eve", "ANSWERED 1") == "OK 1\nq3 1 v1 carve duck\n"
+    expect send("eve", "SHOW q1").lines() == [
+      "OK 4",
+      "question Can I freeze gravy?",
+      "answer v2 Yes.",
+      "asked 2 freezing gravy",
+      "asked 1 Can I freeze gravy?",
+    ]
+  })
+}
+
 test "only an expert's token opens an expert's commands" {
   with_cooks(["ann"], () => {
     expect send("ann", each("TOP", "EXPERT {eve_token}")) == "ERR bad-command\n"

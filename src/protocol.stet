@@ -1,5 +1,5 @@
 // The lines that clients send, and the lines that they're sent. README.md describes both.
-import ./board { Row }
+import ./board { AnsweredRow, Detail, Row }
 import ./desk { Place }
 import ./mail { Notice }
 import ./meaning { Wording }
@@ -20,6 +20,8 @@ pub type CookCommand = ask(Frozen<Wording>) | reject(Ticket) | quit
 
 pub type ExpertCommand =
   | top(RowLimit)
+  | answered(RowLimit)
+  | show(QuestionId)
   | answer(QuestionId, Frozen<Text>)
   | correct(QuestionId, Frozen<Text>)
   | merge(from: QuestionId, into: QuestionId)
@@ -50,6 +52,8 @@ pub fn parse_cook_command(line: [u8]) -> CookCommand {
 pub fn parse_expert_command(line: [u8]) -> ExpertCommand {
   match split_command(line) {
     ("TOP", limit) => :top(parse_limit(limit))
+    ("ANSWERED", limit) => :answered(parse_limit(limit))
+    ("SHOW", id) => :show(parse_id(id))
     ("ANSWER", rest) => {
       (id, text) = parse_answer(rest)
       :answer(id, text)
@@ -126,6 +130,16 @@ pub fn row_lines(rows: [Row]) -> List<Text> {
     status = if row.is_apart { "apart" } else { "open" }
     "{show_id(row.id)} {row.waiting} {show_ticket(row.oldest)} {status} {row.wording.text}\n"
   })
+}
+
+pub fn answered_lines(rows: [AnsweredRow]) -> List<Text> {
+  rows.map(row => "{show_id(row.id)} {row.recipients} v{row.version} {row.wording.text}\n")
+}
+
+pub fn detail_lines(detail: Detail) -> List<Text> {
+  var lines: List<Text> = ["question {detail.wording.text}\n"]
+  if detail.answer is some(answer) { lines.push("answer {show_answer(answer)}\n") }
+  lines + detail.asked.map(((text, count)) => "asked {count} {text}\n")
 }
 
 // A heading with the number of lines, and then the lines.

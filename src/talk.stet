@@ -8,7 +8,7 @@ import ./broker { Hub }
 import ./desk { Place, Refusal }
 import ./meaning { Wording }
 import ./protocol { BadLine, error_line, max_line_size }
-import ./question { CookId }
+import ./question { CookId, QuestionId }
 
 pub const options: listener.Options = listener.Options {
   shutdown_timeout: 4s,
@@ -90,6 +90,8 @@ fn serve_expert(edit connection: listener.Connection, name: Str) {
       line = read_command(edit connection, tasks.Notify.new(), () => false) else continue
       match protocol.parse_expert_command(line) {
         :top(limit) => protocol.listing("OK", protocol.row_lines(Hub.top(limit)))
+        :answered(limit) => protocol.listing("OK", protocol.answered_lines(Hub.answered(limit)))
+        :show(id) => show(id)
         :answer(id, text) => report(() => Hub.answer(id, text))
         :correct(id, text) => report(() => Hub.correct(id, text))
         :merge(from, into) => report(() => Hub.merge(from, into))
@@ -101,6 +103,11 @@ fn serve_expert(edit connection: listener.Connection, name: Str) {
 
     connection.send(reply)
   }
+}
+
+fn show(id: QuestionId) -> Text {
+  detail = Hub.detail(id) catch Refusal(why) { return error_line(why.name) }
+  protocol.listing("OK", protocol.detail_lines(detail))
 }
 
 // Makes a change, and replies with the number of cooks who were told of it.
