@@ -9,6 +9,7 @@ import server/config
 import server/listener
 import ./broker { Broker, Hub }
 import ./talk
+import ./watch
 
 data Options is cli.Cli {
   listen: net.Address,  // where cooks and experts connect
@@ -26,6 +27,7 @@ fn main() {
       port => Console.line("listening on {address.line_with_port(port)}"),
       connection => talk.handle_connection(edit connection, experts),
       talk.send_goodbye,
+      background: watch.run_ticks,
     )
     if not has_listened { tasks.quit(1) }
   }

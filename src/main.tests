@@ -100,6 +100,28 @@ test "experts see the most cooks first, and then the oldest ticket" {
   })
 }
 
+test "a watching expert is sent the board when it changes, and only then" {
+  with_cooks(["ann", "bo"], () => {
+    expect send("eve", "WATCH 1") == "OK watching\nBOARD 0\n"
+    _ = send("ann", "ASK thaw ham")
+    wait(2s)
+    expect receive("eve") == "BOARD 1\nq1 1 t1 open thaw ham\n"
+
+    _ = send("bo", "ASK carve duck")
+    wait(2s)
+    expect receive("eve") == ""
+
+    close("ann")
+    wait(2s)
+    expect receive("eve") == "BOARD 1\nq2 1 t2 open carve duck\n"
+
+    expect send("eve", "UNWATCH") == "OK unwatched\n"
+    close("bo")
+    wait(2s)
+    expect receive("eve") == ""
+  })
+}
+
 test "an expert can see the cooks' own words, and find an answer to correct" {
   with_cooks(["ann", "bo", "cy"], () => {
     _ = send("ann", "ASK Can I freeze gravy?\nASK thaw ham\nASK carve duck")

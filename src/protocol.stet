@@ -20,6 +20,8 @@ pub type CookCommand = ask(Frozen<Wording>) | reject(Ticket) | quit
 
 pub type ExpertCommand =
   | top(RowLimit)
+  | watch(RowLimit)
+  | unwatch
   | answered(RowLimit)
   | show(QuestionId)
   | answer(QuestionId, Frozen<Text>)
@@ -52,6 +54,8 @@ pub fn parse_cook_command(line: [u8]) -> CookCommand {
 pub fn parse_expert_command(line: [u8]) -> ExpertCommand {
   match split_command(line) {
     ("TOP", limit) => :top(parse_limit(limit))
+    ("WATCH", limit) => :watch(parse_limit(limit))
+    ("UNWATCH", "") => :unwatch
     ("ANSWERED", limit) => :answered(parse_limit(limit))
     ("SHOW", id) => :show(parse_id(id))
     ("ANSWER", rest) => {

@@ -9,6 +9,7 @@ import ./desk { Place, Refusal }
 import ./meaning { Wording }
 import ./protocol { BadLine, error_line, max_line_size }
 import ./question { CookId, QuestionId }
+import ./watch { Watch }
 
 pub const options: listener.Options = listener.Options {
   shutdown_timeout: 4s,
@@ -84,12 +85,29 @@ fn report_place(change: fn() -> Place? fails Refusal) -> Text {
 
 fn serve_expert(edit connection: listener.Connection, name: Str) {
   connection.send("OK expert {name}\n")
+  var watching: Watch? = none
   loop {
+    if edit watching is some(view) and view.next_update() is some(update) {
+      connection.send(update)
+    }
+
     connection.mark_idle()
     reply = {
-      line = read_command(edit connection, tasks.Notify.new(), () => false) else continue
+      line = read_command(
+        edit connection,
+        watch.tick,
+        () => watching is some(view) and view.is_due(),
+      ) else continue
       match protocol.parse_expert_command(line) {
         :top(limit) => protocol.listing("OK", protocol.row_lines(Hub.top(limit)))
+        :watch(limit) => {
+          watching = Watch(limit)
+          "OK watching\n"
+        }
+        :unwatch => {
+          watching = none
+          "OK unwatched\n"
+        }
         :answered(limit) => protocol.listing("OK", protocol.answered_lines(Hub.answered(limit)))
         :show(id) => show(id)
         :answer(id, text) => report(() => Hub.answer(id, text))
