@@ -219,6 +219,20 @@ test "when two experts answer as a cook asks, one answer wins, and the cook isn'
   })
 }
 
+test "a cook who quits gets every answer that the expert was told they'd get" {
+  with_cooks(["ann"], () => {
+    _ = send("ann", "ASK freeze gravy")
+    steps = [("eve", "ANSWER q1 Yes."), ("ann", "QUIT")]
+    replies = simulate(only: [], () => tasks.map(steps, ((who, line)) => send(who, line)))
+    expect replies
+      == if replies[0] == "OK 1\n" {
+        ["OK 1\n", "ANSWER q1 v1 Yes.\nOK bye\n"]
+      } else {
+        ["ERR no-such-question\n", "OK bye\n"]
+      }
+  })
+}
+
 // ## Corrections
 
 test "a correction reaches the connected cooks who had the answer, and no later asker" {

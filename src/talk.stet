@@ -6,6 +6,7 @@ import server/config
 import server/listener
 import ./broker { Hub }
 import ./desk { Place, Refusal }
+import ./mail { Outbox }
 import ./meaning { Wording }
 import ./protocol { BadLine, error_line, max_line_size }
 import ./question { CookId, QuestionId }
@@ -51,10 +52,7 @@ fn serve_cook(edit connection: listener.Connection) {
   loop {
     // Nothing has waited since the command ran, so these notices are all older than its reply.
     outbox = Hub.collect_mail(visit.cook)
-    for notice in outbox.notices { connection.send(protocol.notice_line(notice)) }
-
-    if outbox.is_overflowed { return connection.send("BYE too-slow\n") }
-    connection.send(reply)
+    if not deliver(edit connection, outbox, reply) { return }
     connection.mark_idle()
     reply = {
       line =
@@ -63,12 +61,25 @@ fn serve_cook(edit connection: listener.Connection) {
         none => ""
         some(:ask(wording)) => ask(visit.cook, wording)
         some(:reject(ticket)) => report_place(() => Hub.reject(visit.cook, ticket))
-        some(:quit) => return connection.send("OK bye\n")
+        some(:quit) => break
       }
     } catch BadLine(why) {
       error_line(why.name)
     }
   }
+
+  // Leave before sending, so that nothing more can be added to the last of the mail.
+  outbox = Hub.collect_mail(visit.cook)
+  _ = take visit
+  _ = deliver(edit connection, outbox, "OK bye\n")
+}
+
+// Sends a cook's notices and then the reply. Returns false if the connection has to end.
+fn deliver(edit connection: listener.Connection, outbox: Outbox, reply: Str) -> Bool {
+  for notice in outbox.notices { connection.send(protocol.notice_line(notice)) }
+
+  connection.send(if outbox.is_overflowed { "BYE too-slow\n" } else { reply })
+  not outbox.is_overflowed
 }
 
 fn ask(cook: CookId, wording: Frozen<Wording>) -> Text {
