@@ -1,0 +1,221 @@
+// Runs the broker beside a slow model that's written from NOTES.md, and compares every reply, every
+// notice and the whole board after each step.
+import random
+
+table Dish     | text: Str {
+  small_turkey | "roast a 12 lb turkey"
+  large_turkey | "roast a 14 lb turkey"
+  duck         | "roast a 12 lb duck"
+}
+
+type Seat = Int where 0 <= it <= 3
+
+// Chooses among the last few tickets or questions, which may be gone by now.
+type Recent = Int where 0 <= it <= 5
+
+type Step =
+  | ask(Seat, Dish)
+  | reject(Seat, Recent)
+  | reconnect(Seat)
+  | answer(Recent)
+  | correct(Recent)
+  | merge(Recent, Recent)
+
+// ## The model
+
+data Entry { seat: Int, ticket: Int, dish: Dish, question: Int, is_opener: Bool, is_apart: Bool }
+
+// A version of 0 means that it hasn't been answered.
+data Thread { dish: Dish, is_apart: Bool, version: Int = 0, recipients: Set<Int> = Set() }
+
+// Question n is threads[n - 1].
+data Model {
+  entries: List<Entry> = [],
+  threads: List<Thread> = [],
+  tickets: Int = 0,
+  mail: List<List<Text>> = [[], [], [], []],
+}
+
+fn Model.seats_at(self, question: Int) -> Set<Int> {
+  Set.of(@entries.filter(entry => entry.question == question).map(entry => entry.seat))
+}
+
+fn Model.is_open(self, question: Int) -> Bool {
+  @threads.get(question - 1)?.version == 0 and not @seats_at(question).is_empty()
+}
+
+fn Model.is_answered(self, question: Int) -> Bool {
+  @threads.get(question - 1) is some(thread) and not thread.recipients.is_empty()
+}
+
+fn Model.open_questions(self) -> List<Int> {
+  List.filled_by(@threads.size, index => index + 1).filter(question => @is_open(question))
+}
+
+fn Model.enter(edit self, seat: Int, ticket: Int, dish: Dish, is_apart: Bool) -> (Int, Int) {
+  joinable = @open_questions().filter(question => {
+    not is_apart and not @threads[question - 1].is_apart and @threads[question - 1].dish == dish
+  })
+
+  if joinable.is_empty() { @threads.push(Thread { dish, is_apart }) }
+  question = joinable.first() else @threads.size
+  @entries.push(Entry { seat, ticket, dish, question, is_opener: joinable.is_empty(), is_apart })
+  (ticket, question)
+}
+
+// Returns each ticket and question that would be a right reply.
+fn Model.ask(edit self, seat: Int, dish: Dish) -> List<(Int, Int)> {
+  waiting =
+    @entries.filter(entry => entry.seat == seat and entry.dish == dish and @is_open(entry.question))
+  if not waiting.is_empty() { return waiting.map(entry => (entry.ticket, entry.question)) }
+  @tickets += 1
+  [@enter(seat, @tickets, dish, false)]
+}
+
+fn Model.reject(edit self, seat: Int, ticket: Int) -> (Int, Int)? {
+  index = try @entries.find_where(
+    entry => entry.seat == seat and entry.ticket == ticket and not entry.is_opener
+  )
+  entry = @entries.remove(index)
+  @enter(
+    seat,
+    ticket,
+    entry.dish,
+    entry.is_apart or entry.dish == @threads[entry.question - 1].dish,
+  )
+}
+
+fn Model.leave(edit self, seat: Int) {
+  @entries.retain(entry => entry.seat != seat)
+  for edit thread in @threads { thread.recipients.swap_remove(seat) }
+}
+
+fn Model.send_answer(edit self, seats: Set<Int>, question: Int, heading: Str) -> Int {
+  for seat in seats {
+    @mail[seat].push("{heading} {question} v{@threads[question - 1].version}")
+    if @threads[question - 1].version > 0 { @threads[question - 1].recipients.add(seat) }
+  }
+
+  seats.size
+}
+
+fn Model.answer(edit self, question: Int) -> Int? {
+  if not @is_open(question) { return none }
+  @threads[question - 1].version = 1
+  @send_answer(@seats_at(question), question, "answer")
+}
+
+fn Model.correct(edit self, question: Int) -> Int? {
+  if not @is_answered(question) { return none }
+  @threads[question - 1].version += 1
+  @send_answer(@threads[question - 1].recipients, question, "correction")
+}
+
+fn Model.merge(edit self, from: Int, into: Int) -> Int? {
+  if from == into or not @is_open(from) or not (@is_open(into) or @is_answered(into)) {
+    return none
+  }
+
+  seats = @seats_at(from)
+  for edit entry in @entries {
+    if entry.question == from { entry = Entry { ..entry, question: into, is_opener: false } }
+  }
+
+  @send_answer(seats, into, "merged {from}")
+}
+
+// Each open question's count, oldest ticket and id.
+fn Model.board(self) -> List<(Int, Int, Int)> {
+  rows = @open_questions().map(question => {
+    tickets = @entries.filter(entry => entry.question == question).map(entry => entry.ticket)
+    (Int(@seats_at(question).size), tickets.sorted()[0], question)
+  })
+
+  rows.sorted_by(((count, oldest, _)) => (-count, oldest))
+}
+
+// ## The comparison
+
+fn describe(notice: Notice) -> Text {
+  match notice {
+    :answer(id, answer) => "answer {Int(id)} v{answer.version}"
+    :correction(id, answer) => "correction {Int(id)} v{answer.version}"
+    :merged(merge) => "merged {Int(merge.from)} {Int(merge.into)} v{merge.answer?.version else 0}"
+  }
+}
+
+fn numbers(place: Place) -> (Int, Int) { (Int(place.ticket), Int(place.question)) }
+
+fn told(change: fn() -> Size fails Refusal) -> Int? {
+  change() catch _ { none }
+}
+
+fn compare(steps: [Step]) {
+  var broker = Broker(), model = Model {}
+  var cooks = List.filled_by(4, _ => broker.connect())
+  text = Frozen.of(Text("An answer."))
+  for step in steps {
+    newest = model.threads.size
+    match step {
+      :ask(seat, dish) => {
+        wording = meaning.read(dish.text) else panic("each dish is a question")
+        place = broker.ask(cooks[seat], wording) else panic("each seat has a cook")
+        expect model.ask(seat, dish).has(numbers(place))
+      }
+      :reject(seat, recent) => {
+        ticket = model.tickets - recent
+        place = broker.reject(cooks[seat], Ticket(ticket)) catch _ { none }
+        expect place.map(numbers) == model.reject(seat, ticket)
+      }
+      :reconnect(seat) => {
+        broker.disconnect(cooks[seat])
+        cooks[seat] = broker.connect()
+        model.leave(seat)
+      }
+      :answer(recent) => {
+        expect told(() => broker.answer(QuestionId(newest - recent), text))
+          == model.answer(newest - recent)
+      }
+      :correct(recent) => {
+        expect told(() => broker.correct(QuestionId(newest - recent), text))
+          == model.correct(newest - recent)
+      }
+      :merge(from, into) => {
+        count = told(() => broker.merge(QuestionId(newest - from), QuestionId(newest - into)))
+        expect count == model.merge(newest - from, newest - into)
+      }
+    }
+
+    expect broker.top(1000).map(row => (Int(row.waiting), Int(row.oldest), Int(row.id)))
+      == model.board()
+    for seat, cook in cooks {
+      expect broker.collect_mail(cook).notices.map(describe) == replace(edit model.mail[seat], [])
+    }
+  }
+
+  // Nothing outlives the cooks.
+  for cook in cooks { broker.disconnect(cook) }
+
+  expect broker.desk.questions.is_empty() and broker.desk.cooks.is_empty()
+}
+
+test "the broker agrees with the model" (steps: List<Step>) { compare(steps) }
+
+fn random_step(edit rng: random.Rng) -> Step {
+  seat = Seat(rng.below(4))
+  recent = Recent(rng.below(6))
+  match rng.below(12) {
+    0..=3 => :ask(seat, Dish.all[rng.below(3)])
+    4..=6 => :reject(seat, recent)
+    7..=8 => :merge(recent, Recent(rng.below(6)))
+    9 => :answer(recent)
+    10 => :correct(recent)
+    else => :reconnect(seat)
+  }
+}
+
+// Generated lists are mostly too short to reject a merge of a question that was itself rejected.
+test "the broker agrees with the model through a long day" {
+  var rng = random.new(each(0..100))
+  compare(List.filled_by(200, _ => random_step(edit rng)))
+}
