@@ -8,7 +8,13 @@ import ./terms { Kind, Term }
 import ./tokens
 import ./vocabulary { Phrase }
 
-pub data Meaning { terms: List<Term> }
+// A line for each term. One is kept for every ask, and a list of Terms is many times larger.
+pub type Meaning { lines: Text }
+
+// No name has a line break in it, so different terms give different lines.
+fn Meaning.of(arranged: [Term]) -> Meaning {
+  Meaning { lines: arranged.map(term => "{Int(term.kind)} {term.name}").join("\n") }
+}
 
 // A question as a cook typed it.
 pub type Wording { pub readonly text: Text, pub readonly meaning: Meaning }
@@ -17,7 +23,7 @@ pub type Wording { pub readonly text: Text, pub readonly meaning: Meaning }
 pub fn read(text: Str) -> Frozen<Wording>? {
   arranged = terms.arrange(find_terms(tokens.split(text)))
   if arranged.is_empty() { return none }
-  Frozen.of(Wording { text, meaning: Meaning { terms: arranged } })
+  Frozen.of(Wording { text, meaning: Meaning.of(arranged) })
 }
 
 // A bare number may share the unit of a later one, and "1 to 2 lb" isn't "1 to 32 oz". So units are

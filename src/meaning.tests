@@ -190,3 +190,13 @@ test "text with no question in it is refused" {
 test "any text can be read, and spaces around it don't matter" (text: Text) {
   expect read(text)?.meaning == read(" {text} ")?.meaning
 }
+
+test "a meaning keeps all of its terms" (text: Text) {
+  found = find_terms(tokens.split(text))
+  read_back = Meaning.of(found).lines.lines().map(line => {
+    (kind, name) = line.cut(' ')
+    Term { kind: Kind.all[kind.to_int() else panic("no kind")], name: name else panic("no name") }
+  })
+
+  expect read_back == found
+}
