@@ -58,6 +58,11 @@ test "different ingredients don't match, whether or not they're in the lists" {
   ])
 }
 
+test "near neighbors aren't synonyms" {
+  expect_all_different(["boil ham", "boil gammon", "boil stock", "boil broth"])
+  expect_all_different(["What is lard?", "Can I use lard?"])
+}
+
 test "a negation, and what it applies to, keeps questions apart" {
   expect_all_different([
     "is it safe to freeze gravy",

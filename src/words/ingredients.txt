@@ -8,7 +8,8 @@ chicken, chickens
 chicken breast, chicken breasts
 duck, ducks
 goose, geese
-ham, hams, gammon
+ham, hams
+gammon
 pork
 beef
 ground beef, minced beef, beef mince
@@ -71,7 +72,8 @@ maple syrup
 corn syrup
 molasses
 chocolate
-cocoa, cocoa powder
+cocoa
+cocoa powder
 vanilla
 almond, almonds
 chestnut, chestnuts
@@ -91,7 +93,8 @@ cilantro, fresh coriander, coriander leaves
 garlic
 vinegar
 wine
-stock, broth
+stock
+broth
 water
 
 potato, potatoes, spud, spuds

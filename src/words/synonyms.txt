@@ -63,7 +63,7 @@ free
 # "Substitute butter for oil" is the opposite of "substitute butter with oil", so a bare
 # "substitute" isn't here.
 [word]
-instead of, in place of, substitute for, sub for, replacement for, alternative to, replace
+instead of, in place of, substitute for, sub for, replacement for, alternative to, replace, what can i use instead of
 must, do i need to, do i have to
 fridge, refrigerator
 stovetop, stove top, hob
@@ -85,5 +85,5 @@ to
 [filler]
 a, an, the, of, i, i'm, me, my, we, our, you, your, it, is, are, be, do, does, should
 can i, can we, can you, could i, is it ok, is it okay, is it possible
-what is, what's, whats, what can i use, can i use
+what is, what's, whats
 hi, hello, hey, please, pls, thanks, thank you, quick question
