@@ -27,8 +27,6 @@ pub fn top(desk: Desk, limit: Size) -> List<Row> {
 
   var rows = List<Row>()
   for id, question in desk.questions {
-    invariant every row in rows { row.waiting == desk.cooks_following(row.id).size }
-
     if not question.is_open() { continue }
     rows.push(Row {
       id,

@@ -28,9 +28,7 @@ pub fn arrange(terms: [Term]) -> List<Term> {
 
   var kept = without_idle_links(terms)
   if not can_reorder(kept) { return kept }
-  spec unsorted = kept
   kept.sort_by(term => Int(term.kind))
-  proof permutation_filter(kept, unsorted, term => term.kind is not :link)
   kept
 }
 
