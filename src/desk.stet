@@ -90,9 +90,16 @@ pub spec fn Desk.cooks_following(self, id: QuestionId) -> [CookId] {
   @cooks.keys().filter(cook => @follows(cook, id))
 }
 
+// Whatever one cook does, every other cook follows just the questions that they did before.
+pub spec fn affects_only(cook: CookId, before: Desk, after: Desk) -> Bool {
+  every other: CookId, id: QuestionId {
+    other == cook or after.follows(other, id) == before.follows(other, id)
+  }
+}
+
 pub fn Desk.new() -> Desk { Desk {} }
 
-// Every count that a client sees comes from here.
+// Every waiting count that a client sees comes from here.
 pub fn Desk.waiting(self, id: QuestionId) -> Size {
   proved require @questions.has(id)
   claim result == @cooks_following(id).size
@@ -117,10 +124,11 @@ pub fn Desk.connect(edit self) -> CookId {
 // Does nothing if the cook has already gone.
 pub fn Desk.disconnect(edit self, cook: CookId) {
   claim not @cooks.has(cook)
+  claim affects_only(cook, old self, self)
 
   if not @cooks.has(cook) { return }
   while not @cooks[cook].is_empty() {
-    invariant @cooks.has(cook)
+    invariant @cooks.has(cook) and affects_only(cook, old self, self)
     invariant every other: CookId, id: QuestionId {
       other == cook or @has_received(other, id) == (old self).has_received(other, id)
     }
@@ -135,6 +143,7 @@ pub fn Desk.disconnect(edit self, cook: CookId) {
 pub fn Desk.ask(edit self, cook: CookId, wording: Frozen<Wording>) -> Place fails Refusal {
   proved require @cooks.has(cook)
   claim if succeeds { @holds(cook, result) }
+  claim affects_only(cook, old self, self)
 
   var waiting_asks = 0
   for id in @cooks[cook] {
@@ -154,6 +163,7 @@ pub fn Desk.ask(edit self, cook: CookId, wording: Frozen<Wording>) -> Place fail
 pub fn Desk.reject(edit self, cook: CookId, ticket: Ticket) -> Place fails Refusal {
   proved require @cooks.has(cook)
   claim if succeeds { result.ticket == ticket and @holds(cook, result) }
+  claim affects_only(cook, old self, self)
 
   (id, index) = @find_ticket(cook, ticket) else fail Refusal.no_such_ticket
   if @questions[id].followers[cook][index].origin is :opened { fail Refusal.not_a_match }
@@ -184,7 +194,7 @@ fn Desk.split_off(edit self, cook: CookId, id: QuestionId, index: Size) -> Place
   spec rejected = (old @questions)[id].asks_of(cook)[index]
 
   claim result.ticket == rejected.ticket and @holds(cook, result)
-  claim result.question != id
+  claim result.question != id and affects_only(cook, old self, self)
   claim @questions[result.question].wording.meaning == rejected.wording.meaning
 
   ask = copy @questions[id].followers[cook][index]
@@ -323,7 +333,7 @@ fn Desk.match_or_open(
   is_apart: Bool,
 ) -> Place {
   proved require @cooks.has(cook)
-  claim result.ticket == ticket and @holds(cook, result)
+  claim result.ticket == ticket and @holds(cook, result) and affects_only(cook, old self, self)
   claim @questions[result.question].wording.meaning == wording.meaning
   claim Int(result.question) > old @last_question
     or (not is_apart and (old self).is_match(result.question, wording.meaning))
