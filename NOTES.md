@@ -21,3 +21,26 @@
    that match since.
 5. If I reject a match, I keep my place in line, and I'm not put back there automatically.
 6. Only experts can answer, correct or merge.
+
+## Other rules
+- A cook who asks something that they're already waiting for gets their existing ticket back.
+- The cook who opened a question can't reject it, unless an expert has merged it into another.
+- Rejecting a question with a different meaning, which only an expert's merge leads to, matches the
+  ask afresh, so cooks who asked the same get back together.
+- Rejecting a question with the same meaning gives the cook one of their own, which nobody joins
+  automatically. Their words must say something that the broker missed.
+- A match can be rejected after its answer, and even by a cook who is waiting for 20 things.
+- An expert's merge isn't remembered: the next cook to use the merged wording opens a new question.
+- A question keeps its first wording after that cook leaves. It's forgotten, with any answer, when
+  its last cook leaves, and then `CORRECT` gets `no-such-question`.
+- "A cup" is one cup, but "an egg" is the same as "eggs", and not the same as "1 egg".
+- Units are converted only where that's exact, and only in a question with no bare number, since
+  "1 to 2 lb" isn't "1 to 32 oz". Cups and spoons are American. Metric never matches imperial.
+- A numeral that could be read two ways, such as 1,000, 1.500 or 80/20, matches only its own spelling.
+- A question of nothing but filler words is refused, and so is any line with a control character
+  other than a tab.
+- Commands can be in either case. A client can be silent for as long as it likes after its first
+  line, but for only a minute before that or in the middle of a line.
+- A cook who closes their sending side has left. A cook who is 1000 notices behind, or who reads
+  nothing for a minute while there's something to send, is disconnected.
+- When memory is nearly used up, new cooks and new asks get `full`, and experts can carry on.

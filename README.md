@@ -1,4 +1,108 @@
 # Asked Once, Answered to All
 
-A broker for a cooking help desk. It merges questions that mean the same, and copies each answer to
-everyone who asked.
+A broker for a cooking help desk. Cooks ask over TCP. Questions that mean the same are merged,
+experts see which have the most cooks waiting, and each answer is copied to everyone who asked.
+
+    stet build
+    EXPERTS=eve:change-this-to-a-random-token tmp/main --listen 127.0.0.1:7000
+
+`EXPERTS` is a comma-separated list of `name:token`. Everything is kept in memory, and there's no
+TLS, so put a TLS proxy in front of it if experts connect over a network that you don't trust.
+
+Connect with any line client, such as `nc 127.0.0.1 7000`. Here are two cooks and an expert:
+
+    ann> COOK
+    ann< OK cook
+    ann> ASK How long do I roast a 12 lb turkey?
+    ann< OK opened t1 q1 1 How long do I roast a 12 lb turkey?
+    bob> COOK
+    bob< OK cook
+    bob> ASK Roasting time for a twelve-pound turkey
+    bob< OK matched t2 q1 2 How long do I roast a 12 lb turkey?
+    bob> ASK Roasting time for a 14 lb turkey
+    bob< OK opened t3 q2 1 Roasting time for a 14 lb turkey
+    eve> EXPERT change-this-to-a-random-token
+    eve< OK expert eve
+    eve> TOP
+    eve< OK 2
+    eve< q1 2 t1 open How long do I roast a 12 lb turkey?
+    eve< q2 1 t3 open Roasting time for a 14 lb turkey
+    eve> ANSWER q1 About 2 hours at 325F.
+    eve< OK 2
+    ann< ANSWER q1 v1 About 2 hours at 325F.
+    bob< ANSWER q1 v1 About 2 hours at 325F.
+    bob> REJECT t2
+    bob< OK opened t2 q3 1 Roasting time for a twelve-pound turkey
+    eve> CORRECT q1 About 3 hours at 325F.
+    eve< OK 2
+    ann< CORRECTION q1 v2 About 3 hours at 325F.
+    bob< CORRECTION q1 v2 About 3 hours at 325F.
+
+## The protocol
+Lines are UTF-8. The first is `COOK` or `EXPERT token`, and `QUIT` is the last. Each command gets
+`OK …` or `ERR reason`, and `OK n` from a listing is followed by n lines. A ticket (`t2`) is one
+cook's place in line, and a question (`q1`) is what they share with others.
+
+| A cook sends | The reply |
+|-|-|
+| `ASK text` | `OK how ticket question waiting wording`, where how is `opened`, `matched` or `merged` |
+| `REJECT ticket` | The same, for the question that the ticket has moved to |
+
+Between replies, a cook may be sent `ANSWER question version text`,
+`CORRECTION question version text` or `MERGED from into wording`.
+
+| An expert sends | The reply |
+|-|-|
+| `TOP [n]` | A listing of `question waiting oldest-ticket status wording`. The status is `open`, or `apart` if its cook rejected a question that looked the same |
+| `WATCH [n]` | `OK watching`, and then `BOARD n` with those rows whenever they change, at most once a second |
+| `UNWATCH` | `OK unwatched` |
+| `SHOW question` | A listing of `question wording`, any `answer version text`, and `asked count wording` for its 100 commonest wordings |
+| `ANSWERED [n]` | A listing of `question recipients version wording`, newest question first |
+| `ANSWER question text` | `OK` and the number of cooks who were told |
+| `CORRECT question text` | The same |
+| `MERGE from into` | The same. `from` has to be open. If `into` has an answer, the moved cooks get it |
+
+A listing has up to 10 rows, or n, which is at most 1000. A question can have 500 bytes and an answer
+2000, and a cook can't ask more while they're waiting for 20 things.
+
+The reasons are `bad-command`, `bad-text`, `too-long`, `no-question`, `too-many`, `full`,
+`no-such-ticket`, `not-a-match`, `no-such-question`, `already-answered`, `not-answered`,
+`same-question`, `bad-token` and `try-later`. An error closes the connection only on its first line.
+The server may also close it after `BYE full`, `BYE shutting-down` or `BYE too-slow`.
+
+## What matches
+Two questions match only if they're equal once filler words are dropped, synonyms are given one name
+and quantities are converted exactly. A word that isn't in the lists has to be in both. Word order
+counts, except in a question with just one ingredient that can only be read one way. So the broker
+errs toward keeping questions apart, and an expert merges the rest. The lists are in src/words/, and
+are built into the program.
+
+## What's proved, and what's only tested
+These are proved:
+- A cook is put with a question automatically only if both were read as the same meaning. Putting
+  the terms that were read in a standard order never drops or adds an ingredient, a quantity or a
+  negation, and reorders nothing in a question with a negation.
+- Each waiting count is the number of different connected cooks who follow that question. After a
+  merge, those are the cooks who followed either one.
+- An open question can always be answered, and an answer can be corrected while any cook who had it
+  is connected. Each is queued once for every cook who follows the question, and for nobody else.
+  The exception is a cook with 1000 notices waiting, who is marked to be disconnected instead.
+- A cook who has had an answer goes on following that question until they disconnect.
+- A match that's rejected keeps its ticket, and moves to a different open question with its own
+  meaning.
+- No cook's asking, rejecting or leaving changes which questions another cook follows.
+
+These are only tested:
+- Reading words, numbers and units into terms, storing those as a meaning, and the lists themselves.
+  So that different ingredients, quantities and negations are *read* as different rests on tests.
+- Which rejections and asks are accepted, and which rows the board has and how it breaks ties. These
+  are compared with a plain model in src/broker.tests.
+- Everything on a connection: sign-in, parsing, sending what was queued, noticing that a cook has
+  gone, and clients that act at once (src/main.tests). test/holiday_rush.py runs the built program
+  with a crowd, at the largest sizes.
+
+## The code
+- **tokens**, **vocabulary**, **numbers**, **amounts**, **terms** and **meaning** read a question.
+- **question** and **desk** have the rules, **mail** has each cook's outbox, and **board** has what
+  experts see. **broker** joins them as the state that connections share.
+- **protocol** reads and writes lines, **talk** runs a connection, and **watch** pushes the board.
