@@ -1,0 +1,237 @@
+// A second opinion on the lists in words/. An entry that makes two things the same, or makes a word
+// vanish, has to be written down here too, so one slip in a list can't merge different questions.
+// A new ingredient and its plural need nothing here.
+import ./meaning { Meaning }
+
+fn meaning_of(text: Str) -> Meaning { (meaning.read(text) else panic("no question")).meaning }
+
+fn phrases_in(text: Str) -> List<List<Text>> {
+  text.replace("\n", ",").split(',').map(phrase => tokens.split(phrase))
+}
+
+fn listed(is_wanted: fn(Sense) -> Bool) -> List<List<Text>> {
+  senses.keys().filter(phrase => is_wanted(senses[phrase]))
+}
+
+fn is_kind(sense: Sense, kind: Kind) -> Bool { sense is :term(term) and term.kind == kind }
+
+// ## Synonyms
+
+// Any of a line's phrases can stand for any other. Plurals, -ing forms and spacing are left out.
+const interchangeable = """
+  ground beef, minced beef, beef mince
+  prime rib, standing rib roast
+  shrimp, prawn
+  goose, geese
+  egg yolk, yolk
+  margarine, marge
+  canola oil, rapeseed oil
+  whole milk, full fat milk
+  skim milk, skimmed milk
+  condensed milk, sweetened condensed milk
+  heavy cream, heavy whipping cream
+  half and half, half & half
+  sour cream, soured cream
+  yogurt, yoghurt
+  all purpose flour, plain flour, ap flour
+  self rising flour, self raising flour
+  bread flour, strong flour
+  whole wheat flour, wholemeal flour
+  baking soda, bicarbonate of soda, bicarb, sodium bicarbonate
+  powdered sugar, icing sugar, confectioners sugar
+  superfine sugar, caster sugar, castor sugar
+  cilantro, fresh coriander, coriander leaves
+  potato, spud
+  scallion, green onion, spring onion
+  brussels sprouts, brussel sprouts
+  green beans, string beans
+  eggplant, aubergine
+  zucchini, courgette
+  rutabaga, swede
+  jalapeno, jalapeño
+  chickpeas, garbanzo beans
+  pie crust, pie shell
+  how long, for how long, how much time, time, how long do i need to, how long does it take
+  temperature, temp, what temperature, what temp, how hot
+  how, best way, what is the best way, what's the best way
+  how much, how many
+  safe, safely
+  wash, rinse
+  thaw, defrost, unfreeze
+  refrigerate, chill
+  reheat, warm up
+  store, keep
+  make, prepare
+  fix, rescue
+  raw, uncooked
+  undercooked, underdone
+  overcooked, overdone
+  burnt, burned
+  thawed, defrosted
+  boneless, deboned
+  canned, tinned
+  runny, watery
+  not, don't, doesn't, isn't, aren't, shouldn't
+  cannot, can't
+  won't, will not
+  didn't, did not
+  without, w/o, with no
+  instead of, in place of, substitute for, sub for, replacement for, alternative to, replace, what can i use instead of
+  must, do i need to, do i have to
+  fridge, refrigerator
+  stovetop, hob
+  slow cooker, crockpot
+  ahead, ahead of time, in advance, beforehand
+  people, guests, persons
+  with, w/
+  per, each
+  and, &
+  at, @
+  """
+
+// What's left of a phrase without its spacing and its ending.
+fn root(phrase: [Text]) -> Text {
+  joined = phrase.join("").replace("'", "")
+  stem = joined.trim_suffix("s").trim_suffix("ing").trim_suffix("e")
+  if stem.strip_suffix("y") is some(start) { "{start}i" } else { Text(stem) }
+}
+
+test "two phrases are one term only if they're forms of one word, or known synonyms" {
+  groups = interchangeable.lines().map(line => phrases_in(line).map(phrase => root(phrase)))
+  var roots = Map<Term, Set<Text>>()
+  for phrase, sense in senses {
+    if sense is :term(term) { roots.get_or_insert(term, Set()).add(root(phrase)) }
+  }
+
+  unknown = roots.values().filter(found => {
+    found.size > 1 and not groups.any(group => found.all(each => group.has(each)))
+  })
+
+  expect unknown == []
+}
+
+test "known synonyms are read alike" {
+  for line in interchangeable.lines() {
+    for phrase in line.split(',') {
+      expect meaning_of("x {phrase} y") == meaning_of("x {line.cut(',').0} y")
+    }
+  }
+}
+
+test "words that only look like forms of one word stay apart" {
+  (one, other) = each(
+    ("pepper", "peppers"),
+    ("green", "greens"),
+    ("bitter", "bitters"),
+    ("grit", "grits"),
+    ("ice", "icing"),
+    ("dress", "dressing"),
+    ("stuff", "stuffing"),
+    ("chili", "chill"),
+    ("pat", "pate"),
+  )
+  expect meaning_of(one) != meaning_of(other)
+}
+
+// ## Words that can be dropped
+
+test "only words that name no ingredient, quantity or negation are fillers" {
+  harmless = phrases_in("""
+    a, an, the, of, i, i'm, me, my, we, our, you, your, it, is, are, be, do, does, should
+    can i, can we, can you, could i, is it ok, is it okay, is it possible, what is, what's, whats
+    hi, hello, hey, please, pls, thanks, thank you, quick question
+    """)
+  expect listed(sense => sense is :filler).sorted() == harmless.sorted()
+}
+
+test "only a few small words are links" {
+  expect listed(sense => is_kind(sense, :link)).sorted()
+    == phrases_in("and, &, at, @, for, in, on, to").sorted()
+}
+
+// ## Negations
+
+const negations = """
+  no, non, not, never, without, w/o, free, cannot
+  aren't, can't, didn't, doesn't, don't, isn't, shouldn't, won't
+  """
+
+test "each negation is read as one, with or without its apostrophe" {
+  for phrase in phrases_in(negations) + phrases_in(negations.replace("'", "")) {
+    expect senses.get(phrase) is some(sense) and is_kind(sense, :negation)
+  }
+}
+
+test "a listed phrase is a negation exactly when it has one in it" {
+  known = phrases_in(negations.replace("'", "")).map(phrase => " {phrase.join(" ")} ")
+  for phrase, sense in senses {
+    spaced = " {phrase.join(" ").replace("'", "")} "
+    expect is_kind(sense, :negation) == known.any(negation => spaced.contains(negation))
+  }
+}
+
+// ## Units
+
+// The sizes are from a table of weights and measures, in other units than units.txt uses. Two
+// measures can be converted only if they're on the same scale.
+table Measure | scale: Str    | size: Int | spellings: Str {
+  ounce       | "drams"       | 16        | "oz, ounce, ounces"
+  pound       | "drams"       | 256       | "lb, lbs, pound, pounds"
+  gram        | "milligrams"  | 1000      | "g, gram, grams, gramme, grammes"
+  kilogram    | "milligrams"  | 1_000_000 | "kg, kgs, kilo, kilos, kilogram, kilograms"
+  teaspoon    | "minims"      | 80        | "tsp, tsps, teaspoon, teaspoons"
+  tablespoon  | "minims"      | 240       | "tbsp, tbsps, tbs, tablespoon, tablespoons"
+  fluid_ounce | "minims"      | 480       | "fl oz, fl. oz, fluid ounce, fluid ounces"
+  cup         | "minims"      | 3840      | "cup, cups"
+  milliliter  | "microliters" | 1000      | "ml, milliliter, milliliters, millilitre, millilitres"
+  liter       | "microliters" | 1_000_000 | "l, liter, liters, litre, litres"
+  pint        | "pints"       | 1         | "pint, pints"
+  quart       | "quarts"      | 1         | "qt, quart, quarts"
+  gallon      | "gallons"     | 1         | "gallon, gallons"
+  minute      | "seconds"     | 60        | "min, mins, minute, minutes"
+  hour        | "seconds"     | 3600      | "hr, hrs, hour, hours"
+  day         | "seconds"     | 86_400    | "day, days"
+  week        | "seconds"     | 604_800   | "week, weeks"
+  month       | "months"      | 1         | "month, months"
+  fahrenheit  | "fahrenheit"  | 1         | "°f, f, fahrenheit, deg f, degrees f, degrees fahrenheit"
+  celsius     | "celsius"     | 1         | "°c, c, celsius, centigrade, deg c, degrees c, degrees celsius"
+  degree      | "degrees"     | 1         | "°, deg, degree, degrees"
+  inch        | "inches"      | 1         | "inch, inches"
+  centimeter  | "centimeters" | 1         | "cm, centimeter, centimeters, centimetre, centimetres"
+  percent     | "percent"     | 1         | "%, percent, per cent"
+  dozen       | "things"      | 12        | "dozen"
+}
+
+fn Measure.symbol(self) -> Str { @spellings.cut(',').0 }
+
+fn Measure.base(self) -> Text? {
+  :unit(unit) = senses[tokens.split(@symbol())] else panic("{@name} isn't a unit")
+  unit.base
+}
+
+test "the units that are listed are just these measures" {
+  known = Measure.all.flat_map(measure => phrases_in(measure.spellings))
+  expect listed(sense => sense is :unit(_)).sorted() == known.sorted()
+}
+
+test "each spelling of a measure is that measure" {
+  for measure in Measure.all {
+    for spelling in measure.spellings.split(',') {
+      expect meaning_of("7 {spelling}") == meaning_of("7 {measure.symbol()}")
+    }
+  }
+}
+
+test "two measures are converted exactly, or not at all" {
+  for one in Measure.all {
+    for other in Measure.all {
+      is_convertible = one.scale == other.scale
+      expect (one.base() == other.base()) == is_convertible
+      expect (meaning_of("{other.size} {one.symbol()}")
+          == meaning_of("{one.size} {other.symbol()}"))
+        == is_convertible
+    }
+  }
+
+  expect meaning_of("7 dozen") == meaning_of("84")
+}
