@@ -58,14 +58,15 @@ fn read_terms(words: [Text], amount_term: fn(Amount) -> Term) -> List<Term> {
   found
 }
 
+// A numeral that wasn't read is marked, or the unclear "11/2" would have the same name as 5.5.
 fn unlisted(word: Str) -> Phrase {
-  kind: Kind = if word == tokens.pause {
-    :link
+  term = if word == tokens.pause {
+    Term { kind: :link, name: word }
   } else if numbers.is_in_digits(word) {
-    :number
+    Term { kind: :number, name: "spelled {word}" }
   } else {
-    :word
+    Term { kind: :word, name: word }
   }
 
-  Phrase { sense: :term(Term { kind, name: word }), size: 1 }
+  Phrase { sense: :term(term), size: 1 }
 }

@@ -182,6 +182,51 @@ test "two volumes match exactly when they're equal" (a: Quarters, b: Quarters, i
   }
 }
 
+test "each number in words is the number that it names" {
+  spelled = """
+    zero one two three four five six seven eight nine ten eleven twelve thirteen fourteen fifteen
+    sixteen seventeen eighteen nineteen twenty twenty-one thirty-two forty-three fifty-four
+    sixty-five seventy-six eighty-seven ninety-eight
+    """.words()
+  values = List.filled_by(21, n => n) + [21, 32, 43, 54, 65, 76, 87, 98]
+  expect spelled.map(word => meaning_of("{word} eggs")) == values.map(n => meaning_of("{n} eggs"))
+}
+
+test "each way to write a fraction is that fraction" {
+  expect_same(["1/2 cup", "½ cup", "0.5 cup", "one half cup", "one-half cup", "24 tsp"])
+  expect_same(["1/3 cup", "⅓ cup", "one third cup", "one-third cup", "a third of a cup", "16 tsp"])
+  expect_same(["2/3 cup", "⅔ cup", "two thirds cup", "two-thirds of a cup", "32 tsp"])
+  expect_same(["1/4 cup", "¼ cup", "quarter cup", "a quarter cup", "one-quarter cup", "12 tsp"])
+  expect_same(["3/4 cup", "¾ cup", "three quarters of a cup", "three-quarters cup", "36 tsp"])
+  expect_same(["2 1/3 cups", "two and a third cups", "112 tsp"])
+  expect_same(["1.5 lb", "one-and-a-half-pound", "1½-lb", "24 oz"])
+}
+
+// 11/2 may be a slip for 1 1/2, and 21/25 is a size of shrimp.
+test "a numeral that could be read two ways matches only its own spelling" {
+  expect_all_different(["11/2 eggs", "5 1/2 eggs", "1 1/2 eggs"])
+  expect_all_different(["21/25 shrimp", "0.84 shrimp"])
+  expect_all_different(["3/2 eggs", "1.5 eggs", "1,5 eggs", "1.500 eggs", "1500 eggs"])
+}
+
+test "numerals match only if they have the same value" {
+  unit = each("eggs", "lb")
+  var values = Map<Meaning, (Int, Int)>()
+  for top in 0..=24 {
+    var numerals: List<(Text, Int, Int)> = [("{top}", top, 1), ("{top}.05", top * 20 + 1, 20)]
+    for bottom in 1..=20 {
+      numerals.push(("{top}/{bottom}", top, bottom))
+      numerals.push(("{top} 1/{bottom}", top * bottom + 1, bottom))
+      numerals.push(("{top}.{bottom + 10}", top * 100 + bottom + 10, 100))
+    }
+
+    for (numeral, above, below) in numerals {
+      first = values.get_or_insert(meaning_of("{numeral} {unit}"), (above, below))
+      expect first.0 * below == above * first.1
+    }
+  }
+}
+
 test "the largest numbers don't overflow" {
   numeral =
     each("999999999 15/16", "9999.99999", ".999999999", "9".repeat(400), "0/1", "1/0", "0.0")
