@@ -21,7 +21,7 @@ pub fn amount_at(words: [Text]) -> Amount? {
     else => 0
   }
 
-  with_unit(numeral.number, words, numeral.size + gap)
+  with_unit(numeral.number, words, numbers.skip_hyphen(words, numeral.size + gap))
     else Amount { number: numeral.number, unit: none, size: numeral.size }
 }
 

@@ -62,7 +62,7 @@ fn read_terms(words: [Text], amount_term: fn(Amount) -> Term) -> List<Term> {
 fn unlisted(word: Str) -> Phrase {
   term = if word == tokens.pause {
     Term { kind: :link, name: word }
-  } else if numbers.is_in_digits(word) {
+  } else if numbers.is_numeral(word) {
     Term { kind: :number, name: "spelled {word}" }
   } else {
     Term { kind: :word, name: word }

@@ -209,6 +209,26 @@ test "a numeral that could be read two ways matches only its own spelling" {
   expect_all_different(["3/2 eggs", "1.5 eggs", "1,5 eggs", "1.500 eggs", "1500 eggs"])
 }
 
+test "a hyphen says which words a number belongs to" {
+  expect_all_different(["two-three pound hams", "two three-pound hams", "twenty-three pound hams"])
+  expect_all_different(["twenty one-pound hams", "twenty-one pound hams", "twenty 1 lb hams"])
+  expect_all_different([
+    "three-quarter pound burgers",
+    "three quarter-pound burgers",
+    "3-1/4 pound burgers",
+  ])
+  expect_all_different(["2-pound cakes", "2 pound cakes"])
+  expect_same(["a twenty-one-pound ham", "a twenty one pound ham", "a 21-lb ham"])
+  expect_same(["half-a-cup of half-and-half", "a half-cup of half & half"])
+}
+
+test "a dash isn't a hyphen, and marks for feet and inches aren't quotes" {
+  expect_all_different(["No—sugar pie", "no-sugar pie"])
+  expect_all_different(["freeze peanut—butter", "freeze peanut-butter"])
+  expect_all_different(["9'' pie", "9' pie", "9 \" pie", "9 pie"])
+  expect_all_different(["nine\" pie", "nine pie"])
+}
+
 test "numerals match only if they have the same value" {
   unit = each("eggs", "lb")
   var values = Map<Meaning, (Int, Int)>()

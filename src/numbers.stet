@@ -1,4 +1,5 @@
 // Reads numbers exactly, whether they're written as 1.5, 1 1/2 or one and a half.
+import ./tokens
 
 // It's in lowest terms, so equal numbers are equal values.
 pub type Number { top: Int, bottom: Int } where top >= 0 and bottom > 0
@@ -44,7 +45,19 @@ pub fn numeral_at(words: [Text]) -> Numeral? {
   Numeral { number: Number(whole), size: whole_size }
 }
 
-pub fn is_in_digits(word: Str) -> Bool { word.bytes.any(byte => byte.is_digit()) }
+pub fn is_numeral(word: Str) -> Bool {
+  is_in_digits(word)
+    or small_numbers.has(word)
+    or multiples_of_ten.has(word)
+    or word is "half" | "third" | "quarter"
+}
+
+fn is_in_digits(word: Str) -> Bool { word.bytes.any(byte => byte.is_digit()) }
+
+// Where the next word is, past any hyphen.
+pub fn skip_hyphen(words: [Text], at: Size) -> Size {
+  if words.get(at) == tokens.hyphen { at + 1 } else { at }
+}
 
 fn whole_at(words: [Text]) -> (Int, Size)? {
   first = try words.first()
@@ -52,24 +65,31 @@ fn whole_at(words: [Text]) -> (Int, Size)? {
   if small_numbers.find(first) is some(whole) { return (whole, 1) }
 
   tens = 20 + 10 * try multiples_of_ten.find(first)
-  if words.get(1) is some(next) and small_numbers.find(next) is some(ones) and 1 <= ones <= 9 {
-    return (tens + ones, 2)
+  at = skip_hyphen(words, 1)
+  if words.get(at) is some(next) and small_numbers.find(next) is some(ones) and 1 <= ones <= 9 {
+    // "Twenty one-pound hams" may be twenty of them.
+    if at == 1 and words.get(2) == tokens.hyphen { return none }
+    return (tens + ones, at + 1)
   }
 
   (tens, 1)
 }
 
 fn fraction_at(words: [Text]) -> Numeral? {
-  match words {
-    ["half", ..] => Numeral { number: Number(1, 2), size: 1 }
-    ["quarter", ..] => Numeral { number: Number(1, 4), size: 1 }
-    ["a" | "one", "half", ..] => Numeral { number: Number(1, 2), size: 2 }
-    ["a" | "one", "third", ..] => Numeral { number: Number(1, 3), size: 2 }
-    ["a" | "one", "quarter", ..] => Numeral { number: Number(1, 4), size: 2 }
-    ["two", "thirds", ..] => Numeral { number: Number(2, 3), size: 2 }
-    ["three", "quarters", ..] => Numeral { number: Number(3, 4), size: 2 }
-    else => Numeral { number: try slashed(try words.first()), size: 1 }
+  first = try words.first()
+  at = skip_hyphen(words, 1)
+  (number, size) = match (first[..], words.get(at) else "") {
+    ("half", _) => (Number(1, 2), 1)
+    ("quarter", _) => (Number(1, 4), 1)
+    ("a" | "one", "half") => (Number(1, 2), at + 1)
+    ("a" | "one", "third") => (Number(1, 3), at + 1)
+    ("a" | "one", "quarter") => (Number(1, 4), at + 1)
+    ("two", "thirds") => (Number(2, 3), at + 1)
+    ("three", "quarters") => (Number(3, 4), at + 1)
+    else => (try slashed(first), 1)
   }
+
+  Numeral { number, size }
 }
 
 // Only a fraction that a recipe would use counts, since 80/20 beef and 16/20 shrimp aren't sums.

@@ -1,16 +1,23 @@
 // Splits text into lower-case words, numbers and symbols. A character is dropped only where it
 // can't change the meaning, so "-18" isn't "18", and an emoji or a "%" is a token like any other.
 import unicode
+import ./numbers
 
 // Stands for any punctuation that only separates words.
 pub const pause = ","
+
+// A hyphen after a number, which tells "two three-pound hams" from "two-three pound hams".
+pub const hyphen = "-#"
 
 pub fn split(text: Str) -> List<Text> {
   chars = unicode.nfc(text).char_list().map(plain_form)
   var tokens = List<Text>(), start = 0
   while start < chars.size {
     end = token_end(chars, start)
-    if token_at(chars, start, end) is some(token) { tokens.push(token) }
+
+    // Two apostrophes stand for inches, so the second is after the number too.
+    is_after_number = tokens.last() is some(last) and (numbers.is_numeral(last) or last == "'")
+    if token_at(chars, start, end, is_after_number) is some(token) { tokens.push(token) }
     start = end
   }
 
@@ -19,11 +26,11 @@ pub fn split(text: Str) -> List<Text> {
 
 // Phones and word processors replace these as people type.
 table plain_form(char: Char) -> Char {
-  '‘' or '’'        => '\''
-  '“' or '”'        => '"'
-  '‑' or '–' or '—' => '-'
-  '\u{2044}'        => '/'
-  else              => char
+  '‘' or '’' => '\''
+  '“' or '”' => '"'
+  '‑' or '–' => '-'
+  '\u{2044}' => '/'
+  else       => char
 }
 
 fn token_end(chars: [Char], start: Int) -> Int {
@@ -42,8 +49,8 @@ fn token_end(chars: [Char], start: Int) -> Int {
   end
 }
 
-fn token_at(chars: [Char], start: Int, end: Int) -> Text? {
-  text = chars[start..end].map(char => "{char}").join("")
+fn token_at(chars: [Char], start: Int, end: Int, is_after_number: Bool) -> Text? {
+  text = text_of(chars[start..end])
   if starts_number(chars, start) { return text }
 
   // In a recipe, T is a tablespoon and t is a teaspoon.
@@ -58,22 +65,28 @@ fn token_at(chars: [Char], start: Int, end: Int) -> Text? {
     char if is_fraction(char) => unicode.nfkd(text).replace("\u{2044}", "/")
 
     // After a number, these are feet and inches.
-    '\'' | '"' => if is_numeral_at(chars, start - 1) { text } else { none }
+    '\'' | '"' => if is_after_number { text } else { none }
 
     // A minus sign or a range, a hyphen, or a dash.
-    '-' if is_before_number(chars, end) => text
-    '-' if start > 0 and not chars[start - 1].is_space() and is_letter_at(chars, end) => none
+    '-' | '—' if is_before_number(chars, end) => "-"
+    '-' if start > 0 and not chars[start - 1].is_space() and is_letter_at(chars, end) => {
+      // "One-and-a-half" and "half-a-cup" can only be read one way.
+      next = text_of(chars[end..token_end(chars, end)]).lower_ascii()
+      if is_after_number and next[..] is not "and" | "a" | "an" { hyphen } else { none }
+    }
 
     // This may be part of the number, as in a ratio of 2:1, so it's marked to tell it from a pause.
     '.' | ',' | ':' if is_digit_at(chars, end) => "{text}#"
-    '-' | '.' | ',' | ':' | ';' | '?' | '!' | '(' | ')' | '…' => pause
+    '-' | '—' | '.' | ',' | ':' | ';' | '?' | '!' | '(' | ')' | '…' => pause
     else => text
   }
 }
 
+fn text_of(chars: [Char]) -> Text { chars.map(char => "{char}").join("") }
+
 // In "use.5 cups", there's no telling whether the point belongs to the number.
 fn starts_number(chars: [Char], at: Int) -> Bool {
-  is_after_gap = at == 0 or chars[at - 1].is_space() or chars[at - 1] is '(' | '-'
+  is_after_gap = at == 0 or chars[at - 1].is_space() or chars[at - 1] is '(' | '-' | '—'
   is_digit_at(chars, at) or (is_after_gap and chars[at] == '.' and is_digit_at(chars, at + 1))
 }
 

@@ -7,7 +7,7 @@ test "case, spacing and kinds of punctuation don't matter" {
 }
 
 test "a number is one token, apart from its unit" {
-  expect spaced("12-lb, 350°F, 1.5kg, 1,000 g.") == "12 lb , 350 ° f , 1.5 kg , 1,000 g ,"
+  expect spaced("12-lb, 350°F, 1.5kg, 1,000 g.") == "12 -# lb , 350 ° f , 1.5 kg , 1,000 g ,"
   expect spaced("1 1/2, 1½, 1 1\u{2044}2, .5") == "1 1/2 , 1 1/2 , 1 1/2 , .5"
 }
 
@@ -15,6 +15,8 @@ test "marks that could change a quantity or an ingredient are kept" {
   expect spaced("-18C, – 18C, -.5") == "- 18 c , - 18 c , - .5"
   expect spaced("1-2 cups") == "1 - 2 cups"
   expect spaced("9\" or 9'") == "9 \" or 9 '"
+  expect spaced("two-three, two three-pound") == "two -# three , two three -# pound"
+  expect spaced("no—sugar, 1—2") == "no , sugar , 1 - 2"
   expect spaced("2% milk, 2:1") == "2 % milk , 2 :# 1"
   expect spaced("use.5 cups") == "use .# 5 cups"
   expect spaced("1 T or 1 t") == "1 T or 1 t"
