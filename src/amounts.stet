@@ -3,6 +3,9 @@ import ./numbers { Number, Numeral }
 import ./terms { Term }
 import ./vocabulary { Unit }
 
+// A bare C is short for both cups and Celsius. Above this, it's an oven and not a measuring cup.
+const most_cups = 100
+
 // An amount that was found, and how many tokens it has.
 pub data Amount { number: Number, unit: Unit?, size: Size }
 
@@ -21,8 +24,15 @@ pub fn amount_at(words: [Text]) -> Amount? {
     else => 0
   }
 
-  with_unit(numeral.number, words, numbers.skip_hyphen(words, numeral.size + gap))
-    else Amount { number: numeral.number, unit: none, size: numeral.size }
+  unit_start = numbers.skip_hyphen(words, numeral.size + gap)
+  if with_unit(numeral.number, words, unit_start) is some(amount) { return amount }
+
+  // There's no telling whether "a half pound cake" is weighed or counted.
+  if vocabulary.phrase_at(words[numeral.size..].first_items(1))?.sense is some(:unit(_)) {
+    return none
+  }
+
+  Amount { number: numeral.number, unit: none, size: numeral.size }
 }
 
 fn with_unit(number: Number, words: [Text], unit_start: Size) -> Amount? {
@@ -41,6 +51,7 @@ pub fn Amount.converted(self) -> Term {
 
 fn term_for(number: Number, unit: Text?) -> Term {
   match unit {
+    some("c") if number.is_over(most_cups) => Term { kind: :amount, name: "{number} celsius" }
     some(name) => Term { kind: :amount, name: "{number} {name}" }
     none => Term { kind: :number, name: "{number}" }
   }

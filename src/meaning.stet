@@ -27,11 +27,14 @@ pub fn read(text: Str) -> Frozen<Wording>? {
 }
 
 // A bare number may share the unit of a later one, and "1 to 2 lb" isn't "1 to 32 oz". So units are
-// converted only in a question that has no such number.
+// converted only in a question that has no such number. "A dozen" becomes one when it's converted.
 fn find_terms(words: [Text]) -> List<Term> {
   written = read_terms(words, Amount.as_written)
   if written.any(term => term.kind is :number) { return written }
-  read_terms(words, Amount.converted)
+  converted = read_terms(words, Amount.converted)
+  is_mixed =
+    converted.any(term => term.kind is :number) and converted.any(term => term.kind is :amount)
+  if is_mixed { written } else { converted }
 }
 
 fn read_terms(words: [Text], amount_term: fn(Amount) -> Term) -> List<Term> {
@@ -47,7 +50,7 @@ fn read_terms(words: [Text], amount_term: fn(Amount) -> Term) -> List<Term> {
     }
 
     match phrase.sense {
-      :term(term) => found.push(term)
+      :term(term) => found.push(with_plural(term, rest[phrase.size - 1], found))
       :unit(unit) => found.push(Term { kind: :word, name: unit.name })
       :filler => {}
     }
@@ -56,6 +59,16 @@ fn read_terms(words: [Text], amount_term: fn(Amount) -> Term) -> List<Term> {
   }
 
   found
+}
+
+// After a bare number, only the plural tells "4 cheese pies" from "a 4 cheese pie".
+fn with_plural(term: Term, last_word: Str, earlier: [Term]) -> Term {
+  is_counted = term.kind is :ingredient and earlier.any(each => each.kind is :number)
+  if is_counted and last_word.ends_with("s") {
+    Term { ..term, name: "{term.name}, plural" }
+  } else {
+    term
+  }
 }
 
 // A numeral that wasn't read is marked, or the unclear "11/2" would have the same name as 5.5.

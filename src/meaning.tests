@@ -229,6 +229,24 @@ test "a dash isn't a hyphen, and marks for feet and inches aren't quotes" {
   expect_all_different(["nine\" pie", "nine pie"])
 }
 
+test "a number that may count, weigh or rank something isn't read as just one of those" {
+  expect_all_different(["bake a 2 pound cake", "bake 2 pound cakes", "bake a 2 lb cake"])
+  expect_all_different(["bake a two pound cake", "bake two pound cakes"])
+  expect_all_different(["bake a 12 cup cake", "bake 12 cupcakes", "bake 12 cups of cake"])
+  expect_all_different(["bake a half pound cake", "bake half a pound cake"])
+  expect_all_different(["bake a 4 cheese pie", "bake 4 cheese pies"])
+  expect_all_different(["add a third egg", "add a third of an egg"])
+  expect_all_different(["add a third cup of flour", "add 1/3 cup of flour"])
+  expect_all_different(["a dozen or 2 lb", "12 or 32 oz"])
+  expect_same(["chop 3 green onions", "chop three scallions"])
+}
+
+test "a bare C is Celsius only where it can't be cups" {
+  expect_all_different(["add 4 c water", "add 4°C water", "add 4 cups water"])
+  expect_all_different(["100 c water", "100°C water"])
+  expect_same(["bake at 180C", "bake at 180°C", "bake at 180 degrees Celsius"])
+}
+
 test "numerals match only if they have the same value" {
   unit = each("eggs", "lb")
   var values = Map<Meaning, (Int, Int)>()

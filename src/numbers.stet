@@ -19,6 +19,8 @@ pub fn Number.times(self, factor: Int) -> Number { Number(@top * factor, @bottom
 
 pub fn Number.is_fraction(self) -> Bool { @top < @bottom }
 
+pub fn Number.is_over(self, limit: Int) -> Bool { @top > limit * @bottom }
+
 pub Number is Shown {
   fn text(self) -> Text {
     if @bottom == 1 { "{@top}" } else { "{@top}/{@bottom}" }
@@ -27,6 +29,8 @@ pub Number is Shown {
 
 // Finds the longest number that `words` begins with.
 pub fn numeral_at(words: [Text]) -> Numeral? {
+  // "A third egg" may be egg number three.
+  if words is ["a", "third", ..] and words.get(2) != "of" { return none }
   if fraction_at(words) is some(fraction) { return fraction }
   if decimal(try words.first()) is some(number) { return Numeral { number, size: 1 } }
 

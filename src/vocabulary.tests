@@ -174,32 +174,33 @@ test "a listed phrase is a negation exactly when it has one in it" {
 
 // The sizes are from a table of weights and measures, in other units than units.txt uses. Two
 // measures can be converted only if they're on the same scale.
-table Measure | scale: Str    | size: Int | spellings: Str {
-  ounce       | "drams"       | 16        | "oz, ounce, ounces"
-  pound       | "drams"       | 256       | "lb, lbs, pound, pounds"
-  gram        | "milligrams"  | 1000      | "g, gram, grams, gramme, grammes"
-  kilogram    | "milligrams"  | 1_000_000 | "kg, kgs, kilo, kilos, kilogram, kilograms"
-  teaspoon    | "minims"      | 80        | "tsp, tsps, teaspoon, teaspoons"
-  tablespoon  | "minims"      | 240       | "tbsp, tbsps, tbs, tablespoon, tablespoons"
-  fluid_ounce | "minims"      | 480       | "fl oz, fl. oz, fluid ounce, fluid ounces"
-  cup         | "minims"      | 3840      | "cup, cups"
-  milliliter  | "microliters" | 1000      | "ml, milliliter, milliliters, millilitre, millilitres"
-  liter       | "microliters" | 1_000_000 | "l, liter, liters, litre, litres"
-  pint        | "pints"       | 1         | "pint, pints"
-  quart       | "quarts"      | 1         | "qt, quart, quarts"
-  gallon      | "gallons"     | 1         | "gallon, gallons"
-  minute      | "seconds"     | 60        | "min, mins, minute, minutes"
-  hour        | "seconds"     | 3600      | "hr, hrs, hour, hours"
-  day         | "seconds"     | 86_400    | "day, days"
-  week        | "seconds"     | 604_800   | "week, weeks"
-  month       | "months"      | 1         | "month, months"
-  fahrenheit  | "fahrenheit"  | 1         | "°f, f, fahrenheit, deg f, degrees f, degrees fahrenheit"
-  celsius     | "celsius"     | 1         | "°c, c, celsius, centigrade, deg c, degrees c, degrees celsius"
-  degree      | "degrees"     | 1         | "°, deg, degree, degrees"
-  inch        | "inches"      | 1         | "inch, inches"
-  centimeter  | "centimeters" | 1         | "cm, centimeter, centimeters, centimetre, centimetres"
-  percent     | "percent"     | 1         | "%, percent, per cent"
-  dozen       | "things"      | 12        | "dozen"
+table Measure     | scale: Str    | size: Int | spellings: Str {
+  ounce           | "drams"       | 16        | "oz, ounce, ounces"
+  pound           | "drams"       | 256       | "lb, lbs, pound, pounds"
+  gram            | "milligrams"  | 1000      | "g, gram, grams, gramme, grammes"
+  kilogram        | "milligrams"  | 1_000_000 | "kg, kgs, kilo, kilos, kilogram, kilograms"
+  teaspoon        | "minims"      | 80        | "tsp, tsps, teaspoon, teaspoons"
+  tablespoon      | "minims"      | 240       | "tbsp, tbsps, tbs, tablespoon, tablespoons"
+  fluid_ounce     | "minims"      | 480       | "fl oz, fl. oz, fluid ounce, fluid ounces"
+  cup             | "minims"      | 3840      | "cup, cups"
+  milliliter      | "microliters" | 1000      | "ml, milliliter, milliliters, millilitre, millilitres"
+  liter           | "microliters" | 1_000_000 | "l, liter, liters, litre, litres"
+  pint            | "pints"       | 1         | "pint, pints"
+  quart           | "quarts"      | 1         | "qt, quart, quarts"
+  gallon          | "gallons"     | 1         | "gallon, gallons"
+  minute          | "seconds"     | 60        | "min, mins, minute, minutes"
+  hour            | "seconds"     | 3600      | "hr, hrs, hour, hours"
+  day             | "seconds"     | 86_400    | "day, days"
+  week            | "seconds"     | 604_800   | "week, weeks"
+  month           | "months"      | 1         | "month, months"
+  fahrenheit      | "fahrenheit"  | 1         | "°f, f, fahrenheit, deg f, degrees f, degrees fahrenheit"
+  celsius         | "celsius"     | 1         | "°c, celsius, centigrade, deg c, degrees c, degrees celsius"
+  cups_or_celsius | "unclear"     | 1         | "c"
+  degree          | "degrees"     | 1         | "°, deg, degree, degrees"
+  inch            | "inches"      | 1         | "inch, inches"
+  centimeter      | "centimeters" | 1         | "cm, centimeter, centimeters, centimetre, centimetres"
+  percent         | "percent"     | 1         | "%, percent, per cent"
+  dozen           | "things"      | 12        | "dozen"
 }
 
 fn Measure.symbol(self) -> Str { @spellings.cut(',').0 }

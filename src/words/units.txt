@@ -25,8 +25,11 @@ week, weeks = 10080 min
 month, months
 
 f, °f, fahrenheit, degrees f, degrees fahrenheit, deg f
-c, °c, celsius, centigrade, degrees c, degrees celsius, deg c
+celsius, °c, centigrade, degrees c, degrees celsius, deg c
 degrees, degree, deg, °
+
+# This may be Celsius or cups.
+c
 
 inch, inches
 cm, centimeter, centimeters, centimetre, centimetres
