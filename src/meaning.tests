@@ -84,6 +84,31 @@ test "a negation, and what it applies to, keeps questions apart" {
   expect_all_different(["roast a stuffed turkey", "roast an unstuffed turkey", "roast a turkey"])
 }
 
+test "a pause or a link says where a negation or a number stops" {
+  expect_all_different(["No, bake a pie", "no-bake pie"])
+  expect_all_different(["If not, safe to freeze gravy?", "If not safe to freeze gravy?"])
+  expect_all_different(["For 12, roast turkey", "12 roast turkey"])
+  expect_all_different(["8 in baking potato", "8 baking potato"])
+  expect_same(["is it safe not to freeze gravy", "is it safe to not freeze gravy"])
+  expect_same(["How much turkey for 12?", "how much turkey for twelve"])
+}
+
+test "a negation or a comparison isn't moved as if it were an ingredient" {
+  negation = each("wasn't", "couldn't", "hasn't", "nothing")
+  expect_all_different(["It {negation} frozen. Safe?", "Frozen {negation} safe?"])
+  comparison = each("under", "over", "below", "above", "less", "fewer", "more", "plus", "minus")
+  expect_all_different(["Is 5 degrees {comparison} safe?", "Is {comparison} 5 degrees safe?"])
+}
+
+test "an ingredient isn't taken for the words in its name" {
+  expect_all_different(["How much cooking wine?", "How much wine for cooking?"])
+  expect_all_different(["How much baking chocolate?", "How much chocolate for baking?"])
+  expect_all_different(["How much salt pork?", "How much do I salt the pork?"])
+  expect_all_different(["What are butter beans?", "Should I butter the beans?"])
+  expect_all_different(["What is cream of mushroom?", "Can I cream the mushrooms?"])
+  expect_all_different(["How much vitamin A?", "How much vitamin?"])
+}
+
 test "order matters wherever it could change the meaning" {
   expect_all_different(["butter instead of oil", "oil instead of butter"])
   expect_all_different([

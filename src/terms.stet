@@ -1,12 +1,14 @@
 // The parts of a question that carry its meaning, and which differences in their order matter.
+import ./tokens
 
 pub type Kind =
   | topic   // what the cook wants to know, such as "how long"
   | action  // something that's done to food
   | state   // a condition that food is in, such as "frozen"
   | ingredient
-  | amount  // a number with a unit
-  | number  // a number without one
+  | amount      // a number with a unit
+  | number      // a number without one
+  | comparison  // a word such as "under", which bounds an amount or is measured by one
   | negation
   | word  // anything else. It may be an ingredient that isn't in the lists.
   | link  // a pause or a word such as "in", which only matters between two things
@@ -32,7 +34,6 @@ pub fn arrange(terms: [Term]) -> List<Term> {
   kept
 }
 
-// "Fry in butter" isn't "fry butter", but "how long to fry" is "how long do I fry".
 fn without_idle_links(terms: [Term]) -> List<Term> {
   claim without_links(result) == without_links(terms)
 
@@ -46,13 +47,23 @@ fn without_idle_links(terms: [Term]) -> List<Term> {
       continue
     }
 
-    follows_thing = kept.last() is some(last) and last.kind is not :topic
-    if follows_thing and term.kind is not :topic | :action { kept.extend(links) }
+    if kept.last() is some(last) and links_matter(last.kind, links, term.kind) {
+      kept.extend(links)
+    }
+
     links.clear()
     kept.push(term)
   }
 
   kept
+}
+
+// "Fry in butter" isn't "fry butter", but "how long to fry" is "how long do I fry". A link also
+// says where a number or a negation stops, as in "for 12, roast turkey" and "no, bake it".
+fn links_matter(before: Kind, links: [Term], after: Kind) -> Bool {
+  before is :number
+    or (before is :negation and links.any(link => link.name == tokens.pause))
+    or (before is not :topic and after is not :topic | :action)
 }
 
 // Order is what tells "butter instead of oil" from "oil instead of butter", and "not safe to
@@ -64,7 +75,7 @@ fn can_reorder(terms: [Term]) -> Bool {
   var roles = Set<Kind>()
   for term in terms {
     role: Kind = match term.kind {
-      :negation | :number | :link => return false
+      :negation | :number | :comparison | :link => return false
       :ingredient | :word => :ingredient
       :topic | :action | :state | :amount => term.kind
     }

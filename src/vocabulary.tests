@@ -152,8 +152,9 @@ test "only a few small words are links" {
 // ## Negations
 
 const negations = """
-  no, non, not, never, without, w/o, free, cannot
-  aren't, can't, didn't, doesn't, don't, isn't, shouldn't, won't
+  no, non, not, never, without, w/o, free, cannot, none, nothing, neither, nor, sans, except
+  ain't, aren't, can't, couldn't, didn't, doesn't, don't, hadn't, hasn't, haven't, isn't, mustn't
+  needn't, shouldn't, wasn't, weren't, won't, wouldn't
   """
 
 test "each negation is read as one, with or without its apostrophe" {

@@ -11,6 +11,7 @@ goose, geese
 ham, hams
 gammon
 pork
+salt pork
 beef
 ground beef, minced beef, beef mince
 prime rib, standing rib roast
@@ -72,6 +73,8 @@ maple syrup
 corn syrup
 molasses
 chocolate
+baking chocolate
+cooking chocolate
 cocoa
 cocoa powder
 vanilla
@@ -93,9 +96,12 @@ cilantro, fresh coriander, coriander leaves
 garlic
 vinegar
 wine
+cooking wine
+cooking sherry
 stock
 broth
 water
+vitamin a
 
 potato, potatoes, spud, spuds
 mashed potatoes, mashed potato
@@ -106,6 +112,7 @@ scallion, scallions, green onion, green onions, spring onion, spring onions
 carrot, carrots
 parsnip, parsnips
 brussels sprouts, brussel sprouts, brussels sprout
+butter bean, butter beans
 green beans, string beans
 eggplant, eggplants, aubergine, aubergines
 zucchini, zucchinis, courgette, courgettes
@@ -116,6 +123,7 @@ jalapeno, jalapenos, jalapeño, jalapeños
 chickpeas, chick peas, garbanzo beans
 pumpkin, pumpkins
 apple, apples
+cooking apple, cooking apples
 lemon, lemons
 cranberry, cranberries
 rice
@@ -124,6 +132,8 @@ gravy
 stuffing
 dressing
 cranberry sauce
+cream of mushroom
+cream of chicken
 bread
 cornbread, corn bread
 dough

@@ -49,16 +49,43 @@ canned, tinned
 lumpy
 runny, watery
 
+[comparison]
+under
+over
+below
+above
+less
+fewer
+more
+plus
+minus
+
 [negation]
 not, don't, dont, doesn't, doesnt, isn't, isnt, aren't, arent, shouldn't, shouldnt
 cannot, can not, can't, cant
 won't, wont, will not
 didn't, didnt, did not
+wasn't, wasnt
+weren't, werent
+hasn't, hasnt
+haven't, havent
+hadn't, hadnt
+couldn't, couldnt
+wouldn't, wouldnt
+mustn't, mustnt
+needn't, neednt
+ain't, aint
 no
 non
 never
 without, w/o, with no
 free
+none
+nothing
+neither
+nor
+sans
+except
 
 # "Substitute butter for oil" is the opposite of "substitute butter with oil", so a bare
 # "substitute" isn't here.
