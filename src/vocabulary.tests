@@ -9,6 +9,8 @@ fn phrases_in(text: Str) -> List<List<Text>> {
   text.replace("\n", ",").split(',').map(phrase => tokens.split(phrase))
 }
 
+pub fn all_phrases() -> List<List<Text>> { senses.keys() }
+
 fn listed(is_wanted: fn(Sense) -> Bool) -> List<List<Text>> {
   senses.keys().filter(phrase => is_wanted(senses[phrase]))
 }

@@ -1,0 +1,180 @@
+// Tries rule 1 of NOTES.md on drawn questions. What a question says is known from how it was made,
+// so none of this depends on how it's read.
+import random
+import ./meaning { Meaning }
+import ./vocabulary
+
+fn meaning_of(text: Str) -> Meaning? { meaning.read(text)?.meaning }
+
+fn pick(edit rng: random.Rng, choices: Str) -> Text {
+  options = choices.split('|').list()
+  Text(options[rng.below(options.size)])
+}
+
+// ## Questions that are made from facts
+
+// Many of these have another's name in their own.
+const foods: List<Text> = [
+  "butter",
+  "peanut butter",
+  "peanut",
+  "buttermilk",
+  "milk",
+  "cream",
+  "cream cheese",
+  "sour cream",
+  "half and half|half & half|half-and-half",
+  "pound cake",
+  "cake",
+  "baking powder",
+  "baking soda|bicarb|bicarbonate of soda",
+  "potato|spud",
+  "sweet potato",
+  "eggplant|aubergine",
+  "egg",
+  "egg white",
+  "yuzu",
+  "yuzu juice",
+  "🦃",
+]
+
+// The spellings on one line are one quantity, and no two lines are.
+const quantities: List<Text> = bare_numbers + measures
+const bare_numbers: List<Text> = ["2|two", "12|twelve", "1/2|½|half a", "2-3 lb of|2 - 3 pounds of"]
+
+const measures: List<Text> = [
+  "",
+  "2 lb of|two pounds of|32 oz of",
+  "2 oz of|1/8 lb of",
+  "1/2 lb of|half a pound of|8 ounces of",
+  "2 kg of|2000 g of|two kilos of",
+  "2 g of|0.002 kg of",
+  "2 cups of|32 tbsp of|16 fl oz of",
+  "2 1/2 cups of|two and a half cups of|2.5 cups of",
+  "2 tsp of|2/3 tbsp of",
+  "2 l of|2000 ml of",
+  "2 pints of",
+]
+
+const negations: List<Text> = ["", "no", "not", "non", "never", "without|w/o"]
+
+const times: List<Text> = [
+  "2 min", "2 hours|120 min", "2 days|48 hrs", "2 weeks|14 days", "2 months",
+]
+
+// Positions in the lists above.
+data Portion { negation: Int, quantity: Int, food: Int }
+data Facts { first: Portion, second: Portion, time: Int }
+
+// Each is a way to ask about a first and a second portion, and a time.
+const frames: List<Text> = [
+  "How long to boil <first>, <second>, <time>?|time for boiling <first>; <second>; <time>",
+  "<first> instead of <second> for <time>|Can I <first> in place of <second> for <time>, please?",
+  "Hi! Is it OK to freeze <first> and <second> in <time>?|freezing <first> & <second> in <time>",
+]
+
+fn draw_portion(edit rng: random.Rng) -> Portion {
+  Portion {
+    negation: rng.below(negations.size),
+    quantity: rng.below(quantities.size),
+    food: rng.below(foods.size),
+  }
+}
+
+fn Portion.worded(self, edit rng: random.Rng) -> Text {
+  negation = pick(edit rng, negations[@negation])
+  quantity = pick(edit rng, quantities[@quantity])
+  "{negation} {quantity} {pick(edit rng, foods[@food])}"
+}
+
+fn Facts.worded(self, frame: Str, edit rng: random.Rng) -> Text {
+  first = @first.worded(edit rng)
+  second = @second.worded(edit rng)
+  time = pick(edit rng, times[@time])
+  pick(edit rng, frame)
+    .replace("<first>", first)
+    .replace("<second>", second)
+    .replace("<time>", time)
+}
+
+// Each has one fact drawn again, or has one moved to the other portion.
+fn Facts.near_misses(self, edit rng: random.Rng) -> List<Facts> {
+  drawn = draw_portion(edit rng)
+  [
+    Facts { ..self, first: Portion { ..@first, food: drawn.food } },
+    Facts { ..self, first: Portion { ..@first, quantity: drawn.quantity } },
+    Facts { ..self, first: Portion { ..@first, negation: drawn.negation } },
+    Facts { ..self, second: Portion { ..@second, food: drawn.food } },
+    Facts { ..self, second: Portion { ..@second, quantity: drawn.quantity } },
+    Facts { ..self, second: Portion { ..@second, negation: drawn.negation } },
+    Facts { ..self, time: rng.below(times.size) },
+    Facts { ..self, first: @second, second: @first },
+    Facts {
+      ..self,
+      first: Portion { ..@first, quantity: @second.quantity },
+      second: Portion { ..@second, quantity: @first.quantity },
+    },
+    Facts {
+      ..self,
+      first: Portion { ..@first, negation: @second.negation },
+      second: Portion { ..@second, negation: @first.negation },
+    },
+  ]
+}
+
+// A question with a bare number has no units converted, so its rewordings needn't match.
+fn Facts.has_bare_number(self) -> Bool {
+  [@first, @second].any(portion => portion.quantity < bare_numbers.size)
+}
+
+test "drawn questions match if their facts are the same, and never otherwise" (seed: u64) {
+  var rng = random.new(seed)
+  for frame in frames {
+    first = draw_portion(edit rng)
+    second = draw_portion(edit rng)
+    facts = Facts { first, second, time: rng.below(times.size) }
+    asked = facts.worded(frame, edit rng)
+    for other in facts.near_misses(edit rng) + [facts] {
+      reworded = other.worded(frame, edit rng)
+      if other != facts {
+        expect meaning_of(reworded) != meaning_of(asked)
+      } else if not facts.has_bare_number() {
+        expect meaning_of(reworded) == meaning_of(asked)
+      }
+    }
+  }
+}
+
+// ## Any words at all
+
+const numerals = "a|half|third|quarter|one|two|twenty|2|12|1/2|1.5|11/2|1,000|00|-|,|.|'|\"|T|t"
+
+// Listed phrases and numerals in any order, so that they run into each other.
+fn draw_words(edit rng: random.Rng) -> List<Text> {
+  phrases = vocabulary.all_phrases()
+  var words = List<Text>()
+  for _ in 0..rng.below(6) {
+    if rng.below(3) == 0 {
+      words.push(pick(edit rng, numerals))
+    } else {
+      words.extend(phrases[rng.below(phrases.size)])
+    }
+  }
+
+  words
+}
+
+test "wherever an ingredient, a quantity or a negation is put in, it changes the question" (
+  seed: u64,
+) {
+  var rng = random.new(seed)
+  words = draw_words(edit rng)
+  for at in 0..=words.size {
+    before = words[..at].join(" ")
+    after = pick(edit rng, " | |-") + words[at..].join(" ")
+    details = ["duck", "goose", "yuzu", "7", "8", "7 lb", "7 kg", "never", "non"]
+    meanings = details.map(detail => meaning_of("{before} {detail}{after}"))
+    expect not meanings.has(meaning_of(words.join(" ")))
+    expect Set.of(meanings).size == meanings.size
+  }
+}
