@@ -29,6 +29,7 @@
   ask afresh, so cooks who asked the same get back together.
 - Rejecting a question with the same meaning gives the cook one of their own, which nobody joins
   automatically. Their words must say something that the broker missed.
+- While that question is open, anything else that the cook asks with its meaning is kept apart too.
 - A match can be rejected after its answer, and even by a cook who is waiting for 20 things.
 - An expert's merge isn't remembered: the next cook to use the merged wording opens a new question.
 - A question keeps its first wording after that cook leaves. It's forgotten, with any answer, when

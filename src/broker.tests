@@ -33,6 +33,8 @@ data Model {
   entries: List<Entry> = [],
   threads: List<Thread> = [],
   tickets: Int = 0,
+  // Each seat, and a question for the same dish that its cook rejected.
+  rejected: List<(Int, Int)> = [],
   mail: List<List<Text>> = [[], [], [], []],
 }
 
@@ -52,11 +54,13 @@ fn Model.open_questions(self) -> List<Int> {
   List.filled_by(@threads.size, index => index + 1).filter(question => @is_open(question))
 }
 
-fn Model.enter(edit self, seat: Int, ticket: Int, dish: Dish, is_apart: Bool) -> (Int, Int) {
-  joinable = @open_questions().filter(question => {
-    not is_apart and not @threads[question - 1].is_apart and @threads[question - 1].dish == dish
+fn Model.enter(edit self, seat: Int, ticket: Int, dish: Dish, was_apart: Bool) -> (Int, Int) {
+  matching = @open_questions().filter(question => {
+    not @threads[question - 1].is_apart and @threads[question - 1].dish == dish
   })
 
+  is_apart = was_apart or matching.any(question => @rejected.has((seat, question)))
+  joinable = if is_apart { [] } else { matching }
   if joinable.is_empty() { @threads.push(Thread { dish, is_apart }) }
   question = joinable.first() else @threads.size
   @entries.push(Entry { seat, ticket, dish, question, is_opener: joinable.is_empty(), is_apart })
@@ -77,16 +81,14 @@ fn Model.reject(edit self, seat: Int, ticket: Int) -> (Int, Int)? {
     entry => entry.seat == seat and entry.ticket == ticket and not entry.is_opener
   )
   entry = @entries.remove(index)
-  @enter(
-    seat,
-    ticket,
-    entry.dish,
-    entry.is_apart or entry.dish == @threads[entry.question - 1].dish,
-  )
+  is_same = entry.dish == @threads[entry.question - 1].dish
+  if is_same { @rejected.push((seat, entry.question)) }
+  @enter(seat, ticket, entry.dish, entry.is_apart or is_same)
 }
 
 fn Model.leave(edit self, seat: Int) {
   @entries.retain(entry => entry.seat != seat)
+  @rejected.retain(rejection => rejection.0 != seat)
   for edit thread in @threads { thread.recipients.swap_remove(seat) }
 }
 

@@ -30,6 +30,8 @@ pub type Desk {
   pub readonly questions: Map<QuestionId, Question> = Map(),
   // The open question that a new ask with each meaning joins.
   by_meaning: Map<Meaning, QuestionId> = Map(),
+  // The questions that each cook has rejected, though they meant the same as what was asked.
+  rejected: Map<CookId, Set<QuestionId>> = Map(),
   last_cook: Int = 0,
   last_question: Int = 0,
   last_ticket: Int = 0,
@@ -51,6 +53,16 @@ pub type Desk {
     every cook: CookId, id: QuestionId {
       if (old self).has_received(cook, id) and @cooks.has(cook) { @has_received(cook, id) }
     }
+  }
+
+  // A cook's rejections are remembered until they disconnect, and no longer.
+  claim every method {
+    every cook: CookId, id: QuestionId {
+      if (old self).has_rejected(cook, id) and @cooks.has(cook) { @has_rejected(cook, id) }
+    }
+  }
+  claim every cook: CookId, id: QuestionId {
+    if @has_rejected(cook, id) { @cooks.has(cook) and Int(id) <= @last_question }
   }
 
   // No id is given out twice.
@@ -83,6 +95,10 @@ pub spec fn Desk.is_answered(self, id: QuestionId) -> Bool {
 
 pub spec fn Desk.has_received(self, cook: CookId, id: QuestionId) -> Bool {
   @follows(cook, id) and @is_answered(id)
+}
+
+pub fn Desk.has_rejected(self, cook: CookId, id: QuestionId) -> Bool {
+  @rejected.has(cook) and @rejected[cook].has(id)
 }
 
 // The connected cooks who follow a question. Each is there once, since they're a Map's keys.
@@ -136,6 +152,7 @@ pub fn Desk.disconnect(edit self, cook: CookId) {
     @unfollow(cook, @cooks[cook].key_at(0))
   }
 
+  @rejected.swap_remove(cook)
   @cooks.swap_remove(cook)
 }
 
@@ -198,7 +215,8 @@ fn Desk.split_off(edit self, cook: CookId, id: QuestionId, index: Size) -> Place
   claim @questions[result.question].wording.meaning == rejected.wording.meaning
 
   ask = copy @questions[id].followers[cook][index]
-  is_apart = ask.is_apart or ask.wording.meaning == @questions[id].wording.meaning
+  is_same = ask.wording.meaning == @questions[id].wording.meaning
+  if is_same { @rejected.get_or_insert(cook, Set()).add(id) }
 
   // A cook who has had the answer stays a follower, to get its corrections.
   if @questions[id].is_open() and @questions[id].followers[cook].size == 1 {
@@ -207,7 +225,7 @@ fn Desk.split_off(edit self, cook: CookId, id: QuestionId, index: Size) -> Place
     @questions[id].remove_ask(cook, index)
   }
 
-  @match_or_open(cook, ask.ticket, ask.wording, is_apart)
+  @match_or_open(cook, ask.ticket, ask.wording, ask.is_apart or is_same)
 }
 
 // ## Experts
@@ -330,24 +348,31 @@ fn Desk.match_or_open(
   cook: CookId,
   ticket: Ticket,
   wording: Frozen<Wording>,
-  is_apart: Bool,
+  stays_apart: Bool,
 ) -> Place {
   proved require @cooks.has(cook)
   claim result.ticket == ticket and @holds(cook, result) and affects_only(cook, old self, self)
   claim @questions[result.question].wording.meaning == wording.meaning
   claim Int(result.question) > old @last_question
-    or (not is_apart and (old self).is_match(result.question, wording.meaning))
+    or (not stays_apart and (old self).is_match(result.question, wording.meaning))
+  claim not @has_rejected(cook, result.question)
 
   // A new question is opened only if there's none to join.
   claim every id: QuestionId {
-    if not is_apart and (old self).is_match(id, wording.meaning) { result.question == id }
+    if not stays_apart
+        and (old self).is_match(id, wording.meaning)
+        and not @has_rejected(cook, id) {
+      result.question == id
+    }
   }
 
   prove every id: QuestionId {
     if @is_match(id, wording.meaning) { @by_meaning.get(wording.meaning) == id }
   }
 
-  existing = if is_apart { none } else { copy @by_meaning.get(wording.meaning) }
+  matching = copy @by_meaning.get(wording.meaning)
+  is_apart = stays_apart or (matching is some(found) and @has_rejected(cook, found))
+  existing = if is_apart { none } else { matching }
   ask = Ask { ticket, wording, origin: if existing is none { :opened } else { :matched }, is_apart }
   id = existing else @open(wording, is_apart)
   @follow(cook, id, [ask])

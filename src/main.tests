@@ -367,6 +367,31 @@ test "a cook who rejects a match goes ahead of those who asked later, in their o
   })
 }
 
+test "a cook who asks again after their own answer isn't put back with what they rejected" {
+  with_cooks(["ann", "bo"], () => {
+    _ = send("ann", "ASK wash turkey")
+    _ = send("bo", "ASK rinse turkey\nREJECT t2")
+    _ = send("eve", "ANSWER q2 No.")
+    expect send("bo", "ASK rinse turkey") == "ANSWER q2 v1 No.\nOK opened t3 q3 1 rinse turkey\n"
+
+    // A later question with that meaning isn't the one that they rejected.
+    _ = send("eve", "ANSWER q1 No.\nANSWER q3 Still no.")
+    _ = send("ann", "ASK wash turkey")
+    expect send("bo", "ASK rinse turkey").ends_with("\nOK matched t5 q4 2 wash turkey\n")
+  })
+}
+
+test "rejecting a merge doesn't put a cook back with a question that they rejected before" {
+  with_cooks(["ann", "bo"], () => {
+    _ = send("bo", "ASK rinse turkey\nASK thaw ham")
+    _ = send("eve", "ANSWER q2 Slowly.\nMERGE q1 q2")
+    _ = send("ann", "ASK wash turkey")
+    expect send("bo", "ASK rinse turkey").ends_with("\nOK matched t4 q3 2 wash turkey\n")
+    expect send("bo", "REJECT t4") == "OK opened t4 q4 1 rinse turkey\n"
+    expect send("bo", "REJECT t1") == "OK opened t1 q5 1 rinse turkey\n"
+  })
+}
+
 test "cooks who reject an expert's merge get back together" {
   with_cooks(["ann", "bo", "cy"], () => {
     _ = send("ann", "ASK roast a duck")
