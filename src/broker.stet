@@ -47,11 +47,23 @@ pub fn Broker.disconnect(edit self, cook: CookId) {
 
 // Returns none if the cook isn't connected.
 pub fn Broker.ask(edit self, cook: CookId, wording: Frozen<Wording>) -> Place? fails Refusal {
+  claim if succeeds { (result is not none) == (old @desk).cooks.has(cook) }
+  claim if succeeds and result is some(place) {
+    @desk.holds(cook, place, wording.meaning)
+      and (place.wording.meaning == wording.meaning
+        or (place.origin is :merged and identical(@desk, old @desk)))
+  }
+
   if @desk.cooks.has(cook) { @desk.ask(cook, wording) } else { none }
 }
 
 // Returns none if the cook isn't connected.
 pub fn Broker.reject(edit self, cook: CookId, ticket: Ticket) -> Place? fails Refusal {
+  claim if succeeds { (result is not none) == (old @desk).cooks.has(cook) }
+  claim if succeeds and result is some(place) {
+    place.ticket == ticket and desk.is_moved(old @desk, @desk, cook, place)
+  }
+
   if @desk.cooks.has(cook) { @desk.reject(cook, ticket) } else { none }
 }
 

@@ -81,12 +81,19 @@ pub spec fn Desk.is_match(self, id: QuestionId, meaning: Meaning) -> Bool {
   @is_open(id) and not @questions[id].is_apart and @questions[id].wording.meaning == meaning
 }
 
-// The cook is waiting at this place, with its ticket.
-pub spec fn Desk.holds(self, cook: CookId, place: Place) -> Bool {
+pub spec fn Desk.asks(self, cook: CookId, id: QuestionId) -> [Ask] {
+  if @questions.has(id) { @questions[id].asks_of(cook) } else { [] }
+}
+
+// The cook is waiting at this place, with its ticket, for an ask with this meaning.
+pub spec fn Desk.holds(self, cook: CookId, place: Place, meaning: Meaning) -> Bool {
   @is_open(place.question)
     and @follows(cook, place.question)
     and place.waiting == @cooks_following(place.question).size
-    and any ask in @questions[place.question].asks_of(cook) { ask.ticket == place.ticket }
+    and place.wording == @questions[place.question].wording
+    and any ask in @asks(cook, place.question) {
+      ask.ticket == place.ticket and ask.origin == place.origin and ask.wording.meaning == meaning
+    }
 }
 
 pub spec fn Desk.is_answered(self, id: QuestionId) -> Bool {
@@ -111,6 +118,17 @@ pub spec fn affects_only(cook: CookId, before: Desk, after: Desk) -> Bool {
   every other: CookId, id: QuestionId {
     other == cook or after.follows(other, id) == before.follows(other, id)
   }
+}
+
+// The cook's ask with this place's ticket now waits at another question, which means what it does.
+pub spec fn is_moved(before: Desk, after: Desk, cook: CookId, place: Place) -> Bool {
+  after.holds(cook, place, place.wording.meaning)
+    and not after.has_rejected(cook, place.question)
+    and any id: QuestionId {
+      id != place.question and any ask in before.asks(cook, id) {
+        ask.ticket == place.ticket and ask.wording.meaning == place.wording.meaning
+      }
+    }
 }
 
 pub fn Desk.new() -> Desk { Desk {} }
@@ -159,7 +177,14 @@ pub fn Desk.disconnect(edit self, cook: CookId) {
 // A cook who is already waiting for the same thing keeps the place that they have.
 pub fn Desk.ask(edit self, cook: CookId, wording: Frozen<Wording>) -> Place fails Refusal {
   proved require @cooks.has(cook)
-  claim if succeeds { @holds(cook, result) }
+  claim if succeeds { @holds(cook, result, wording.meaning) }
+
+  // **Asks.** The question means what was asked, unless an expert had already merged that ask.
+  claim if succeeds {
+    result.wording.meaning == wording.meaning
+      or (result.origin is :merged and identical(self, old self))
+  }
+
   claim affects_only(cook, old self, self)
 
   var waiting_asks = 0
@@ -179,7 +204,10 @@ pub fn Desk.ask(edit self, cook: CookId, wording: Frozen<Wording>) -> Place fail
 // Takes an ask out of the question that it was matched or merged with. It keeps its ticket.
 pub fn Desk.reject(edit self, cook: CookId, ticket: Ticket) -> Place fails Refusal {
   proved require @cooks.has(cook)
-  claim if succeeds { result.ticket == ticket and @holds(cook, result) }
+  claim if succeeds {
+    result.ticket == ticket and is_moved(old self, self, cook, result)
+  }
+
   claim affects_only(cook, old self, self)
 
   (id, index) = @find_ticket(cook, ticket) else fail Refusal.no_such_ticket
@@ -210,7 +238,8 @@ fn Desk.split_off(edit self, cook: CookId, id: QuestionId, index: Size) -> Place
   // **Rejections.** The ask keeps its ticket, and waits at another question, with its own meaning.
   spec rejected = (old @questions)[id].asks_of(cook)[index]
 
-  claim result.ticket == rejected.ticket and @holds(cook, result)
+  claim result.ticket == rejected.ticket and @holds(cook, result, rejected.wording.meaning)
+  claim not @has_rejected(cook, result.question)
   claim result.question != id and affects_only(cook, old self, self)
   claim @questions[result.question].wording.meaning == rejected.wording.meaning
 
@@ -351,7 +380,9 @@ fn Desk.match_or_open(
   stays_apart: Bool,
 ) -> Place {
   proved require @cooks.has(cook)
-  claim result.ticket == ticket and @holds(cook, result) and affects_only(cook, old self, self)
+  claim result.ticket == ticket
+    and @holds(cook, result, wording.meaning)
+    and affects_only(cook, old self, self)
   claim @questions[result.question].wording.meaning == wording.meaning
   claim Int(result.question) > old @last_question
     or (not stays_apart and (old self).is_match(result.question, wording.meaning))
