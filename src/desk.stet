@@ -55,6 +55,9 @@ pub type Desk {
     }
   }
 
+  // **Tickets.** Whatever anyone does, a connected cook keeps each ticket, for the same words.
+  claim every method except [unfollow] { keeps_tickets(old self, self) }
+
   // A cook's rejections are remembered until they disconnect, and no longer.
   claim every method {
     every cook: CookId, id: QuestionId {
@@ -68,6 +71,9 @@ pub type Desk {
   // No id is given out twice.
   claim every cook, _ in @cooks { Int(cook) <= @last_cook }
   claim every id, _ in @questions { Int(id) <= @last_question }
+  claim every cook: CookId, id: QuestionId {
+    every ask in @asks(cook, id) { Int(ask.ticket) <= @last_ticket }
+  }
 
 pub spec fn Desk.follows(self, cook: CookId, id: QuestionId) -> Bool {
   @questions.has(id) and @questions[id].followers.has(cook)
@@ -113,12 +119,34 @@ pub spec fn Desk.cooks_following(self, id: QuestionId) -> [CookId] {
   @cooks.keys().filter(cook => @follows(cook, id))
 }
 
-// Whatever one cook does, every other cook follows just the questions that they did before.
+// Whatever one cook does, every other cook has just the questions and asks that they had before.
 pub spec fn affects_only(cook: CookId, before: Desk, after: Desk) -> Bool {
   every other: CookId, id: QuestionId {
-    other == cook or after.follows(other, id) == before.follows(other, id)
+    other == cook
+      or (after.follows(other, id) == before.follows(other, id)
+        and after.asks(other, id) == before.asks(other, id))
   }
 }
+
+pub spec fn Desk.has_ticket(
+  self,
+  cook: CookId,
+  id: QuestionId,
+  ticket: Ticket,
+  wording: Frozen<Wording>,
+) -> Bool {
+  any ask in @asks(cook, id) { ask.ticket == ticket and ask.wording == wording }
+}
+
+spec fn keeps_tickets(before: Desk, after: Desk) -> Bool {
+  every cook: CookId, id: QuestionId, ticket: Ticket, wording: Frozen<Wording> {
+    if before.has_ticket(cook, id, ticket, wording) and after.cooks.has(cook) {
+      any now: QuestionId { after.has_ticket(cook, now, ticket, wording) }
+    }
+  }
+}
+
+spec fn as_merged(asks: [Ask]) -> [Ask] { asks.map(ask => Ask { ..ask, origin: :merged }) }
 
 // The cook's ask with this place's ticket now waits at another question, which means what it does.
 pub spec fn is_moved(before: Desk, after: Desk, cook: CookId, place: Place) -> Bool {
@@ -183,6 +211,14 @@ pub fn Desk.ask(edit self, cook: CookId, wording: Frozen<Wording>) -> Place fail
   claim if succeeds {
     result.wording.meaning == wording.meaning
       or (result.origin is :merged and identical(self, old self))
+  }
+
+  // A new ticket is behind all the others.
+  claim if succeeds and not identical(self, old self) {
+    @has_ticket(cook, result.question, result.ticket, wording)
+      and every other: CookId, id: QuestionId {
+        every ask in (old self).asks(other, id) { Int(ask.ticket) < Int(result.ticket) }
+      }
   }
 
   claim affects_only(cook, old self, self)
@@ -312,6 +348,17 @@ pub fn Desk.merge(edit self, from: QuestionId, into: QuestionId) -> List<CookId>
     }
   }
 
+  // Every ask moves with its ticket and its words, and no other ask changes.
+  claim if succeeds {
+    every cook: CookId, id: QuestionId {
+      if id == into {
+        @asks(cook, id) == (old self).asks(cook, into) + as_merged((old self).asks(cook, from))
+      } else {
+        id == from or @asks(cook, id) == (old self).asks(cook, id)
+      }
+    }
+  }
+
   if not @questions.has(from) or not @questions.has(into) { fail Refusal.no_such_question }
   if from == into { fail Refusal.same_question }
   if not @questions[from].is_open() { fail Refusal.already_answered }
@@ -325,6 +372,17 @@ pub fn Desk.merge(edit self, from: QuestionId, into: QuestionId) -> List<CookId>
         and @follows(each, into) == ((old self).follows(each, into) or cooks[..at].has(each))
     }
 
+    invariant every each: CookId, id: QuestionId {
+      if not cooks[..at].has(each) or (id != from and id != into) {
+        @asks(each, id) == (old self).asks(each, id)
+      } else {
+        id == from
+          or @asks(each, id) == (old self).asks(each, into) + as_merged((old self).asks(each, from))
+      }
+    }
+
+    invariant keeps_tickets(old self, self)
+    invariant every each: CookId { @cooks.has(each) == (old @cooks).has(each) }
     invariant every each: CookId, id: QuestionId {
       if (old self).has_received(each, id) { @has_received(each, id) }
     }
@@ -344,6 +402,11 @@ fn Desk.move_follower(edit self, cook: CookId, from: QuestionId, into: QuestionI
       and @follows(each, into) == ((old self).follows(each, into) or each == cook)
   }
 
+  claim @asks(cook, into) == (old self).asks(cook, into) + as_merged((old self).asks(cook, from))
+  claim every each: CookId, id: QuestionId {
+    (each == cook and (id == from or id == into)) or @asks(each, id) == (old self).asks(each, id)
+  }
+
   asks = @questions[from].followers[cook].map(ask => Ask { ..ask, origin: :merged })
   @follow(cook, into, asks)
   @unfollow(cook, from)
@@ -356,6 +419,12 @@ spec fn keeps_questions(before: Desk, after: Desk) -> Bool {
     before.questions.has(id)
       and question.answer == before.questions[id].answer
       and identical(question.wording, before.questions[id].wording)
+  }
+}
+
+spec fn keeps_other_asks(before: Desk, after: Desk, cook: CookId, id: QuestionId) -> Bool {
+  every each: CookId, question: QuestionId {
+    (each == cook and question == id) or after.asks(each, question) == before.asks(each, question)
   }
 }
 
@@ -379,7 +448,8 @@ fn Desk.match_or_open(
   wording: Frozen<Wording>,
   stays_apart: Bool,
 ) -> Place {
-  proved require @cooks.has(cook)
+  proved require @cooks.has(cook) and Int(ticket) <= @last_ticket
+  claim @has_ticket(cook, result.question, ticket, wording)
   claim result.ticket == ticket
     and @holds(cook, result, wording.meaning)
     and affects_only(cook, old self, self)
@@ -424,6 +494,7 @@ fn Desk.open(edit self, wording: Frozen<Wording>, is_apart: Bool) -> QuestionId 
 fn Desk.follow(edit self, cook: CookId, id: QuestionId, asks: [Ask]) {
   proved require @cooks.has(cook) and @questions.has(id)
   proved require asks.size > 0 and every ask in asks { @questions[id].admits(ask) }
+  proved require every ask in asks { Int(ask.ticket) <= @last_ticket }
   claim every each: CookId, question: QuestionId {
     @follows(each, question)
       == ((old self).follows(each, question) or (each == cook and question == id))
@@ -432,7 +503,7 @@ fn Desk.follow(edit self, cook: CookId, id: QuestionId, asks: [Ask]) {
   claim every each: CookId { @cooks.has(each) == (old @cooks).has(each) }
   claim every each: QuestionId { @questions.has(each) == (old @questions).has(each) }
   claim @questions[id].asks_of(cook) == (old @questions)[id].asks_of(cook) + asks
-  claim keeps_questions(old self, self)
+  claim keeps_questions(old self, self) and keeps_other_asks(old self, self, cook, id)
 
   @questions[id].add(cook, asks)
   @cooks[cook].add(id)
@@ -451,7 +522,7 @@ fn Desk.unfollow(edit self, cook: CookId, id: QuestionId) {
     each == id or @questions.has(each) == (old @questions).has(each)
   }
 
-  claim keeps_questions(old self, self)
+  claim keeps_questions(old self, self) and keeps_other_asks(old self, self, cook, id)
 
   @cooks[cook].swap_remove(id)
   @questions[id].remove_follower(cook)
