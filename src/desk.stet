@@ -58,6 +58,10 @@ pub type Desk {
   // **Tickets.** Whatever anyone does, a connected cook keeps each ticket, for the same words.
   claim every method except [unfollow] { keeps_tickets(old self, self) }
 
+  // **Automatic matches.** Only an expert's merge can put a cook with a question that means
+  // something else, or that they've rejected. `follow` is one step of a command.
+  claim every method except [merge, move_follower, follow] { only_matches(old self, self) }
+
   // A cook's rejections are remembered until they disconnect, and no longer.
   claim every method {
     every cook: CookId, id: QuestionId {
@@ -89,6 +93,10 @@ pub spec fn Desk.is_match(self, id: QuestionId, meaning: Meaning) -> Bool {
 
 pub spec fn Desk.asks(self, cook: CookId, id: QuestionId) -> [Ask] {
   if @questions.has(id) { @questions[id].asks_of(cook) } else { [] }
+}
+
+spec fn Desk.waiting_asks(self, cook: CookId) -> Int {
+  (@cooks.get(cook)?.keys() else []).sum(id => if @is_open(id) { @asks(cook, id).size } else { 0 })
 }
 
 // The cook is waiting at this place, with its ticket, for an ask with this meaning.
@@ -146,16 +154,40 @@ spec fn keeps_tickets(before: Desk, after: Desk) -> Bool {
   }
 }
 
+spec fn only_matches(before: Desk, after: Desk) -> Bool {
+  every cook: CookId, id: QuestionId {
+    every ask in after.asks(cook, id) {
+      before.asks(cook, id).has(ask)
+        or (ask.wording.meaning == after.questions[id].wording.meaning
+          and not after.has_rejected(cook, id))
+    }
+  }
+}
+
 spec fn as_merged(asks: [Ask]) -> [Ask] { asks.map(ask => Ask { ..ask, origin: :merged }) }
 
-// The cook's ask with this place's ticket now waits at another question, which means what it does.
+// The cook's ask with this place's ticket has left its question, and waits at another that means
+// what it does. If the one that it left means that too, the rejection is remembered.
 pub spec fn is_moved(before: Desk, after: Desk, cook: CookId, place: Place) -> Bool {
   after.holds(cook, place, place.wording.meaning)
     and not after.has_rejected(cook, place.question)
     and any id: QuestionId {
-      id != place.question and any ask in before.asks(cook, id) {
-        ask.ticket == place.ticket and ask.wording.meaning == place.wording.meaning
-      }
+      id != place.question
+        and after.asks(cook, id).size == before.asks(cook, id).size - 1
+        and (after.has_rejected(cook, id) or not before.is_match(id, place.wording.meaning))
+        and any ask in before.asks(cook, id) {
+          ask.ticket == place.ticket and ask.wording.meaning == place.wording.meaning
+        }
+    }
+}
+
+// The cook has the ticket, and not as the one who opened its question.
+pub spec fn Desk.can_reject(self, cook: CookId, ticket: Ticket) -> Bool {
+  (any id: QuestionId {
+    any ask in @asks(cook, id) { ask.ticket == ticket }
+  })
+    and every id: QuestionId {
+      every ask in @asks(cook, id) { ask.ticket != ticket or ask.origin is not :opened }
     }
 }
 
@@ -213,6 +245,11 @@ pub fn Desk.ask(edit self, cook: CookId, wording: Frozen<Wording>) -> Place fail
       or (result.origin is :merged and identical(self, old self))
   }
 
+  // Only a cook who is at their limit is refused, and that changes nothing.
+  claim if fails {
+    (old self).waiting_asks(cook) >= max_waiting_per_cook and identical(self, old self)
+  }
+
   // A new ticket is behind all the others.
   claim if succeeds and not identical(self, old self) {
     @has_ticket(cook, result.question, result.ticket, wording)
@@ -244,6 +281,10 @@ pub fn Desk.reject(edit self, cook: CookId, ticket: Ticket) -> Place fails Refus
     result.ticket == ticket and is_moved(old self, self, cook, result)
   }
 
+  // A match or a merge can always be rejected, and a refusal changes nothing.
+  claim if (old self).can_reject(cook, ticket) { succeeds }
+  claim if fails { identical(self, old self) }
+
   claim affects_only(cook, old self, self)
 
   (id, index) = @find_ticket(cook, ticket) else fail Refusal.no_such_ticket
@@ -256,6 +297,12 @@ fn Desk.find_ticket(self, cook: CookId, ticket: Ticket) -> (QuestionId, Size)? {
   proved require @cooks.has(cook)
   claim if result is some((id, index)) {
     @follows(cook, id) and @questions[id].followers[cook].get(index)?.ticket == ticket
+  }
+
+  claim if result is none {
+    every id: QuestionId {
+      every ask in @asks(cook, id) { ask.ticket != ticket }
+    }
   }
 
   for id in @cooks[cook] {
@@ -276,6 +323,8 @@ fn Desk.split_off(edit self, cook: CookId, id: QuestionId, index: Size) -> Place
 
   claim result.ticket == rejected.ticket and @holds(cook, result, rejected.wording.meaning)
   claim not @has_rejected(cook, result.question)
+  claim @asks(cook, id).size == (old self).asks(cook, id).size - 1
+  claim @has_rejected(cook, id) or not (old self).is_match(id, rejected.wording.meaning)
   claim result.question != id and affects_only(cook, old self, self)
   claim @questions[result.question].wording.meaning == rejected.wording.meaning
 
@@ -450,6 +499,7 @@ fn Desk.match_or_open(
 ) -> Place {
   proved require @cooks.has(cook) and Int(ticket) <= @last_ticket
   claim @has_ticket(cook, result.question, ticket, wording)
+  claim keeps_other_asks(old self, self, cook, result.question)
   claim result.ticket == ticket
     and @holds(cook, result, wording.meaning)
     and affects_only(cook, old self, self)
