@@ -33,6 +33,23 @@ const mail_sent = tasks.Notify.new()
 pub fn doorbell(cook: CookId) -> tasks.Notify { mail_sent.derive(Int(cook)) }
 
 pub type Broker { desk: Desk = Desk.new(), mail: Mail = Mail.new() }
+  // **No silent answers.** If the answer to a cook's question appears or changes, it's sent to
+  // them.
+  claim every method {
+    every cook: CookId, id: QuestionId {
+      if @desk.answer_for(cook, id) is some(answer) and (old @desk).answer_for(cook, id) != answer {
+        @mail.outbox(cook).is_overflowed
+          or (@mail.outbox(cook).notices.last() is some(notice) and carries(notice, id, answer))
+      }
+    }
+  }
+
+  // **No lost mail.** What's queued for a connected cook stays, in order, until they collect it.
+  claim every method except [collect_mail] {
+    every cook: CookId {
+      if @desk.cooks.has(cook) { keeps_mail((old @mail).outbox(cook), @mail.outbox(cook)) }
+    }
+  }
 
 pub fn Broker.new() -> Broker { Broker {} }
 
@@ -41,6 +58,8 @@ pub fn Broker.new() -> Broker { Broker {} }
 pub fn Broker.connect(edit self) -> CookId { @desk.connect() }
 
 pub fn Broker.disconnect(edit self, cook: CookId) {
+  claim not @desk.cooks.has(cook) and desk.affects_only(cook, old @desk, @desk)
+
   @desk.disconnect(cook)
   _ = @mail.collect(cook)
 }
@@ -67,9 +86,21 @@ pub fn Broker.reject(edit self, cook: CookId, ticket: Ticket) -> Place? fails Re
   if @desk.cooks.has(cook) { @desk.reject(cook, ticket) } else { none }
 }
 
-pub fn Broker.has_mail(self, cook: CookId) -> Bool { @mail.has_any(cook) }
+pub fn Broker.has_mail(self, cook: CookId) -> Bool {
+  claim result == (@mail.outbox(cook).notices.size > 0)
 
-pub fn Broker.collect_mail(edit self, cook: CookId) -> Outbox { @mail.collect(cook) }
+  @mail.has_any(cook)
+}
+
+pub fn Broker.collect_mail(edit self, cook: CookId) -> Outbox {
+  // Each notice is handed over once, and only to its own cook.
+  claim result == (old @mail).outbox(cook) and @mail.outbox(cook) == Outbox {}
+  claim every other: CookId {
+    other == cook or @mail.outbox(other) == (old @mail).outbox(other)
+  }
+
+  @mail.collect(cook)
+}
 
 // ## What experts see
 
@@ -113,6 +144,7 @@ pub fn Broker.merge(edit self, from: QuestionId, into: QuestionId) -> Size fails
   }
 
   moved = @desk.merge(from, into)
+  prove every cook: CookId { moved.has(cook) == (old @desk).follows(cook, from) }
   @tell(moved, :merged(@merge_notice(from, into)))
 }
 
@@ -137,8 +169,29 @@ spec fn tells_followers(before: Broker, after: Broker, id: QuestionId, notice: N
   }
 }
 
+spec fn carries(notice: Notice, id: QuestionId, answer: Answer) -> Bool {
+  match notice {
+    :answer(about, sent) | :correction(about, sent) => about == id and sent == answer
+    :merged(merge) => merge.into == id and merge.answer == answer
+  }
+}
+
+spec fn keeps_mail(before: Outbox, after: Outbox) -> Bool {
+  before.notices.size <= after.notices.size
+    and after.notices[..before.notices.size] == before.notices
+    and (after.is_overflowed or not before.is_overflowed)
+}
+
 fn Broker.tell(edit self, cooks: [CookId], notice: Notice) -> Size {
   proved require cooks.all_distinct(cook => cook)
+  claim identical(@desk, old @desk)
+  claim every cook: CookId {
+    if cooks.has(cook) {
+      mail.is_sent((old @mail).outbox(cook), @mail.outbox(cook), notice)
+    } else {
+      @mail.outbox(cook) == (old @mail).outbox(cook)
+    }
+  }
 
   @mail.send(cooks, notice)
   for cook in cooks { doorbell(cook).wake_all() }

@@ -55,6 +55,13 @@ pub type Desk {
     }
   }
 
+  // Only an expert's command gives a cook an answer, or changes one.
+  claim every method except [answer, correct, merge, move_follower, follow] {
+    every cook: CookId, id: QuestionId {
+      @answer_for(cook, id) is none or @answer_for(cook, id) == (old self).answer_for(cook, id)
+    }
+  }
+
   // **Tickets.** Whatever anyone does, a connected cook keeps each ticket, for the same words.
   claim every method except [unfollow] { keeps_tickets(old self, self) }
 
@@ -116,6 +123,10 @@ pub spec fn Desk.is_answered(self, id: QuestionId) -> Bool {
 
 pub spec fn Desk.has_received(self, cook: CookId, id: QuestionId) -> Bool {
   @follows(cook, id) and @is_answered(id)
+}
+
+pub spec fn Desk.answer_for(self, cook: CookId, id: QuestionId) -> Answer? {
+  if @follows(cook, id) { @questions[id].answer } else { none }
 }
 
 pub fn Desk.has_rejected(self, cook: CookId, id: QuestionId) -> Bool {
@@ -224,7 +235,7 @@ pub fn Desk.disconnect(edit self, cook: CookId) {
   while not @cooks[cook].is_empty() {
     invariant @cooks.has(cook) and affects_only(cook, old self, self)
     invariant every other: CookId, id: QuestionId {
-      other == cook or @has_received(other, id) == (old self).has_received(other, id)
+      other == cook or @answer_for(other, id) == (old self).answer_for(other, id)
     }
 
     @unfollow(cook, @cooks[cook].key_at(0))
@@ -365,6 +376,10 @@ pub fn Desk.correct(edit self, id: QuestionId, text: Frozen<Text>) -> Answer fai
     @is_answered(id) and @questions[id].answer == result and result.text == text
   }
 
+  claim if succeeds and (old @questions)[id].answer is some(last) {
+    result.version == last.version + 1
+  }
+
   claim every cook: CookId { @follows(cook, id) == (old self).follows(cook, id) }
 
   if not @questions.has(id) { fail Refusal.no_such_question }
@@ -395,6 +410,10 @@ pub fn Desk.merge(edit self, from: QuestionId, into: QuestionId) -> List<CookId>
         and @follows(cook, into)
           == ((old self).follows(cook, into) or (old self).follows(cook, from))
     }
+  }
+
+  claim every cook: CookId, id: QuestionId {
+    @answer_for(cook, id) == (old self).answer_for(cook, id) or (succeeds and id == into)
   }
 
   // Every ask moves with its ticket and its words, and no other ask changes.
@@ -430,6 +449,10 @@ pub fn Desk.merge(edit self, from: QuestionId, into: QuestionId) -> List<CookId>
       }
     }
 
+    invariant every each: CookId, id: QuestionId {
+      id == into or @answer_for(each, id) == (old self).answer_for(each, id)
+    }
+
     invariant keeps_tickets(old self, self)
     invariant every each: CookId { @cooks.has(each) == (old @cooks).has(each) }
     invariant every each: CookId, id: QuestionId {
@@ -454,6 +477,10 @@ fn Desk.move_follower(edit self, cook: CookId, from: QuestionId, into: QuestionI
   claim @asks(cook, into) == (old self).asks(cook, into) + as_merged((old self).asks(cook, from))
   claim every each: CookId, id: QuestionId {
     (each == cook and (id == from or id == into)) or @asks(each, id) == (old self).asks(each, id)
+  }
+
+  claim every each: CookId, id: QuestionId {
+    id == into or @answer_for(each, id) == (old self).answer_for(each, id)
   }
 
   asks = @questions[from].followers[cook].map(ask => Ask { ..ask, origin: :merged })

@@ -16,8 +16,9 @@ pub type Notice = answer(QuestionId, Answer) | correction(QuestionId, Answer) | 
 
 pub data Outbox { notices: List<Notice> = [], is_overflowed: Bool = false }
 
-// A cook has an outbox only while there's something in it.
 pub type Mail { outboxes: Map<CookId, Outbox> = Map() }
+  // A cook has an outbox only while there's something in it.
+  claim every _, outbox in @outboxes { outbox.notices.size > 0 }
 
 pub fn Mail.new() -> Mail { Mail {} }
 
@@ -60,10 +61,14 @@ pub fn Mail.send(edit self, cooks: [CookId], notice: Notice) {
   }
 }
 
-pub fn Mail.has_any(self, cook: CookId) -> Bool { @outboxes.has(cook) }
+pub fn Mail.has_any(self, cook: CookId) -> Bool {
+  claim result == (@outbox(cook).notices.size > 0)
+
+  @outboxes.has(cook)
+}
 
 pub fn Mail.collect(edit self, cook: CookId) -> Outbox {
-  claim result == (old self).outbox(cook)
+  claim result == (old self).outbox(cook) and @outbox(cook) == Outbox {}
   claim every other: CookId { other == cook or @outbox(other) == (old self).outbox(other) }
 
   @outboxes.swap_remove(cook) else Outbox {}
