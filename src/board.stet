@@ -23,10 +23,46 @@ pub data Detail { wording: Frozen<Wording>, answer: Answer?, asked: List<(Text, 
 pub fn top(desk: Desk, limit: Size) -> List<Row> {
   // **Counts.** Each count is the number of connected cooks who follow that question.
   claim every row in result { row.waiting == desk.cooks_following(row.id).size }
-  claim every i in 1..result.size { result[i - 1].waiting >= result[i].waiting }
+  claim every row in result { describes(row, desk) }
+  claim every i in 1..result.size { not is_ahead(result[i], result[i - 1]) }
+
+  // An open question is left off only if the board is full of ones with at least as many cooks.
+  claim result.size <= limit
+  claim every id: QuestionId {
+    if desk.is_open(id) and not result.any(row => row.id == id) {
+      result.size == limit and every row in result { row.waiting >= desk.cooks_following(id).size }
+    }
+  }
+
+  var rows = open_rows(desk)
+  rows.sort_by(row => (-row.waiting, Int(row.oldest)))
+  prove every id: QuestionId {
+    if desk.is_open(id) { rows.any(row => row.id == id) }
+  }
+
+  prove every row in rows { row.waiting == desk.cooks_following(row.id).size }
+  prove every row in rows { describes(row, desk) }
+  prove every i in 0..rows.size {
+    every j in i..rows.size { rows[i].waiting >= rows[j].waiting }
+  }
+
+  rows.truncate(limit)
+  rows
+}
+
+fn open_rows(desk: Desk) -> List<Row> {
+  claim every row in result { row.waiting == desk.cooks_following(row.id).size }
+  claim every row in result { describes(row, desk) }
+  claim every id: QuestionId {
+    if desk.is_open(id) { result.any(row => row.id == id) }
+  }
 
   var rows = List<Row>()
   for id, question in desk.questions {
+    invariant every each: QuestionId {
+      if desk.is_open(each) and not _rest.has(each) { rows.any(row => row.id == each) }
+    }
+
     if not question.is_open() { continue }
     rows.push(Row {
       id,
@@ -37,9 +73,28 @@ pub fn top(desk: Desk, limit: Size) -> List<Row> {
     })
   }
 
-  rows.sort_by(row => (-row.waiting, Int(row.oldest)))
-  rows.truncate(limit)
   rows
+}
+
+spec fn describes(row: Row, desk: Desk) -> Bool {
+  opaque
+  desk.is_open(row.id)
+    and row.wording == desk.questions[row.id].wording
+    and is_oldest(row.oldest, desk.questions[row.id])
+}
+
+spec fn is_ahead(row: Row, other: Row) -> Bool {
+  row.waiting > other.waiting
+    or (row.waiting == other.waiting and Int(row.oldest) < Int(other.oldest))
+}
+
+spec fn is_oldest(ticket: Ticket, question: Question) -> Bool {
+  (any _, asks in question.followers {
+    any ask in asks { ask.ticket == ticket }
+  })
+    and every _, asks in question.followers {
+      every ask in asks { Int(ticket) <= Int(ask.ticket) }
+    }
 }
 
 // The newest `limit` questions whose answers can still be corrected.
@@ -70,6 +125,8 @@ pub fn detail(desk: Desk, id: QuestionId) -> Detail fails Refusal {
 }
 
 fn oldest_ticket(question: Question) -> Ticket {
+  claim is_oldest(result, question)
+
   tickets = question.followers.filter_map((_, asks) => asks.map(ask => Int(ask.ticket)).min())
   Ticket(tickets.min() else panic("an open question has someone waiting"))
 }
