@@ -11,11 +11,18 @@ pub data Numeral { number: Number, size: Size }
 const max_digits = 9
 
 pub fn Number.new(top: Int, bottom: Int = 1) -> Number {
+  // Nothing is rounded.
+  claim result.top * bottom == top * result.bottom
+
   divisor = top.gcd(bottom)
   Number { top: top / divisor, bottom: bottom / divisor }
 }
 
-pub fn Number.times(self, factor: Int) -> Number { Number(@top * factor, @bottom) }
+pub fn Number.times(self, factor: Int) -> Number {
+  claim result.top * @bottom == @top * factor * result.bottom
+
+  Number(@top * factor, @bottom)
+}
 
 pub fn Number.is_fraction(self) -> Bool { @top < @bottom }
 

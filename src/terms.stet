@@ -18,6 +18,8 @@ pub data Term { kind: Kind, name: Text }
 
 pub spec fn without_links(terms: [Term]) -> [Term] { terms.filter(term => term.kind is not :link) }
 
+spec fn is_food(term: Term) -> Bool { term.kind is :ingredient | :word }
+
 // Puts terms in a standard form, so that lists that ask the same thing become equal.
 pub fn arrange(terms: [Term]) -> List<Term> {
   // **Details.** Nothing but a link is ever dropped, and nothing is added.
@@ -25,6 +27,13 @@ pub fn arrange(terms: [Term]) -> List<Term> {
 
   // **Negations.** In a question with a negation, every term stays in its order.
   claim if terms.any(term => term.kind is :negation) {
+    without_links(result) == without_links(terms)
+  }
+
+  // **Quantities.** So it does if an amount or an ingredient could be taken for another's.
+  claim if without_links(terms).count(is_food) > 1
+      or without_links(terms).count(term => term.kind is :amount) > 1
+      or terms.any(term => term.kind is :number | :comparison) {
     without_links(result) == without_links(terms)
   }
 
@@ -70,10 +79,20 @@ fn links_matter(before: Kind, links: [Term], after: Kind) -> Bool {
 // freeze" from "safe not to freeze". It can only be ignored when there's at most one term in each
 // role, so that there's just one way to put them together.
 fn can_reorder(terms: [Term]) -> Bool {
-  claim if result { terms.all(term => term.kind is not :negation) }
+  claim if result {
+    terms.all(term => term.kind is not :negation | :number | :comparison | :link)
+  }
+
+  claim if result {
+    terms.count(is_food) <= 1 and terms.count(term => term.kind is :amount) <= 1
+  }
 
   var roles = Set<Kind>()
-  for term in terms {
+  for at, term in terms {
+    invariant terms[..at].count(is_food) == if roles.has(:ingredient) { 1 } else { 0 }
+    invariant terms[..at].count(each => each.kind is :amount)
+      == if roles.has(:amount) { 1 } else { 0 }
+
     role: Kind = match term.kind {
       :negation | :number | :comparison | :link => return false
       :ingredient | :word => :ingredient
