@@ -5,6 +5,7 @@
 import cli
 import net
 import tasks
+import server/auth_throttle
 import server/config
 import server/listener
 import ./broker { Broker, Hub }
@@ -14,6 +15,15 @@ import ./watch
 data Options is cli.Cli {
   listen: net.Address,  // where cooks and experts connect
 }
+
+// **Experts.** Only a connection whose own token was accepted can answer, correct or merge.
+claim before talk.serve_expert inside talk.handle_connection {
+  last auth_throttle.verify_token_text returned :valid(_)
+}
+
+claim never uses Hub.answer except [talk.serve_expert]
+claim never uses Hub.correct except [talk.serve_expert]
+claim never uses Hub.merge except [talk.serve_expert]
 
 // The exit code is 2 for a bad setting, and 1 for any other failure.
 fn main() {
