@@ -1,5 +1,6 @@
 // These tests run the real main on a simulated network and clock, so a wait takes no time and a
 // race can be repeated.
+import net
 import tasks
 import server/scenarios { checkpoint, close, send_sigterm, wait, write_bytes, write_bytes_until }
 
@@ -150,6 +151,44 @@ test "only an expert's token opens an expert's commands" {
     reply = write_bytes("bo", "EXPERT {each("", "eve", "eve-0123456789abcdeF")}\nTOP\n", 1s)
     expect reply.bytes() == "ERR bad-token\n"
     expect reply.is_closed()
+  })
+}
+
+// Only a public address has its tries counted, and a scene's clients are all local. So the address
+// is faked, once the listener has accepted the connection.
+fn sign_in_from(network: u32, connection: Str, token: Str) -> Text {
+  _ = write_bytes(connection, "EXPERT ", 1ms)
+  Net.peer_key.answer_next(net.PeerKey { network, subnet: network, is_public: true })
+  reply = write_bytes(connection, "{token}\nTOP\n", 1s)
+  expect reply.is_closed() == reply.bytes().starts_with("ERR")
+  reply.bytes().utf8_lossy()
+}
+
+test "an address that keeps guessing has to wait, and doesn't lock an expert out" {
+  with_cooks([], () => {
+    for n in 0..30 {
+      expect sign_in_from(1, "guess {n}", "guess") == "ERR bad-token\n"
+    }
+
+    expect sign_in_from(1, "too many", "guess") == "ERR try-later\n"
+    expect sign_in_from(2, "elsewhere", "guess") == "ERR bad-token\n"
+    expect sign_in_from(1, "max", max_token) == "OK expert max\nOK 0\n"
+    wait(3s)
+    expect sign_in_from(1, "later", "guess") == "ERR bad-token\n"
+  })
+}
+
+test "an expert's token is never logged, and a near miss tells no more than any other" {
+  with_cooks(["ann"], () => {
+    since = checkpoint()
+    expect send("max", "EXPERT {max_token}") == "OK expert max\n"
+    expect send("max", "EXPERT {max_token}") == "ERR bad-command\n"
+    expect send("ann", "EXPERT {max_token}") == "ERR bad-command\n"
+    expect send("bo", "EXPERT {max_token}0") == "ERR bad-token\n"
+    expect send("cy", "EXPRET {max_token}") == "ERR bad-command\n"
+    expect send("max", "QUIT") == "OK bye\n"
+    send_sigterm()
+    expect since.places_reached(max_token) == []
   })
 }
 
