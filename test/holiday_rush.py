@@ -4,15 +4,11 @@
 COOKS sets the size of the crowd. Behavior and races are tested in src/main.tests.
 """
 import os
-import resource
-import socket
-import subprocess
 import time
 
+from harness import ASKS_PER_COOK, TOKEN, Client, longest_question, running_broker
+
 COOKS = int(os.environ.get("COOKS", "900"))
-PORT = int(os.environ["PORT"])
-TOKEN = os.urandom(16).hex()
-ASKS_PER_COOK = 20
 WORDINGS = [
     "How long do I roast a 12 lb turkey?",
     "Roasting time for a twelve-pound turkey",
@@ -20,38 +16,9 @@ WORDINGS = [
 ]
 
 
-class Client:
-    def __init__(self, greeting):
-        self.socket = socket.create_connection(("127.0.0.1", PORT), timeout=60)
-        self.input = self.socket.makefile("r", encoding="utf-8")
-        assert self.call(greeting).startswith("OK ")
-
-    def send(self, line):
-        self.socket.sendall(f"{line}\n".encode())
-
-    def receive(self):
-        return self.input.readline().rstrip("\n")
-
-    def call(self, line):
-        self.send(line)
-        return self.receive()
-
-    def listing(self, line):
-        return [self.receive() for _ in range(int(self.call(line).removeprefix("OK ")))]
-
-    def close(self):
-        self.input.close()
-        self.socket.close()
-
-
 def report(stage, started=[time.monotonic()]):
     print(f"{time.monotonic() - started[0]:6.2f}s  {stage}", flush=True)
     started[0] = time.monotonic()
-
-
-def longest_question(cook, number):
-    """500 bytes that no other ask shares, with a term in nearly every byte."""
-    return f"{cook} x {number} ".ljust(500, "+")
 
 
 def rush():
@@ -107,17 +74,5 @@ def rush():
     report("they all leave")
 
 
-_, most_files = resource.getrlimit(resource.RLIMIT_NOFILE)
-resource.setrlimit(resource.RLIMIT_NOFILE, (most_files, most_files))
-server = subprocess.Popen(
-    [os.environ["PROGRAM"], "--listen", f"127.0.0.1:{PORT}"],
-    env={**os.environ, "EXPERTS": f"eve:{TOKEN}"},
-    stdout=subprocess.PIPE,
-)
-try:
-    assert server.stdout.readline().startswith(b"listening on ")
+with running_broker():
     rush()
-    server.terminate()
-    assert server.wait(10) == 0
-finally:
-    server.kill()
