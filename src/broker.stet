@@ -15,6 +15,7 @@ import ./question { Answer, CookId, QuestionId, Ticket }
 pub shared port Hub = Broker {
   connect,
   disconnect,
+  cook_count,
   ask,
   reject,
   has_mail,
@@ -63,6 +64,8 @@ pub fn Broker.disconnect(edit self, cook: CookId) {
   @desk.disconnect(cook)
   _ = @mail.collect(cook)
 }
+
+pub fn Broker.cook_count(self) -> Size { @desk.cooks.size }
 
 // Returns none if the cook isn't connected.
 pub fn Broker.ask(edit self, cook: CookId, wording: Frozen<Wording>) -> Place? fails Refusal {

@@ -46,7 +46,7 @@ pub fn handle_connection(edit connection: listener.Connection, experts: config.T
 // ## Cooks
 
 fn serve_cook(edit connection: listener.Connection) {
-  if not config.has_memory_for_growth() { fail listener.EndReason.full }
+  if not has_room() { fail listener.EndReason.full }
   visit = Visit { cook: Hub.connect() }
   var reply = "OK cook\n"
   loop {
@@ -83,8 +83,14 @@ fn deliver(edit connection: listener.Connection, outbox: Outbox, reply: Str) -> 
 }
 
 fn ask(cook: CookId, wording: Frozen<Wording>) -> Text {
-  if not config.has_memory_for_growth() { return error_line("full") }
+  if not has_room() { return error_line("full") }
   report_place(() => Hub.ask(cook, wording))
+}
+
+// Connections use memory too, which `has_memory_for_growth` doesn't count. Without room for that,
+// the process reaches its limit first, and cuts off cooks and experts who are already here.
+fn has_room() -> Bool {
+  config.has_memory_for_growth(Hub.cook_count() * options.memory_per_connection)
 }
 
 fn report_place(change: fn() -> Place? fails Refusal) -> Text {

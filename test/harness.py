@@ -14,8 +14,8 @@ class Client:
     def __init__(self, greeting, expected="OK "):
         self.socket = socket.create_connection(("127.0.0.1", PORT), timeout=60)
         self.input = self.socket.makefile("r", encoding="utf-8")
-        reply = self.call(greeting)
-        assert reply.startswith(expected), reply
+        self.greeting = self.call(greeting)
+        assert self.greeting.startswith(expected), self.greeting
 
     def send(self, line):
         self.socket.sendall(f"{line}\n".encode())

@@ -1,0 +1,67 @@
+#!/usr/bin/env python3
+"""Fills the built broker's memory, and then its connections. Newcomers have to be told that it's
+full, and those who are already there have to lose nothing. A scene has no such limits.
+"""
+from harness import ASKS_PER_COOK, TOKEN, Client, longest_question, running_broker
+
+MOST_COOKS = 5000
+
+
+def fill_memory():
+    """Connects cooks with the longest questions, until one is turned away."""
+    cooks = []
+    for index in range(MOST_COOKS):
+        cook = Client("COOK", ("OK cook", "BYE full"))
+        if cook.greeting == "BYE full":
+            return cooks
+        cooks.append(cook)
+        cook.send("\n".join(f"ASK {longest_question(index, n)}" for n in range(ASKS_PER_COOK)))
+        for reply in [cook.receive() for _ in range(ASKS_PER_COOK)]:
+            assert reply.startswith("OK opened ") or reply == "ERR full", reply
+    raise AssertionError("memory never ran out")
+
+
+def out_of_memory():
+    expert, ann, bo = Client(f"EXPERT {TOKEN}"), Client("COOK"), Client("COOK")
+    assert ann.call("ASK freeze gravy") == "OK opened t1 q1 1 freeze gravy"
+    assert bo.call("ASK freeze gravy") == "OK matched t2 q1 2 freeze gravy"
+
+    latecomer = Client("COOK")
+    cooks = fill_memory()
+    assert len(cooks) > 100, "it was full too soon"
+    replies = [latecomer.call(f"ASK {longest_question(-1, n)}") for n in range(ASKS_PER_COOK)]
+    assert replies[-1] == "ERR full", replies[-1]
+
+    board = Client(f"EXPERT {TOKEN}").listing("TOP 1000")
+    assert len(board) == 1000 and board[0] == "q1 2 t1 open freeze gravy"
+    assert expert.call("MERGE q2 q1") == "OK 1"
+    assert expert.call("ANSWER q1 Yes.") == "OK 3"
+    assert bo.receive() == "ANSWER q1 v1 Yes."
+    assert bo.call("REJECT t2").startswith("OK opened t2 ")
+    assert expert.call("CORRECT q1 No.") == "OK 3"
+    assert [ann.receive(), ann.receive()] == ["ANSWER q1 v1 Yes.", "CORRECTION q1 v2 No."]
+    assert bo.receive() == "CORRECTION q1 v2 No."
+
+    # Nobody was cut off, and there's room again once they've gone.
+    for cook in cooks[1:]:
+        assert cook.call("QUIT") == "OK bye"
+        cook.close()
+    assert latecomer.call("ASK thaw ham").startswith("OK opened ")
+    Client("COOK")
+
+
+def out_of_connections():
+    expert, cooks = Client(f"EXPERT {TOKEN}"), []
+    while (cook := Client("COOK", ("OK cook", "BYE full"))).greeting == "OK cook":
+        assert cook.call("ASK freeze gravy").startswith("OK ")
+        cooks.append(cook)
+        assert len(cooks) < MOST_COOKS, "connections never ran out"
+
+    assert len(cooks) > 100, "it was full too soon"
+    assert expert.call("ANSWER q1 Yes.") == f"OK {len(cooks)}"
+    assert all(cook.receive() == "ANSWER q1 v1 Yes." for cook in cooks)
+
+
+for scene in [out_of_memory, out_of_connections]:
+    with running_broker(STET_MEMORY="64M"):
+        scene()
