@@ -512,6 +512,36 @@ test "a mistake or a long silence doesn't cost a cook their place" {
   })
 }
 
+test "a cook who stalls in the middle of a line is dropped after a minute, and isn't counted" {
+  with_cooks(["ann", "bo"], () => {
+    for cook in ["ann", "bo"] { _ = send(cook, "ASK freeze gravy") }
+
+    _ = write_bytes("ann", "ASK thaw", 1s)
+    wait(50s)
+    expect send("eve", "TOP") == "OK 1\nq1 2 t1 open freeze gravy\n"
+    wait(15s)
+    expect send("eve", "TOP") == "OK 1\nq1 1 t2 open freeze gravy\n"
+    expect write_bytes("ann", "", 1s).is_closed()
+  })
+}
+
+test "a cook who reads nothing holds up nobody, and is dropped after a minute" {
+  with_cooks(["ann", "bo"], () => {
+    for cook in ["ann", "bo"] { _ = send(cook, "ASK freeze gravy") }
+
+    _ = send("eve", "ANSWER q1 No.")
+    _ = receive("bo")
+    text = "x".repeat(2000)
+    for version in 2..=50 {
+      expect send("eve", "CORRECT q1 {text}") == "OK 2\n"
+      expect receive("bo") == "CORRECTION q1 v{version} {text}\n"
+    }
+
+    wait(70s)
+    expect send("eve", "CORRECT q1 Yes.") == "OK 1\n"
+  })
+}
+
 test "a shutdown tells waiting cooks, and doesn't wait for them" {
   with_cooks(["ann"], () => {
     _ = send("ann", "ASK freeze gravy")
