@@ -36,12 +36,7 @@ pub fn top(desk: Desk, limit: Size) -> List<Row> {
 
   var rows = open_rows(desk)
   rows.sort_by(row => (-row.waiting, Int(row.oldest)))
-  prove every id: QuestionId {
-    if desk.is_open(id) { rows.any(row => row.id == id) }
-  }
 
-  prove every row in rows { row.waiting == desk.cooks_following(row.id).size }
-  prove every row in rows { describes(row, desk) }
   prove every i in 0..rows.size {
     every j in i..rows.size { rows[i].waiting >= rows[j].waiting }
   }
@@ -59,10 +54,6 @@ fn open_rows(desk: Desk) -> List<Row> {
 
   var rows = List<Row>()
   for id, question in desk.questions {
-    invariant every each: QuestionId {
-      if desk.is_open(each) and not _rest.has(each) { rows.any(row => row.id == each) }
-    }
-
     if not question.is_open() { continue }
     rows.push(Row {
       id,

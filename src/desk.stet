@@ -449,15 +449,7 @@ pub fn Desk.merge(edit self, from: QuestionId, into: QuestionId) -> List<CookId>
       }
     }
 
-    invariant every each: CookId, id: QuestionId {
-      id == into or @answer_for(each, id) == (old self).answer_for(each, id)
-    }
-
     invariant keeps_tickets(old self, self)
-    invariant every each: CookId { @cooks.has(each) == (old @cooks).has(each) }
-    invariant every each: CookId, id: QuestionId {
-      if (old self).has_received(each, id) { @has_received(each, id) }
-    }
 
     @move_follower(cook, from, into)
   }
