@@ -30,12 +30,12 @@ pub fn read(text: Str) -> Frozen<Wording>? {
 // converted only in a question that has no such number. "A dozen" becomes one when it's converted.
 fn find_terms(words: [Text]) -> List<Term> {
   written = read_terms(words, Amount.as_written)
-  if written.any(term => term.kind is :number) { return written }
+  if has_kind(written, :number) or not has_kind(written, :amount) { return written }
   converted = read_terms(words, Amount.converted)
-  is_mixed =
-    converted.any(term => term.kind is :number) and converted.any(term => term.kind is :amount)
-  if is_mixed { written } else { converted }
+  if has_kind(converted, :number) and has_kind(converted, :amount) { written } else { converted }
 }
+
+fn has_kind(found: [Term], kind: Kind) -> Bool { found.any(term => term.kind == kind) }
 
 fn read_terms(words: [Text], amount_term: fn(Amount) -> Term) -> List<Term> {
   var found = List<Term>(), rest = words
@@ -63,7 +63,7 @@ fn read_terms(words: [Text], amount_term: fn(Amount) -> Term) -> List<Term> {
 
 // After a bare number, only the plural tells "4 cheese pies" from "a 4 cheese pie".
 fn with_plural(term: Term, last_word: Str, earlier: [Term]) -> Term {
-  is_counted = term.kind is :ingredient and earlier.any(each => each.kind is :number)
+  is_counted = term.kind is :ingredient and has_kind(earlier, :number)
   if is_counted and last_word.ends_with("s") {
     Term { ..term, name: "{term.name}, plural" }
   } else {

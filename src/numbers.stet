@@ -56,12 +56,7 @@ pub fn numeral_at(words: [Text]) -> Numeral? {
   Numeral { number: Number(whole), size: whole_size }
 }
 
-pub fn is_numeral(word: Str) -> Bool {
-  is_in_digits(word)
-    or small_numbers.has(word)
-    or multiples_of_ten.has(word)
-    or word is "half" | "third" | "quarter"
-}
+pub fn is_numeral(word: Str) -> Bool { is_in_digits(word) or number_words.has(word) }
 
 fn is_in_digits(word: Str) -> Bool { word.bytes.any(byte => byte.is_digit()) }
 
@@ -137,3 +132,6 @@ const small_numbers: List<Text> = """
 const multiples_of_ten: List<Text> = [
   "twenty", "thirty", "forty", "fifty", "sixty", "seventy", "eighty", "ninety",
 ]
+
+const number_words: Set<Text> =
+  Set.of(small_numbers + multiples_of_ten + ["half", "third", "quarter"])

@@ -14,10 +14,7 @@ pub fn split(text: Str) -> List<Text> {
   var tokens = List<Text>(), start = 0
   while start < chars.size {
     end = token_end(chars, start)
-
-    // Two apostrophes stand for inches, so the second is after the number too.
-    is_after_number = tokens.last() is some(last) and (numbers.is_numeral(last) or last == "'")
-    if token_at(chars, start, end, is_after_number) is some(token) { tokens.push(token) }
+    if token_at(chars, start, end, tokens.last() else "") is some(token) { tokens.push(token) }
     start = end
   }
 
@@ -49,7 +46,7 @@ fn token_end(chars: [Char], start: Int) -> Int {
   end
 }
 
-fn token_at(chars: [Char], start: Int, end: Int, is_after_number: Bool) -> Text? {
+fn token_at(chars: [Char], start: Int, end: Int, previous: Str) -> Text? {
   text = text_of(chars[start..end])
   if starts_number(chars, start) { return text }
 
@@ -64,15 +61,19 @@ fn token_at(chars: [Char], start: Int, end: Int, is_after_number: Bool) -> Text?
     // A token of its own, so that "1½" isn't read as "11/2".
     char if is_fraction(char) => unicode.nfkd(text).replace("\u{2044}", "/")
 
-    // After a number, these are feet and inches.
-    '\'' | '"' => if is_after_number { text } else { none }
+    // After a number, these are feet and inches. So are two apostrophes.
+    '\'' | '"' => if numbers.is_numeral(previous) or previous == "'" { text } else { none }
 
     // A minus sign or a range, a hyphen, or a dash.
     '-' | '—' if is_before_number(chars, end) => "-"
     '-' if start > 0 and not chars[start - 1].is_space() and is_letter_at(chars, end) => {
       // "One-and-a-half" and "half-a-cup" can only be read one way.
       next = text_of(chars[end..token_end(chars, end)]).lower_ascii()
-      if is_after_number and next[..] is not "and" | "a" | "an" { hyphen } else { none }
+      if numbers.is_numeral(previous) and next[..] is not "and" | "a" | "an" {
+        hyphen
+      } else {
+        none
+      }
     }
 
     // This may be part of the number, as in a ratio of 2:1, so it's marked to tell it from a pause.
