@@ -1,6 +1,12 @@
 # Notes
 
 ## Open questions about the spec
+- **How far does "never" go in rule 1?** The broker reads by lists, and has no grammar. A name that
+  isn't listed is read as its separate words, so "sugar peas" matches "sugar the peas", and "baking
+  potatoes" matches "potatoes for baking". An ounce is always a weight, so 16 oz of milk matches a
+  pound of it. The cure is a line in src/words/, and meanwhile the cook can reject the match.
+- **Should experts have connections set aside?** They have none. When every connection is taken, an
+  expert who isn't yet connected gets `BYE full` like anyone else.
 - **Who is one cook?** The spec has no accounts, so a cook is one connection. Someone who connects
   twice counts twice, and someone who reconnects is a new cook, with no places or corrections due.
 - **What is a cook's "place"?** It's taken to be the ticket that they got when they asked. Experts
@@ -38,6 +44,13 @@
 - Units are converted only where that's exact, and only in a question with no bare number, since
   "1 to 2 lb" isn't "1 to 32 oz". Cups and spoons are American. Metric never matches imperial.
 - A numeral that could be read two ways, such as 1,000, 1.500 or 80/20, matches only its own spelling.
+- So does "a third", unless it's "a third of" or "two and a third", and a number before "pound cake"
+  or "cup cake".
+- A bare C may be cups, so "4 C" matches neither 4°C nor 4 cups. Over 100, it's Celsius.
+- After a bare number, an ingredient's plural counts: "4 cheese pies" isn't "a 4 cheese pie".
+- A hyphen after a number counts, unless it joins that number's own words or its unit. So "3-egg cake"
+  isn't "3 egg cake", but "12-lb" is "12 lb". A long dash is a pause.
+- A pause after a negation or a bare number counts, unless it ends the question.
 - A question of nothing but filler words is refused, and so is any line with a control character
   other than a tab.
 - Commands can be in either case. A client can be silent for as long as it likes after its first
@@ -45,3 +58,4 @@
 - A cook who closes their sending side has left. A cook who is 1000 notices behind, or who reads
   nothing for a minute while there's something to send, is disconnected.
 - When memory is nearly used up, new cooks and new asks get `full`, and experts can carry on.
+  Each connected cook counts as 64 KB toward that, besides their questions.

@@ -79,27 +79,47 @@ are built into the program.
 
 ## What's proved, and what's only tested
 These are proved:
-- A cook is put with a question automatically only if both were read as the same meaning. Putting
-  the terms that were read in a standard order never drops or adds an ingredient, a quantity or a
-  negation, and reorders nothing in a question with a negation.
-- Each waiting count is the number of different connected cooks who follow that question. After a
-  merge, those are the cooks who followed either one.
-- An open question can always be answered, and an answer can be corrected while any cook who had it
-  is connected. Each is queued once for every cook who follows the question, and for nobody else.
-  The exception is a cook with 1000 notices waiting, who is marked to be disconnected instead.
-- A cook who has had an answer goes on following that question until they disconnect.
-- A match that's rejected keeps its ticket, and moves to a different open question with its own
-  meaning.
-- No cook's asking, rejecting or leaving changes which questions another cook follows.
+- **Matching.** Only an expert's merge can put a cook with a question that was read as a different
+  meaning. The place that an ask gets is for what was asked.
+- **Order.** Putting the terms that were read in a standard order never drops or adds an ingredient,
+  a quantity or a negation. It reorders nothing in a question with a negation, a bare number, two
+  ingredients or two amounts. Reducing a fraction and multiplying it don't round it.
+- **Counts.** Each waiting count is the number of different connected cooks who follow that question.
+  After a merge, those are the cooks who followed either one.
+- **The board.** It has the most cooks first, and then the oldest ticket. An open question is left
+  off only if the board is full of ones with at least as many cooks.
+- **Answers.** An open question can always be answered, and an answer can be corrected while any cook
+  who had it is connected. Each is queued once for every cook who follows the question, and for nobody
+  else. No command gives a cook an answer, or changes one, without queuing it for them. The exception
+  is a cook with 1000 notices waiting, who is marked to be disconnected instead.
+- **Mail.** What's queued for a connected cook stays, in order, until it's handed to their connection,
+  once. A cook who has had an answer goes on following that question until they disconnect.
+- **Tickets.** A connected cook keeps every ticket, for the same words, through any merge or other
+  command. A new ticket is behind all the others. The desk refuses an ask only at the cook's limit.
+- **Rejections.** A cook can always reject a ticket, unless they hold it as its question's opener. It
+  leaves that question for a different open one with its own meaning, and the cook isn't matched
+  automatically with a question of that meaning that they've rejected.
+- **Other cooks.** No cook's asking, rejecting or leaving changes another's questions or tickets.
+- **Experts.** A connection can answer, correct or merge only after the token check has accepted it.
+  That check is the server library's.
 
-These are only tested:
-- Reading words, numbers and units into terms, storing those as a meaning, and the lists themselves.
-  So that different ingredients, quantities and negations are *read* as different rests on tests.
-- Which rejections and asks are accepted, and which rows the board has and how it breaks ties. These
-  are compared with a plain model in src/broker.tests.
-- Everything on a connection: sign-in, parsing, sending what was queued, noticing that a cook has
-  gone, and clients that act at once (src/main.tests). test/holiday_rush.py runs the built program
-  with a crowd, at the largest sizes.
+The proofs start from a question that has been read, and stop at the queue. These are only tested:
+- Reading words, numbers and units into terms, and storing those as a meaning. So that different
+  ingredients, quantities and negations are *read* as different rests on tests: src/matching.tests
+  draws questions, and src/meaning.tests has words that can be read in two ways. NOTES.md says what
+  can still be misread.
+- The word lists. src/vocabulary.tests has a second copy of each synonym, filler, link, negation and
+  unit, so a change to one of those has to be made in both places.
+- That an ask over the limit is refused, that a repeated ask keeps its ticket, that no question is on
+  the board twice, which of equals is left off it, and `SHOW` and `ANSWERED`. src/broker.tests
+  compares the broker with a plain model, and src/main.tests has the rest.
+- Everything on a connection: parsing, writing replies, waking a cook and sending what was queued,
+  noticing that a cook has gone, `try-later`, keeping tokens out of the log, and clients that act at
+  once (src/main.tests).
+- Size. test/holiday_rush.py runs the built program with a crowd, at the largest sizes, and
+  test/full_house.py runs it out of memory and out of connections.
+
+None of these rules is checked at run time.
 
 ## The code
 - **tokens**, **vocabulary**, **numbers**, **amounts**, **terms** and **meaning** read a question.
