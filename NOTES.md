@@ -43,13 +43,14 @@
 - "A cup" is one cup, but "an egg" is the same as "eggs", and not the same as "1 egg".
 - Units are converted only where that's exact, and only in a question with no bare number, since
   "1 to 2 lb" isn't "1 to 32 oz". Cups and spoons are American. Metric never matches imperial.
-- A numeral that could be read two ways, such as 1,000, 1.500 or 80/20, matches only its own spelling.
+- A numeral that could be read two ways, such as 1,000, 1.500 or 80/20, matches only its own
+  spelling.
 - So does "a third", unless it's "a third of" or "two and a third", and a number before "pound cake"
   or "cup cake".
 - A bare C may be cups, so "4 C" matches neither 4°C nor 4 cups. Over 100, it's Celsius.
 - After a bare number, an ingredient's plural counts: "4 cheese pies" isn't "a 4 cheese pie".
-- A hyphen after a number counts, unless it joins that number's own words or its unit. So "3-egg cake"
-  isn't "3 egg cake", but "12-lb" is "12 lb". A long dash is a pause.
+- A hyphen after a number counts, unless it joins that number's own words or its unit. So "3-egg
+  cake" isn't "3 egg cake", but "12-lb" is "12 lb". A long dash is a pause.
 - A pause after a negation or a bare number counts, unless it ends the question.
 - A question of nothing but filler words is refused, and so is any line with a control character
   other than a tab.

@@ -84,20 +84,21 @@ These are proved:
 - **Order.** Putting the terms that were read in a standard order never drops or adds an ingredient,
   a quantity or a negation. It reorders nothing in a question with a negation, a bare number, two
   ingredients or two amounts. Reducing a fraction and multiplying it don't round it.
-- **Counts.** Each waiting count is the number of different connected cooks who follow that question.
-  After a merge, those are the cooks who followed either one.
+- **Counts.** Each waiting count is the number of different connected cooks who follow that
+  question. After a merge, those are the cooks who followed either one.
 - **The board.** It has the most cooks first, and then the oldest ticket. An open question is left
   off only if the board is full of ones with at least as many cooks.
-- **Answers.** An open question can always be answered, and an answer can be corrected while any cook
-  who had it is connected. Each is queued once for every cook who follows the question, and for nobody
-  else. No command gives a cook an answer, or changes one, without queuing it for them. The exception
-  is a cook with 1000 notices waiting, who is marked to be disconnected instead.
-- **Mail.** What's queued for a connected cook stays, in order, until it's handed to their connection,
-  once. A cook who has had an answer goes on following that question until they disconnect.
+- **Answers.** An open question can always be answered, and an answer can be corrected while any
+  cook who had it is connected. Each is queued once for every cook who follows the question, and for
+  nobody else. No command gives a cook an answer, or changes one, without queuing it for them. The
+  exception is a cook with 1000 notices waiting, who is marked to be disconnected instead.
+- **Mail.** What's queued for a connected cook stays, in order, until it's handed to their
+  connection, once. A cook who has had an answer goes on following that question until they
+  disconnect.
 - **Tickets.** A connected cook keeps every ticket, for the same words, through any merge or other
   command. A new ticket is behind all the others. The desk refuses an ask only at the cook's limit.
-- **Rejections.** A cook can always reject a ticket, unless they hold it as its question's opener. It
-  leaves that question for a different open one with its own meaning, and the cook isn't matched
+- **Rejections.** A cook can always reject a ticket, unless they hold it as its question's opener.
+  It leaves that question for a different open one with its own meaning, and the cook isn't matched
   automatically with a question of that meaning that they've rejected.
 - **Other cooks.** No cook's asking, rejecting or leaving changes another's questions or tickets.
 - **Experts.** A connection can answer, correct or merge only after the token check has accepted it.
@@ -110,8 +111,8 @@ The proofs start from a question that has been read, and stop at the queue. Thes
   can still be misread.
 - The word lists. src/vocabulary.tests has a second copy of each synonym, filler, link, negation and
   unit, so a change to one of those has to be made in both places.
-- That an ask over the limit is refused, that a repeated ask keeps its ticket, that no question is on
-  the board twice, which of equals is left off it, and `SHOW` and `ANSWERED`. src/broker.tests
+- That an ask over the limit is refused, that a repeated ask keeps its ticket, that no question is
+  on the board twice, which of equals is left off it, and `SHOW` and `ANSWERED`. src/broker.tests
   compares the broker with a plain model, and src/main.tests has the rest.
 - Everything on a connection: parsing, writing replies, waking a cook and sending what was queued,
   noticing that a cook has gone, `try-later`, keeping tokens out of the log, and clients that act at
