@@ -58,6 +58,7 @@ def out_of_connections():
         assert len(cooks) < MOST_COOKS, "connections never ran out"
 
     assert len(cooks) > 100, "it was full too soon"
+    assert Client(f"EXPERT {TOKEN}").listing("TOP") == [f"q1 {len(cooks)} t1 open freeze gravy"]
     assert expert.call("ANSWER q1 Yes.") == f"OK {len(cooks)}"
     assert all(cook.receive() == "ANSWER q1 v1 Yes." for cook in cooks)
 
