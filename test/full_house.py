@@ -1,10 +1,16 @@
 #!/usr/bin/env python3
-"""Fills the built broker's memory, and then its connections. Newcomers have to be told that it's
-full, and those who are already there have to lose nothing. A scene has no such limits.
+"""Fills the built broker's memory, and then its connections. New cooks have to be told that it's
+full, experts have to get in, and those who are already there have to lose nothing. A scene has no
+such limits.
 """
-from harness import ASKS_PER_COOK, TOKEN, Client, longest_question, running_broker
+import socket
+import time
+
+from harness import ASKS_PER_COOK, PORT, TOKEN, Client, longest_question, running_broker
 
 MOST_COOKS = 5000
+STALLERS = 100
+SHIFT = 20
 
 
 def fill_memory():
@@ -63,6 +69,35 @@ def out_of_connections():
     assert all(cook.receive() == "ANSWER q1 v1 Yes." for cook in cooks)
 
 
+def experts_get_in(asks, stall):
+    """However strangers have filled it, a shift of experts can sign in within a few seconds."""
+    crowd = []
+    while (cook := Client("COOK", ("OK cook", "BYE full"))).greeting == "OK cook":
+        for n in range(asks):
+            cook.call(f"ASK {longest_question(len(crowd), n)}")
+        crowd.append(cook)
+        assert len(crowd) < MOST_COOKS, "it never filled up"
+
+    for _ in range(STALLERS):
+        crowd.append(socket.create_connection(("127.0.0.1", PORT)))
+        crowd[-1].sendall(stall)
+
+    experts, deadline = [], time.monotonic() + 20
+    while len(experts) < SHIFT:
+        assert time.monotonic() < deadline, f"only {len(experts)} experts got in"
+        expert = Client(f"EXPERT {TOKEN}", ("OK expert eve", "BYE full"))
+        if expert.greeting == "BYE full":
+            time.sleep(0.2)
+        else:
+            experts.append(expert)
+
+    assert all(len(expert.listing("TOP 1")) == min(asks, 1) for expert in experts)
+
+
 for scene in [out_of_memory, out_of_connections]:
     with running_broker(STET_MEMORY="64M"):
         scene()
+
+for asks, stall in [(0, b""), (1, b"EXPERT "), (1, b"COOK\n"), (ASKS_PER_COOK, b"COOK\n")]:
+    with running_broker(STET_MEMORY="64M"):
+        experts_get_in(asks, stall)
