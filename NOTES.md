@@ -5,8 +5,6 @@
   isn't listed is read as its separate words, so "sugar peas" matches "sugar the peas", and "baking
   potatoes" matches "potatoes for baking". An ounce is always a weight, so 16 oz of milk matches a
   pound of it. The cure is a line in src/words/, and meanwhile the cook can reject the match.
-- **Should experts have connections set aside?** They have none. When every connection is taken, an
-  expert who isn't yet connected gets `BYE full` like anyone else.
 - **Who is one cook?** The spec has no accounts, so a cook is one connection. Someone who connects
   twice counts twice, and someone who reconnects is a new cook, with no places or corrections due.
 - **What is a cook's "place"?** It's taken to be the ticket that they got when they asked. Experts
@@ -60,3 +58,4 @@
   nothing for a minute while there's something to send, is disconnected.
 - When memory is nearly used up, new cooks and new asks get `full`, and experts can carry on.
   Each connected cook counts as 64 KB toward that, besides their questions.
+- Cooks can't have the last sixteenth of the connections, so that experts can always get in.

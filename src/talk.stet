@@ -46,7 +46,7 @@ pub fn handle_connection(edit connection: listener.Connection, experts: config.T
 // ## Cooks
 
 fn serve_cook(edit connection: listener.Connection) {
-  if not has_room() { fail listener.EndReason.full }
+  if Hub.cook_count() >= max_cooks() or not has_room() { fail listener.EndReason.full }
   visit = Visit { cook: Hub.connect() }
   var reply = "OK cook\n"
   loop {
@@ -85,6 +85,14 @@ fn deliver(edit connection: listener.Connection, outbox: Outbox, reply: Str) -> 
 fn ask(cook: CookId, wording: Frozen<Wording>) -> Text {
   if not has_room() { return error_line("full") }
   report_place(() => Hub.ask(cook, wording))
+}
+
+// Cooks wait for as long as it takes, so if they could hold every connection, no expert could get
+// in to answer them. The listener evicts anyone who holds one of the rest without saying who they
+// are.
+fn max_cooks() -> Int {
+  connections = options.effective_max_connections()
+  connections - connections.ceil_div(16)
 }
 
 // Connections use memory too, which `has_memory_for_growth` doesn't count. Without room for that,
