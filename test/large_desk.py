@@ -1,0 +1,39 @@
+#!/usr/bin/env python3
+"""Gives the built broker a very large desk, which an expert still has to be able to look at."""
+from harness import ASKS_PER_COOK, TOKEN, Client, running_broker
+
+QUESTIONS = 300_000
+COOKS = 500
+
+
+def call_all(client, lines):
+    client.send("\n".join(lines))
+    replies = [client.receive().split() for _ in lines]
+    assert all(reply[0] == "OK" for reply in replies), replies
+    return replies
+
+
+def ask_and_merge(expert, cook, first):
+    """Merging into an answered question makes room for more asks, so few sockets are needed."""
+    places = call_all(cook, [f"ASK dish {first + n}" for n in range(ASKS_PER_COOK)])
+    call_all(expert, [f"MERGE {place[3]} q1" for place in places])
+    for _ in places:
+        assert cook.receive().startswith("MERGED ") and cook.receive() == "ANSWER q1 v1 Yes."
+    return [place[2] for place in places]
+
+
+with running_broker():
+    expert, cooks = Client(f"EXPERT {TOKEN}"), [Client("COOK") for _ in range(COOKS)]
+    assert cooks[0].call("ASK freeze gravy") == "OK opened t1 q1 1 freeze gravy"
+    assert expert.call("ANSWER q1 Yes.") == "OK 1"
+    assert cooks[0].receive() == "ANSWER q1 v1 Yes."
+
+    tickets = {cook: [] for cook in cooks}
+    for batch, first in enumerate(range(0, QUESTIONS, ASKS_PER_COOK)):
+        cook = cooks[batch % COOKS]
+        tickets[cook] += ask_and_merge(expert, cook, first)
+
+    for cook in cooks:
+        call_all(cook, [f"REJECT {ticket}" for ticket in tickets[cook]])
+    oldest = [f"1 t{n + 2} open dish {n}" for n in range(1000)]
+    assert [row.split(" ", 1)[1] for row in expert.listing("TOP 1000")] == oldest
