@@ -1,8 +1,8 @@
 #!/usr/bin/env python3
-"""Gives the built broker a very large desk, which an expert still has to be able to look at."""
+"""Gives the built broker a very large desk, and tries each of an expert's views on all of it."""
 from harness import ASKS_PER_COOK, TOKEN, Client, running_broker
 
-QUESTIONS = 300_000
+QUESTIONS = 700_000
 COOKS = 500
 
 
@@ -33,7 +33,27 @@ with running_broker():
         cook = cooks[batch % COOKS]
         tickets[cook] += ask_and_merge(expert, cook, first)
 
-    for cook in cooks:
-        call_all(cook, [f"REJECT {ticket}" for ticket in tickets[cook]])
+    detail = expert.listing("SHOW q1")
+    assert len(detail) == 102 and detail[2:4] == ["asked 1 dish 0", "asked 1 dish 1"]
+
+    # Each rejection opens a question.
+    opened = {
+        cook: call_all(cook, [f"REJECT {ticket}" for ticket in tickets[cook]]) for cook in cooks
+    }
+    board = expert.listing("TOP 1000")
     oldest = [f"1 t{n + 2} open dish {n}" for n in range(1000)]
-    assert [row.split(" ", 1)[1] for row in expert.listing("TOP 1000")] == oldest
+    assert [row.split(" ", 1)[1] for row in board] == oldest
+
+    watcher = Client(f"EXPERT {TOKEN}")
+    assert watcher.call("WATCH 1000") == "OK watching"
+    assert [watcher.receive() for _ in range(1001)] == ["BOARD 1000"] + board
+    watcher.close()
+
+    for cook, places in opened.items():
+        for first in range(0, len(places), 500):
+            batch = [place[3] for place in places[first : first + 500]]
+            call_all(expert, [f"ANSWER {question} No." for question in batch])
+            assert all(cook.receive() == f"ANSWER {question} v1 No." for question in batch)
+
+    newest = [place[3] for place in opened[cooks[-1]][::-1][:1000]]
+    assert [row.split()[0] for row in expert.listing("ANSWERED 1000")] == newest
