@@ -12,11 +12,12 @@ import ./protocol { BadLine, error_line, max_line_size }
 import ./question { CookId, QuestionId }
 import ./watch { Watch }
 
+// A connection has no memory limit of its own, since what an expert's listing needs grows with the
+// desk. What a client can make it hold is bounded by the longest line and the outbox.
 pub const options: listener.Options = listener.Options {
   shutdown_timeout: 4s,
   files_per_connection: 0,
   memory_per_connection: 64 << 10,
-  limits: tasks.Limits { cpu: :per_slice(10s), memory: 32 << 20 },
 }
 
 // However a cook's connection ends, this is dropped, and they stop being counted.
