@@ -239,6 +239,15 @@ test "an answer reaches a cook who is halfway through typing" {
   })
 }
 
+test "an answer reaches a cook who is halfway through a line that's too long" {
+  with_cooks(["ann"], () => {
+    _ = send("ann", "ASK freeze gravy")
+    _ = write_bytes("ann", "ASK {"x".repeat(3000)}", 1s)
+    expect send("eve", "ANSWER q1 Yes.") == "OK 1\n"
+    expect receive("ann") == "ANSWER q1 v1 Yes.\n"
+  })
+}
+
 test "when two experts answer as a cook asks, one answer wins, and the cook isn't lost" {
   with_cooks(["ann", "bo"], () => {
     _ = send("max", "EXPERT {max_token}")
