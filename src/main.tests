@@ -248,6 +248,29 @@ test "an answer reaches a cook who is halfway through a line that's too long" {
   })
 }
 
+// The sizes are on both sides of the longest line, and of its multiples.
+test "whatever a client is halfway through, they get their news, and then one reply" {
+  size = each(1, 500, 2099, 2100, 2101, 2102, 4200, 4201, 4202, 100_000)
+  (before, after) = each(("", "\n"), ("", "\r\n"), ("\r", "\n"), ("", "QUIT\n"))
+  with_cooks(["ann"], () => {
+    _ = send("ann", "ASK freeze gravy")
+    expect send("max", "EXPERT {max_token}\nWATCH").ends_with("open freeze gravy\n")
+    for client in ["ann", "max"] {
+      expect write_bytes(client, "x".repeat(size) + before, 1s).bytes() == ""
+    }
+
+    _ = send("eve", "ANSWER q1 No.\nCORRECT q1 Yes.")
+    wait(2s)
+    expect receive("ann") == "ANSWER q1 v1 No.\nCORRECTION q1 v2 Yes.\n"
+    expect receive("max") == "BOARD 0\n"
+
+    reason = if size + after.trim().size > 2100 { "too-long" } else { "bad-command" }
+    for client in ["ann", "max"] {
+      expect send(client, "{after}QUIT") == "ERR {reason}\nOK bye\n"
+    }
+  })
+}
+
 test "when two experts answer as a cook asks, one answer wins, and the cook isn't lost" {
   with_cooks(["ann", "bo"], () => {
     _ = send("max", "EXPERT {max_token}")
@@ -525,7 +548,7 @@ test "a cook who stalls in the middle of a line is dropped after a minute, and i
   with_cooks(["ann", "bo"], () => {
     for cook in ["ann", "bo"] { _ = send(cook, "ASK freeze gravy") }
 
-    _ = write_bytes("ann", "ASK thaw", 1s)
+    _ = write_bytes("ann", each("ASK thaw", "x".repeat(2102), "x".repeat(4200)), 1s)
     wait(50s)
     expect send("eve", "TOP") == "OK 1\nq1 2 t1 open freeze gravy\n"
     wait(15s)
