@@ -49,7 +49,7 @@ pub fn handle_connection(edit connection: listener.Connection, experts: config.T
 fn serve_cook(edit connection: listener.Connection) {
   if Hub.cook_count() >= max_cooks() or not has_room() { fail listener.EndReason.full }
   visit = Visit { cook: Hub.connect() }
-  var reply = "OK cook\n"
+  var commands = CommandReader {}, reply = "OK cook\n"
   loop {
     // Nothing has waited since the command ran, so these notices are all older than its reply.
     outbox = Hub.collect_mail(visit.cook)
@@ -57,7 +57,7 @@ fn serve_cook(edit connection: listener.Connection) {
     connection.mark_idle()
     reply = {
       line =
-        read_command(edit connection, broker.doorbell(visit.cook), () => Hub.has_mail(visit.cook))
+        commands.read(edit connection, broker.doorbell(visit.cook), () => Hub.has_mail(visit.cook))
       match line.map(bytes => protocol.parse_cook_command(bytes)) {
         none => ""
         some(:ask(wording)) => ask(visit.cook, wording)
@@ -111,7 +111,7 @@ fn report_place(change: fn() -> Place? fails Refusal) -> Text {
 
 fn serve_expert(edit connection: listener.Connection, name: Str) {
   connection.send("OK expert {name}\n")
-  var watching: Watch? = none
+  var commands = CommandReader {}, watching: Watch? = none
   loop {
     if edit watching is some(view) and view.next_update() is some(update) {
       connection.send(update)
@@ -119,7 +119,7 @@ fn serve_expert(edit connection: listener.Connection, name: Str) {
 
     connection.mark_idle()
     reply = {
-      line = read_command(
+      line = commands.read(
         edit connection,
         watch.tick,
         () => watching is some(view) and view.is_due(),
@@ -162,17 +162,25 @@ fn report(change: fn() -> Size fails Refusal) -> Text {
 
 // ## Both
 
-// Returns none if there's news to send first. A line that's too long doesn't end the connection,
-// which would cost a cook their places.
-fn read_command(
+// A line that's too long doesn't end the connection, which would cost a cook their places. It's
+// dropped a piece at a time, so that news still goes out while the rest of it is on its way.
+type CommandReader { is_too_long: Bool = false }
+
+// Returns none if there's no command yet, and there may be news to send first.
+fn CommandReader.read(
+  edit self,
   edit connection: listener.Connection,
   news: tasks.Notify,
   has_news: concurrent nonblocking fn() -> Bool,
 ) -> List<u8>? {
-  connection.read_line_or(max_line_size, news, has_news) catch :too_long {
-    connection.skip_line()
-    fail BadLine.too_long
+  line = connection.read_line_or(max_line_size, news, has_news) catch :too_long {
+    connection.skip(max_line_size)
+    @is_too_long = true
+    return none
   }
+
+  if line is not none and replace(edit @is_too_long, false) { fail BadLine.too_long }
+  line
 }
 
 // The listener calls this whenever a connection ends, unless handle_connection returned normally.
