@@ -531,6 +531,10 @@ test "a bad greeting closes the connection" {
   })
 }
 
+test "a greeting that's too long is refused with a reason" {
+  with_cooks([], () => expect send("ann", "EXPERT {"x".repeat(3000)}") == "ERR too-long\n")
+}
+
 test "a mistake or a long silence doesn't cost a cook their place" {
   with_cooks(["ann"], () => {
     _ = send("ann", "ASK freeze gravy")
