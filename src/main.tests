@@ -535,6 +535,17 @@ test "a greeting that's too long is refused with a reason" {
   with_cooks([], () => expect send("ann", "EXPERT {"x".repeat(3000)}") == "ERR too-long\n")
 }
 
+test "every first line is either accepted or told why it isn't" {
+  start = each("", "COOK", "EXPERT ", "EXPERT {max_token}", "ASK ")
+  bytes: List<u8> = [' ', 'x', 0, 255]
+  padding = List.filled(each(0, 1, 2090, 2101, 100_000), each(bytes))
+  with_cooks([], () => {
+    reply = write_bytes("ann", concat([start, padding, "\n"]), 1s)
+    expect reply.bytes().count(byte => byte == '\n') == 1
+    expect reply.bytes().starts_with(if reply.is_closed() { "ERR " } else { "OK " })
+  })
+}
+
 test "a mistake or a long silence doesn't cost a cook their place" {
   with_cooks(["ann"], () => {
     _ = send("ann", "ASK freeze gravy")
