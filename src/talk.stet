@@ -188,6 +188,7 @@ pub fn send_goodbye(socket: net.Conn, reason: listener.EndReason) {
   match reason {
     :full => _ = Net.write(socket, "BYE full\n")
     :draining => _ = Net.write(socket, "BYE shutting-down\n")
-    :idle | :too_long | :stopped(_) | :closed | :aborted => {}
+    :too_long => _ = Net.write(socket, error_line("too_long"))  // It was the greeting.
+    :idle | :stopped(_) | :closed | :aborted => {}
   }
 }
