@@ -109,6 +109,16 @@ test "an ingredient isn't taken for the words in its name" {
   expect_all_different(["How much vitamin A?", "How much vitamin?"])
 }
 
+test "a name that isn't listed doesn't match its words with something between them" {
+  expect_all_different(["How long for brown rice?", "How long do I brown the rice?"])
+  expect_all_different(["sugar peas", "sugar the peas"])
+  expect_all_different(["Can I freeze turkey brine?", "Can I freeze turkey in brine?"])
+  expect_all_different(["What is egg wash?", "Should I wash eggs?"])
+  expect_all_different(["baking potatoes", "potatoes for baking"])
+  expect_all_different(["How long for the rest of the turkey?", "How long do I rest the turkey?"])
+  expect_all_different(["Is raw milk safe?", "Is uncooked milk safe?"])
+}
+
 test "order matters wherever it could change the meaning" {
   expect_all_different(["butter instead of oil", "oil instead of butter"])
   expect_all_different([
