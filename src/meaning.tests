@@ -117,6 +117,7 @@ test "a name that isn't listed doesn't match its words with something between th
   expect_all_different(["baking potatoes", "potatoes for baking"])
   expect_all_different(["How long for the rest of the turkey?", "How long do I rest the turkey?"])
   expect_all_different(["Is raw milk safe?", "Is uncooked milk safe?"])
+  expect_all_different(["Can I roast a Hello Fresh turkey?", "Can I roast a fresh turkey?"])
 }
 
 test "order matters wherever it could change the meaning" {

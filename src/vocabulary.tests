@@ -239,3 +239,55 @@ test "two measures are converted exactly, or not at all" {
 
   expect meaning_of("7 dozen") == meaning_of("84")
 }
+
+// ## Names of two words
+
+fn spelled(is_wanted: fn(Sense) -> Bool) -> List<Text> {
+  listed(is_wanted).map(phrase => phrase.join(" "))
+}
+
+const separators: List<Text> = spelled(sense => sense is :filler or is_kind(sense, :link)) + [","]
+
+// Side by side, the two words don't match any other way to have both in a question.
+fn expect_a_name(first: Str, second: Str) {
+  parted = separators.flat_map(word => ["{first} {word} {second}", "{second} {word} {first}"])
+  for start in ["", "How long for", "Can I freeze"] {
+    name = meaning_of("{start} {first} {second}")
+    expect parted.filter(words => meaning_of("{start} {words}") == name) == []
+  }
+}
+
+// There are too many names to list, so any two foods side by side may be one.
+test "any food may be the start or the end of a name" {
+  for food in spelled(sense => is_kind(sense, :ingredient)) {
+    expect_a_name(food, "yuzu")
+    expect_a_name("yuzu", food)
+  }
+
+  expect_a_name("yuzu", "juice")
+  expect_a_name("milk", "chocolate")
+}
+
+const never_a_food = """
+  cook, baste, carve, rest, freeze, thaw, defrost, unfreeze, refrigerate, chill, reheat, re heat
+  warm up, store, keep, make, prepare, thicken, fix, rescue
+  """
+
+test "an action may be the end of a name, unless it's known to be just a verb" {
+  for action in listed(sense => is_kind(sense, :action)) {
+    if not phrases_in(never_a_food).has(action) and not action.join("").ends_with("ing") {
+      for food in ["pasta", "egg"] { expect_a_name(food, action.join(" ")) }
+    }
+  }
+}
+
+// "Frozen turkey" has to match "my turkey is frozen", so these can only be known by listing them.
+test "a food whose name starts with an action or a state is one thing" {
+  names = phrases_in("""
+    baking potatoes, baking apples, baking spray, baking paper, baking powder, boiling onions
+    cooking oil, cooking spray, cooking cream, frying oil, fry bread, fry sauce
+    frozen yogurt, frozen custard, raw milk, raw sugar, raw honey, whole wheat, whole grain
+    burnt ends
+    """)
+  for name in names { expect_a_name(name[0], name[1]) }
+}
