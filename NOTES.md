@@ -2,8 +2,8 @@
 
 ## Open questions about the spec
 - **How far does "never" go in rule 1?** The broker reads by lists, and has no grammar. A name that
-  isn't listed is read as its separate words, so "sugar peas" matches "sugar the peas", and "baking
-  potatoes" matches "potatoes for baking". An ounce is always a weight, so 16 oz of milk matches a
+  starts with an action or a state is read as its separate words unless it's listed, so "a roasting
+  chicken" matches "roast a chicken". An ounce is always a weight, so 16 oz of milk matches a
   pound of it. The cure is a line in src/words/, and meanwhile the cook can reject the match.
 - **Who is one cook?** The spec has no accounts, so a cook is one connection. Someone who connects
   twice counts twice, and someone who reconnects is a new cook, with no places or corrections due.
@@ -49,6 +49,10 @@
 - After a bare number, an ingredient's plural counts: "4 cheese pies" isn't "a 4 cheese pie".
 - A hyphen after a number counts, unless it joins that number's own words or its unit. So "3-egg
   cake" isn't "3 egg cake", but "12-lb" is "12 lb". A long dash is a pause.
+- A filler between two foods or unlisted words counts, so "brown the rice" isn't "brown rice", and
+  "peel the apples" isn't "peel apples". It doesn't count beside a common word such as "use".
+- Bake, boil, brine, fry, rinse, roast, smoke and wash are part of a name when they come right after
+  a food, so "egg wash" isn't "wash eggs".
 - A pause after a negation or a bare number counts, unless it ends the question.
 - A question of nothing but filler words is refused, and so is any line with a control character
   other than a tab.

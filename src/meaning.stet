@@ -38,7 +38,7 @@ fn find_terms(words: [Text]) -> List<Term> {
 fn has_kind(found: [Term], kind: Kind) -> Bool { found.any(term => term.kind == kind) }
 
 fn read_terms(words: [Text], amount_term: fn(Amount) -> Term) -> List<Term> {
-  var found = List<Term>(), rest = words
+  var found = List<Term>(), rest = words, is_after_filler = false
   while rest.first() is some(word) {
     phrase = vocabulary.phrase_at(rest) else unlisted(word)
 
@@ -49,17 +49,35 @@ fn read_terms(words: [Text], amount_term: fn(Amount) -> Term) -> List<Term> {
       continue
     }
 
-    match phrase.sense {
-      :term(term) => found.push(with_plural(term, rest[phrase.size - 1], found))
-      :unit(unit) => found.push(Term { kind: :word, name: unit.name })
-      :filler => {}
+    last_word = rest[phrase.size - 1]
+    term: Term? = match phrase.sense {
+      :term(listed) => with_plural(listed, last_word, found)
+      :unit(unit) => Term { kind: :word, name: unit.name }
+      :filler => none
     }
 
+    if term is some(next) { add(edit found, next, last_word, is_after_filler) }
+    is_after_filler = phrase.sense is :filler
     rest = rest[phrase.size..]
   }
 
   found
 }
+
+// A food and the word right after it may be one name that isn't listed. So "brown the rice" keeps a
+// link where its filler was, and the "wash" in "egg wash" isn't an action.
+fn add(edit found: List<Term>, take term: Term, last_word: Str, is_after_filler: Bool) {
+  if found.last() is some(last) and may_be_food(last) {
+    if is_after_filler and may_be_food(term) { found.push(Term { kind: :link, name: "the" }) }
+    if not is_after_filler and term.kind is :action and vocabulary.can_end_name(last_word) {
+      term.kind = :word
+    }
+  }
+
+  found.push(term)
+}
+
+fn may_be_food(term: Term) -> Bool { term.kind is :ingredient | :word }
 
 // After a bare number, only the plural tells "4 cheese pies" from "a 4 cheese pie".
 fn with_plural(term: Term, last_word: Str, earlier: [Term]) -> Term {

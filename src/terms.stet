@@ -10,8 +10,9 @@ pub type Kind =
   | number      // a number without one
   | comparison  // a word such as "under", which bounds an amount or is measured by one
   | negation
-  | word  // anything else. It may be an ingredient that isn't in the lists.
-  | link  // a pause or a word such as "in", which only matters between two things
+  | common  // a word such as "with" or "use", which is never part of a food's name
+  | word    // anything else. It may be an ingredient that isn't in the lists.
+  | link    // a pause or a word such as "in", which only matters between two things
 
 // All the synonyms of a term have the same name.
 pub data Term { kind: Kind, name: Text }
@@ -94,7 +95,7 @@ fn can_reorder(terms: [Term]) -> Bool {
       == if roles.has(:amount) { 1 } else { 0 }
 
     role: Kind = match term.kind {
-      :negation | :number | :comparison | :link => return false
+      :negation | :number | :comparison | :common | :link => return false
       :ingredient | :word => :ingredient
       :topic | :action | :state | :amount => term.kind
     }

@@ -27,6 +27,11 @@ pub fn phrase_at(words: [Text]) -> Phrase? {
   none
 }
 
+// These actions are also things to eat, as in "pot roast" and "liquid smoke".
+pub fn can_end_name(action: Str) -> Bool {
+  action is "bake" | "boil" | "brine" | "fry" | "rinse" | "roast" | "smoke" | "wash"
+}
+
 fn read_lists(lists: [[u8]]) -> Map<List<Text>, Sense> {
   var found = Map<List<Text>, Sense>()
   for list in lists {

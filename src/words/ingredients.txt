@@ -1,6 +1,7 @@
 # Each line is one ingredient, under all of its names. Only put names together if every cook means
 # the same by them: "pepper" isn't "peppers", a yam isn't a sweet potato, and stuffing is cooked
-# inside the bird while dressing isn't. An ingredient that's missing only matches its own spelling.
+# inside the bird while dressing isn't. An ingredient that's missing only matches its own spelling,
+# unless its name starts with an action or a state, as "cooking oil" and "raw milk" do.
 [ingredient]
 turkey, turkeys
 turkey breast, turkey breasts
@@ -20,6 +21,7 @@ lamb
 bacon
 sausage, sausages
 giblets
+burnt ends
 salmon
 shrimp, prawn, prawns
 tofu
@@ -36,6 +38,10 @@ lard
 shortening
 oil
 olive oil
+cooking oil
+frying oil
+cooking spray
+baking spray
 canola oil, rapeseed oil
 milk
 whole milk, full fat milk
@@ -43,20 +49,27 @@ skim milk, skimmed milk
 evaporated milk
 condensed milk, sweetened condensed milk
 coconut milk
+raw milk
 buttermilk
 cream
 heavy cream, heavy whipping cream
 half and half, half & half
 sour cream, soured cream
+cooking cream
 cream cheese
 cheese
 yogurt, yoghurt
+frozen yogurt
+frozen yoghurt
+frozen custard
 
 flour
 all purpose flour, plain flour, ap flour
 self rising flour, self raising flour
 bread flour, strong flour
 whole wheat flour, wholemeal flour
+whole wheat
+whole grain
 cornstarch, corn starch
 cornmeal, corn meal
 baking soda, bicarbonate of soda, bicarb, sodium bicarbonate
@@ -66,9 +79,11 @@ yeast
 gelatin, gelatine
 sugar
 brown sugar
+raw sugar
 powdered sugar, icing sugar, confectioners sugar, confectioner's sugar
 superfine sugar, caster sugar, castor sugar
 honey
+raw honey
 maple syrup
 corn syrup
 molasses
@@ -104,10 +119,12 @@ water
 vitamin a
 
 potato, potatoes, spud, spuds
+baking potato, baking potatoes
 mashed potatoes, mashed potato
 sweet potato, sweet potatoes
 yam, yams
 onion, onions
+boiling onion, boiling onions
 scallion, scallions, green onion, green onions, spring onion, spring onions
 carrot, carrots
 parsnip, parsnips
@@ -123,6 +140,7 @@ jalapeno, jalapenos, jalapeño, jalapeños
 chickpeas, chick peas, garbanzo beans
 pumpkin, pumpkins
 apple, apples
+baking apple, baking apples
 cooking apple, cooking apples
 lemon, lemons
 cranberry, cranberries
@@ -132,10 +150,12 @@ gravy
 stuffing
 dressing
 cranberry sauce
+fry sauce
 cream of mushroom
 cream of chicken
 bread
 cornbread, corn bread
+fry bread
 dough
 pie, pies
 pie crust, pie crusts, piecrust, pie shell

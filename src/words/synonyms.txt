@@ -89,16 +89,38 @@ except
 
 # "Substitute butter for oil" is the opposite of "substitute butter with oil", so a bare
 # "substitute" isn't here.
-[word]
+[common]
 instead of, in place of, substitute for, sub for, replacement for, alternative to, replace, what can i use instead of
 must, do i need to, do i have to
+with, w/
+per, each
+but
+from
+if
+or
+when
+why
+add
+buy
+cover
+eat
+get
+have
+leave
+need
+put
+serve
+use
+
+[word]
 fridge, refrigerator
 stovetop, stove top, hob
 slow cooker, crockpot, crock pot
 ahead, ahead of time, in advance, beforehand
 people, guests, persons
-with, w/
-per, each
+rest of
+baking paper
+hello fresh
 
 [link]
 and, &
