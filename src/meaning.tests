@@ -93,6 +93,16 @@ test "a pause or a link says where a negation or a number stops" {
   expect_same(["How much turkey for 12?", "how much turkey for twelve"])
 }
 
+test "a small word says what part an ingredient, a quantity or a negation plays" {
+  expect_all_different(["Is it safe in water?", "Is water safe?"])
+  expect_all_different(["Turkey: how long to 165F?", "Turkey: how long at 165F?"])
+  expect_all_different(["Is turkey safe for 2 days?", "Is turkey safe in 2 days?"])
+  expect_all_different(["Is it safe after 2 days?", "Is it safe 2 days after?"])
+  expect_all_different(["How long to boil in brine?", "How long to boil the brine?"])
+  expect_all_different(["Should I not thaw and bake?", "Should I not thaw, bake?"])
+  expect_all_different(["If gravy isn't safe, freeze it?", "If gravy isn't safe to freeze?"])
+}
+
 test "a negation or a comparison isn't moved as if it were an ingredient" {
   negation = each("wasn't", "couldn't", "hasn't", "nothing")
   expect_all_different(["It {negation} frozen. Safe?", "Frozen {negation} safe?"])
