@@ -145,6 +145,52 @@ test "drawn questions match if their facts are the same, and never otherwise" (s
   }
 }
 
+// ## Small words
+
+// A phrase of each kind, to go on either side of a small word.
+const samples: List<Text> = [
+  "how long", "safe", "freeze", "brine", "frozen", "water", "yuzu", "use", "2 days", "7", "under",
+  "never",
+]
+
+fn expect_all_different(texts: [Text]) {
+  for index, text in texts {
+    expect texts[..index].filter(other => meaning_of(other) == meaning_of(text)) == []
+  }
+}
+
+test "wherever it is, a word that says where, or that joins two things, changes the question" {
+  for first in samples + [""] {
+    for second in samples {
+      expect_all_different(["", "in", "on", "and"].map(word => "{first} {word} {second}"))
+    }
+  }
+}
+
+test "wherever it is, reaching a quantity isn't being at it" {
+  for first in samples + [""] {
+    for quantity in ["165F", "165"] {
+      expect_all_different(["at", "to", "in"].map(word => "{first} {word} {quantity}"))
+    }
+  }
+}
+
+test "a word that bounds a quantity stays on its side of it" {
+  for word in ["before", "after", "within", "until", "past", "beyond", "under", "over"] {
+    expect_all_different(["safe {word} 2 days", "safe 2 days {word}"])
+  }
+}
+
+test "however far on it is, a pause says where a negation stops" {
+  for first in samples {
+    for second in samples {
+      for word in ["", "to", "for"] {
+        expect_all_different(["not {first}, {second}", "not {first} {word} {second}"])
+      }
+    }
+  }
+}
+
 // ## Any words at all
 
 const numerals = "a|half|third|quarter|one|two|twenty|2|12|1/2|1.5|11/2|1,000|00|-|,|.|'|\"|T|t"
