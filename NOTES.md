@@ -53,7 +53,8 @@
   "peel the apples" isn't "peel apples". It doesn't count beside a common word such as "use".
 - Bake, boil, brine, fry, rinse, roast, smoke and wash are part of a name when they come right after
   a food, so "egg wash" isn't "wash eggs".
-- A pause after a negation or a bare number counts, unless it ends the question.
+- A pause anywhere after a negation, or right after a bare number, counts. So do "in", "on", "and",
+  and "to" before a quantity. None of them counts at the end of the question.
 - A question of nothing but filler words is refused, and so is any line with a control character
   other than a tab.
 - Commands can be in either case. A client can be silent for as long as it likes after its first

@@ -57,10 +57,7 @@ fn without_idle_links(terms: [Term]) -> List<Term> {
       continue
     }
 
-    if kept.last() is some(last) and links_matter(last.kind, links, term.kind) {
-      kept.extend(links)
-    }
-
+    if links.any(link => link_matters(kept, link.name, term.kind)) { kept.extend(links) }
     links.clear()
     kept.push(term)
   }
@@ -70,10 +67,15 @@ fn without_idle_links(terms: [Term]) -> List<Term> {
 
 // "Fry in butter" isn't "fry butter", but "how long to fry" is "how long do I fry". A link also
 // says where a number or a negation stops, as in "for 12, roast turkey" and "no, bake it".
-fn links_matter(before: Kind, links: [Term], after: Kind) -> Bool {
-  before is :number
-    or (before is :negation and links.any(link => link.name == tokens.pause))
-    or (before is not :topic and after is not :topic | :action)
+fn link_matters(earlier: [Term], link: Str, after: Kind) -> Bool {
+  is_weak = match link {
+    "for" | "at" => true
+    "to" => after is not :amount | :number
+    else => link == tokens.pause and not earlier.any(term => term.kind is :negation)
+  }
+
+  before = earlier.last()?.kind else return not is_weak
+  not is_weak or before is :number or (before is not :topic and after is not :topic | :action)
 }
 
 // Order is what tells "butter instead of oil" from "oil instead of butter", and "not safe to

@@ -59,6 +59,12 @@ fewer
 more
 plus
 minus
+before
+after
+within
+until
+past
+beyond
 
 [negation]
 not, don't, dont, doesn't, doesnt, isn't, isnt, aren't, arent, shouldn't, shouldnt
