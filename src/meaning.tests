@@ -287,6 +287,14 @@ test "a number that may count, weigh or rank something isn't read as just one of
   expect_same(["chop 3 green onions", "chop three scallions"])
 }
 
+test "a plural that says how much there is keeps questions apart" {
+  expect_all_different(["Can turkey sit out for the day?", "Can turkey sit out for days?"])
+  expect_all_different(["How much gram flour?", "How many grams flour?"])
+  expect_all_different(["How much do I pound the chicken?", "How many pounds of chicken?"])
+  expect_all_different(["bake a 1 lb potato", "bake 1 lb of potatoes"])
+  expect_same(["How many minutes per pound?", "how many mins per lb"])
+}
+
 test "a bare C is Celsius only where it can't be cups" {
   expect_all_different(["add 4 c water", "add 4°C water", "add 4 cups water"])
   expect_all_different(["100 c water", "100°C water"])
