@@ -291,3 +291,27 @@ test "a food whose name starts with an action or a state is one thing" {
     """)
   for name in names { expect_a_name(name[0], name[1]) }
 }
+
+// ## Plurals
+
+// The listed phrases whose plural is listed too, each with that plural.
+fn with_plurals(is_wanted: fn(Sense) -> Bool) -> List<(Text, Text)> {
+  phrases = spelled(is_wanted)
+  phrases.flat_map(one => {
+    many: List<Text> = ["{one}s", "{one}es", "{one.trim_suffix("y")}ies"]
+    many.filter(plural => phrases.has(plural)).map(plural => (one, plural))
+  })
+}
+
+test "with no number, one of a unit isn't several" {
+  for (one, many) in with_plurals(sense => sense is :unit(_)) {
+    expect meaning_of("leave it for the {one}") != meaning_of("leave it for {many}")
+  }
+}
+
+test "after any quantity, one of an ingredient isn't several" {
+  quantity = each("4", "half", "1 lb", "2 kg", "9 inch", "2 quart")
+  for (one, many) in with_plurals(sense => is_kind(sense, :ingredient)) {
+    expect meaning_of("bake {quantity} {one}") != meaning_of("bake {quantity} {many}")
+  }
+}
