@@ -46,7 +46,8 @@
 - So does "a third", unless it's "a third of" or "two and a third", and a number before "pound cake"
   or "cup cake".
 - A bare C may be cups, so "4 C" matches neither 4°C nor 4 cups. Over 100, it's Celsius.
-- After a bare number, an ingredient's plural counts: "4 cheese pies" isn't "a 4 cheese pie".
+- After a quantity, an ingredient's plural counts: "4 cheese pies" isn't "a 4 cheese pie". So does
+  the plural of a unit with no number: "for days" isn't "for the day".
 - A hyphen after a number counts, unless it joins that number's own words or its unit. So "3-egg
   cake" isn't "3 egg cake", but "12-lb" is "12 lb". A long dash is a pause.
 - A filler between two foods or unlisted words counts, so "brown the rice" isn't "brown rice", and

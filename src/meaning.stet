@@ -51,8 +51,12 @@ fn read_terms(words: [Text], amount_term: fn(Amount) -> Term) -> List<Term> {
 
     last_word = rest[phrase.size - 1]
     term: Term? = match phrase.sense {
-      :term(listed) => with_plural(listed, last_word, found)
-      :unit(unit) => Term { kind: :word, name: unit.name }
+      :term(listed) => if is_counted(listed, found) {
+        with_plural(listed, last_word)
+      } else {
+        listed
+      }
+      :unit(unit) => with_plural(Term { kind: :word, name: unit.name }, last_word)
       :filler => none
     }
 
@@ -79,14 +83,14 @@ fn add(edit found: List<Term>, take term: Term, last_word: Str, is_after_filler:
 
 fn may_be_food(term: Term) -> Bool { term.kind is :ingredient | :word }
 
-// After a bare number, only the plural tells "4 cheese pies" from "a 4 cheese pie".
-fn with_plural(term: Term, last_word: Str, earlier: [Term]) -> Term {
-  is_counted = term.kind is :ingredient and has_kind(earlier, :number)
-  if is_counted and last_word.ends_with("s") {
-    Term { ..term, name: "{term.name}, plural" }
-  } else {
-    term
-  }
+// Only the plural tells "4 cheese pies" from "a 4 cheese pie", and "for days" from "for the day".
+fn with_plural(term: Term, last_word: Str) -> Term {
+  is_plural = last_word.ends_with("s") and last_word != "celsius"
+  if is_plural { Term { ..term, name: "{term.name}, plural" } } else { term }
+}
+
+fn is_counted(term: Term, earlier: [Term]) -> Bool {
+  term.kind is :ingredient and earlier.any(each => each.kind is :number | :amount)
 }
 
 // A numeral that wasn't read is marked, or the unclear "11/2" would have the same name as 5.5.
