@@ -275,6 +275,12 @@ test "a dash isn't a hyphen, and marks for feet and inches aren't quotes" {
   expect_all_different(["nine\" pie", "nine pie"])
 }
 
+test "a dash before a number isn't taken for a minus sign" {
+  expect_all_different(["My fridge is -5°C, safe?", "My fridge - 5°C, safe?"])
+  expect_all_different(["Is it safe at -5°C?", "Is it safe—5°C?"])
+  expect_all_different(["-five degrees safe?", "five degrees safe?"])
+}
+
 test "a number that may count, weigh or rank something isn't read as just one of those" {
   expect_all_different(["bake a 2 pound cake", "bake 2 pound cakes", "bake a 2 lb cake"])
   expect_all_different(["bake a two pound cake", "bake two pound cakes"])
