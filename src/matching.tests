@@ -191,6 +191,21 @@ test "however far on it is, a pause says where a negation stops" {
   }
 }
 
+// ## Signs
+
+test "a number below zero matches none that may be above it" {
+  start = each("", "safe", "fridge", "fridge at", "freeze turkey")
+  for number in ["5", "18", ".5", "½", "five", "twenty"] {
+    below = meaning_of("{start} -{number}°C")
+    expect meaning_of("{start} {number}°C") != below
+    for dash in ["-", "–", "—", "--"] {
+      expect meaning_of("{start} {dash} {number}°C") != below
+      expect meaning_of("{start}{dash} {number}°C") != below
+      if start != "" { expect meaning_of("{start}{dash}{number}°C") != below }
+    }
+  }
+}
+
 // ## Any words at all
 
 const numerals = "a|half|third|quarter|one|two|twenty|2|12|1/2|1.5|11/2|1,000|00|-|,|.|'|\"|T|t"
