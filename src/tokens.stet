@@ -9,6 +9,9 @@ pub const pause = ","
 // A hyphen after a number, which tells "two three-pound hams" from "two-three pound hams".
 pub const hyphen = "-#"
 
+// A hyphen that's typed against the front of a number. Any other dash there may be just a pause.
+const minus = "\u{2212}"
+
 pub fn split(text: Str) -> List<Text> {
   chars = unicode.nfc(text).char_list().map(plain_form)
   var tokens = List<Text>(), start = 0
@@ -64,12 +67,12 @@ fn token_at(chars: [Char], start: Int, end: Int, previous: Str) -> Text? {
     // After a number, these are feet and inches. So are two apostrophes.
     '\'' | '"' => if numbers.is_numeral(previous) or previous == "'" { text } else { none }
 
-    // A minus sign or a range, a hyphen, or a dash.
+    // A minus sign, a range or a dash before a number, a hyphen, or any other dash.
+    '-' if is_minus(chars, start) => minus
     '-' | '—' if is_before_number(chars, end) => "-"
     '-' if start > 0 and not chars[start - 1].is_space() and is_letter_at(chars, end) => {
       // "One-and-a-half" and "half-a-cup" can only be read one way.
-      next = text_of(chars[end..token_end(chars, end)]).lower_ascii()
-      if numbers.is_numeral(previous) and next[..] is not "and" | "a" | "an" {
+      if numbers.is_numeral(previous) and word_at(chars, end)[..] is not "and" | "a" | "an" {
         hyphen
       } else {
         none
@@ -89,6 +92,16 @@ fn text_of(chars: [Char]) -> Text { chars.map(char => "{char}").join("") }
 fn starts_number(chars: [Char], at: Int) -> Bool {
   is_after_gap = at == 0 or chars[at - 1].is_space() or chars[at - 1] is '(' | '-' | '—'
   is_digit_at(chars, at) or (is_after_gap and chars[at] == '.' and is_digit_at(chars, at + 1))
+}
+
+fn is_minus(chars: [Char], at: Int) -> Bool {
+  is_after_gap = at == 0 or chars[at - 1].is_space() or chars[at - 1] == '('
+  if not is_after_gap or at + 1 == chars.size { return false }
+  is_numeral_at(chars, at + 1) or numbers.is_numeral(word_at(chars, at + 1))
+}
+
+fn word_at(chars: [Char], start: Int) -> Text {
+  text_of(chars[start..token_end(chars, start)]).lower_ascii()
 }
 
 fn is_before_number(chars: [Char], at: Int) -> Bool {

@@ -12,7 +12,7 @@ test "a number is one token, apart from its unit" {
 }
 
 test "marks that could change a quantity or an ingredient are kept" {
-  expect spaced("-18C, – 18C, -.5") == "- 18 c , - 18 c , - .5"
+  expect spaced("-18C, – 18C, -.5") == "{minus} 18 c , - 18 c , {minus} .5"
   expect spaced("1-2 cups") == "1 - 2 cups"
   expect spaced("9\" or 9'") == "9 \" or 9 '"
   expect spaced("two-three, two three-pound") == "two -# three , two three -# pound"
