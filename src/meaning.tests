@@ -84,6 +84,15 @@ test "a negation, and what it applies to, keeps questions apart" {
   expect_all_different(["roast a stuffed turkey", "roast an unstuffed turkey", "roast a turkey"])
 }
 
+test "a food whose name starts with a negation isn't something to do without" {
+  expect_all_different([
+    "Can I make lasagna with no-boil noodles?",
+    "Can I make lasagna without boiling the noodles?",
+  ])
+  expect_all_different(["pie with no bake crust", "pie without baking the crust"])
+  expect_all_different(["soup with no-egg noodles", "soup without egg noodles"])
+}
+
 test "a pause or a link says where a negation or a number stops" {
   expect_all_different(["No, bake a pie", "no-bake pie"])
   expect_all_different(["If not, safe to freeze gravy?", "If not safe to freeze gravy?"])
