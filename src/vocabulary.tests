@@ -315,3 +315,20 @@ test "after any quantity, one of an ingredient isn't several" {
     expect meaning_of("bake {quantity} {one}") != meaning_of("bake {quantity} {many}")
   }
 }
+
+// ## Names that start with a negation
+
+test "having the kind that needs no step, or has none of something, isn't going without" {
+  without = each("without", "w/o")
+  for action in spelled(sense => is_kind(sense, :action)) {
+    for no in ["no ", "no-"] {
+      expect meaning_of("pie with {no}{action} crust") != meaning_of("pie {without} {action} crust")
+    }
+  }
+
+  for food in spelled(sense => is_kind(sense, :ingredient)) + ["yuzu"] {
+    kind = meaning_of("pie with no-{food} crust")
+    expect kind != meaning_of("pie {without} {food} crust")
+    expect kind != meaning_of("pie with no {food} crust")
+  }
+}
