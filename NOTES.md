@@ -50,6 +50,8 @@
   the plural of a unit with no number: "for days" isn't "for the day".
 - A hyphen after a number counts, unless it joins that number's own words or its unit. So "3-egg
   cake" isn't "3 egg cake", but "12-lb" is "12 lb". A long dash is a pause.
+- A hyphen after "no" counts too, so "no-egg noodles" isn't "no egg noodles", but "no-bake" is "no
+  bake". "With no" is "without", except in such a name.
 - A dash is a minus sign only with a space before it and none after. So "fridge - 5°C" matches
   neither -5°C nor 5°C.
 - A filler between two foods or unlisted words counts, so "brown the rice" isn't "brown rice", and

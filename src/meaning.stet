@@ -40,7 +40,7 @@ fn has_kind(found: [Term], kind: Kind) -> Bool { found.any(term => term.kind == 
 fn read_terms(words: [Text], amount_term: fn(Amount) -> Term) -> List<Term> {
   var found = List<Term>(), rest = words, is_after_filler = false
   while rest.first() is some(word) {
-    phrase = vocabulary.phrase_at(rest) else unlisted(word)
+    phrase = phrase_at(rest) else unlisted(word)
 
     // The longer reading wins, so "a cup" is an amount, and "half and half" is an ingredient.
     if amounts.amount_at(rest) is some(amount) and amount.size >= phrase.size {
@@ -66,6 +66,24 @@ fn read_terms(words: [Text], amount_term: fn(Amount) -> Term) -> List<Term> {
   }
 
   found
+}
+
+// In "with no-boil noodles", the "no" is part of a name, so it isn't "without". Before an action,
+// it's that with or without its hyphen.
+fn phrase_at(words: [Text]) -> Phrase? {
+  match words {
+    ["with", "no", next, ..] if next == tokens.hyphen or is_action_at(words[2..]) => {
+      vocabulary.phrase_at(words[..1])
+    }
+    ["no", next, ..] if next == tokens.hyphen and is_action_at(words[2..]) => {
+      Phrase { ..try vocabulary.phrase_at(words), size: 2 }
+    }
+    else => vocabulary.phrase_at(words)
+  }
+}
+
+fn is_action_at(words: [Text]) -> Bool {
+  vocabulary.phrase_at(words)?.sense is some(:term(term)) and term.kind is :action
 }
 
 // A food and the word right after it may be one name that isn't listed. So "brown the rice" keeps a

@@ -91,6 +91,7 @@ test "a food whose name starts with a negation isn't something to do without" {
   ])
   expect_all_different(["pie with no bake crust", "pie without baking the crust"])
   expect_all_different(["soup with no-egg noodles", "soup without egg noodles"])
+  expect_same(["pie with a no-bake crust", "pie with no bake crust"])
 }
 
 test "a pause or a link says where a negation or a number stops" {

@@ -6,7 +6,8 @@ import ./numbers
 // Stands for any punctuation that only separates words.
 pub const pause = ","
 
-// A hyphen after a number, which tells "two three-pound hams" from "two-three pound hams".
+// A hyphen after a number or "no". It tells "two three-pound hams" from "two-three pound hams", and
+// "no-egg noodles" from "no egg noodles".
 pub const hyphen = "-#"
 
 // A hyphen that's typed against the front of a number. Any other dash there may be just a pause.
@@ -72,11 +73,9 @@ fn token_at(chars: [Char], start: Int, end: Int, previous: Str) -> Text? {
     '-' | '—' if is_before_number(chars, end) => "-"
     '-' if start > 0 and not chars[start - 1].is_space() and is_letter_at(chars, end) => {
       // "One-and-a-half" and "half-a-cup" can only be read one way.
-      if numbers.is_numeral(previous) and word_at(chars, end)[..] is not "and" | "a" | "an" {
-        hyphen
-      } else {
-        none
-      }
+      is_after_number =
+        numbers.is_numeral(previous) and word_at(chars, end)[..] is not "and" | "a" | "an"
+      if is_after_number or previous == "no" { hyphen } else { none }
     }
 
     // This may be part of the number, as in a ratio of 2:1, so it's marked to tell it from a pause.
