@@ -311,6 +311,12 @@ test "a plural that says how much there is keeps questions apart" {
   expect_same(["How many minutes per pound?", "how many mins per lb"])
 }
 
+test "ounces of something that's poured may be fluid ounces" {
+  expect_all_different(["16 oz of milk", "a pound of milk", "16 fl oz of milk"])
+  expect_all_different(["8 oz honey", "half a pound of honey"])
+  expect_same(["Can I freeze 8 oz of butter?", "freezing half a pound of butter"])
+}
+
 test "a bare C is Celsius only where it can't be cups" {
   expect_all_different(["add 4 c water", "add 4°C water", "add 4 cups water"])
   expect_all_different(["100 c water", "100°C water"])
