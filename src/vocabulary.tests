@@ -240,6 +240,24 @@ test "two measures are converted exactly, or not at all" {
   expect meaning_of("7 dozen") == meaning_of("84")
 }
 
+// Nobody measures these in a jug. Their plurals are left out.
+const solids = """
+  turkey, turkey breast, chicken, chicken breast, duck, goose, ham, gammon, pork, salt pork, beef
+  ground beef, prime rib, brisket, lamb, bacon, sausage, giblets, salmon, shrimp, tofu
+  butter, salted butter, unsalted butter, margarine, lard, cheese, cream cheese, baking chocolate
+  potato, sweet potato, yam, onion, carrot, parsnip, brussels sprouts, green beans, mushroom, apple
+  """
+
+test "ounces match pounds only of what can't be poured" {
+  known = phrases_in(solids).map(phrase => senses[phrase])
+  for food in spelled(sense => is_kind(sense, :ingredient)) + ["yuzu juice", "turkey drippings"] {
+    is_solid = senses.get(tokens.split(food)) is some(sense) and known.has(sense)
+    expect (meaning_of("48 oz of {food}") == meaning_of("3 lb of {food}")) == is_solid
+    expect meaning_of("48 oz of {food}") == meaning_of("48 ounces {food}")
+    expect meaning_of("3 lb of {food}") == meaning_of("three pounds {food}")
+  }
+}
+
 // ## Names of two words
 
 fn spelled(is_wanted: fn(Sense) -> Bool) -> List<Text> {
