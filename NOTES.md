@@ -3,8 +3,7 @@
 ## Open questions about the spec
 - **How far does "never" go in rule 1?** The broker reads by lists, and has no grammar. A name that
   starts with an action or a state is read as its separate words unless it's listed, so "a roasting
-  chicken" matches "roast a chicken". An ounce is always a weight, so 16 oz of milk matches a
-  pound of it. The cure is a line in src/words/, and meanwhile the cook can reject the match.
+  chicken" matches "roast a chicken". The cure is a line in src/words/, and meanwhile the cook can reject the match.
 - **Who is one cook?** The spec has no accounts, so a cook is one connection. Someone who connects
   twice counts twice, and someone who reconnects is a new cook, with no places or corrections due.
 - **What is a cook's "place"?** It's taken to be the ticket that they got when they asked. Experts
@@ -41,6 +40,8 @@
 - "A cup" is one cup, but "an egg" is the same as "eggs", and not the same as "1 egg".
 - Units are converted only where that's exact, and only in a question with no bare number, since
   "1 to 2 lb" isn't "1 to 32 oz". Cups and spoons are American. Metric never matches imperial.
+- "Oz" may be fluid ounces, so ounces match pounds only if every food in the question is in
+  src/words/solids.txt. Any unlisted word may be a food.
 - A numeral that could be read two ways, such as 1,000, 1.500 or 80/20, matches only its own
   spelling.
 - So does "a third", unless it's "a third of" or "two and a third", and a number before "pound cake"

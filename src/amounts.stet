@@ -43,9 +43,11 @@ fn with_unit(number: Number, words: [Text], unit_start: Size) -> Amount? {
 
 pub fn Amount.as_written(self) -> Term { term_for(@number, @unit?.name) }
 
-// The same amount in the smallest unit of its kind.
-pub fn Amount.converted(self) -> Term {
+// The same amount in the smallest unit of its kind. Cooks say "oz" for fluid ounces too, so it's a
+// weight only if the food is solid.
+pub fn Amount.converted(self, is_solid: Bool) -> Term {
   unit = @unit else return @as_written()
+  if unit.name == "oz" and not is_solid { return term_for(@number, "oz or fl oz") }
   term_for(@number.times(unit.factor), unit.base)
 }
 

@@ -44,9 +44,9 @@ const bare_numbers: List<Text> = ["2|two", "12|twelve", "1/2|½|half a", "2-3 lb
 
 const measures: List<Text> = [
   "",
-  "2 lb of|two pounds of|32 oz of",
-  "2 oz of|1/8 lb of",
-  "1/2 lb of|half a pound of|8 ounces of",
+  "2 lb of|two pounds of",
+  "2 oz of|two ounces of",
+  "1/2 lb of|half a pound of|0.5 lbs of",
   "2 kg of|2000 g of|two kilos of",
   "2 g of|0.002 kg of",
   "2 cups of|32 tbsp of|16 fl oz of",

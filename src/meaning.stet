@@ -31,7 +31,11 @@ pub fn read(text: Str) -> Frozen<Wording>? {
 fn find_terms(words: [Text]) -> List<Term> {
   written = read_terms(words, Amount.as_written)
   if has_kind(written, :number) or not has_kind(written, :amount) { return written }
-  converted = read_terms(words, Amount.converted)
+  is_solid = written.all(term => {
+    not may_be_food(term) or vocabulary.is_solid(term.name.trim_suffix(plural_mark))
+  })
+
+  converted = read_terms(words, amount => amount.converted(is_solid))
   if has_kind(converted, :number) and has_kind(converted, :amount) { written } else { converted }
 }
 
@@ -101,10 +105,12 @@ fn add(edit found: List<Term>, take term: Term, last_word: Str, is_after_filler:
 
 fn may_be_food(term: Term) -> Bool { term.kind is :ingredient | :word }
 
+const plural_mark = ", plural"
+
 // Only the plural tells "4 cheese pies" from "a 4 cheese pie", and "for days" from "for the day".
 fn with_plural(term: Term, last_word: Str) -> Term {
   is_plural = last_word.ends_with("s") and last_word != "celsius"
-  if is_plural { Term { ..term, name: "{term.name}, plural" } } else { term }
+  if is_plural { Term { ..term, name: term.name + plural_mark } } else { term }
 }
 
 fn is_counted(term: Term, earlier: [Term]) -> Bool {

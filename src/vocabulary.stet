@@ -18,6 +18,11 @@ const units: [u8] = embed "words/units.txt"
 const senses: Map<List<Text>, Sense> = read_lists([ingredients, synonyms, units])
 const longest_phrase: Size = senses.keys().map(phrase => phrase.size).max() else 0
 
+const solids_list: [u8] = embed "words/solids.txt"
+const solids: Set<Text> = Set.of(entries(solids_list))
+
+pub fn is_solid(ingredient: Str) -> Bool { solids.has(ingredient) }
+
 // Finds the longest listed phrase that `words` begins with, so "peanut butter" isn't butter.
 pub fn phrase_at(words: [Text]) -> Phrase? {
   for size in reverse 1..=min(longest_phrase, words.size) {
@@ -36,8 +41,7 @@ fn read_lists(lists: [[u8]]) -> Map<List<Text>, Sense> {
   var found = Map<List<Text>, Sense>()
   for list in lists {
     var section = ""
-    for line in (list.utf8() else panic("a word list isn't UTF-8")).lines() {
-      if line.is_blank() or line.starts_with("#") { continue }
+    for line in entries(list) {
       if line.starts_with("[") {
         section = Text(line.trim_chars(ascii_set("[]")))
         continue
@@ -53,6 +57,11 @@ fn read_lists(lists: [[u8]]) -> Map<List<Text>, Sense> {
   }
 
   found
+}
+
+fn entries(list: [u8]) -> List<Text> {
+  lines = (list.utf8() else panic("a word list isn't UTF-8")).lines()
+  lines.filter(line => not line.is_blank() and not line.starts_with("#")).map(line => Text(line))
 }
 
 fn sense_in(section: Str, name: Str, definition: Str?) -> Sense {

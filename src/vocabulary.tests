@@ -241,7 +241,7 @@ test "two measures are converted exactly, or not at all" {
 }
 
 // Nobody measures these in a jug. Their plurals are left out.
-const solids = """
+const never_poured = """
   turkey, turkey breast, chicken, chicken breast, duck, goose, ham, gammon, pork, salt pork, beef
   ground beef, prime rib, brisket, lamb, bacon, sausage, giblets, salmon, shrimp, tofu
   butter, salted butter, unsalted butter, margarine, lard, cheese, cream cheese, baking chocolate
@@ -249,7 +249,7 @@ const solids = """
   """
 
 test "ounces match pounds only of what can't be poured" {
-  known = phrases_in(solids).map(phrase => senses[phrase])
+  known = phrases_in(never_poured).map(phrase => senses[phrase])
   for food in spelled(sense => is_kind(sense, :ingredient)) + ["yuzu juice", "turkey drippings"] {
     is_solid = senses.get(tokens.split(food)) is some(sense) and known.has(sense)
     expect (meaning_of("48 oz of {food}") == meaning_of("3 lb of {food}")) == is_solid
