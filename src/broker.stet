@@ -34,6 +34,13 @@ const mail_sent = tasks.Notify.new()
 pub fn doorbell(cook: CookId) -> tasks.Notify { mail_sent.derive(Int(cook)) }
 
 pub type Broker { desk: Desk = Desk.new(), mail: Mail = Mail.new() }
+  // **Connections.** A cook is connected until their own connection ends.
+  claim every method except [disconnect] { desk.keeps_cooks(old @desk, @desk) }
+
+  // **Tickets and matches.** The desk's rules hold across each whole command.
+  claim every method { desk.keeps_tickets(old @desk, @desk) }
+  claim every method except [merge] { desk.only_matches(old @desk, @desk) }
+
   // **No silent answers.** If the answer to a cook's question appears or changes, it's sent to
   // them.
   claim every method {
@@ -59,7 +66,10 @@ pub fn Broker.new() -> Broker { Broker {} }
 pub fn Broker.connect(edit self) -> CookId { @desk.connect() }
 
 pub fn Broker.disconnect(edit self, cook: CookId) {
-  claim not @desk.cooks.has(cook) and desk.affects_only(cook, old @desk, @desk)
+  claim desk.affects_only(cook, old @desk, @desk)
+  claim every each: CookId {
+    @desk.cooks.has(each) == ((old @desk).cooks.has(each) and each != cook)
+  }
 
   @desk.disconnect(cook)
   _ = @mail.collect(cook)
@@ -70,6 +80,7 @@ pub fn Broker.cook_count(self) -> Size { @desk.cooks.size }
 // Returns none if the cook isn't connected.
 pub fn Broker.ask(edit self, cook: CookId, wording: Frozen<Wording>) -> Place? fails Refusal {
   claim if succeeds { (result is not none) == (old @desk).cooks.has(cook) }
+  claim desk.affects_only(cook, old @desk, @desk)
   claim if succeeds and result is some(place) {
     @desk.holds(cook, place, wording.meaning)
       and (place.wording.meaning == wording.meaning
@@ -82,6 +93,7 @@ pub fn Broker.ask(edit self, cook: CookId, wording: Frozen<Wording>) -> Place? f
 // Returns none if the cook isn't connected.
 pub fn Broker.reject(edit self, cook: CookId, ticket: Ticket) -> Place? fails Refusal {
   claim if succeeds { (result is not none) == (old @desk).cooks.has(cook) }
+  claim desk.affects_only(cook, old @desk, @desk)
   claim if succeeds and result is some(place) {
     place.ticket == ticket and desk.is_moved(old @desk, @desk, cook, place)
   }

@@ -47,6 +47,10 @@ pub type Desk {
       or @by_meaning.get(question.wording.meaning) == id
   }
 
+  // **Connections.** The claims below are about cooks who stay connected, and nothing else drops
+  // one.
+  claim every method except [disconnect] { keeps_cooks(old self, self) }
+
   // **Recipients.** A cook who has had an answer stays with its question until they disconnect.
   // `unfollow` is one step of a command, and the commands that use it are covered.
   claim every method except [unfollow] {
@@ -157,7 +161,13 @@ pub spec fn Desk.has_ticket(
   any ask in @asks(cook, id) { ask.ticket == ticket and ask.wording == wording }
 }
 
-spec fn keeps_tickets(before: Desk, after: Desk) -> Bool {
+pub spec fn keeps_cooks(before: Desk, after: Desk) -> Bool {
+  every cook: CookId {
+    if before.cooks.has(cook) { after.cooks.has(cook) }
+  }
+}
+
+pub spec fn keeps_tickets(before: Desk, after: Desk) -> Bool {
   every cook: CookId, id: QuestionId, ticket: Ticket, wording: Frozen<Wording> {
     if before.has_ticket(cook, id, ticket, wording) and after.cooks.has(cook) {
       any now: QuestionId { after.has_ticket(cook, now, ticket, wording) }
@@ -165,7 +175,7 @@ spec fn keeps_tickets(before: Desk, after: Desk) -> Bool {
   }
 }
 
-spec fn only_matches(before: Desk, after: Desk) -> Bool {
+pub spec fn only_matches(before: Desk, after: Desk) -> Bool {
   every cook: CookId, id: QuestionId {
     every ask in after.asks(cook, id) {
       before.asks(cook, id).has(ask)
@@ -228,7 +238,10 @@ pub fn Desk.connect(edit self) -> CookId {
 
 // Does nothing if the cook has already gone.
 pub fn Desk.disconnect(edit self, cook: CookId) {
-  claim not @cooks.has(cook)
+  claim every each: CookId {
+    @cooks.has(each) == ((old @cooks).has(each) and each != cook)
+  }
+
   claim affects_only(cook, old self, self)
 
   if not @cooks.has(cook) { return }
