@@ -80,6 +80,7 @@ pub fn Broker.cook_count(self) -> Size { @desk.cooks.size }
 // Returns none if the cook isn't connected.
 pub fn Broker.ask(edit self, cook: CookId, wording: Frozen<Wording>) -> Place? fails Refusal {
   claim if succeeds { (result is not none) == (old @desk).cooks.has(cook) }
+  claim if fails { (old @desk).waiting_asks(cook) >= desk.max_waiting_per_cook }
   claim desk.affects_only(cook, old @desk, @desk)
   claim if succeeds and result is some(place) {
     @desk.holds(cook, place, wording.meaning)
@@ -93,6 +94,7 @@ pub fn Broker.ask(edit self, cook: CookId, wording: Frozen<Wording>) -> Place? f
 // Returns none if the cook isn't connected.
 pub fn Broker.reject(edit self, cook: CookId, ticket: Ticket) -> Place? fails Refusal {
   claim if succeeds { (result is not none) == (old @desk).cooks.has(cook) }
+  claim if (old @desk).can_reject(cook, ticket) { succeeds }
   claim desk.affects_only(cook, old @desk, @desk)
   claim if succeeds and result is some(place) {
     place.ticket == ticket and desk.is_moved(old @desk, @desk, cook, place)
@@ -153,6 +155,10 @@ pub fn Broker.correct(edit self, id: QuestionId, text: Frozen<Text>) -> Size fai
 }
 
 pub fn Broker.merge(edit self, from: QuestionId, into: QuestionId) -> Size fails Refusal {
+  // **Merges.** An open question can be merged into any other, and its cooks all go with it.
+  claim succeeds == ((old @desk).is_open(from) and (old @desk).questions.has(into) and from != into)
+  claim if succeeds { desk.is_merged(old @desk, @desk, from, into) }
+
   // Each cook who is moved is told, and gets the answer if there is one.
   claim if succeeds {
     tells_followers(old self, self, from, :merged(@merge_notice(from, into)))

@@ -106,7 +106,7 @@ pub spec fn Desk.asks(self, cook: CookId, id: QuestionId) -> [Ask] {
   if @questions.has(id) { @questions[id].asks_of(cook) } else { [] }
 }
 
-spec fn Desk.waiting_asks(self, cook: CookId) -> Int {
+pub spec fn Desk.waiting_asks(self, cook: CookId) -> Int {
   (@cooks.get(cook)?.keys() else []).sum(id => if @is_open(id) { @asks(cook, id).size } else { 0 })
 }
 
@@ -182,6 +182,13 @@ pub spec fn only_matches(before: Desk, after: Desk) -> Bool {
         or (ask.wording.meaning == after.questions[id].wording.meaning
           and not after.has_rejected(cook, id))
     }
+  }
+}
+
+pub spec fn is_merged(before: Desk, after: Desk, from: QuestionId, into: QuestionId) -> Bool {
+  every cook: CookId {
+    not after.follows(cook, from)
+      and after.follows(cook, into) == (before.follows(cook, into) or before.follows(cook, from))
   }
 }
 
@@ -417,13 +424,7 @@ pub fn Desk.merge(edit self, from: QuestionId, into: QuestionId) -> List<CookId>
   }
 
   // **Merges.** Nobody is lost or left behind, and nobody else is brought in.
-  claim if succeeds {
-    every cook: CookId {
-      not @follows(cook, from)
-        and @follows(cook, into)
-          == ((old self).follows(cook, into) or (old self).follows(cook, from))
-    }
-  }
+  claim if succeeds { is_merged(old self, self, from, into) }
 
   claim every cook: CookId, id: QuestionId {
     @answer_for(cook, id) == (old self).answer_for(cook, id) or (succeeds and id == into)
