@@ -52,6 +52,13 @@ pub type Broker { desk: Desk = Desk.new(), mail: Mail = Mail.new() }
     }
   }
 
+  // **No stray mail.** Only an expert's command sends anything.
+  claim every method except [answer, correct, merge, tell] {
+    every cook: CookId {
+      @mail.outbox(cook) == (old @mail).outbox(cook) or @mail.outbox(cook) == Outbox {}
+    }
+  }
+
   // **No lost mail.** What's queued for a connected cook stays, in order, until they collect it.
   claim every method except [collect_mail] {
     every cook: CookId {
@@ -133,6 +140,7 @@ pub fn Broker.detail(self, id: QuestionId) -> Detail fails Refusal { board.detai
 pub fn Broker.answer(edit self, id: QuestionId, text: Frozen<Text>) -> Size fails Refusal {
   // **Answers.** An open question can be answered, and the answer goes to its cooks and no others.
   claim succeeds == (old @desk).is_open(id)
+  claim if fails { identical(@mail, old @mail) }
   claim if succeeds {
     tells_followers(old self, self, id, :answer(id, Answer { version: 1, text }))
   }
@@ -144,6 +152,7 @@ pub fn Broker.answer(edit self, id: QuestionId, text: Frozen<Text>) -> Size fail
 pub fn Broker.correct(edit self, id: QuestionId, text: Frozen<Text>) -> Size fails Refusal {
   // **Corrections.** An answer can be corrected, and that goes to its recipients and no others.
   claim succeeds == (old @desk).is_answered(id)
+  claim if fails { identical(@mail, old @mail) }
   claim if succeeds {
     @desk.questions[id].answer is some(answer)
       and answer.text == text
@@ -160,6 +169,7 @@ pub fn Broker.merge(edit self, from: QuestionId, into: QuestionId) -> Size fails
   claim if succeeds { desk.is_merged(old @desk, @desk, from, into) }
 
   // Each cook who is moved is told, and gets the answer if there is one.
+  claim if fails { identical(@mail, old @mail) }
   claim if succeeds {
     tells_followers(old self, self, from, :merged(@merge_notice(from, into)))
   }
