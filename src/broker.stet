@@ -87,6 +87,10 @@ pub fn Broker.cook_count(self) -> Size { @desk.cooks.size }
 // Returns none if the cook isn't connected.
 pub fn Broker.ask(edit self, cook: CookId, wording: Frozen<Wording>) -> Place? fails Refusal {
   claim if succeeds { (result is not none) == (old @desk).cooks.has(cook) }
+  claim if succeeds and result is some(place) and not identical(@desk, old @desk) {
+    desk.is_joined(old @desk, @desk, cook, place.question, wording.meaning)
+  }
+
   claim if fails { (old @desk).waiting_asks(cook) >= desk.max_waiting_per_cook }
   claim desk.affects_only(cook, old @desk, @desk)
   claim if succeeds and result is some(place) {

@@ -185,6 +185,21 @@ pub spec fn only_matches(before: Desk, after: Desk) -> Bool {
   }
 }
 
+// Unless the cook has rejected a question that matches, theirs is the one that matches from now on.
+pub spec fn is_joined(
+  before: Desk,
+  after: Desk,
+  cook: CookId,
+  joined: QuestionId,
+  meaning: Meaning,
+) -> Bool {
+  (any id: QuestionId {
+    before.is_match(id, meaning) and before.has_rejected(cook, id)
+  })
+    or (after.is_match(joined, meaning)
+      and every id: QuestionId { id == joined or not before.is_match(id, meaning) })
+}
+
 pub spec fn is_merged(before: Desk, after: Desk, from: QuestionId, into: QuestionId) -> Bool {
   every cook: CookId {
     not after.follows(cook, from)
@@ -274,6 +289,11 @@ pub fn Desk.ask(edit self, cook: CookId, wording: Frozen<Wording>) -> Place fail
   claim if succeeds {
     result.wording.meaning == wording.meaning
       or (result.origin is :merged and identical(self, old self))
+  }
+
+  // **Joining.** A new ask joins the question that matches it, or opens one that others can join.
+  claim if succeeds and not identical(self, old self) {
+    is_joined(old self, self, cook, result.question, wording.meaning)
   }
 
   // Only a cook who is at their limit is refused, and that changes nothing.
@@ -542,13 +562,7 @@ fn Desk.match_or_open(
   claim not @has_rejected(cook, result.question)
 
   // A new question is opened only if there's none to join.
-  claim every id: QuestionId {
-    if not stays_apart
-        and (old self).is_match(id, wording.meaning)
-        and not @has_rejected(cook, id) {
-      result.question == id
-    }
-  }
+  claim stays_apart or is_joined(old self, self, cook, result.question, wording.meaning)
 
   prove every id: QuestionId {
     if @is_match(id, wording.meaning) { @by_meaning.get(wording.meaning) == id }
