@@ -86,8 +86,8 @@ These are proved:
   ingredients or two amounts. Reducing a fraction and multiplying it don't round it.
 - **Counts.** Each waiting count is the number of different connected cooks who follow that
   question. After a merge, those are the cooks who followed either one.
-- **The board.** It has the most cooks first, and then the oldest ticket. An open question is left
-  off only if the board is full of ones with at least as many cooks.
+- **The board.** It has the most cooks first, and then the oldest ticket, with no question twice. An
+  open question is left off only if the board is full, and it would come ahead of nothing there.
 - **Answers.** An open question can always be answered, and an answer can be corrected while any
   cook who had it is connected. Each is queued once for every cook who follows the question, and for
   nobody else. No command gives a cook an answer, or changes one, without queuing it for them. The
@@ -111,9 +111,9 @@ The proofs start from a question that has been read, and stop at the queue. Thes
   can still be misread.
 - The word lists. src/vocabulary.tests has a second copy of each synonym, filler, link, negation and
   unit, so a change to one of those has to be made in both places.
-- That an ask over the limit is refused, that a repeated ask keeps its ticket, that no question is
-  on the board twice, which of equals is left off it, and `SHOW` and `ANSWERED`. src/broker.tests
-  compares the broker with a plain model, and src/main.tests has the rest.
+- That an ask over the limit is refused, that a repeated ask keeps its ticket, that cooks who reject a
+  merge get back together, the count in an expert's `OK`, and `SHOW` and `ANSWERED`.
+  src/broker.tests compares the broker with a plain model, and src/main.tests has the rest.
 - Everything on a connection: parsing, writing replies, waking a cook and sending what was queued,
   noticing that a cook has gone, `try-later`, keeping tokens out of the log, and clients that act at
   once (src/main.tests).

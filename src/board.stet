@@ -21,33 +21,46 @@ pub data Detail { wording: Frozen<Wording>, answer: Answer?, asked: List<(Text, 
 // The first `limit` open questions, with the most cooks first, and the oldest ticket first among
 // equals.
 pub fn top(desk: Desk, limit: Size) -> List<Row> {
-  // **Counts.** Each count is the number of connected cooks who follow that question.
-  claim every row in result { row.waiting == desk.cooks_following(row.id).size }
-  claim every row in result { describes(row, desk) }
-  claim every i in 1..result.size { not is_ahead(result[i], result[i - 1]) }
-
-  // An open question is left off only if the board is full of ones with at least as many cooks.
-  claim result.size <= limit
-  claim every id: QuestionId {
-    if desk.is_open(id) and not result.any(row => row.id == id) {
-      result.size == limit and every row in result { row.waiting >= desk.cooks_following(id).size }
-    }
-  }
+  claim is_board(result, desk, limit)
 
   var rows = open_rows(desk)
   rows.sort_by(row => (-row.waiting, Int(row.oldest)))
 
   prove every i in 0..rows.size {
-    every j in i..rows.size { rows[i].waiting >= rows[j].waiting }
+    every j in i..rows.size { not is_ahead(rows[j], rows[i]) }
   }
 
   rows.truncate(limit)
   rows
 }
 
+pub spec fn is_board(rows: [Row], desk: Desk, limit: Size) -> Bool {
+  // **Counts.** Each count is the number of connected cooks who follow that question.
+  (every row in rows { row.waiting == desk.cooks_following(row.id).size })
+    and (every row in rows { describes(row, desk) })
+    and rows.all_distinct(row => row.id)
+    and (every i in 1..rows.size { not is_ahead(rows[i], rows[i - 1]) })
+    and rows.size <= limit
+    // An open question is left off only if the board is full, and it's ahead of none of the rows.
+    and every id: QuestionId {
+      if desk.is_open(id) and not rows.any(row => row.id == id) {
+        rows.size == limit and every row in rows { not is_passed_over(desk, id, row) }
+      }
+    }
+}
+
+spec fn is_passed_over(desk: Desk, id: QuestionId, row: Row) -> Bool {
+  waiting = desk.cooks_following(id).size
+  waiting > row.waiting
+    or (waiting == row.waiting and any _, asks in desk.questions[id].followers {
+      any ask in asks { Int(ask.ticket) < Int(row.oldest) }
+    })
+}
+
 fn open_rows(desk: Desk) -> List<Row> {
   claim every row in result { row.waiting == desk.cooks_following(row.id).size }
   claim every row in result { describes(row, desk) }
+  claim result.all_distinct(row => row.id)
   claim every id: QuestionId {
     if desk.is_open(id) { result.any(row => row.id == id) }
   }
@@ -71,6 +84,7 @@ spec fn describes(row: Row, desk: Desk) -> Bool {
   opaque
   desk.is_open(row.id)
     and row.wording == desk.questions[row.id].wording
+    and row.is_apart == desk.questions[row.id].is_apart
     and is_oldest(row.oldest, desk.questions[row.id])
 }
 

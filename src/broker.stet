@@ -132,7 +132,11 @@ pub fn Broker.collect_mail(edit self, cook: CookId) -> Outbox {
 
 // ## What experts see
 
-pub fn Broker.top(self, limit: Size) -> List<Row> { board.top(@desk, limit) }
+pub fn Broker.top(self, limit: Size) -> List<Row> {
+  claim board.is_board(result, @desk, limit)
+
+  board.top(@desk, limit)
+}
 
 pub fn Broker.answered(self, limit: Size) -> List<AnsweredRow> { board.answered(@desk, limit) }
 
