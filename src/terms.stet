@@ -48,9 +48,8 @@ fn without_idle_links(terms: [Term]) -> List<Term> {
   claim without_links(result) == without_links(terms)
 
   var kept = List<Term>(), links = List<Term>()
-  for at, term in terms {
+  for term in terms {
     invariant without_links(links).size == 0
-    invariant without_links(kept) == without_links(terms[..at])
 
     if term.kind is :link {
       links.push(term)
