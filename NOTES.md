@@ -1,9 +1,24 @@
 # Notes
 
 ## Open questions about the spec
-- **How far does "never" go in rule 1?** The broker reads by lists, and has no grammar. A name that
-  starts with an action or a state is read as its separate words unless it's listed, so "a roasting
-  chicken" matches "roast a chicken". The cure is a line in src/words/, and meanwhile the cook can reject the match.
+- **How far does "never" go in rule 1?** The broker reads by lists, and has no grammar, so some
+  pairs still match that a person could tell apart:
+  - A name that starts with an action or a state, and isn't listed: "a roasting chicken" and "roast
+    a chicken". The cure is a line in src/words/.
+  - Words that can be read two ways: "is butter oil?" and "what is butter oil?", or "left over 2
+    hours" and "leftover 2 hours".
+  - One of something and some of it: "an egg" and "eggs", or "a 3 lb pumpkin" and "3 lb of pumpkin".
+
+  The cook can reject such a match. Matching only equal words would end nearly all of them, and most
+  of the merging too.
+- **Can a cook reject a match with their own question?** No. If two things that one cook asks are
+  read the same, the second gets the first's ticket, and its words aren't kept. They can reword it,
+  or ask after the answer. The alternative is a ticket for each wording, which would use up their 20
+  sooner.
+- **How large can the desk get?** Only memory and connections limit it. A listing goes through every
+  question while everyone else waits, which takes about 0.1 s at 280,000, and each watching expert
+  costs that once a second. The alternative is a cap on open questions, or a board that's kept
+  sorted.
 - **Who is one cook?** The spec has no accounts, so a cook is one connection. Someone who connects
   twice counts twice, and someone who reconnects is a new cook, with no places or corrections due.
 - **What is a cook's "place"?** It's taken to be the ticket that they got when they asked. Experts
@@ -69,4 +84,4 @@
   nothing for a minute while there's something to send, is disconnected.
 - When memory is nearly used up, new cooks and new asks get `full`, and experts can carry on.
   Each connected cook counts as 64 KB toward that, besides their questions.
-- Cooks can't have the last sixteenth of the connections, so that experts can always get in.
+- Cooks can't have the last sixteenth of the connections, which are left for experts.

@@ -75,12 +75,13 @@ Two questions match only if they're equal once filler words are dropped, synonym
 and quantities are converted exactly. A word that isn't in the lists has to be in both. Word order
 counts, except in a question with just one ingredient that can only be read one way. So the broker
 errs toward keeping questions apart, and an expert merges the rest. The lists are in src/words/, and
-are built into the program.
+are built into the program. NOTES.md says where a filler, a plural or a hyphen still counts.
 
 ## What's proved, and what's only tested
 These are proved:
 - **Matching.** Only an expert's merge can put a cook with a question that was read as a different
-  meaning. The place that an ask gets is for what was asked.
+  meaning. The place that an ask gets is for what was asked. A new ask joins the open question
+  that was read the same, unless that one is `apart` or the cook has rejected it.
 - **Order.** Putting the terms that were read in a standard order never drops or adds an ingredient,
   a quantity or a negation. It reorders nothing in a question with a negation, a bare number, two
   ingredients or two amounts. Reducing a fraction and multiplying it don't round it.
@@ -93,32 +94,34 @@ These are proved:
   nobody else. No command gives a cook an answer, or changes one, without queuing it for them. The
   exception is a cook with 1000 notices waiting, who is marked to be disconnected instead.
 - **Mail.** What's queued for a connected cook stays, in order, until it's handed to their
-  connection, once. A cook who has had an answer goes on following that question until they
-  disconnect.
+  connection, once. Only an expert's command queues anything. A cook who has had an answer goes on
+  following that question until they disconnect.
 - **Tickets.** A connected cook keeps every ticket, for the same words, through any merge or other
   command. A new ticket is behind all the others. The desk refuses an ask only at the cook's limit.
 - **Rejections.** A cook can always reject a ticket, unless they hold it as its question's opener.
   It leaves that question for a different open one with its own meaning, and the cook isn't matched
   automatically with a question of that meaning that they've rejected.
 - **Other cooks.** No cook's asking, rejecting or leaving changes another's questions or tickets.
+  No command takes a cook off the desk, other than their own leaving.
 - **Experts.** A connection can answer, correct or merge only after the token check has accepted it.
   That check is the server library's.
 
 The proofs start from a question that has been read, and stop at the queue. These are only tested:
 - Reading words, numbers and units into terms, and storing those as a meaning. So that different
   ingredients, quantities and negations are *read* as different rests on tests: src/matching.tests
-  draws questions, and src/meaning.tests has words that can be read in two ways. NOTES.md says what
-  can still be misread.
-- The word lists. src/vocabulary.tests has a second copy of each synonym, filler, link, negation and
-  unit, so a change to one of those has to be made in both places.
-- That an ask over the limit is refused, that a repeated ask keeps its ticket, that cooks who reject a
-  merge get back together, the count in an expert's `OK`, and `SHOW` and `ANSWERED`.
+  draws questions, src/vocabulary.tests tries each listed word in a name or a plural, and
+  src/meaning.tests has words that can be read in two ways. NOTES.md says what can still be misread.
+- The word lists. src/vocabulary.tests has a second copy of each synonym, filler, link, negation,
+  unit and solid, so a change to one of those has to be made in both places.
+- That an ask over the limit is refused, that a repeated ask keeps its ticket, that cooks who reject
+  a merge get back together, the count in an expert's `OK`, and `SHOW` and `ANSWERED`.
   src/broker.tests compares the broker with a plain model, and src/main.tests has the rest.
 - Everything on a connection: parsing, writing replies, waking a cook and sending what was queued,
   noticing that a cook has gone, `try-later`, keeping tokens out of the log, and clients that act at
   once (src/main.tests).
-- Size. test/holiday_rush.py runs the built program with a crowd, at the largest sizes, and
-  test/full_house.py runs it out of memory and out of connections.
+- Size. test/holiday_rush.py runs the built program with a crowd, at the largest sizes.
+  test/full_house.py runs it out of memory and out of connections, and sees that experts still get
+  in. test/large_desk.py tries their listings on 700,000 questions.
 
 None of these rules is checked at run time.
 

@@ -1,5 +1,5 @@
-# Ingredients that are never measured in a jug, so an ounce of one is a weight. Each line is the first
-# name of a line in ingredients.txt.
+# Ingredients that are never measured in a jug, so an ounce of one is a weight. Each line is the
+# first name of a line in ingredients.txt.
 turkey
 turkey breast
 chicken
