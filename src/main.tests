@@ -78,6 +78,53 @@ test "a cook can wait for twenty things at a time" {
   })
 }
 
+// ## Matching
+
+// Each question is asked by a new cook, who has to be told that it opened or matched as given.
+fn expect_places(asks: [(Str, Str)]) {
+  for index, (text, place) in asks {
+    expect send("cook {index}", "COOK") == "OK cook\n"
+    reply = send("cook {index}", "ASK {text}")
+    words = reply.words().list()
+    expect "{words[1]} {words[3]}" == place
+  }
+}
+
+test "the meat's temperature isn't the oven's" {
+  with_cooks([], () => {
+    expect_places([
+      ("What temperature do I cook turkey at?", "opened q1"),
+      ("At what temp should I cook my turkey?", "matched q1"),
+      ("What temperature to cook turkey?", "matched q1"),
+      ("What temperature do I cook turkey to?", "opened q2"),
+      ("What temp should I cook my turkey to? Thanks", "matched q2"),
+    ])
+    expect send("eve", "TOP").lines() == [
+      "OK 2",
+      "q1 3 t1 open What temperature do I cook turkey at?",
+      "q2 2 t4 open What temperature do I cook turkey to?",
+    ]
+  })
+}
+
+test "a temperature to reach is one question, wherever its to is" {
+  with_cooks([], () => expect_places([
+    ("At what temperature should I reheat ham?", "opened q1"),
+    ("To what temperature should I reheat ham?", "opened q2"),
+    ("Reheat ham to what temperature?", "matched q2"),
+    ("Reheat ham at what temperature?", "matched q1"),
+  ]))
+}
+
+test "what to roast in, on and at are three questions" {
+  with_cooks([], () => expect_places([
+    ("What do I roast a turkey in?", "opened q1"),
+    ("What do I roast a turkey on?", "opened q2"),
+    ("What do I roast a turkey at?", "opened q3"),
+    ("What should I roast my turkey in, please?", "matched q1"),
+  ]))
+}
+
 // ## The board
 
 test "experts see the most cooks first, and then the oldest ticket" {
