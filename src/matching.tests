@@ -191,6 +191,149 @@ test "however far on it is, a pause says where a negation stops" {
   }
 }
 
+// ## Small words with nothing after them
+
+fn expect_same(texts: [Text]) {
+  expect texts.filter(text => meaning_of(text) != meaning_of(texts[0])) == []
+}
+
+const endings: List<Text> = [
+  "", "?", " please", ", please?", "? Thanks", " pls, thank you!", "...", "? Is it ok?",
+]
+
+test "a closing in, on or to counts, however the question is signed off" {
+  for first in samples {
+    for second in samples {
+      closed = ["", "in", "on", "to"].map(word => "{first} {second} {word}")
+      expect_all_different(closed)
+      for text in closed { expect_same(endings.map(ending => text + ending)) }
+    }
+  }
+}
+
+test "a closing word doesn't stop the rest of a question from being reworded" {
+  word = each("in", "on", "to")
+  expect_same([
+    "How long do I roast a turkey {word}?",
+    "How long do I roast a turkey {word} for?",
+    "Turkey: how long should I roast it {word}?",
+  ])
+  expect meaning_of("{word}, please") is none
+}
+
+test "a small word isn't closing if it has an object, or is part of a phrase" {
+  for object in ["in it", "on it", "to it", "to me", "to be", "to do"] {
+    expect_same(["how much salt {object}?", "how much salt?"])
+  }
+
+  expect_same(["roast chicken bone in", "roast bone-in chicken"])
+}
+
+// ## Temperatures
+
+const temperatures: List<Text> = [
+  "what temperature",
+  "what temp",
+  "which temperature",
+  "what internal temperature",
+  "how hot",
+  "what safe minimum internal temp",
+  "what temperatures",
+  "how many degrees",
+  "what degree",
+  "what °F",
+  "what heat",
+  "temperature",
+  "temp",
+  "a safe temperature",
+  "the right temperature",
+  "room temperature",
+  "internal temp",
+  "frying temperature",
+  "about 165F",
+  "over 74C",
+]
+
+// The places where the word that tells the two apart can stand.
+const temperature_frames: List<Text> = [
+  "<word> <temperature> do I <cook> <food>?",
+  "Hi! <word> <temperature> should <food> be cooked?",
+  "<food>: <word> <temperature> do I <cook> it?",
+  "<cook> <food> <word> <temperature>?",
+  "<cook> <word> <temperature>, <food>?",
+  "<food>: how long <word> <temperature>?",
+  "Is <food> safe <word> <temperature>?",
+  "<temperature> do I <cook> <food> <word>?",
+  "<temperature> to <cook> <food> <word>, thanks",
+  "<temperature> do I <cook> <food> <word> in the oven?",
+  "<temperature> do I <cook> <food> <word> for carving?",
+  "<temperature> do I <cook> <food> <word> to be safe?",
+  "<temperature> do I <cook> <food> <word> safely?",
+  "<temperature> do I <cook> <food> <word>? I'm roasting it",
+  "<temperature> do I <cook> <food> <word> please how long",
+  "<temperature> do I <cook> <food> <word> how long",
+  "<temperature> do I <cook> <food> <word> should I rest it",
+  "What do I <cook> <food> <word>, <temperature>?",
+]
+
+fn temperature_questions(word: Str, cook: Str, food: Str) -> List<Text> {
+  temperature_frames.flat_map(frame => temperatures.map(temperature => {
+    frame
+      .replace("<word>", word)
+      .replace("<temperature>", temperature)
+      .replace("<cook>", cook)
+      .replace("<food>", food)
+  }))
+}
+
+test "no way to ask about a temperature to reach matches a way to ask about one to cook at" {
+  cook = each("cook", "roast", "grill")
+  food = each("turkey", "a 12 lb ham", "yuzu")
+  cooking_at = Set.of(temperature_questions("at", cook, food).map(text => meaning_of(text)))
+  reaching = temperature_questions("to", cook, food)
+  expect reaching.filter(text => cooking_at.has(meaning_of(text))) == []
+}
+
+test "a to belongs to one of two temperatures, or to one that isn't named" {
+  expect_all_different([
+    "Roast turkey to what temp, ham at what temp?",
+    "Roast turkey at what temp, ham to what temp?",
+    "Roast turkey to what temp, ham to what temp?",
+    "Roast turkey at what temp, ham at what temp?",
+  ])
+  expect_all_different(["To what do I cook turkey?", "At what do I cook turkey?"])
+  expect_all_different(["To what is turkey cooked?", "At what is turkey cooked?"])
+}
+
+test "the ways to ask about a temperature to reach match one another" {
+  temperature = each("what temp", "what internal temperature", "how many degrees")
+  food = each("ham", "a 12 lb turkey", "ham with glaze")
+  expect_same([
+    "To {temperature} do I reheat {food}?",
+    "{temperature} do I reheat {food} to?",
+    "{temperature} to reheat {food} to, please?",
+    "To {temperature} should I reheat {food} to?",
+  ])
+  expect_same(["Bring {food} to proper temperature", "Bring {food} to the proper temperature"])
+}
+
+test "a to that's about something else doesn't make a temperature one to reach" {
+  cook = each("cook", "grill", "safely cook", "be roasting", "salt", "serve", "not burn")
+  expect_same([
+    "What temperature to {cook} turkey?",
+    "What temperature to {cook} turkey at?",
+    "What temperature do I {cook} turkey at?",
+    "At what temperature should I {cook} turkey?",
+  ])
+  expect_same(["To {cook} turkey, what temperature?", "{cook} turkey, what temperature?"])
+  expect_same(["How to {cook} turkey at room temp", "How do I {cook} turkey at room temp"])
+  expect_same(["How to check the temperature", "How do I check temperature?"])
+  expect_same(["How to temp a turkey", "How do I temp a turkey?"])
+  expect_same(["What temp do I add water to the roast?", "What temp do I add water to roast?"])
+  expect_same(["What temp does oil need to be?", "At what temp does oil need to be?"])
+  expect_same(["To what thickness do I roll dough?", "What thickness do I roll dough?"])
+}
+
 // ## Signs
 
 test "a number below zero matches none that may be above it" {
