@@ -75,7 +75,12 @@
 - Bake, boil, brine, fry, rinse, roast, smoke and wash are part of a name when they come right after
   a food, so "egg wash" isn't "wash eggs".
 - A pause anywhere after a negation, or right after a bare number, counts. So do "in", "on", "and",
-  and "to" before a quantity. None of them counts at the end of the question.
+  and "to" before a quantity. A pause or "and" doesn't count at the end of the question.
+- A closing "in", "on" or "to" counts, even before "please", "thanks" or another small word, as in
+  "leave it in for". It isn't closing in "in it" or "to be".
+- The temperature to cook something *to* is never the one to cook it *at*, wherever the "to" stands.
+  So "to what temp do I cook it" matches "what temp do I cook it to". The "to" of a verb doesn't
+  count, so "what temp to cook it" matches the "at" form.
 - A question of nothing but filler words is refused, and so is any line with a control character
   other than a tab.
 - Commands can be in either case. A client can be silent for as long as it likes after its first

@@ -75,7 +75,8 @@ Two questions match only if they're equal once filler words are dropped, synonym
 and quantities are converted exactly. A word that isn't in the lists has to be in both. Word order
 counts, except in a question with just one ingredient that can only be read one way. So the broker
 errs toward keeping questions apart, and an expert merges the rest. The lists are in src/words/, and
-are built into the program. NOTES.md says where a filler, a plural or a hyphen still counts.
+are built into the program. NOTES.md says where a filler, a small word such as "to", a plural or a
+hyphen still counts.
 
 ## What's proved, and what's only tested
 These are proved:
@@ -126,7 +127,8 @@ The proofs start from a question that has been read, and stop at the queue. Thes
 None of these rules is checked at run time.
 
 ## The code
-- **tokens**, **vocabulary**, **numbers**, **amounts**, **terms** and **meaning** read a question.
+- **tokens**, **vocabulary**, **numbers**, **amounts**, **terms**, **prepositions** and **meaning**
+  read a question.
 - **question** and **desk** have the rules, **mail** has each cook's outbox, and **board** has what
   experts see. **broker** joins them as the state that connections share.
 - **protocol** reads and writes lines, **talk** runs a connection, and **watch** pushes the board.

@@ -328,7 +328,9 @@ test "a to that's about something else doesn't make a temperature one to reach" 
   expect_same(["To {cook} turkey, what temperature?", "{cook} turkey, what temperature?"])
   expect_same(["How to {cook} turkey at room temp", "How do I {cook} turkey at room temp"])
   expect_same(["How to check the temperature", "How do I check temperature?"])
-  expect_same(["How to temp a turkey", "How do I temp a turkey?"])
+  expect_same(["How to temp steak", "How do I temp steak?"])
+  expect_same(["How long to temp a turkey", "How long do I temp a turkey?"])
+  expect_same(["How long to heat ham", "How long do I heat ham?"])
   expect_same(["What temp do I add water to the roast?", "What temp do I add water to roast?"])
   expect_same(["What temp does oil need to be?", "At what temp does oil need to be?"])
   expect_same(["To what thickness do I roll dough?", "What thickness do I roll dough?"])

@@ -4,6 +4,7 @@
 // could send a cook the roasting time for someone else's bird.
 import ./amounts { Amount }
 import ./numbers
+import ./prepositions
 import ./terms { Kind, Term }
 import ./tokens
 import ./vocabulary { Phrase }
@@ -21,9 +22,10 @@ pub type Wording { pub readonly text: Text, pub readonly meaning: Meaning }
 
 // Returns none if the text asks nothing.
 pub fn read(text: Str) -> Frozen<Wording>? {
-  arranged = terms.arrange(find_terms(tokens.split(text)))
+  words = tokens.split(text)
+  arranged = terms.arrange(find_terms(words))
   if arranged.is_empty() { return none }
-  Frozen.of(Wording { text, meaning: Meaning.of(arranged) })
+  Frozen.of(Wording { text, meaning: Meaning.of(arranged + prepositions.find(words)) })
 }
 
 // A bare number may share the unit of a later one, and "1 to 2 lb" isn't "1 to 32 oz". So units are
