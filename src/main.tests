@@ -125,6 +125,18 @@ test "what to roast in, on and at are three questions" {
   ]))
 }
 
+test "how long I can isn't how long I should" {
+  with_cooks([], () => expect_places([
+    ("How long should I chill dough?", "opened q1"),
+    ("How long do I refrigerate dough?", "matched q1"),
+    ("How long can I refrigerate dough?", "opened q2"),
+    ("How long can you chill dough?", "matched q2"),
+    ("How long is it ok to chill dough?", "matched q2"),
+    ("How do I thaw a turkey?", "opened q3"),
+    ("How can I thaw my turkey?", "matched q3"),
+  ]))
+}
+
 // ## The board
 
 test "experts see the most cooks first, and then the oldest ticket" {
