@@ -146,6 +146,22 @@ test "only words that name no ingredient, quantity or negation are fillers" {
   expect listed(sense => sense is :filler).sorted() == harmless.sorted()
 }
 
+// After "how long", these ask for the most that's allowed, and not for what's best.
+const permissions = "can i, can we, can you, could i, is it ok, is it okay, is it possible"
+
+test "a filler says nothing, unless it asks for a limit right after how long" {
+  rest = each("chill dough", "to leave turkey out", "not baste a 12 lb turkey")
+  limit = meaning_of("how long can i {rest}")
+  expect limit != meaning_of("how long {rest}")
+  for topic in spelled(sense => is_kind(sense, :topic)) + ["how long,", "how long ahead", ""] {
+    for filler in spelled(sense => sense is :filler) {
+      is_limit = topic.ends_with("how long") and phrases_in(permissions).has(tokens.split(filler))
+      expected = if is_limit { limit } else { meaning_of("{topic} it {rest}") }
+      expect meaning_of("{topic} {filler} {rest}") == expected
+    }
+  }
+}
+
 test "only a few small words are links" {
   expect listed(sense => is_kind(sense, :link)).sorted()
     == phrases_in("and, &, at, @, for, in, on, to").sorted()
