@@ -81,6 +81,9 @@
 - The temperature to cook something *to* is never the one to cook it *at*, wherever the "to" stands.
   So "to what temp do I cook it" matches "what temp do I cook it to". The "to" of a verb doesn't
   count, so "what temp to cook it" matches the "at" form.
+- Right after "how long", the phrases "can I", "can we", "can you", "could I", "is it ok", "is it
+  okay" and "is it possible" ask for the limit. There they match one another, and not "do I",
+  "should I" or "to". Elsewhere they're fillers.
 - A question of nothing but filler words is refused, and so is any line with a control character
   other than a tab.
 - Commands can be in either case. A client can be silent for as long as it likes after its first
