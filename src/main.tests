@@ -78,6 +78,18 @@ test "a cook can wait for twenty things at a time" {
   })
 }
 
+test "each wording of one question counts toward a cook's twenty" {
+  with_cooks(["ann"], () => {
+    for n in 1..=20 {
+      how = if n == 1 { "opened" } else { "matched" }
+      expect send("ann", "ASK thaw turkey{"?".repeat(n)}") == "OK {how} t{n} q1 1 thaw turkey?\n"
+    }
+
+    expect send("ann", "ASK thaw turkey{"?".repeat(21)}") == "ERR too-many\n"
+    expect send("ann", "ASK thaw turkey??") == "OK matched t2 q1 1 thaw turkey?\n"
+  })
+}
+
 // ## Matching
 
 // Each question is asked by a new cook, who has to be told that it opened or matched as given.
@@ -264,6 +276,23 @@ test "an answer goes once to each cook who asked, and to nobody else" {
     expect receive("bo") == "ANSWER q1 v1 Yes, for four months.\n"
     expect receive("cy") == ""
     expect send("eve", "TOP") == "OK 1\nq2 1 t3 open Can I not freeze gravy?\n"
+  })
+}
+
+test "a cook with two tickets for a question is counted once, and told once" {
+  with_cooks(["ann"], () => {
+    expect send("ann", "ASK How do I thaw a turkey?\nASK How to defrost turkey").lines()
+      == ["OK opened t1 q1 1 How do I thaw a turkey?", "OK matched t2 q1 1 How do I thaw a turkey?"]
+    expect send("eve", "SHOW q1").lines() == [
+      "OK 3",
+      "question How do I thaw a turkey?",
+      "asked 1 How do I thaw a turkey?",
+      "asked 1 How to defrost turkey",
+    ]
+    expect send("eve", "ANSWER q1 In the fridge.") == "OK 1\n"
+    expect receive("ann") == "ANSWER q1 v1 In the fridge.\n"
+    expect send("eve", "CORRECT q1 A day per 4 lb.") == "OK 1\n"
+    expect receive("ann") == "CORRECTION q1 v2 A day per 4 lb.\n"
   })
 }
 
@@ -494,6 +523,18 @@ test "a cook who rejects a match goes ahead of those who asked later, in their o
     expect send("cy", "ASK wash turkey") == "OK matched t4 q1 2 Can I wash a turkey?\n"
     expect send("eve", "ANSWER q1 You can.") == "OK 2\n"
     expect receive("bo") == ""
+  })
+}
+
+test "a cook can reject a match with their own question" {
+  (whole, pieces) = ("How long do I roast a 3 lb chicken?", "How long do I roast 3 lb of chicken?")
+  with_cooks(["ann"], () => {
+    expect send("ann", "ASK {whole}") == "OK opened t1 q1 1 {whole}\n"
+    expect send("ann", "ASK {pieces}") == "OK matched t2 q1 1 {whole}\n"
+    expect send("ann", "REJECT t2") == "OK opened t2 q2 1 {pieces}\n"
+    expect send("ann", "ASK {whole}") == "OK opened t1 q1 1 {whole}\n"
+    expect send("ann", "ASK {pieces}") == "OK opened t2 q2 1 {pieces}\n"
+    expect send("eve", "TOP") == "OK 2\nq1 1 t1 open {whole}\nq2 1 t2 apart {pieces}\n"
   })
 }
 
