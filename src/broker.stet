@@ -91,6 +91,11 @@ pub fn Broker.ask(edit self, cook: CookId, wording: Frozen<Wording>) -> Place? f
     desk.is_joined(old @desk, @desk, cook, place.question, wording.meaning)
   }
 
+  claim if succeeds and result is some(place) {
+    @desk.has_ticket(cook, place.question, place.ticket, wording)
+  }
+
+  claim if (old @desk).is_waiting_on(cook, wording) { succeeds and identical(@desk, old @desk) }
   claim if fails { (old @desk).waiting_asks(cook) >= desk.max_waiting_per_cook }
   claim desk.affects_only(cook, old @desk, @desk)
   claim if succeeds and result is some(place) {

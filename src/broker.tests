@@ -8,13 +8,16 @@ table Dish     | text: Str {
   duck         | "roast a 12 lb duck"
 }
 
+// How many question marks an ask ends with, which changes its words and not its meaning.
+type Marks = Int where 0 <= it <= 2
+
 type Seat = Int where 0 <= it <= 3
 
 // Chooses among the last few tickets or questions, which may be gone by now.
 type Recent = Int where 0 <= it <= 5
 
 type Step =
-  | ask(Seat, Dish)
+  | ask(Seat, Dish, Marks)
   | reject(Seat, Recent)
   | reconnect(Seat)
   | answer(Recent)
@@ -23,7 +26,15 @@ type Step =
 
 // ## The model
 
-data Entry { seat: Int, ticket: Int, dish: Dish, question: Int, is_opener: Bool, is_apart: Bool }
+data Entry {
+  seat: Int,
+  ticket: Int,
+  dish: Dish,
+  text: Text,
+  question: Int,
+  is_opener: Bool,
+  is_apart: Bool,
+}
 
 // A version of 0 means that it hasn't been answered.
 data Thread { dish: Dish, is_apart: Bool, version: Int = 0, recipients: Set<Int> = Set() }
@@ -54,7 +65,14 @@ fn Model.open_questions(self) -> List<Int> {
   List.filled_by(@threads.size, index => index + 1).filter(question => @is_open(question))
 }
 
-fn Model.enter(edit self, seat: Int, ticket: Int, dish: Dish, was_apart: Bool) -> (Int, Int) {
+fn Model.enter(
+  edit self,
+  seat: Int,
+  ticket: Int,
+  dish: Dish,
+  text: Str,
+  was_apart: Bool,
+) -> (Int, Int) {
   matching = @open_questions().filter(question => {
     not @threads[question - 1].is_apart and @threads[question - 1].dish == dish
   })
@@ -63,17 +81,26 @@ fn Model.enter(edit self, seat: Int, ticket: Int, dish: Dish, was_apart: Bool) -
   joinable = if is_apart { [] } else { matching }
   if joinable.is_empty() { @threads.push(Thread { dish, is_apart }) }
   question = joinable.first() else @threads.size
-  @entries.push(Entry { seat, ticket, dish, question, is_opener: joinable.is_empty(), is_apart })
+  @entries.push(Entry {
+    seat,
+    ticket,
+    dish,
+    text,
+    question,
+    is_opener: joinable.is_empty(),
+    is_apart,
+  })
+
   (ticket, question)
 }
 
 // Returns each ticket and question that would be a right reply.
-fn Model.ask(edit self, seat: Int, dish: Dish) -> List<(Int, Int)> {
-  waiting =
-    @entries.filter(entry => entry.seat == seat and entry.dish == dish and @is_open(entry.question))
-  if not waiting.is_empty() { return waiting.map(entry => (entry.ticket, entry.question)) }
+fn Model.ask(edit self, seat: Int, dish: Dish, text: Str) -> List<(Int, Int)> {
+  waiting = @entries.filter(entry => entry.seat == seat and @is_open(entry.question))
+  repeated = waiting.filter(entry => entry.text == text)
+  if not repeated.is_empty() { return repeated.map(entry => (entry.ticket, entry.question)) }
   @tickets += 1
-  [@enter(seat, @tickets, dish, false)]
+  [@enter(seat, @tickets, dish, text, false)]
 }
 
 fn Model.reject(edit self, seat: Int, ticket: Int) -> (Int, Int)? {
@@ -83,7 +110,7 @@ fn Model.reject(edit self, seat: Int, ticket: Int) -> (Int, Int)? {
   entry = @entries.remove(index)
   is_same = entry.dish == @threads[entry.question - 1].dish
   if is_same { @rejected.push((seat, entry.question)) }
-  @enter(seat, ticket, entry.dish, entry.is_apart or is_same)
+  @enter(seat, ticket, entry.dish, entry.text, entry.is_apart or is_same)
 }
 
 fn Model.leave(edit self, seat: Int) {
@@ -159,10 +186,11 @@ fn compare(steps: [Step]) {
   for step in steps {
     newest = model.threads.size
     match step {
-      :ask(seat, dish) => {
-        wording = meaning.read(dish.text) else panic("each dish is a question")
+      :ask(seat, dish, marks) => {
+        asked = "{dish.text}{"?".repeat(marks)}"
+        wording = meaning.read(asked) else panic("each dish is a question")
         place = broker.ask(cooks[seat], wording) else panic("each seat has a cook")
-        expect model.ask(seat, dish).has(numbers(place))
+        expect model.ask(seat, dish, asked).has(numbers(place))
       }
       :reject(seat, recent) => {
         ticket = model.tickets - recent
@@ -207,7 +235,7 @@ fn random_step(edit rng: random.Rng) -> Step {
   seat = Seat(rng.below(4))
   recent = Recent(rng.below(6))
   match rng.below(12) {
-    0..=3 => :ask(seat, Dish.all[rng.below(3)])
+    0..=3 => :ask(seat, Dish.all[rng.below(3)], Marks(rng.below(3)))
     4..=6 => :reject(seat, recent)
     7..=8 => :merge(recent, Recent(rng.below(6)))
     9 => :answer(recent)

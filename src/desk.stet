@@ -161,6 +161,12 @@ pub spec fn Desk.has_ticket(
   any ask in @asks(cook, id) { ask.ticket == ticket and ask.wording == wording }
 }
 
+pub spec fn Desk.is_waiting_on(self, cook: CookId, wording: Frozen<Wording>) -> Bool {
+  any id: QuestionId {
+    @is_open(id) and any ask in @asks(cook, id) { ask.wording == wording }
+  }
+}
+
 pub spec fn keeps_cooks(before: Desk, after: Desk) -> Bool {
   every cook: CookId {
     if before.cooks.has(cook) { after.cooks.has(cook) }
@@ -291,6 +297,12 @@ pub fn Desk.ask(edit self, cook: CookId, wording: Frozen<Wording>) -> Place fail
       or (result.origin is :merged and identical(self, old self))
   }
 
+  // **Own words.** The ticket is for the words that were asked, so no wording is ever swallowed.
+  claim if succeeds { @has_ticket(cook, result.question, result.ticket, wording) }
+
+  // **Repeats.** A cook who is waiting on these words gets that ticket back, even at their limit.
+  claim if (old self).is_waiting_on(cook, wording) { succeeds and identical(self, old self) }
+
   // **Joining.** A new ask joins the question that matches it, or opens one that others can join.
   claim if succeeds and not identical(self, old self) {
     is_joined(old self, self, cook, result.question, wording.meaning)
@@ -303,13 +315,16 @@ pub fn Desk.ask(edit self, cook: CookId, wording: Frozen<Wording>) -> Place fail
 
   // A new ticket is behind all the others.
   claim if succeeds and not identical(self, old self) {
-    @has_ticket(cook, result.question, result.ticket, wording)
-      and every other: CookId, id: QuestionId {
-        every ask in (old self).asks(other, id) { Int(ask.ticket) < Int(result.ticket) }
-      }
+    every other: CookId, id: QuestionId {
+      every ask in (old self).asks(other, id) { Int(ask.ticket) < Int(result.ticket) }
+    }
   }
 
+  // No ask moves, not even another of the cook's own.
   claim affects_only(cook, old self, self)
+  claim every id: QuestionId {
+    every ask in (old self).asks(cook, id) { @asks(cook, id).has(ask) }
+  }
 
   var waiting_asks = 0
   for id in @cooks[cook] {

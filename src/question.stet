@@ -26,7 +26,8 @@ pub type Question {
   pub readonly followers: Map<CookId, List<Ask>> = Map(),
   pub readonly answer: Answer? = none,
 }
-  // **Matching.** Every ask means just what its question means, unless an expert merged it.
+  // **Matching.** Every ask means just what its question means, unless an expert merged it. An
+  // opener's ask, which is the only kind that can't be rejected, is in the question's very words.
   claim every _, asks in @followers {
     every ask in asks { @admits(ask) }
   }
@@ -35,7 +36,11 @@ pub type Question {
   claim @answer is not none or every _, asks in @followers { asks.size > 0 }
 
 pub spec fn Question.admits(self, ask: Ask) -> Bool {
-  ask.origin is :merged or ask.wording.meaning == @wording.meaning
+  match ask.origin {
+    :opened => ask.wording == @wording
+    :matched => ask.wording.meaning == @wording.meaning
+    :merged => true
+  }
 }
 
 pub spec fn Question.asks_of(self, cook: CookId) -> [Ask] { @followers.get(cook) else [] }
