@@ -11,10 +11,6 @@
 
   The cook can reject such a match. Matching only equal words would end nearly all of them, and most
   of the merging too.
-- **Can a cook reject a match with their own question?** No. If two things that one cook asks are
-  read the same, the second gets the first's ticket, and its words aren't kept. They can reword it,
-  or ask after the answer. The alternative is a ticket for each wording, which would use up their 20
-  sooner.
 - **How large can the desk get?** Only memory and connections limit it. A listing goes through every
   question while everyone else waits, which takes about 0.1 s at 280,000, and each watching expert
   costs that once a second. The alternative is a cap on open questions, or a board that's kept
@@ -39,16 +35,24 @@
    that match since.
 5. If I reject a match, I keep my place in line, and I'm not put back there automatically.
 6. Only experts can answer, correct or merge.
+7. However many tickets I hold for one question, I count once, and get its answer and each
+   correction once.
+8. Whenever my words are put with different words, even my own, I can reject that and keep my
+   ticket.
 
 ## Other rules
-- A cook who asks something that they're already waiting for gets their existing ticket back.
+- An ask gets an existing ticket back only if its text is exactly that of an ask that the cook is
+  still waiting on. Spaces at either end don't count.
+- Any other wording gets a new ticket, which counts toward the cook's 20 and appears in `SHOW`. It's
+  placed as any new ask is, so it may be `matched` with a question that the cook already follows.
+  Their other tickets stay where they are.
 - The cook who opened a question can't reject it, unless an expert has merged it into another.
 - Rejecting a question with a different meaning, which only an expert's merge leads to, matches the
   ask afresh, so cooks who asked the same get back together.
 - Rejecting a question with the same meaning gives the cook one of their own, which nobody joins
   automatically. Their words must say something that the broker missed.
 - While that question is open, anything else that the cook asks with its meaning is kept apart too.
-- A match can be rejected after its answer, and even by a cook who is waiting for 20 things.
+- A match can be rejected after its answer, and even by a cook who is waiting on 20 tickets.
 - An expert's merge isn't remembered: the next cook to use the merged wording opens a new question.
 - A question keeps its first wording after that cook leaves. It's forgotten, with any answer, when
   its last cook leaves, and then `CORRECT` gets `no-such-question`.

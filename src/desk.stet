@@ -286,7 +286,8 @@ pub fn Desk.disconnect(edit self, cook: CookId) {
   @cooks.swap_remove(cook)
 }
 
-// A cook who is already waiting for the same thing keeps the place that they have.
+// A cook who is already waiting on the very same words keeps the place that they have. Any other
+// wording gets a ticket of its own, so that its match can be rejected.
 pub fn Desk.ask(edit self, cook: CookId, wording: Frozen<Wording>) -> Place fails Refusal {
   proved require @cooks.has(cook)
   claim if succeeds { @holds(cook, result, wording.meaning) }
@@ -308,10 +309,12 @@ pub fn Desk.ask(edit self, cook: CookId, wording: Frozen<Wording>) -> Place fail
     is_joined(old self, self, cook, result.question, wording.meaning)
   }
 
-  // Only a cook who is at their limit is refused, and that changes nothing.
+  // A cook is refused only at their limit, and that changes nothing. They never ask past it.
   claim if fails {
     (old self).waiting_asks(cook) >= max_waiting_per_cook and identical(self, old self)
   }
+
+  claim if not identical(self, old self) { (old self).waiting_asks(cook) < max_waiting_per_cook }
 
   // A new ticket is behind all the others.
   claim if succeeds and not identical(self, old self) {
@@ -326,18 +329,47 @@ pub fn Desk.ask(edit self, cook: CookId, wording: Frozen<Wording>) -> Place fail
     every ask in (old self).asks(cook, id) { @asks(cook, id).has(ask) }
   }
 
-  var waiting_asks = 0
+  if @find_waiting(cook, wording) is some(place) { return place }
+  if @is_at_limit(cook) { fail Refusal.too_many }
+  @last_ticket += 1
+  @match_or_open(cook, Ticket(@last_ticket), wording, false)
+}
+
+fn Desk.find_waiting(self, cook: CookId, wording: Frozen<Wording>) -> Place? {
+  proved require @cooks.has(cook)
+  claim if result is none { not @is_waiting_on(cook, wording) }
+  claim if result is some(place) {
+    @holds(cook, place, wording.meaning)
+      and @has_ticket(cook, place.question, place.ticket, wording)
+      and (place.wording.meaning == wording.meaning or place.origin is :merged)
+  }
+
   for id in @cooks[cook] {
     if not @questions[id].is_open() { continue }
-    for ask in @questions[id].followers[cook] {
-      if ask.wording.meaning == wording.meaning { return @place_of(id, ask) }
-      waiting_asks += 1
+    if @questions[id].followers[cook].first_where(ask => ask.wording == wording) is some(ask) {
+      return @place_of(id, ask)
     }
   }
 
-  if waiting_asks >= max_waiting_per_cook { fail Refusal.too_many }
-  @last_ticket += 1
-  @match_or_open(cook, Ticket(@last_ticket), wording, false)
+  none
+}
+
+fn Desk.is_at_limit(self, cook: CookId) -> Bool {
+  proved require @cooks.has(cook)
+  claim result == (@waiting_asks(cook) >= max_waiting_per_cook)
+
+  spec ids = @cooks[cook].keys()
+  var count = 0
+  for at, id in @cooks[cook] {
+    invariant count
+      == ids[..at].sum(each => if @is_open(each) { @asks(cook, each).size } else { 0 })
+    invariant count < max_waiting_per_cook
+
+    if @questions[id].is_open() { count += @questions[id].followers[cook].size }
+    if count >= max_waiting_per_cook { return true }
+  }
+
+  false
 }
 
 // Takes an ask out of the question that it was matched or merged with. It keeps its ticket.
@@ -568,6 +600,10 @@ fn Desk.match_or_open(
   proved require @cooks.has(cook) and Int(ticket) <= @last_ticket
   claim @has_ticket(cook, result.question, ticket, wording)
   claim keeps_other_asks(old self, self, cook, result.question)
+  claim every ask in (old self).asks(cook, result.question) {
+    @asks(cook, result.question).has(ask)
+  }
+
   claim result.ticket == ticket
     and @holds(cook, result, wording.meaning)
     and affects_only(cook, old self, self)

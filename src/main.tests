@@ -40,7 +40,8 @@ test "a cook joins a matching question, or opens a new one" {
 test "a cook who asks twice is counted once, and keeps their ticket" {
   with_cooks(["ann"], () => {
     expect send("ann", "ASK freeze gravy") == "OK opened t1 q1 1 freeze gravy\n"
-    expect send("ann", "ASK Freeze gravy") == "OK opened t1 q1 1 freeze gravy\n"
+    expect send("ann", "ASK   freeze gravy  ") == "OK opened t1 q1 1 freeze gravy\n"
+    expect send("ann", "ASK Freeze gravy") == "OK matched t2 q1 1 freeze gravy\n"
   })
 }
 
@@ -275,7 +276,7 @@ test "an answer goes once to each cook who asked, and to nobody else" {
     expect receive("ann") == "ANSWER q1 v1 Yes, for four months.\n"
     expect receive("bo") == "ANSWER q1 v1 Yes, for four months.\n"
     expect receive("cy") == ""
-    expect send("eve", "TOP") == "OK 1\nq2 1 t3 open Can I not freeze gravy?\n"
+    expect send("eve", "TOP") == "OK 1\nq2 1 t4 open Can I not freeze gravy?\n"
   })
 }
 
@@ -518,9 +519,11 @@ test "a cook who rejects a match goes ahead of those who asked later, in their o
       "q2 1 t3 open thaw ham",
     ]
 
-    // Asking again doesn't undo it, and later cooks still join the first question.
-    expect send("bo", "ASK wash turkey") == "OK opened t2 q3 1 Should I rinse the turkey?\n"
-    expect send("cy", "ASK wash turkey") == "OK matched t4 q1 2 Can I wash a turkey?\n"
+    // Asking again, in any words, doesn't undo it, and later cooks still join the first question.
+    expect send("bo", "ASK Should I rinse the turkey?")
+      == "OK opened t2 q3 1 Should I rinse the turkey?\n"
+    expect send("bo", "ASK wash turkey") == "OK opened t4 q4 1 wash turkey\n"
+    expect send("cy", "ASK wash turkey") == "OK matched t5 q1 2 Can I wash a turkey?\n"
     expect send("eve", "ANSWER q1 You can.") == "OK 2\n"
     expect receive("bo") == ""
   })
