@@ -74,5 +74,26 @@ def rush():
     report("they all leave")
 
 
-with running_broker():
-    rush()
+def rewordings():
+    """The longest wordings of one question, made of the word that takes longest to read."""
+    expert = Client(f"EXPERT {TOKEN}")
+    cooks = [Client("COOK") for _ in range(COOKS)]
+    texts = [("temp" + " to" * 158 + "?" * n).ljust(500, "!") for n in range(ASKS_PER_COOK + 1)]
+    for index, cook in enumerate(cooks):
+        cook.send("\n".join(f"ASK {text}" for text in texts))
+        first = index * ASKS_PER_COOK + 1
+        for ticket in range(first, first + ASKS_PER_COOK):
+            assert cook.receive().split()[2:5] == [f"t{ticket}", "q1", str(index + 1)]
+        assert cook.receive() == "ERR too-many"
+    report("each fills their quota with wordings of one question")
+
+    assert sorted(expert.listing("SHOW q1")[1:]) == sorted(f"asked {COOKS} {t}" for t in texts[:-1])
+    assert expert.call("ANSWER q1 165F.") == f"OK {COOKS}"
+    for cook in cooks:
+        assert [cook.call("QUIT"), cook.receive()] == ["ANSWER q1 v1 165F.", "OK bye"]
+    report("each is answered once")
+
+
+for scene in [rush, rewordings]:
+    with running_broker():
+        scene()
