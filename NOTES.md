@@ -1,33 +1,18 @@
 # Notes
 
 ## Open questions about the spec
-- **How far does "never" go in rule 1?** The broker reads by lists, and has no grammar, so some
-  pairs still match that a person could tell apart:
-  - A name that starts with an action or a state, and isn't listed: "a roasting chicken" and "roast
-    a chicken". The cure is a line in src/words/.
-  - Words that can be read two ways: "is butter oil?" and "what is butter oil?", or "left over 2
-    hours" and "leftover 2 hours".
-  - One of something and some of it: "an egg" and "eggs", or "a 3 lb pumpkin" and "3 lb of pumpkin".
-
-  The cook can reject such a match. Matching only equal words would end nearly all of them, and most
-  of the merging too.
-- **How large can the desk get?** Only memory and connections limit it. A listing goes through every
-  question while everyone else waits, which takes about 0.1 s at 280,000, and each watching expert
-  costs that once a second. The alternative is a cap on open questions, or a board that's kept
-  sorted.
-- **Who is one cook?** The spec has no accounts, so a cook is one connection. Someone who connects
-  twice counts twice, and someone who reconnects is a new cook, with no places or corrections due.
-- **What is a cook's "place"?** It's taken to be the ticket that they got when they asked. Experts
-  see the most cooks first, and the oldest ticket first among equals. A cook who rejects a match
-  keeps their ticket, but no longer has the crowd that they left behind them.
-- **Who merges, if it isn't automatic?** Experts do, and they may merge questions that differ in any
-  way. Each cook who is moved is told, and can reject it.
-- **Is an answered question still a match?** No: the spec matches only open questions. An expert can
-  reuse an answer by merging the new question into the answered one.
+- **Should a merge repeat an answer that the cook has had?** It does. If an expert merges a cook's
+  open question into an answered one that they already follow, they get `MERGED` and that `ANSWER`
+  again, as the answer to the question that they were waiting on (rule 3). Rule 7 is taken to forbid
+  a copy for each ticket, and not this. The alternative is to send them just `MERGED`.
+- **Does "how much time can I" ask for the limit?** No: only the words "how long" make "can I"
+  count, so it matches "how long should I". The alternative is to list it with "how long can I" in
+  src/words/synonyms.txt.
 
 ## Rules that must always hold
 1. I'm never put automatically with a question that differs from mine in an ingredient, a quantity
-   or a negation.
+   or a negation. This goes as far as the word lists and the rules below do, and README.md gives
+   that limit.
 2. The number shown as waiting is the number of different connected cooks who follow that question,
    even after merges.
 3. If I'm waiting for a question when it's answered, I get the answer, once.
@@ -41,6 +26,15 @@
    ticket.
 
 ## Other rules
+- A cook is one connection. Someone who connects twice counts twice, and someone who reconnects is a
+  new cook, with no places or corrections due.
+- A cook's place is the ticket that they got when they asked. A cook who rejects a match keeps it,
+  but no longer has the crowd that they left behind them.
+- Experts may merge questions that differ in any way. Each cook who is moved is told, and can reject
+  it.
+- An answered question isn't a match. An expert can reuse an answer by merging a new question into
+  the answered one.
+- The desk has no cap beyond memory and connections.
 - An ask gets an existing ticket back only if its text is exactly that of an ask that the cook is
   still waiting on. Spaces at either end don't count.
 - Any other wording gets a new ticket, which counts toward the cook's 20 and appears in `SHOW`. It's

@@ -63,7 +63,8 @@ Between replies, a cook may be sent `ANSWER question version text`,
 | `MERGE from into` | The same. `from` has to be open. If `into` has an answer, the moved cooks get it |
 
 A listing has up to 10 rows, or n, which is at most 1000. A question can have 500 bytes and an answer
-2000, and a cook can't ask more while they're waiting for 20 things.
+2000, and a cook can't ask more while they're waiting on 20 tickets. Asking in exactly the same words
+again gives the same ticket, and any other wording gives a new one.
 
 The reasons are `bad-command`, `bad-text`, `too-long`, `no-question`, `too-many`, `full`,
 `no-such-ticket`, `not-a-match`, `no-such-question`, `already-answered`, `not-answered`,
@@ -77,6 +78,17 @@ counts, except in a question with just one ingredient that can only be read one 
 errs toward keeping questions apart, and an expert merges the rest. The lists are in src/words/, and
 are built into the program. NOTES.md says where a filler, a small word such as "to", a plural or a
 hyphen still counts.
+
+The broker has no grammar, so questions are kept apart only as far as the lists and those rules go.
+Some pairs match that a person could tell apart:
+- A name that starts with an action or a state, and isn't listed: "a roasting chicken" and "roast a
+  chicken".
+- Words that can be read two ways: "is butter oil?" and "what is butter oil?", or "left over 2
+  hours" and "leftover 2 hours".
+- One of something and some of it: "an egg" and "eggs", or "a 3 lb chicken" and "3 lb of chicken".
+
+`REJECT` is the way out. Each wording has its own ticket, so a cook can reject a match even with
+another question of their own.
 
 ## What's proved, and what's only tested
 These are proved:
@@ -98,10 +110,13 @@ These are proved:
   connection, once. Only an expert's command queues anything. A cook who has had an answer goes on
   following that question until they disconnect.
 - **Tickets.** A connected cook keeps every ticket, for the same words, through any merge or other
-  command. A new ticket is behind all the others. The desk refuses an ask only at the cook's limit.
-- **Rejections.** A cook can always reject a ticket, unless they hold it as its question's opener.
-  It leaves that question for a different open one with its own meaning, and the cook isn't matched
-  automatically with a question of that meaning that they've rejected.
+  command. An ask's ticket is always for its very words, and asking moves no other ticket. A cook
+  who repeats words that they're waiting on gets that ticket back. A new ticket is behind all the
+  others, and the desk refuses one just when the cook is at their limit.
+- **Rejections.** A cook can always reject a ticket, unless they hold it as its question's opener,
+  and then the question is in their very words. The ticket leaves that question for a different open
+  one with its own meaning, and the cook isn't matched automatically with a question of that meaning
+  that they've rejected.
 - **Other cooks.** No cook's asking, rejecting or leaving changes another's questions or tickets.
   No command takes a cook off the desk, other than their own leaving.
 - **Experts.** A connection can answer, correct or merge only after the token check has accepted it.
@@ -111,12 +126,15 @@ The proofs start from a question that has been read, and stop at the queue. Thes
 - Reading words, numbers and units into terms, and storing those as a meaning. So that different
   ingredients, quantities and negations are *read* as different rests on tests: src/matching.tests
   draws questions, src/vocabulary.tests tries each listed word in a name or a plural, and
-  src/meaning.tests has words that can be read in two ways. NOTES.md says what can still be misread.
+  src/meaning.tests has words that can be read in two ways. "What matches" says what can still be
+  misread.
+- That a temperature to cook to isn't one to cook at, that a closing "in", "on" or "to" counts
+  (src/matching.tests), and that "how long can I" isn't "how long should I" (src/vocabulary.tests).
 - The word lists. src/vocabulary.tests has a second copy of each synonym, filler, link, negation,
   unit and solid, so a change to one of those has to be made in both places.
-- That an ask over the limit is refused, that a repeated ask keeps its ticket, that cooks who reject
-  a merge get back together, the count in an expert's `OK`, and `SHOW` and `ANSWERED`.
-  src/broker.tests compares the broker with a plain model, and src/main.tests has the rest.
+- That the limit is 20, that cooks who reject a merge get back together, the count in an expert's
+  `OK`, and `SHOW` and `ANSWERED`. src/broker.tests compares the broker with a plain model, and
+  src/main.tests has the rest.
 - Everything on a connection: parsing, writing replies, waking a cook and sending what was queued,
   noticing that a cook has gone, `try-later`, keeping tokens out of the log, and clients that act at
   once (src/main.tests).
