@@ -1,13 +1,13 @@
 # Notes
 
 ## Open questions about the spec
-- **Should a merge repeat an answer that the cook has had?** It does. If an expert merges a cook's
-  open question into an answered one that they already follow, they get `MERGED` and that `ANSWER`
-  again, as the answer to the question that they were waiting on (rule 3). Rule 7 is taken to forbid
-  a copy for each ticket, and not this. The alternative is to send them just `MERGED`.
-- **Does "how much time can I" ask for the limit?** No: only the words "how long" make "can I"
-  count, so it matches "how long should I". The alternative is to list it with "how long can I" in
-  src/words/synonyms.txt.
+- **Does a rejection follow a question that's taught to another?** It doesn't. If a cook rejects q2,
+  and an expert then teaches q2 to q1, the cook's next ask with q2's meaning is answered by q1, which
+  they can reject in turn. Rule 9 is taken to be about the question that they rejected, as rule 5 is.
+  The alternative is to count them as having rejected q1 too.
+- **Is a bound part of a quantity?** Not for `TEACH`: "over" and "under" are taken to be other words,
+  so an expert can teach "a turkey under 12 lb" to "a turkey over 12 lb". Counting them would also
+  refuse "more than 12 lb" for "over 12 lb".
 
 ## Rules that must always hold
 1. I'm never put automatically with a question that differs from mine in an ingredient, a quantity
@@ -19,11 +19,19 @@
 4. If I got an answer and I'm still connected, I get every correction to it, even if I've rejected
    that match since.
 5. If I reject a match, I keep my place in line, and I'm not put back there automatically.
-6. Only experts can answer, correct or merge.
+6. Only experts can answer, correct, merge, keep, teach or drop.
 7. However many tickets I hold for one question, I count once, and get its answer and each
-   correction once.
+   correction once. Each merge or ask that reaches an answered question sends its `ANSWER`, even if
+   I've had it. That isn't a copy for each ticket.
 8. Whenever my words are put with different words, even my own, I can reject that and keep my
    ticket.
+9. I'm never automatically given a standing answer to a question that I've rejected, or that differs
+   from mine in a listed ingredient, a quantity or a negation.
+10. A standing answer reaches me in its latest version, even after a restart. While I'm connected I
+    get each later correction once, even after a `DROP`.
+11. No ask leads to two standing questions.
+12. With `DATA`, each change to a standing question is saved before its `OK`, and before any cook
+    hears of it.
 
 ## Other rules
 - A cook is one connection. Someone who connects twice counts twice, and someone who reconnects is a
@@ -32,24 +40,42 @@
   but no longer has the crowd that they left behind them.
 - Experts may merge questions that differ in any way. Each cook who is moved is told, and can reject
   it.
-- An answered question isn't a match. An expert can reuse an answer by merging a new question into
-  the answered one.
+- An answered question isn't a match unless it's standing. An expert can reuse any answer by merging
+  a new question into the answered one.
 - The desk has no cap beyond memory and connections.
 - An ask gets an existing ticket back only if its text is exactly that of an ask that the cook is
-  still waiting on. Spaces at either end don't count.
-- Any other wording gets a new ticket, which counts toward the cook's 20 and appears in `SHOW`. It's
-  placed as any new ask is, so it may be `matched` with a question that the cook already follows.
-  Their other tickets stay where they are.
+  still waiting on, even if a standing question reads the same. Spaces at either end don't count.
+- Any other wording gets a new ticket, which appears in `SHOW`, and counts toward the cook's 20 while
+  its question is open. It's placed as any new ask is, so it may be `matched` with a question that
+  the cook already follows. Their other tickets stay where they are.
+- Rejecting a standing answer doesn't give back one of the connection's 100. A cook who has had all
+  100 can still ask whatever no standing question would answer for them.
 - The cook who opened a question can't reject it, unless an expert has merged it into another.
-- Rejecting a question with a different meaning, which only an expert's merge leads to, matches the
-  ask afresh, so cooks who asked the same get back together.
+- Rejecting a question whose first wording has a different meaning, which only an expert's merge or
+  a taught wording leads to, matches the ask afresh among the open questions. So cooks who asked the
+  same get back together.
 - Rejecting a question with the same meaning gives the cook one of their own, which nobody joins
   automatically. Their words must say something that the broker missed.
 - While that question is open, anything else that the cook asks with its meaning is kept apart too.
 - A match can be rejected after its answer, and even by a cook who is waiting on 20 tickets.
-- An expert's merge isn't remembered: the next cook to use the merged wording opens a new question.
-- A question keeps its first wording after that cook leaves. It's forgotten, with any answer, when
-  its last cook leaves, and then `CORRECT` gets `no-such-question`.
+- Once a cook has rejected a question, in any words, their asks are placed as if it weren't standing.
+  That holds if it's kept later, or dropped and kept again.
+- A plain `MERGE` isn't remembered: the next cook to use the merged wording opens a new question.
+- A question keeps its first wording after that cook leaves. Unless it's standing, it's forgotten,
+  with any answer, when its last cook leaves, and then `CORRECT` gets `no-such-question`. Dropping
+  one that no cook follows forgets it at once.
+- For `TEACH`, an ingredient that's named twice is two ingredients, and "not", "no" and "without" are
+  different negations. A minus sign or "minus", a mark for feet or inches, and a point that may be a
+  decimal point are part of a quantity.
+- For `TEACH`, "oz" is a weight if either wording has only solid foods. A plural counts as it does in
+  matching, except with just one ingredient and one quantity, where it counts only if both wordings
+  have it after a bare number. So "6 eggs" is "eggs, 6", but isn't "a 6 egg".
+- `not-saved` changes nothing. But if the disk fails both partway through a save and as that's being
+  undone, a restart before the next successful save may find the change made.
+- A cook who leaves while a `KEEP` or `TEACH` is being saved doesn't stop it. Another expert's change
+  to that question waits for the save.
+- Saved wordings are read afresh at each start. If new word lists would make one get `differs` or
+  `conflict`, that's data that can't be read.
 - "A cup" is one cup, but "an egg" is the same as "eggs", and not the same as "1 egg".
 - Units are converted only where that's exact, and only in a question with no bare number, since
   "1 to 2 lb" isn't "1 to 32 oz". Cups and spoons are American. Metric never matches imperial.
@@ -79,9 +105,9 @@
 - The temperature to cook something *to* is never the one to cook it *at*, wherever the "to" stands.
   So "to what temp do I cook it" matches "what temp do I cook it to". The "to" of a verb doesn't
   count, so "what temp to cook it" matches the "at" form.
-- Right after "how long", the phrases "can I", "can we", "can you", "could I", "is it ok", "is it
-  okay" and "is it possible" ask for the limit. There they match one another, and not "do I",
-  "should I" or "to". Elsewhere they're fillers.
+- Right after "how long" or "how much time", the phrases "can I", "can we", "can you", "could I", "is
+  it ok", "is it okay" and "is it possible" ask for the limit. There they match one another, and not
+  "do I", "should I" or "to". Elsewhere they're fillers.
 - A question of nothing but filler words is refused, and so is any line with a control character
   other than a tab.
 - Commands can be in either case. A client can be silent for as long as it likes after its first
