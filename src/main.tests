@@ -150,6 +150,15 @@ test "how long I can isn't how long I should" {
   ]))
 }
 
+test "how much time I can is how long I can" {
+  with_cooks([], () => expect_places([
+    ("How long can I chill dough?", "opened q1"),
+    ("How much time can I chill dough?", "matched q1"),
+    ("How much time should I chill dough?", "opened q2"),
+    ("For how much time is it ok to chill dough?", "matched q1"),
+  ]))
+}
+
 // ## The board
 
 test "experts see the most cooks first, and then the oldest ticket" {

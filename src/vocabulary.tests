@@ -54,7 +54,7 @@ const interchangeable = """
   chickpeas, garbanzo beans
   pie crust, pie shell
   how long, for how long, how much time, time, how long do i need to, how long does it take
-  how long can i, how long can we, how long can you, how long could i, how long is it ok, how long is it okay, how long is it possible, for how long can i, for how long can we, for how long can you, for how long could i, for how long is it ok, for how long is it okay, for how long is it possible
+  how long can i, how long can we, how long can you, how long could i, how long is it ok, how long is it okay, how long is it possible, for how long can i, for how long can we, for how long can you, for how long could i, for how long is it ok, for how long is it okay, for how long is it possible, how much time can i, how much time can we, how much time can you, how much time could i, how much time is it ok, how much time is it okay, how much time is it possible
   temperature, temp, what temperature, what temp, how hot
   how, best way, what is the best way, what's the best way
   how much, how many
@@ -147,16 +147,17 @@ test "only words that name no ingredient, quantity or negation are fillers" {
   expect listed(sense => sense is :filler).sorted() == harmless.sorted()
 }
 
-// After "how long", these ask for the most that's allowed, and not for what's best.
+// After "how long" or "how much time", these ask for the most that's allowed, and not what's best.
 const permissions = "can i, can we, can you, could i, is it ok, is it okay, is it possible"
 
-test "a filler says nothing, unless it asks for a limit right after how long" {
+test "a filler says nothing, unless it asks for a limit right after how long or how much time" {
   rest = each("chill dough", "to leave turkey out", "not baste a 12 lb turkey")
   limit = meaning_of("how long can i {rest}")
   expect limit != meaning_of("how long {rest}")
   for topic in spelled(sense => is_kind(sense, :topic)) + ["how long,", "how long ahead", ""] {
     for filler in spelled(sense => sense is :filler) {
-      is_limit = topic.ends_with("how long") and phrases_in(permissions).has(tokens.split(filler))
+      is_duration = topic.ends_with("how long") or topic == "how much time"
+      is_limit = is_duration and phrases_in(permissions).has(tokens.split(filler))
       expected = if is_limit { limit } else { meaning_of("{topic} it {rest}") }
       expect meaning_of("{topic} {filler} {rest}") == expected
     }
