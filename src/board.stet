@@ -102,13 +102,12 @@ spec fn is_oldest(ticket: Ticket, question: Question) -> Bool {
     }
 }
 
-// The newest `limit` questions whose answers can still be corrected.
-pub fn answered(desk: Desk, limit: Size) -> List<AnsweredRow> {
-  var rows = desk.questions.filter_map((id, question) => AnsweredRow {
-    id,
-    recipients: question.followers.size,
-    version: (try question.answer).version,
-    wording: question.wording,
+// The newest `limit` of the wanted questions whose answers can still be corrected.
+pub fn answered(desk: Desk, limit: Size, is_wanted: fn(QuestionId) -> Bool) -> List<AnsweredRow> {
+  var rows = desk.questions.filter_map((id, question) => {
+    version = (try question.answer).version
+    if not is_wanted(id) { return none }
+    AnsweredRow { id, recipients: question.followers.size, version, wording: question.wording }
   })
 
   rows.sort_by(row => -Int(row.id))

@@ -22,10 +22,13 @@ pub shared port Hub = Broker {
   collect_mail,
   top,
   answered,
+  kept,
   detail,
   answer,
   correct,
   merge,
+  keep,
+  drop,
 }
 
 const mail_sent = tasks.Notify.new()
@@ -143,12 +146,18 @@ pub fn Broker.top(self, limit: Size) -> List<Row> {
   board.top(@desk, limit)
 }
 
-pub fn Broker.answered(self, limit: Size) -> List<AnsweredRow> { board.answered(@desk, limit) }
+pub fn Broker.answered(self, limit: Size) -> List<AnsweredRow> {
+  board.answered(@desk, limit, _ => true)
+}
+
+pub fn Broker.kept(self, limit: Size) -> List<AnsweredRow> {
+  board.answered(@desk, limit, id => @desk.standing.has(id))
+}
 
 pub fn Broker.detail(self, id: QuestionId) -> Detail fails Refusal { board.detail(@desk, id) }
 
 // ## What experts do
-// Each change returns the number of cooks who were told of it.
+// A change that cooks are told of returns how many they were.
 
 pub fn Broker.answer(edit self, id: QuestionId, text: Frozen<Text>) -> Size fails Refusal {
   // **Answers.** An open question can be answered, and the answer goes to its cooks and no others.
@@ -191,6 +200,10 @@ pub fn Broker.merge(edit self, from: QuestionId, into: QuestionId) -> Size fails
   prove every cook: CookId { moved.has(cook) == (old @desk).follows(cook, from) }
   @tell(moved, :merged(@merge_notice(from, into)))
 }
+
+pub fn Broker.keep(edit self, id: QuestionId) fails Refusal { @desk.keep(id) }
+
+pub fn Broker.drop(edit self, id: QuestionId) fails Refusal { @desk.drop(id) }
 
 fn Broker.merge_notice(self, from: QuestionId, into: QuestionId) -> Merge {
   proved require @desk.questions.has(into)

@@ -3,6 +3,7 @@ must only panic explicitly
 
 import ./meaning { Meaning, Wording }
 import ./question { Answer, Ask, CookId, Origin, Question, QuestionId, Ticket }
+import ./standing { Book }
 
 pub const max_waiting_per_cook = 20
 
@@ -14,6 +15,9 @@ pub type Refusal =
   | same_question
   | no_such_ticket
   | not_a_match
+  | not_standing
+  | apart
+  | conflict
 
 // Where a cook's ask is waiting. The wording is the question's, which may be another cook's.
 pub data Place {
@@ -28,6 +32,7 @@ pub type Desk {
   // Each connected cook, and the questions that they follow.
   pub readonly cooks: Map<CookId, Set<QuestionId>> = Map(),
   pub readonly questions: Map<QuestionId, Question> = Map(),
+  pub readonly standing: Book = Book.new(),
   // The open question that a new ask with each meaning joins.
   by_meaning: Map<Meaning, QuestionId> = Map(),
   // The questions that each cook has rejected, though they meant the same as what was asked.
@@ -561,6 +566,26 @@ fn Desk.move_follower(edit self, cook: CookId, from: QuestionId, into: QuestionI
   @unfollow(cook, from)
 }
 
+// ## Standing questions
+
+// Makes an answered question standing, so that it outlasts its cooks.
+pub fn Desk.keep(edit self, id: QuestionId) fails Refusal {
+  question = @questions.get(id) else fail Refusal.no_such_question
+  if question.is_open() { fail Refusal.not_answered }
+  if question.is_apart { fail Refusal.apart }
+  if @standing.has(id) { return }
+  if @standing.find(question.wording.meaning) is not none { fail Refusal.conflict }
+  @standing.add(id, question.wording)
+}
+
+// Makes a standing question an ordinary answered one. Its cooks still get its corrections.
+pub fn Desk.drop(edit self, id: QuestionId) fails Refusal {
+  if not @questions.has(id) { fail Refusal.no_such_question }
+  if not @standing.has(id) { fail Refusal.not_standing }
+  @standing.remove(id)
+  if @questions[id].followers.is_empty() { @questions.swap_remove(id) }
+}
+
 // ## Steps that the commands share
 
 spec fn keeps_questions(before: Desk, after: Desk) -> Bool {
@@ -657,7 +682,7 @@ fn Desk.follow(edit self, cook: CookId, id: QuestionId, asks: [Ask]) {
   @cooks[cook].add(id)
 }
 
-// A question is forgotten when its last follower goes.
+// A question is forgotten when its last follower goes, unless it's standing.
 fn Desk.unfollow(edit self, cook: CookId, id: QuestionId) {
   proved require @follows(cook, id)
   claim every each: CookId, question: QuestionId {
@@ -674,7 +699,7 @@ fn Desk.unfollow(edit self, cook: CookId, id: QuestionId) {
 
   @cooks[cook].swap_remove(id)
   @questions[id].remove_follower(cook)
-  if @questions[id].followers.is_empty() {
+  if @questions[id].followers.is_empty() and not @standing.has(id) {
     stop_matching(edit @by_meaning, id, @questions[id].wording.meaning)
     @questions.swap_remove(id)
   }

@@ -16,7 +16,8 @@ data Options is cli.Cli {
   listen: net.Address,  // where cooks and experts connect
 }
 
-// **Experts.** Only a connection whose own token was accepted can answer, correct or merge.
+// **Experts.** Only a connection whose own token was accepted can answer, correct, merge, keep or
+// drop.
 claim before talk.serve_expert inside talk.handle_connection {
   last auth_throttle.verify_token_text returned :valid(_)
 }
@@ -24,6 +25,8 @@ claim before talk.serve_expert inside talk.handle_connection {
 claim never uses Hub.answer except [talk.serve_expert]
 claim never uses Hub.correct except [talk.serve_expert]
 claim never uses Hub.merge except [talk.serve_expert]
+claim never uses Hub.keep except [talk.serve_expert]
+claim never uses Hub.drop except [talk.serve_expert]
 
 // The exit code is 2 for a bad setting, and 1 for any other failure.
 fn main() {

@@ -633,6 +633,75 @@ test "a rejection that races a merge and an answer always leaves the cook waitin
   })
 }
 
+// ## Standing questions
+
+const thaw = "How do I thaw a turkey?"
+
+// Runs `scenario` once q1 is standing, and the cook who asked it has left.
+fn with_standing(cooks: [Str], scenario: fn()) {
+  with_cooks(cooks, () => {
+    expect send("ann", "COOK\nASK {thaw}") == "OK cook\nOK opened t1 q1 1 {thaw}\n"
+    expect send("eve", "KEEP q1") == "ERR not-answered\n"
+    expect send("eve", "ANSWER q1 In the fridge.") == "OK 1\n"
+    expect send("eve", "KEEP q1") == "OK kept\n"
+    expect send("ann", "QUIT") == "ANSWER q1 v1 In the fridge.\nOK bye\n"
+    scenario()
+  })
+}
+
+test "a standing question outlasts its cooks, and can be shown, corrected and merged into" {
+  with_standing(["bob"], () => {
+    expect send("eve", "KEEP q1\nCORRECT q1 Slowly.") == "OK kept\nOK 0\n"
+    expect send("eve", "SHOW q1") == "OK 2\nquestion {thaw}\nanswer v2 Slowly.\n"
+    _ = send("bob", "ASK thaw ham")
+    expect send("eve", "MERGE q2 q1") == "OK 1\n"
+    expect receive("bob") == "MERGED q2 q1 {thaw}\nANSWER q1 v2 Slowly.\n"
+  })
+}
+
+test "the list of kept questions is the list of answered ones, without the others" {
+  with_standing(["bob"], () => {
+    _ = send("bob", "ASK thaw ham\nASK thaw duck")
+    _ = send("eve", "ANSWER q2 Slowly.\nANSWER q3 Slowly.\nKEEP q2")
+    expect send("eve", "ANSWERED") == "OK 3\nq3 1 v1 thaw duck\nq2 1 v1 thaw ham\nq1 0 v1 {thaw}\n"
+    expect send("eve", "KEPT") == "OK 2\nq2 1 v1 thaw ham\nq1 0 v1 {thaw}\n"
+    expect send("eve", "KEPT 1") == "OK 1\nq2 1 v1 thaw ham\n"
+    expect send("eve", "KEPT {each("0", "1001", "x")}") == "ERR bad-command\n"
+  })
+}
+
+test "a question can't be kept if it's apart, or reads the same as one that's standing" {
+  with_cooks(["ann", "bob"], () => {
+    _ = send("ann", "ASK wash turkey")
+    _ = send("bob", "ASK rinse turkey\nREJECT t2")
+    expect send("eve", "KEEP q2") == "ERR not-answered\n"
+    _ = send("eve", "ANSWER q1 No.\nANSWER q2 No.")
+    _ = send("ann", "ASK washing turkey")
+    expect send("eve", "ANSWER q3 No.\nKEEP q1") == "OK 1\nOK kept\n"
+    expect send("eve", "KEEP q2\nKEEP q3\nKEEP q4")
+      == "ERR apart\nERR conflict\nERR no-such-question\n"
+    expect send("eve", "KEPT") == "OK 1\nq1 1 v1 wash turkey\n"
+    expect send("eve", "DROP q1\nKEEP q3") == "OK dropped\nOK kept\n"
+  })
+}
+
+test "a dropped question that nobody follows is forgotten at once" {
+  with_standing(["bob"], () => {
+    _ = send("bob", "ASK thaw ham")
+    expect send("eve", "DROP q2") == "ERR not-standing\n"
+    expect send("eve", "DROP q1") == "OK dropped\n"
+    expect send("eve", each("SHOW q1", "DROP q1", "KEEP q1")) == "ERR no-such-question\n"
+  })
+}
+
+test "only an expert can change or list what's standing" {
+  with_standing(["bob"], () => {
+    expect send("bob", each("KEEP q1", "DROP q1", "KEPT")) == "ERR bad-command\n"
+    expect send("eve", each("KEEP", "DROP t1", "DROP q1 q1")) == "ERR bad-command\n"
+    expect send("eve", "KEPT") == "OK 1\nq1 0 v1 {thaw}\n"
+  })
+}
+
 // ## Connections
 
 test "a bad greeting closes the connection" {

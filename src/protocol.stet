@@ -23,10 +23,13 @@ pub type ExpertCommand =
   | watch(RowLimit)
   | unwatch
   | answered(RowLimit)
+  | kept(RowLimit)
   | show(QuestionId)
   | answer(QuestionId, Frozen<Text>)
   | correct(QuestionId, Frozen<Text>)
   | merge(from: QuestionId, into: QuestionId)
+  | keep(QuestionId)
+  | drop(QuestionId)
   | quit
 
 // ## Reading
@@ -57,6 +60,7 @@ pub fn parse_expert_command(line: [u8]) -> ExpertCommand {
     ("WATCH", limit) => :watch(parse_limit(limit))
     ("UNWATCH", "") => :unwatch
     ("ANSWERED", limit) => :answered(parse_limit(limit))
+    ("KEPT", limit) => :kept(parse_limit(limit))
     ("SHOW", id) => :show(parse_id(id))
     ("ANSWER", rest) => {
       (id, text) = parse_answer(rest)
@@ -70,6 +74,8 @@ pub fn parse_expert_command(line: [u8]) -> ExpertCommand {
       [from, into] = rest.words().list() else fail BadLine.bad_command
       :merge(parse_id(from), parse_id(into))
     }
+    ("KEEP", id) => :keep(parse_id(id))
+    ("DROP", id) => :drop(parse_id(id))
     ("QUIT", "") => :quit
     else => fail BadLine.bad_command
   }

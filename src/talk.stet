@@ -135,10 +135,13 @@ fn serve_expert(edit connection: listener.Connection, name: Str) {
           "OK unwatched\n"
         }
         :answered(limit) => protocol.listing("OK", protocol.answered_lines(Hub.answered(limit)))
+        :kept(limit) => protocol.listing("OK", protocol.answered_lines(Hub.kept(limit)))
         :show(id) => show(id)
         :answer(id, text) => report(() => Hub.answer(id, text))
         :correct(id, text) => report(() => Hub.correct(id, text))
         :merge(from, into) => report(() => Hub.merge(from, into))
+        :keep(id) => confirm("kept", () => Hub.keep(id))
+        :drop(id) => confirm("dropped", () => Hub.drop(id))
         :quit => return connection.send("OK bye\n")
       }
     } catch BadLine(why) {
@@ -158,6 +161,11 @@ fn show(id: QuestionId) -> Text {
 fn report(change: fn() -> Size fails Refusal) -> Text {
   told = change() catch Refusal(why) { return error_line(why.name) }
   "OK {told}\n"
+}
+
+fn confirm(word: Str, change: fn() fails Refusal) -> Text {
+  change() catch Refusal(why) { return error_line(why.name) }
+  "OK {word}\n"
 }
 
 // ## Both

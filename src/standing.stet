@@ -1,0 +1,31 @@
+// Which questions are standing, and the wordings that lead to each.
+must only panic explicitly
+
+import ./meaning { Meaning, Wording }
+import ./question { QuestionId }
+
+pub data Entry { wording: Frozen<Wording> }
+
+pub type Book {
+  pub readonly entries: Map<QuestionId, Entry> = Map(),
+  by_meaning: Map<Meaning, QuestionId> = Map(),
+}
+
+pub fn Book.new() -> Book { Book {} }
+
+pub fn Book.has(self, id: QuestionId) -> Bool { @entries.has(id) }
+
+// The standing question that an ask with this meaning leads to.
+pub fn Book.find(self, meaning: Meaning) -> QuestionId? { copy @by_meaning.get(meaning) }
+
+pub fn Book.add(edit self, id: QuestionId, wording: Frozen<Wording>) {
+  proved require not @has(id) and @find(wording.meaning) is none
+
+  @entries[id] = Entry { wording }
+  @by_meaning[wording.meaning] = id
+}
+
+pub fn Book.remove(edit self, id: QuestionId) {
+  entry = @entries.swap_remove(id) else return
+  @by_meaning.swap_remove(entry.wording.meaning)
+}
