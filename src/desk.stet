@@ -6,6 +6,7 @@ import ./question { Answer, Ask, CookId, Origin, Question, QuestionId, Ticket }
 import ./standing { Book }
 
 pub const max_waiting_per_cook = 20
+pub const max_standing_asks_per_cook = 100
 
 pub type Refusal =
   | too_many
@@ -19,13 +20,15 @@ pub type Refusal =
   | apart
   | conflict
 
-// Where a cook's ask is waiting. The wording is the question's, which may be another cook's.
+// Where a cook's ask is. The wording is the question's, which may be another cook's. Only a
+// standing question has an answer here.
 pub data Place {
   ticket: Ticket,
   origin: Origin,
   question: QuestionId,
   waiting: Size,
   wording: Frozen<Wording>,
+  answer: Answer?,
 }
 
 pub type Desk {
@@ -37,6 +40,10 @@ pub type Desk {
   by_meaning: Map<Meaning, QuestionId> = Map(),
   // The questions that each cook has rejected, though they meant the same as what was asked.
   rejected: Map<CookId, Set<QuestionId>> = Map(),
+  // Those, and the ones that meant something else. None of them gives that cook a standing answer.
+  turned_down: Map<CookId, Set<QuestionId>> = Map(),
+  // How many of each cook's asks have been given a standing answer.
+  standing_asks: Map<CookId, Int> = Map(),
   last_cook: Int = 0,
   last_question: Int = 0,
   last_ticket: Int = 0,
@@ -141,6 +148,12 @@ pub spec fn Desk.answer_for(self, cook: CookId, id: QuestionId) -> Answer? {
 pub fn Desk.has_rejected(self, cook: CookId, id: QuestionId) -> Bool {
   @rejected.has(cook) and @rejected[cook].has(id)
 }
+
+pub fn Desk.has_turned_down(self, cook: CookId, id: QuestionId) -> Bool {
+  @turned_down.has(cook) and @turned_down[cook].has(id)
+}
+
+pub fn Desk.standing_asks_of(self, cook: CookId) -> Int { @standing_asks.get(cook) else 0 }
 
 // The connected cooks who follow a question. Each is there once, since they're a Map's keys.
 pub spec fn Desk.cooks_following(self, id: QuestionId) -> [CookId] {
@@ -288,6 +301,8 @@ pub fn Desk.disconnect(edit self, cook: CookId) {
   }
 
   @rejected.swap_remove(cook)
+  @turned_down.swap_remove(cook)
+  @standing_asks.swap_remove(cook)
   @cooks.swap_remove(cook)
 }
 
@@ -335,9 +350,25 @@ pub fn Desk.ask(edit self, cook: CookId, wording: Frozen<Wording>) -> Place fail
   }
 
   if @find_waiting(cook, wording) is some(place) { return place }
+  if @standing.find(wording.meaning) is some(id) and not @has_turned_down(cook, id) {
+    return @join_standing(cook, id, wording)
+  }
+
   if @is_at_limit(cook) { fail Refusal.too_many }
   @last_ticket += 1
   @match_or_open(cook, Ticket(@last_ticket), wording, false)
+}
+
+fn Desk.join_standing(edit self, cook: CookId, id: QuestionId, wording: Frozen<Wording>) -> Place
+    fails Refusal {
+  proved require @cooks.has(cook) and @standing.find(wording.meaning) == id
+
+  if @standing_asks_of(cook) >= max_standing_asks_per_cook { fail Refusal.too_many }
+  @standing_asks.increment(cook)
+  @last_ticket += 1
+  ask = Ask { ticket: Ticket(@last_ticket), wording, origin: :answered, is_apart: false }
+  @follow(cook, id, [ask])
+  @place_of(id, ask)
 }
 
 fn Desk.find_waiting(self, cook: CookId, wording: Frozen<Wording>) -> Place? {
@@ -434,6 +465,7 @@ fn Desk.split_off(edit self, cook: CookId, id: QuestionId, index: Size) -> Place
   ask = copy @questions[id].followers[cook][index]
   is_same = ask.wording.meaning == @questions[id].wording.meaning
   if is_same { @rejected.get_or_insert(cook, Set()).add(id) }
+  @turned_down.get_or_insert(cook, Set()).add(id)
 
   // A cook who has had the answer stays a follower, to get its corrections.
   if @questions[id].is_open() and @questions[id].followers[cook].size == 1 {
@@ -568,7 +600,7 @@ fn Desk.move_follower(edit self, cook: CookId, from: QuestionId, into: QuestionI
 
 // ## Standing questions
 
-// Makes an answered question standing, so that it outlasts its cooks.
+// Makes an answered question standing, so that it outlasts its cooks and answers later ones.
 pub fn Desk.keep(edit self, id: QuestionId) fails Refusal {
   question = @questions.get(id) else fail Refusal.no_such_question
   if question.is_open() { fail Refusal.not_answered }
@@ -611,10 +643,11 @@ fn Desk.place_of(self, id: QuestionId, ask: Ask) -> Place {
     question: id,
     waiting: @waiting(id),
     wording: @questions[id].wording,
+    answer: @questions[id].answer,
   }
 }
 
-// Finds a question for an ask that has none.
+// Finds an open question for an ask that has none.
 fn Desk.match_or_open(
   edit self,
   cook: CookId,

@@ -702,6 +702,107 @@ test "only an expert can change or list what's standing" {
   })
 }
 
+// What a cook is sent when q1 answers their ask.
+fn answered(ticket: Int, waiting: Int, answer: Str = "v1 In the fridge.") -> Text {
+  "OK answered t{ticket} q1 {waiting} {thaw}\nANSWER q1 {answer}\n"
+}
+
+test "a later cook gets the corrected answer, and no expert has to act" {
+  with_standing(["bob"], () => {
+    expect send("eve", "CORRECT q1 A day per 4 lb.") == "OK 0\n"
+    expect send("bob", "ASK How to defrost turkey") == answered(2, 1, "v2 A day per 4 lb.")
+    expect send("eve", "TOP") == "OK 0\n"
+    expect send("eve", "KEPT") == "OK 1\nq1 1 v2 {thaw}\n"
+    expect send("bob", "ASK How do I thaw a ham?") == "OK opened t3 q2 1 How do I thaw a ham?\n"
+  })
+}
+
+test "a cook who is waiting stays there when a question that reads the same is kept" {
+  with_cooks(["ann", "bob"], () => {
+    _ = send("ann", "ASK {thaw}")
+    _ = send("eve", "ANSWER q1 In the fridge.")
+    _ = send("bob", "ASK {thaw}")
+    expect send("eve", "KEEP q1") == "OK kept\n"
+    expect send("bob", "ASK {thaw}") == "OK opened t2 q2 1 {thaw}\n"
+    expect send("bob", "ASK How to defrost turkey") == answered(3, 2)
+    expect send("eve", "TOP") == "OK 1\nq2 1 t2 open {thaw}\n"
+  })
+}
+
+test "a cook who rejects a standing answer isn't given it again, and others still are" {
+  with_standing(["bob", "cat"], () => {
+    expect send("bob", "ASK How to defrost turkey") == answered(2, 1)
+    expect send("bob", "REJECT t2") == "OK opened t2 q2 1 How to defrost turkey\n"
+    expect send("eve", "TOP") == "OK 1\nq2 1 t2 apart How to defrost turkey\n"
+    expect send("bob", "ASK Best way to thaw a turkey")
+      == "OK opened t3 q3 1 Best way to thaw a turkey\n"
+    expect send("cat", "ASK Best way to thaw a turkey") == answered(4, 2)
+    expect send("eve", "CORRECT q1 A day per 4 lb.") == "OK 2\n"
+    for cook in ["bob", "cat"] { expect receive(cook) == "CORRECTION q1 v2 A day per 4 lb.\n" }
+
+    _ = send("eve", "ANSWER q2 In water.\nANSWER q3 In water.")
+    expect send("eve", "KEEP q2\nKEEP q3") == "ERR apart\nERR conflict\n"
+  })
+}
+
+test "a rejection from before a question was kept counts, even one of a merge" {
+  with_cooks(["ann", "bob"], () => {
+    _ = send("ann", "ASK {thaw}")
+    _ = send("bob", "ASK {each("How to defrost turkey", "thaw ham")}")
+    _ = send("eve", "MERGE q2 q1")
+    _ = send("bob", "REJECT t2")
+    expect send("eve", "ANSWER q1 In the fridge.\nKEEP q1\nDROP q1\nKEEP q1")
+      == "OK 1\nOK kept\nOK dropped\nOK kept\n"
+    expect send("bob", "ASK {thaw}").starts_with("OK opened t3 ")
+  })
+}
+
+test "a rejection leads to an open question, even if a standing one reads the same" {
+  with_standing(["bob"], () => {
+    _ = send("bob", "ASK thaw ham\nASK carve ham")
+    _ = send("eve", "MERGE q2 q3\nANSWER q3 Thinly.")
+    _ = send("cat", "COOK\nASK thaw ham")
+    expect send("eve", "ANSWER q4 Slowly.\nKEEP q4") == "OK 1\nOK kept\n"
+    expect send("bob", "REJECT t2").ends_with("\nOK opened t2 q5 1 thaw ham\n")
+  })
+}
+
+test "a cook can have a hundred standing answers besides their twenty tickets" {
+  with_standing(["bob"], () => {
+    for n in 1..=20 {
+      expect send("bob", "ASK roast {n} hams").starts_with("OK opened ")
+    }
+
+    for n in 1..=100 {
+      expect send("bob", "ASK How to defrost turkey") == answered(21 + n, 1)
+    }
+
+    expect send("bob", "ASK How to defrost turkey") == "ERR too-many\n"
+    expect send("eve", "CORRECT q1 A day per 4 lb.") == "OK 1\n"
+    expect receive("bob") == "CORRECTION q1 v2 A day per 4 lb.\n"
+  })
+}
+
+test "the hundred are counted for each connection, and a rejection doesn't give one back" {
+  with_standing(["bob", "cat"], () => {
+    _ = send("cat", "ASK thaw ham")
+    _ = send("eve", "ANSWER q2 Slowly.\nKEEP q2")
+    _ = send("bob", "ASK {thaw}\n".repeat(100).trim())
+    expect send("bob", "REJECT t3") == "OK opened t3 q3 1 {thaw}\n"
+    expect send("bob", "ASK thaw ham") == "ERR too-many\n"
+    expect send("bob", "ASK thaw duck") == "OK opened t103 q4 1 thaw duck\n"
+    expect send("cat", "ASK {thaw}") == "ANSWER q2 v1 Slowly.\n" + answered(104, 2)
+  })
+}
+
+test "a merge sends its answer even to a cook who has had it" {
+  with_standing(["bob"], () => {
+    _ = send("bob", "ASK {thaw}\nASK thaw ham")
+    expect send("eve", "MERGE q2 q1") == "OK 1\n"
+    expect receive("bob") == "MERGED q2 q1 {thaw}\nANSWER q1 v1 In the fridge.\n"
+  })
+}
+
 // ## Connections
 
 test "a bad greeting closes the connection" {

@@ -114,9 +114,11 @@ fn split_command(line: [u8]) -> (Text, Text) {
 
 pub fn error_line(reason: Str) -> Text { "ERR {reason.replace("_", "-")}\n" }
 
-pub fn place_line(place: Place) -> Text {
+pub fn place_lines(place: Place) -> Text {
   ids = "{show_ticket(place.ticket)} {show_id(place.question)}"
-  "OK {place.origin.name} {ids} {place.waiting} {place.wording.text}\n"
+  line = "OK {place.origin.name} {ids} {place.waiting} {place.wording.text}\n"
+  answer = place.answer else return line
+  line + answer_line(place.question, answer)
 }
 
 pub fn notice_line(notice: Notice) -> Text {

@@ -9,8 +9,9 @@ pub type QuestionId = distinct Int
 // A place in line. Tickets count up, so a lower one was asked earlier.
 pub type Ticket = distinct Int
 
-// How an ask came to be with its question. A match is automatic, and a merge is an expert's.
-pub type Origin = opened | matched | merged
+// How an ask came to be with its question. It's matched with an open one or answered by a standing
+// one automatically, and merged by an expert.
+pub type Origin = opened | matched | answered | merged
 
 // What one cook asked, in their own words. It's apart once they've rejected a question with the
 // same meaning, since their words must then say something that the meaning leaves out.
@@ -38,7 +39,7 @@ pub type Question {
 pub spec fn Question.admits(self, ask: Ask) -> Bool {
   match ask.origin {
     :opened => ask.wording == @wording
-    :matched => ask.wording.meaning == @wording.meaning
+    :matched | :answered => ask.wording.meaning == @wording.meaning
     :merged => true
   }
 }

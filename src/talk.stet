@@ -104,7 +104,7 @@ fn has_room() -> Bool {
 
 fn report_place(change: fn() -> Place? fails Refusal) -> Text {
   place = change() catch Refusal(why) { return error_line(why.name) }
-  protocol.place_line(place else panic("a cook is connected until their visit is dropped"))
+  protocol.place_lines(place else panic("a cook is connected until their visit is dropped"))
 }
 
 // ## Experts
