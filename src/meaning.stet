@@ -17,6 +17,15 @@ fn Meaning.of(arranged: [Term]) -> Meaning {
   Meaning { lines: arranged.map(term => "{Int(term.kind)} {term.name}").join("\n") }
 }
 
+pub fn Meaning.terms(self) -> List<Term> {
+  @lines.split('\n').map(line => read_line(line) else panic("each line was written from a term"))
+}
+
+fn read_line(line: Str) -> Term? {
+  (kind, name) = line.cut(' ')
+  Term { kind: try Kind.all.get(try kind.to_int()), name: try name }
+}
+
 // A question as a cook typed it.
 pub type Wording { pub readonly text: Text, pub readonly meaning: Meaning }
 
@@ -33,12 +42,16 @@ pub fn read(text: Str) -> Frozen<Wording>? {
 fn find_terms(words: [Text]) -> List<Term> {
   written = read_terms(words, Amount.as_written)
   if has_kind(written, :number) or not has_kind(written, :amount) { return written }
-  is_solid = written.all(term => {
-    not may_be_food(term) or vocabulary.is_solid(term.name.trim_suffix(plural_mark))
-  })
-
-  converted = read_terms(words, amount => amount.converted(is_solid))
+  is_weighed = is_solid(written)
+  converted = read_terms(words, amount => amount.converted(is_weighed))
   if has_kind(converted, :number) and has_kind(converted, :amount) { written } else { converted }
+}
+
+// Whether everything that may be a food is one that's weighed.
+pub fn is_solid(found: [Term]) -> Bool {
+  found.all(
+    term => not may_be_food(term) or vocabulary.is_solid(term.name.trim_suffix(plural_mark))
+  )
 }
 
 fn has_kind(found: [Term], kind: Kind) -> Bool { found.any(term => term.kind == kind) }
@@ -107,7 +120,7 @@ fn add(edit found: List<Term>, take term: Term, last_word: Str, is_after_filler:
 
 fn may_be_food(term: Term) -> Bool { term.kind is :ingredient | :word }
 
-const plural_mark = ", plural"
+pub const plural_mark = ", plural"
 
 // Only the plural tells "4 cheese pies" from "a 4 cheese pie", and "for days" from "for the day".
 fn with_plural(term: Term, last_word: Str) -> Term {

@@ -11,7 +11,7 @@ pub const pause = ","
 pub const hyphen = "-#"
 
 // A hyphen that's typed against the front of a number. Any other dash there may be just a pause.
-const minus = "\u{2212}"
+pub const minus = "\u{2212}"
 
 pub fn split(text: Str) -> List<Text> {
   chars = unicode.nfc(text).char_list().map(plain_form)

@@ -1,0 +1,54 @@
+// Compares just the details of two questions: their listed ingredients, quantities and negations.
+// An expert may teach one wording to another only if these agree.
+must only panic explicitly
+
+import ./amounts
+import ./meaning { Meaning, plural_mark }
+import ./terms { Term }
+import ./tokens
+
+pub fn agree(one: Meaning, other: Meaning) -> Bool {
+  (ours, theirs) = (one.terms(), other.terms())
+
+  // Other words can make "16 oz" unclear in just one of them, as "take" does.
+  is_solid = meaning.is_solid(ours) or meaning.is_solid(theirs)
+  (left, right) = (find(ours, is_solid), find(theirs, is_solid))
+  if is_ordered(left) or (starts_with_count(left) and starts_with_count(right)) {
+    left == right
+  } else {
+    in_any_order(left) == in_any_order(right)
+  }
+}
+
+fn find(all: [Term], is_solid: Bool) -> List<Term> {
+  all.filter_map(term => match term.kind {
+    :ingredient | :number | :negation => term
+    :amount => if is_solid { amounts.as_weight(term) } else { term }
+    :word | :comparison => quantity_mark(term.name)
+    :topic | :action | :state | :common | :link => none
+  })
+}
+
+// These aren't read with the number that they change, but -18°C isn't 18°C, and 9" isn't 9.
+fn quantity_mark(name: Str) -> Term? {
+  mark = if name == "minus" { tokens.minus } else { name }
+  if mark == tokens.minus or mark is "'" | "\"" | ".#" {
+    Term { kind: :word, name: mark }
+  } else {
+    none
+  }
+}
+
+fn is_ordered(found: [Term]) -> Bool {
+  found.count(term => term.kind is :ingredient) > 1
+    or found.count(term => term.kind is :amount | :number) > 1
+    or found.any(term => term.kind is :negation)
+}
+
+// After a bare number, only the plural tells "4 eggs" from "a 4 egg cake".
+fn starts_with_count(found: [Term]) -> Bool { found.first()?.kind == :number }
+
+// A plural is only marked after a quantity, so it's part of the order.
+fn in_any_order(found: [Term]) -> List<(Int, Text)> {
+  found.map(term => (Int(term.kind), Text(term.name.trim_suffix(plural_mark)))).sorted()
+}
