@@ -16,7 +16,12 @@ pub data Row {
 pub data AnsweredRow { id: QuestionId, recipients: Size, version: Int, wording: Frozen<Wording> }
 
 // One question in full. `asked` has the cooks' own words, and how many asks used each.
-pub data Detail { wording: Frozen<Wording>, answer: Answer?, asked: List<(Text, Int)> }
+pub data Detail {
+  wording: Frozen<Wording>,
+  answer: Answer?,
+  asked: List<(Text, Int)>,
+  taught: List<Frozen<Wording>>,
+}
 
 // The first `limit` open questions, with the most cooks first, and the oldest ticket first among
 // equals.
@@ -125,7 +130,8 @@ pub fn detail(desk: Desk, id: QuestionId) -> Detail fails Refusal {
 
   commonest = counts.into_list().sorted_by(((text, count)) => (-count, text))
   asked = commonest.first_items(max_wordings_shown).map(((text, count)) => (Text(text), count))
-  Detail { wording: question.wording, answer: question.answer, asked }
+  taught = desk.standing.entries.get(id)?.taught else []
+  Detail { wording: question.wording, answer: question.answer, asked, taught }
 }
 
 fn oldest_ticket(question: Question) -> Ticket {

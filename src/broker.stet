@@ -28,6 +28,8 @@ pub shared port Hub = Broker {
   correct,
   merge,
   keep,
+  lesson,
+  teach,
   drop,
 }
 
@@ -202,6 +204,14 @@ pub fn Broker.merge(edit self, from: QuestionId, into: QuestionId) -> Size fails
 }
 
 pub fn Broker.keep(edit self, id: QuestionId) fails Refusal { @desk.keep(id) }
+
+pub fn Broker.lesson(self, from: QuestionId, into: QuestionId) -> Frozen<Wording>? fails Refusal {
+  @desk.lesson(from, into)
+}
+
+pub fn Broker.teach(edit self, id: QuestionId, wording: Frozen<Wording>) fails Refusal {
+  @desk.teach(id, wording)
+}
 
 pub fn Broker.drop(edit self, id: QuestionId) fails Refusal { @desk.drop(id) }
 

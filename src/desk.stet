@@ -1,6 +1,7 @@
 // The help desk: who is connected, what they asked, and which question each of them follows.
 must only panic explicitly
 
+import ./details
 import ./meaning { Meaning, Wording }
 import ./question { Answer, Ask, CookId, Origin, Question, QuestionId, Ticket }
 import ./standing { Book }
@@ -18,6 +19,7 @@ pub type Refusal =
   | not_a_match
   | not_standing
   | apart
+  | differs
   | conflict
 
 // Where a cook's ask is. The wording is the question's, which may be another cook's. Only a
@@ -545,10 +547,7 @@ pub fn Desk.merge(edit self, from: QuestionId, into: QuestionId) -> List<CookId>
     }
   }
 
-  if not @questions.has(from) or not @questions.has(into) { fail Refusal.no_such_question }
-  if from == into { fail Refusal.same_question }
-  if not @questions[from].is_open() { fail Refusal.already_answered }
-
+  @check_merge(from, into)
   cooks = @questions[from].followers.keys()
   for at, cook in cooks {
     invariant @questions.has(into) and @questions[into].answer == old @questions[into].answer
@@ -573,6 +572,12 @@ pub fn Desk.merge(edit self, from: QuestionId, into: QuestionId) -> List<CookId>
   }
 
   cooks
+}
+
+fn Desk.check_merge(self, from: QuestionId, into: QuestionId) fails Refusal {
+  if not @questions.has(from) or not @questions.has(into) { fail Refusal.no_such_question }
+  if from == into { fail Refusal.same_question }
+  if not @questions[from].is_open() { fail Refusal.already_answered }
 }
 
 fn Desk.move_follower(edit self, cook: CookId, from: QuestionId, into: QuestionId) {
@@ -608,6 +613,30 @@ pub fn Desk.keep(edit self, id: QuestionId) fails Refusal {
   if @standing.has(id) { return }
   if @standing.find(question.wording.meaning) is not none { fail Refusal.conflict }
   @standing.add(id, question.wording)
+}
+
+// The wording that `into` would learn if `from` were taught to it, or none if it has one that reads
+// the same.
+pub fn Desk.lesson(self, from: QuestionId, into: QuestionId) -> Frozen<Wording>? fails Refusal {
+  @check_merge(from, into)
+  if not @standing.has(into) { fail Refusal.not_standing }
+  if @questions[from].is_apart { fail Refusal.apart }
+  wording = @questions[from].wording
+  if @can_learn(into, wording) { wording } else { none }
+}
+
+// Leads later asks that read as `wording` does to a standing question.
+pub fn Desk.teach(edit self, id: QuestionId, wording: Frozen<Wording>) fails Refusal {
+  if @can_learn(id, wording) { @standing.teach(id, wording) }
+}
+
+// Returns false if the question already has a wording that reads the same.
+fn Desk.can_learn(self, id: QuestionId, wording: Frozen<Wording>) -> Bool fails Refusal {
+  entry = @standing.entries.get(id) else fail Refusal.not_standing
+  if not details.agree(wording.meaning, entry.wording.meaning) { fail Refusal.differs }
+  known_to = @standing.find(wording.meaning) else return true
+  if known_to != id { fail Refusal.conflict }
+  false
 }
 
 // Makes a standing question an ordinary answered one. Its cooks still get its corrections.

@@ -16,8 +16,8 @@ data Options is cli.Cli {
   listen: net.Address,  // where cooks and experts connect
 }
 
-// **Experts.** Only a connection whose own token was accepted can answer, correct, merge, keep or
-// drop.
+// **Experts.** Only a connection whose own token was accepted can answer, correct, merge, keep,
+// teach or drop.
 claim before talk.serve_expert inside talk.handle_connection {
   last auth_throttle.verify_token_text returned :valid(_)
 }
@@ -26,6 +26,7 @@ claim never uses Hub.answer except [talk.serve_expert]
 claim never uses Hub.correct except [talk.serve_expert]
 claim never uses Hub.merge except [talk.serve_expert]
 claim never uses Hub.keep except [talk.serve_expert]
+claim never uses Hub.teach except [talk.serve_expert]
 claim never uses Hub.drop except [talk.serve_expert]
 
 // The exit code is 2 for a bad setting, and 1 for any other failure.

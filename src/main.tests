@@ -696,8 +696,8 @@ test "a dropped question that nobody follows is forgotten at once" {
 
 test "only an expert can change or list what's standing" {
   with_standing(["bob"], () => {
-    expect send("bob", each("KEEP q1", "DROP q1", "KEPT")) == "ERR bad-command\n"
-    expect send("eve", each("KEEP", "DROP t1", "DROP q1 q1")) == "ERR bad-command\n"
+    expect send("bob", each("KEEP q1", "TEACH q2 q1", "DROP q1", "KEPT")) == "ERR bad-command\n"
+    expect send("eve", each("KEEP", "TEACH q1", "DROP t1", "DROP q1 q1")) == "ERR bad-command\n"
     expect send("eve", "KEPT") == "OK 1\nq1 0 v1 {thaw}\n"
   })
 }
@@ -800,6 +800,130 @@ test "a merge sends its answer even to a cook who has had it" {
     _ = send("bob", "ASK {thaw}\nASK thaw ham")
     expect send("eve", "MERGE q2 q1") == "OK 1\n"
     expect receive("bob") == "MERGED q2 q1 {thaw}\nANSWER q1 v1 In the fridge.\n"
+  })
+}
+
+// ## Teaching
+
+const unthaw = "how do you unthaw a turkey"
+
+// With q1 standing, bob's wording is taught to it, and then answers cat.
+fn teach_unthaw() {
+  expect send("bob", "ASK {unthaw}") == "OK opened t2 q2 1 {unthaw}\n"
+  expect send("eve", "TEACH q2 q1") == "OK 1\n"
+  expect receive("bob") == "MERGED q2 q1 {thaw}\nANSWER q1 v1 In the fridge.\n"
+  expect send("cat", "ASK Hi, how do I unthaw a turkey?") == answered(3, 2)
+}
+
+test "a taught wording answers later cooks, and is shown last" {
+  with_standing(["bob", "cat"], () => {
+    teach_unthaw()
+    _ = send("bob", "ASK de-ice a turkey")
+    expect send("eve", "TEACH q3 q1") == "OK 1\n"
+    expect send("eve", "SHOW q1").lines() == [
+      "OK 7",
+      "question {thaw}",
+      "answer v1 In the fridge.",
+      "asked 1 Hi, how do I unthaw a turkey?",
+      "asked 1 de-ice a turkey",
+      "asked 1 {unthaw}",
+      "taught {unthaw}",
+      "taught de-ice a turkey",
+    ]
+  })
+}
+
+test "a plain merge teaches nothing" {
+  with_standing(["bob", "cat"], () => {
+    _ = send("bob", "ASK {unthaw}")
+    expect send("eve", "MERGE q2 q1") == "OK 1\n"
+    expect send("cat", "ASK Hi, how do I unthaw a turkey?")
+      == "OK opened t3 q3 1 Hi, how do I unthaw a turkey?\n"
+  })
+}
+
+test "a question isn't taught a wording that reads the same as one that it has" {
+  with_standing(["bob", "cat"], () => {
+    teach_unthaw()
+    _ = send("bob", "REJECT t2\nASK How to defrost turkey")
+    expect send("eve", "TEACH q3 q1\nTEACH q4 q1\nTOP") == "OK 1\nOK 1\nOK 0\n"
+    expect send("eve", "SHOW q1").lines().filter(line => line.starts_with("taught"))
+      == ["taught {unthaw}"]
+  })
+}
+
+test "a wording with another ingredient, quantity or negation can't be taught" {
+  with_standing(["bob"], () => {
+    for text in ["thaw a ham", "thaw a 12 lb turkey", "not thaw a turkey"] {
+      _ = send("bob", "ASK How do I {text}?")
+    }
+
+    expect send("eve", "TEACH {each("q2", "q3", "q4")} q1") == "ERR differs\n"
+    expect send("eve", "TEACH q2 q3") == "ERR not-standing\n"
+    expect send("eve", "TOP").starts_with("OK 3\n")
+    expect receive("bob") == ""
+  })
+}
+
+test "a wording can be taught if only its other words differ" {
+  (turkey, butter) = ("How long do I cook a 12 lb turkey?", "Can I use butter instead of oil?")
+  (first, taught, reply) = each(
+    (turkey, "How long will a twelve-pound turkey take?", "OK 1\n"),
+    (turkey, "How long will a 14 lb turkey take?", "ERR differs\n"),
+    (butter, "Is oil ok in place of butter?", "ERR differs\n"),
+  )
+  with_cooks(["bob"], () => {
+    _ = send("bob", "ASK {first}\nASK {taught}")
+    expect send("eve", "ANSWER q1 So.\nKEEP q1\nTEACH q2 q1") == "OK 1\nOK kept\n{reply}"
+  })
+}
+
+test "a merge's refusals come first, and then not-standing, apart, differs and conflict" {
+  with_standing(["bob", "cat"], () => {
+    _ = send("bob", "ASK thaw ham\nASK roast turkey")
+    _ = send("cat", "ASK defrost ham\nREJECT t4")
+    _ = send("eve", "ANSWER q2 Slowly.\nANSWER q3 Slowly.")
+    _ = send("bob", "ASK thaw ham\nASK roast turkey")
+    expect send("eve", each("TEACH q9 q1", "TEACH q5 q9")) == "ERR no-such-question\n"
+    expect send("eve", "TEACH q2 q2\nTEACH q2 q3") == "ERR same-question\nERR already-answered\n"
+    expect send("eve", "TEACH q4 q3") == "ERR not-standing\n"
+    expect send("eve", "KEEP q2\nKEEP q3") == "OK kept\nOK kept\n"
+    expect send("eve", "TEACH q4 q1\nTEACH q5 q1\nTEACH q6 q1")
+      == "ERR apart\nERR differs\nERR conflict\n"
+    expect send("eve", "TOP").starts_with("OK 3\n")
+  })
+}
+
+test "a question can't be kept if it reads the same as a taught wording" {
+  with_standing(["bob", "cat"], () => {
+    teach_unthaw()
+    _ = send("bob", "REJECT t2")
+    expect send("eve", "ANSWER q3 In water.\nKEEP q3") == "OK 1\nERR conflict\n"
+  })
+}
+
+test "cooks who reject a taught wording get back together, and are corrected after a drop" {
+  with_standing(["bob", "cat", "dee"], () => {
+    teach_unthaw()
+    expect send("cat", "REJECT t3") == "OK opened t3 q3 1 Hi, how do I unthaw a turkey?\n"
+    expect send("bob", "REJECT t2") == "OK matched t2 q3 2 Hi, how do I unthaw a turkey?\n"
+    expect send("eve", "DROP q1\nDROP q1\nKEPT") == "OK dropped\nERR not-standing\nOK 0\n"
+    expect send("dee", "ASK {thaw}") == "OK opened t4 q4 1 {thaw}\n"
+    expect send("eve", "CORRECT q1 A day per 4 lb.") == "OK 2\n"
+    for cook in ["bob", "cat"] {
+      expect send(cook, "QUIT") == "CORRECTION q1 v2 A day per 4 lb.\nOK bye\n"
+    }
+
+    expect send("eve", "SHOW q1") == "ERR no-such-question\n"
+  })
+}
+
+test "a question that's dropped and kept again has lost its taught wordings" {
+  with_standing(["bob", "cat"], () => {
+    teach_unthaw()
+    expect send("eve", "DROP q1\nKEEP q1") == "OK dropped\nOK kept\n"
+    expect not send("eve", "SHOW q1").contains("taught")
+    expect send("cat", "ASK {unthaw}") == "OK opened t4 q3 1 {unthaw}\n"
   })
 }
 

@@ -29,6 +29,7 @@ pub type ExpertCommand =
   | correct(QuestionId, Frozen<Text>)
   | merge(from: QuestionId, into: QuestionId)
   | keep(QuestionId)
+  | teach(from: QuestionId, into: QuestionId)
   | drop(QuestionId)
   | quit
 
@@ -71,10 +72,14 @@ pub fn parse_expert_command(line: [u8]) -> ExpertCommand {
       :correct(id, text)
     }
     ("MERGE", rest) => {
-      [from, into] = rest.words().list() else fail BadLine.bad_command
-      :merge(parse_id(from), parse_id(into))
+      (from, into) = parse_two_ids(rest)
+      :merge(from, into)
     }
     ("KEEP", id) => :keep(parse_id(id))
+    ("TEACH", rest) => {
+      (from, into) = parse_two_ids(rest)
+      :teach(from, into)
+    }
     ("DROP", id) => :drop(parse_id(id))
     ("QUIT", "") => :quit
     else => fail BadLine.bad_command
@@ -86,6 +91,11 @@ fn parse_answer(arguments: Str) -> (QuestionId, Frozen<Text>) {
   text = (rest else fail BadLine.bad_command).trim()
   if text.size > max_answer_size { fail BadLine.too_long }
   (parse_id(id), Frozen.of(Text(text)))
+}
+
+fn parse_two_ids(arguments: Str) -> (QuestionId, QuestionId) {
+  [from, into] = arguments.words().list() else fail BadLine.bad_command
+  (parse_id(from), parse_id(into))
 }
 
 fn parse_id(word: Str) -> QuestionId {
@@ -151,7 +161,8 @@ pub fn answered_lines(rows: [AnsweredRow]) -> List<Text> {
 pub fn detail_lines(detail: Detail) -> List<Text> {
   var lines: List<Text> = ["question {detail.wording.text}\n"]
   if detail.answer is some(answer) { lines.push("answer {show_answer(answer)}\n") }
-  lines + detail.asked.map(((text, count)) => "asked {count} {text}\n")
+  lines += detail.asked.map(((text, count)) => "asked {count} {text}\n")
+  lines + detail.taught.map(wording => "taught {wording.text}\n")
 }
 
 // A heading with the number of lines, and then the lines.

@@ -1,6 +1,7 @@
 // One question, and the cooks who follow it.
 must only panic explicitly
 
+import ./details
 import ./meaning { Wording }
 
 pub type CookId = distinct Int
@@ -27,7 +28,8 @@ pub type Question {
   pub readonly followers: Map<CookId, List<Ask>> = Map(),
   pub readonly answer: Answer? = none,
 }
-  // **Matching.** Every ask means just what its question means, unless an expert merged it. An
+  // **Matching.** Every ask means just what its question means, unless an expert merged it or
+  // taught its wording. Even a taught one has the same ingredients, quantities and negations. An
   // opener's ask, which is the only kind that can't be rejected, is in the question's very words.
   claim every _, asks in @followers {
     every ask in asks { @admits(ask) }
@@ -39,7 +41,8 @@ pub type Question {
 pub spec fn Question.admits(self, ask: Ask) -> Bool {
   match ask.origin {
     :opened => ask.wording == @wording
-    :matched | :answered => ask.wording.meaning == @wording.meaning
+    :matched => ask.wording.meaning == @wording.meaning
+    :answered => details.agree(ask.wording.meaning, @wording.meaning)
     :merged => true
   }
 }

@@ -1,10 +1,12 @@
 // Which questions are standing, and the wordings that lead to each.
 must only panic explicitly
 
+import ./details
 import ./meaning { Meaning, Wording }
 import ./question { QuestionId }
 
-pub data Entry { wording: Frozen<Wording> }
+// A question's first wording, and those that it has been taught, oldest first.
+pub data Entry { wording: Frozen<Wording>, taught: List<Frozen<Wording>> = [] }
 
 pub type Book {
   pub readonly entries: Map<QuestionId, Entry> = Map(),
@@ -25,7 +27,16 @@ pub fn Book.add(edit self, id: QuestionId, wording: Frozen<Wording>) {
   @by_meaning[wording.meaning] = id
 }
 
+pub fn Book.teach(edit self, id: QuestionId, wording: Frozen<Wording>) {
+  proved require @has(id) and @find(wording.meaning) is none
+  proved require details.agree(wording.meaning, @entries[id].wording.meaning)
+
+  @entries[id].taught.push(wording)
+  @by_meaning[wording.meaning] = id
+}
+
 pub fn Book.remove(edit self, id: QuestionId) {
   entry = @entries.swap_remove(id) else return
   @by_meaning.swap_remove(entry.wording.meaning)
+  for wording in entry.taught { @by_meaning.swap_remove(wording.meaning) }
 }

@@ -141,6 +141,7 @@ fn serve_expert(edit connection: listener.Connection, name: Str) {
         :correct(id, text) => report(() => Hub.correct(id, text))
         :merge(from, into) => report(() => Hub.merge(from, into))
         :keep(id) => confirm("kept", () => Hub.keep(id))
+        :teach(from, into) => report(() => teach(from, into))
         :drop(id) => confirm("dropped", () => Hub.drop(id))
         :quit => return connection.send("OK bye\n")
       }
@@ -155,6 +156,11 @@ fn serve_expert(edit connection: listener.Connection, name: Str) {
 fn show(id: QuestionId) -> Text {
   detail = Hub.detail(id) catch Refusal(why) { return error_line(why.name) }
   protocol.listing("OK", protocol.detail_lines(detail))
+}
+
+fn teach(from: QuestionId, into: QuestionId) -> Size fails Refusal {
+  if Hub.lesson(from, into) is some(wording) { Hub.teach(into, wording) }
+  Hub.merge(from, into)
 }
 
 // Makes a change, and replies with the number of cooks who were told of it.
