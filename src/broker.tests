@@ -1,11 +1,14 @@
 // Runs the broker beside a slow model that's written from NOTES.md, and compares every reply, every
 // notice and the whole board after each step.
 import random
+import ./standing
 
-table Dish     | text: Str {
-  small_turkey | "roast a 12 lb turkey"
-  large_turkey | "roast a 14 lb turkey"
-  duck         | "roast a 12 lb duck"
+table Dish      | text: Str              | details: Str {
+  small_turkey  | "roast a 12 lb turkey" | "12 turkey"
+  large_turkey  | "roast a 14 lb turkey" | "14 turkey"
+  duck          | "roast a 12 lb duck"   | "12 duck"
+  smoked_turkey | "smoke a 12 lb turkey" | "12 turkey"
+  fried_turkey  | "fry a 12 lb turkey"   | "12 turkey"
 }
 
 // How many question marks an ask ends with, which changes its words and not its meaning.
@@ -23,6 +26,9 @@ type Step =
   | answer(Recent)
   | correct(Recent)
   | merge(Recent, Recent)
+  | keep(Recent)
+  | teach(Recent, Recent)
+  | drop(Recent)
 
 // ## The model
 
@@ -37,7 +43,14 @@ data Entry {
 }
 
 // A version of 0 means that it hasn't been answered.
-data Thread { dish: Dish, is_apart: Bool, version: Int = 0, recipients: Set<Int> = Set() }
+data Thread {
+  dish: Dish,
+  is_apart: Bool,
+  version: Int = 0,
+  recipients: Set<Int> = Set(),
+  // While it's standing, its own dish and then those that it has been taught.
+  stands_for: List<Dish> = [],
+}
 
 // Question n is threads[n - 1].
 data Model {
@@ -46,6 +59,8 @@ data Model {
   tickets: Int = 0,
   // Each seat, and a question for the same dish that its cook rejected.
   rejected: List<(Int, Int)> = [],
+  // The same, for any dish.
+  turned_down: List<(Int, Int)> = [],
   mail: List<List<Text>> = [[], [], [], []],
 }
 
@@ -58,7 +73,18 @@ fn Model.is_open(self, question: Int) -> Bool {
 }
 
 fn Model.is_answered(self, question: Int) -> Bool {
-  @threads.get(question - 1) is some(thread) and not thread.recipients.is_empty()
+  @is_standing(question)
+    or (@threads.get(question - 1) is some(thread) and not thread.recipients.is_empty())
+}
+
+fn Model.is_standing(self, question: Int) -> Bool {
+  @threads.get(question - 1) is some(thread) and not thread.stands_for.is_empty()
+}
+
+fn Model.exists(self, question: Int) -> Bool { @is_open(question) or @is_answered(question) }
+
+fn Model.standing_for(self, dish: Dish) -> Int? {
+  (try @threads.find_where(thread => thread.stands_for.has(dish))) + 1
 }
 
 fn Model.open_questions(self) -> List<Int> {
@@ -100,6 +126,13 @@ fn Model.ask(edit self, seat: Int, dish: Dish, text: Str) -> List<(Int, Int)> {
   repeated = waiting.filter(entry => entry.text == text)
   if not repeated.is_empty() { return repeated.map(entry => (entry.ticket, entry.question)) }
   @tickets += 1
+  if @standing_for(dish) is some(question) and not @turned_down.has((seat, question)) {
+    ticket = @tickets
+    @entries.push(Entry { seat, ticket, dish, text, question, is_opener: false, is_apart: false })
+    @threads[question - 1].recipients.add(seat)
+    return [(ticket, question)]
+  }
+
   [@enter(seat, @tickets, dish, text, false)]
 }
 
@@ -110,12 +143,14 @@ fn Model.reject(edit self, seat: Int, ticket: Int) -> (Int, Int)? {
   entry = @entries.remove(index)
   is_same = entry.dish == @threads[entry.question - 1].dish
   if is_same { @rejected.push((seat, entry.question)) }
+  @turned_down.push((seat, entry.question))
   @enter(seat, ticket, entry.dish, entry.text, entry.is_apart or is_same)
 }
 
 fn Model.leave(edit self, seat: Int) {
   @entries.retain(entry => entry.seat != seat)
   @rejected.retain(rejection => rejection.0 != seat)
+  @turned_down.retain(rejection => rejection.0 != seat)
   for edit thread in @threads { thread.recipients.swap_remove(seat) }
 }
 
@@ -141,16 +176,57 @@ fn Model.correct(edit self, question: Int) -> Int? {
 }
 
 fn Model.merge(edit self, from: Int, into: Int) -> Int? {
-  if from == into or not @is_open(from) or not (@is_open(into) or @is_answered(into)) {
-    return none
-  }
-
+  if from == into or not @is_open(from) or not @exists(into) { return none }
   seats = @seats_at(from)
   for edit entry in @entries {
     if entry.question == from { entry = Entry { ..entry, question: into, is_opener: false } }
   }
 
   @send_answer(seats, into, "merged {from}")
+}
+
+fn Model.keep(edit self, question: Int) -> Refusal? {
+  if not @exists(question) { return :no_such_question }
+  if @is_open(question) { return :not_answered }
+  if @is_standing(question) { return none }
+  Thread { dish, is_apart, .. } = @threads[question - 1]
+  if is_apart { return :apart }
+  if @standing_for(dish) is not none { return :conflict }
+  @threads[question - 1].stands_for = [dish]
+  none
+}
+
+fn Model.teach(edit self, from: Int, into: Int) -> Refusal? {
+  if not @exists(from) or not @exists(into) { return :no_such_question }
+  if from == into { return :same_question }
+  if not @is_open(from) { return :already_answered }
+  if not @is_standing(into) { return :not_standing }
+  Thread { dish, is_apart, .. } = @threads[from - 1]
+  if is_apart { return :apart }
+  if dish.details != @threads[into - 1].dish.details { return :differs }
+  if @standing_for(dish) is some(other) and other != into { return :conflict }
+  @threads[into - 1].stands_for.push_unique(dish)
+  _ = @merge(from, into)
+  none
+}
+
+fn Model.drop(edit self, question: Int) -> Refusal? {
+  if not @exists(question) { return :no_such_question }
+  if not @is_standing(question) { return :not_standing }
+  @threads[question - 1].stands_for = []
+  none
+}
+
+// Each standing question's id, recipients, version and taught dishes, newest first.
+fn Model.kept(self) -> List<(Int, Int, Int, List<Text>)> {
+  var rows = List<(Int, Int, Int, List<Text>)>()
+  for index, thread in reverse @threads {
+    if thread.stands_for.is_empty() { continue }
+    taught = thread.stands_for[1..].map(dish => Text(dish.text))
+    rows.push((index + 1, thread.recipients.size, thread.version, taught))
+  }
+
+  rows
 }
 
 // Each open question's count, oldest ticket and id.
@@ -179,6 +255,18 @@ fn told(change: fn() -> Size fails Refusal) -> Int? {
   change() catch _ { none }
 }
 
+fn refusal(change: fn() fails Refusal) -> Refusal? {
+  change() catch Refusal(why) { return why }
+  none
+}
+
+fn kept_rows(broker: Broker) -> List<(Int, Int, Int, List<Text>)> {
+  broker.kept(1000).map(row => {
+    taught = broker.detail(row.id).taught.map(wording => wording.text.replace("?", ""))
+    (Int(row.id), Int(row.recipients), row.version, taught)
+  })
+}
+
 fn compare(steps: [Step]) {
   var broker = Broker(), model = Model {}
   var cooks = List.filled_by(4, _ => broker.connect())
@@ -191,6 +279,7 @@ fn compare(steps: [Step]) {
         wording = meaning.read(asked) else panic("each dish is a question")
         place = broker.ask(cooks[seat], wording) else panic("each seat has a cook")
         expect model.ask(seat, dish, asked).has(numbers(place))
+        expect (place.answer?.version else 0) == model.threads[Int(place.question) - 1].version
       }
       :reject(seat, recent) => {
         ticket = model.tickets - recent
@@ -214,18 +303,39 @@ fn compare(steps: [Step]) {
         count = told(() => broker.merge(QuestionId(newest - from), QuestionId(newest - into)))
         expect count == model.merge(newest - from, newest - into)
       }
+      :keep(recent) => {
+        expect refusal(() => broker.keep(QuestionId(newest - recent)))
+          == model.keep(newest - recent)
+      }
+      :teach(from, into) => {
+        (open, kept) = (QuestionId(newest - from), QuestionId(newest - into))
+        why = refusal(() => {
+          if broker.lesson(open, kept) is some(wording) { broker.teach(kept, wording) }
+          _ = broker.merge(open, kept)
+        })
+
+        expect why == model.teach(newest - from, newest - into)
+      }
+      :drop(recent) => {
+        expect refusal(() => broker.drop(QuestionId(newest - recent)))
+          == model.drop(newest - recent)
+      }
     }
 
     expect broker.top(1000).map(row => (Int(row.waiting), Int(row.oldest), Int(row.id)))
       == model.board()
+    expect kept_rows(broker) == model.kept()
     for seat, cook in cooks {
       expect broker.collect_mail(cook).notices.map(describe) == replace(edit model.mail[seat], [])
     }
   }
 
-  // Nothing outlives the cooks.
+  // Nothing outlives the cooks but what's standing.
   for cook in cooks { broker.disconnect(cook) }
 
+  for row in model.kept() { broker.drop(QuestionId(row.0)) }
+
+  expect broker.desk.standing == standing.Book.new()
   expect broker.desk.questions.is_empty() and broker.desk.cooks.is_empty()
 }
 
@@ -248,4 +358,21 @@ fn random_step(edit rng: random.Rng) -> Step {
 test "the broker agrees with the model through a long day" {
   var rng = random.new(each(0..100))
   compare(List.filled_by(200, _ => random_step(edit rng)))
+}
+
+fn random_standing_step(edit rng: random.Rng) -> Step {
+  recent = Recent(rng.below(6))
+  match rng.below(16) {
+    0..=2 => :ask(Seat(rng.below(4)), Dish.all[rng.below(5)], 0)
+    3 => :answer(recent)
+    4..=5 => :keep(recent)
+    6..=9 => :teach(Recent(rng.below(2)), recent)
+    10 => :drop(recent)
+    else => random_step(edit rng)
+  }
+}
+
+test "the broker agrees with the model through a long day with standing answers" {
+  var rng = random.new(each(0..200))
+  compare(List.filled_by(200, _ => random_standing_step(edit rng)))
 }
