@@ -11,6 +11,7 @@ import ./desk { Desk, Place, Refusal }
 import ./mail { Mail, Merge, Notice, Outbox }
 import ./meaning { Wording }
 import ./question { Answer, CookId, QuestionId, Ticket }
+import ./standing { Kept }
 
 pub shared port Hub = Broker {
   connect,
@@ -27,6 +28,8 @@ pub shared port Hub = Broker {
   answer,
   correct,
   merge,
+  record,
+  record_to_keep,
   keep,
   lesson,
   teach,
@@ -203,7 +206,13 @@ pub fn Broker.merge(edit self, from: QuestionId, into: QuestionId) -> Size fails
   @tell(moved, :merged(@merge_notice(from, into)))
 }
 
-pub fn Broker.keep(edit self, id: QuestionId) fails Refusal { @desk.keep(id) }
+pub fn Broker.record(self, id: QuestionId) -> Kept? { @desk.record(id) }
+
+pub fn Broker.record_to_keep(self, id: QuestionId) -> Kept fails Refusal {
+  @desk.record_to_keep(id)
+}
+
+pub fn Broker.keep(edit self, kept: Kept) fails Refusal { @desk.keep(kept) }
 
 pub fn Broker.lesson(self, from: QuestionId, into: QuestionId) -> Frozen<Wording>? fails Refusal {
   @desk.lesson(from, into)

@@ -1,7 +1,6 @@
 // Runs the broker beside a slow model that's written from NOTES.md, and compares every reply, every
 // notice and the whole board after each step.
 import random
-import ./standing
 
 table Dish      | text: Str              | details: Str {
   small_turkey  | "roast a 12 lb turkey" | "12 turkey"
@@ -304,7 +303,7 @@ fn compare(steps: [Step]) {
         expect count == model.merge(newest - from, newest - into)
       }
       :keep(recent) => {
-        expect refusal(() => broker.keep(QuestionId(newest - recent)))
+        expect refusal(() => broker.keep(broker.record_to_keep(QuestionId(newest - recent))))
           == model.keep(newest - recent)
       }
       :teach(from, into) => {

@@ -4,7 +4,7 @@ must only panic explicitly
 import ./details
 import ./meaning { Meaning, Wording }
 import ./question { Answer, Ask, CookId, Origin, Question, QuestionId, Ticket }
-import ./standing { Book }
+import ./standing { Book, Kept }
 
 pub const max_waiting_per_cook = 20
 pub const max_standing_asks_per_cook = 100
@@ -605,14 +605,36 @@ fn Desk.move_follower(edit self, cook: CookId, from: QuestionId, into: QuestionI
 
 // ## Standing questions
 
-// Makes an answered question standing, so that it outlasts its cooks and answers later ones.
-pub fn Desk.keep(edit self, id: QuestionId) fails Refusal {
+// Returns none unless the question is standing.
+pub fn Desk.record(self, id: QuestionId) -> Kept? {
+  entry = try @standing.entries.get(id)
+  Kept { id, wording: entry.wording, taught: entry.taught, answer: try @questions[id].answer }
+}
+
+// What a question's record would be if it were kept.
+pub fn Desk.record_to_keep(self, id: QuestionId) -> Kept fails Refusal {
+  if @record(id) is some(kept) { return kept }
   question = @questions.get(id) else fail Refusal.no_such_question
-  if question.is_open() { fail Refusal.not_answered }
+  answer = question.answer else fail Refusal.not_answered
   if question.is_apart { fail Refusal.apart }
-  if @standing.has(id) { return }
   if @standing.find(question.wording.meaning) is not none { fail Refusal.conflict }
-  @standing.add(id, question.wording)
+  Kept { id, wording: question.wording, taught: [], answer }
+}
+
+// Makes an answered question standing, so that it outlasts its cooks and answers later ones. If it
+// has been forgotten since its record was made, it's brought back, with nothing taught.
+pub fn Desk.keep(edit self, kept: Kept) fails Refusal {
+  if @standing.has(kept.id) { return }
+  if @questions.has(kept.id) {
+    return @standing.add(kept.id, @record_to_keep(kept.id).wording)
+  }
+
+  if @standing.find(kept.wording.meaning) is not none { fail Refusal.conflict }
+  var question = Question(kept.wording, false)
+  question.set_answer(kept.answer)
+  @questions[kept.id] = question
+  @last_question = max(@last_question, Int(kept.id))
+  @standing.add(kept.id, kept.wording)
 }
 
 // The wording that `into` would learn if `from` were taught to it, or none if it has one that reads

@@ -3,10 +3,18 @@ must only panic explicitly
 
 import ./details
 import ./meaning { Meaning, Wording }
-import ./question { QuestionId }
+import ./question { Answer, QuestionId }
 
 // A question's first wording, and those that it has been taught, oldest first.
 pub data Entry { wording: Frozen<Wording>, taught: List<Frozen<Wording>> = [] }
+
+// All of a standing question that survives a restart.
+pub data Kept {
+  id: QuestionId,
+  wording: Frozen<Wording>,
+  taught: List<Frozen<Wording>>,
+  answer: Answer,
+}
 
 pub type Book {
   pub readonly entries: Map<QuestionId, Entry> = Map(),

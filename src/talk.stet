@@ -140,7 +140,7 @@ fn serve_expert(edit connection: listener.Connection, name: Str) {
         :answer(id, text) => report(() => Hub.answer(id, text))
         :correct(id, text) => report(() => Hub.correct(id, text))
         :merge(from, into) => report(() => Hub.merge(from, into))
-        :keep(id) => confirm("kept", () => Hub.keep(id))
+        :keep(id) => confirm("kept", () => Hub.keep(Hub.record_to_keep(id)))
         :teach(from, into) => report(() => teach(from, into))
         :drop(id) => confirm("dropped", () => Hub.drop(id))
         :quit => return connection.send("OK bye\n")

@@ -1,0 +1,77 @@
+// The folder where standing questions are saved. Each has a file of its own, so a change costs the
+// same however many there are. A file is replaced whole, so any damage to one is an error, and
+// never just the trace of a crash.
+import bytes { Bytes }
+import crc
+import error
+import io
+import ./broker { Broker }
+import ./desk { Refusal }
+import ./meaning { Wording }
+import ./question { Answer, QuestionId }
+import ./standing { Kept }
+
+const extension = ".standing"
+
+// A file is a checksum and then this. It has words and not meanings, since the word lists change.
+data Saved { number: Int, wording: Text, taught: List<Text>, version: Int, answer: Text }
+Saved is Bytes { is_saved = true }
+
+// Saves a question, or removes it if `kept` is none.
+pub fn write(folder: Path, id: QuestionId, kept: Kept?) {
+  path: Path = "{folder}/{file_name(id)}"
+  if kept is some(each) { io.save(path, encode(each)) } else { io.remove(path) }
+}
+
+// A broker with the folder's standing questions.
+pub fn load(folder: Path) -> Broker {
+  // The last run may have been killed before it had synced what this one is about to tell cooks.
+  io.sync(folder)
+
+  var loaded = Broker()
+  for name in io.list_names(folder) {
+    if not name.ends_with(extension) { continue }
+    path: Path = "{folder}/{name}"
+    kept = decode(io.read(path)) else fail error.other("{path} is damaged")
+    if name != file_name(kept.id) { fail error.other("{path} holds another question") }
+    restore(edit loaded, kept) catch Refusal(why) {
+      fail error.other("{path} has a wording that's now refused: {why.name}")
+    }
+  }
+
+  loaded
+}
+
+fn restore(edit loaded: Broker, kept: Kept) {
+  loaded.keep(kept)
+  for wording in kept.taught { loaded.teach(kept.id, wording) }
+}
+
+fn file_name(id: QuestionId) -> Text { "q{Int(id)}{extension}" }
+
+fn encode(kept: Kept) -> List<u8> {
+  body = bytes.encode(Saved {
+    number: Int(kept.id),
+    wording: kept.wording.text,
+    taught: kept.taught.map(wording => wording.text),
+    version: kept.answer.version,
+    answer: kept.answer.text.value,
+  })
+
+  concat([crc.crc32c(0, body).be_bytes(), body])
+}
+
+fn decode(file: [u8]) -> Kept? {
+  checksum = try file.be32(0)
+  if checksum != crc.crc32c(0, file[4..]) { return none }
+  saved = try bytes.try_decode<Saved>(file[4..])
+  var taught = List<Frozen<Wording>>()
+  for text in saved.taught { taught.push(try meaning.read(text)) }
+
+  Kept {
+    id: QuestionId(saved.number),
+    wording: try meaning.read(saved.wording),
+    taught,
+    answer: Answer { version: saved.version, text: Frozen.of(saved.answer) },
+  }
+}
