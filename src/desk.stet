@@ -21,6 +21,7 @@ pub type Refusal =
   | apart
   | differs
   | conflict
+  | not_saved
 
 // Where a cook's ask is. The wording is the question's, which may be another cook's. Only a
 // standing question has an answer here.
@@ -509,9 +510,7 @@ pub fn Desk.correct(edit self, id: QuestionId, text: Frozen<Text>) -> Answer fai
   claim every cook: CookId { @follows(cook, id) == (old self).follows(cook, id) }
 
   if not @questions.has(id) { fail Refusal.no_such_question }
-  var answer = @questions[id].answer else fail Refusal.not_answered
-  answer.version += 1
-  answer.text = text
+  answer = (@questions[id].answer else fail Refusal.not_answered).corrected(text)
   @questions[id].set_answer(answer)
   answer
 }

@@ -2,7 +2,10 @@
 // race can be repeated.
 import net
 import tasks
-import server/scenarios { checkpoint, close, send_sigterm, wait, write_bytes, write_bytes_until }
+import server/scenarios {
+  checkpoint, close, kill, power_loss, send_sigterm, set_disk_fault, start, wait, write_bytes,
+  write_bytes_until,
+}
 
 with scenarios
 
@@ -924,6 +927,95 @@ test "a question that's dropped and kept again has lost its taught wordings" {
     expect send("eve", "DROP q1\nKEEP q1") == "OK dropped\nOK kept\n"
     expect not send("eve", "SHOW q1").contains("taught")
     expect send("cat", "ASK {unthaw}") == "OK opened t4 q3 1 {unthaw}\n"
+  })
+}
+
+// ## Restarts
+// A scene's DATA is "data", unless it's set.
+
+// Starts the server again once it has ended. Eve signs in, and the cooks are new ones.
+fn restart(cooks: [Str] = []) {
+  start([])
+  close("eve")
+  expect send("eve", "EXPERT {eve_token}") == "OK expert eve\n"
+  for cook in cooks { expect send(cook, "COOK") == "OK cook\n" }
+}
+
+test "a standing question survives a stop or a crash, and so does its drop" {
+  way = each(0..3)
+  with_standing(["bob", "cat"], () => {
+    teach_unthaw()
+    expect send("eve", "CORRECT q1 A day per 4 lb.") == "OK 2\n"
+    end_server(way)
+    restart(["dee"])
+    expect send("eve", "KEPT") == "OK 1\nq1 0 v2 {thaw}\n"
+    expect send("eve", "SHOW q1").ends_with("\nanswer v2 A day per 4 lb.\ntaught {unthaw}\n")
+    expect send("dee", "ASK {unthaw}") == answered(1, 1, "v2 A day per 4 lb.")
+    expect send("dee", "ASK How do I thaw a ham?") == "OK opened t2 q2 1 How do I thaw a ham?\n"
+    expect send("eve", "CORRECT q1 Slowly.") == "OK 1\n"
+    expect receive("dee") == "CORRECTION q1 v3 Slowly.\n"
+
+    expect send("eve", "DROP q1\nCORRECT q1 Quickly.") == "OK dropped\nOK 1\n"
+    end_server(way)
+    restart()
+    expect send("eve", "KEPT\nANSWERED\nTOP") == "OK 0\nOK 0\nOK 0\n"
+  })
+}
+
+fn end_server(way: Int) {
+  match way {
+    0 => send_sigterm()
+    1 => kill()
+    else => power_loss()
+  }
+}
+
+test "without DATA, nothing is saved" {
+  with_cooks([], () => {
+    send_sigterm()
+    start(["DATA="])
+    restart(["ann"])
+    _ = send("ann", "ASK {thaw}")
+    expect send("eve", "ANSWER q1 In the fridge.\nKEEP q1") == "OK 1\nOK kept\n"
+    restart()
+    expect send("eve", "KEPT") == "OK 0\n"
+    expect scenarios.count_files_containing("In the fridge.") == 0
+  })
+}
+
+test "data that can't be read stops the server from starting, with a message" {
+  with_standing([], () => {
+    kill()
+    scenarios.write_file("data/q1.standing", "In the oven.")
+    ended = scenarios.run_command("--listen 127.0.0.1:8090")
+    expect ended.exit_code == 1 and ended.stdout == ""
+    expect ended.stderr.contains("q1.standing") and ended.stderr.contains("is damaged")
+  })
+}
+
+test "a second server can't use the same folder" {
+  with_standing([], () => {
+    ended = scenarios.run_command("--listen 127.0.0.1:8099")
+    expect ended.exit_code == 1 and ended.stdout == ""
+  })
+}
+
+test "a change that isn't saved isn't made, and cooks are still served" {
+  change = each("KEEP q3", "TEACH q2 q1", "CORRECT q1 Slowly.", "DROP q1")
+  with_standing(["bob", "cat"], () => {
+    _ = send("bob", "ASK {unthaw}\nASK thaw ham\nASK {thaw}")
+    _ = send("eve", "ANSWER q3 Slowly.")
+    _ = receive("bob")
+    set_disk_fault(:error)
+    expect send("eve", change) == "ERR not-saved\n"
+    expect receive("bob") == ""
+    expect send("eve", "KEPT\nTOP") == "OK 1\nq1 1 v1 {thaw}\nOK 1\nq2 1 t2 open {unthaw}\n"
+    expect send("cat", "ASK {thaw}") == answered(5, 2)
+    expect send("cat", "ASK {unthaw}\nASK carve duck").starts_with("OK matched t6 q2 2 ")
+    expect send("eve", "ANSWER q4 Thinly.\nCORRECT q4 Thickly.") == "OK 1\nOK 1\n"
+
+    set_disk_fault(:ok)
+    expect send("eve", change).starts_with("OK ")
   })
 }
 

@@ -21,6 +21,10 @@ pub data Ask { ticket: Ticket, wording: Frozen<Wording>, origin: Origin, is_apar
 // The first answer is version 1, and each correction adds one. Every cook's copy shares the text.
 pub data Answer { version: Int, text: Frozen<Text> }
 
+pub fn Answer.corrected(self, text: Frozen<Text>) -> Answer {
+  Answer { version: @version + 1, text }
+}
+
 pub type Question {
   pub readonly wording: Frozen<Wording>,
   // It was opened for an ask that is apart, so nothing joins it automatically.

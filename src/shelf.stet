@@ -17,6 +17,13 @@ const extension = ".standing"
 data Saved { number: Int, wording: Text, taught: List<Text>, version: Int, answer: Text }
 Saved is Bytes { is_saved = true }
 
+// Creates the folder if it's missing, and keeps other servers out until the lock is dropped. One
+// that's shutting down has gone within the wait.
+pub fn lock(folder: Path) -> io.Lock {
+  io.make_folders(folder)
+  io.lock("{folder}/", 5s)
+}
+
 // Saves a question, or removes it if `kept` is none.
 pub fn write(folder: Path, id: QuestionId, kept: Kept?) {
   path: Path = "{folder}/{file_name(id)}"

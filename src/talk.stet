@@ -6,6 +6,7 @@ import server/config
 import server/listener
 import ./broker { Hub }
 import ./desk { Place, Refusal }
+import ./keeper
 import ./mail { Outbox }
 import ./meaning { Wording }
 import ./protocol { BadLine, error_line, max_line_size }
@@ -23,7 +24,11 @@ pub const options: listener.Options = listener.Options {
 // However a cook's connection ends, this is dropped, and they stop being counted.
 unique type Visit { cook: CookId } cleanup Hub.disconnect(cook)
 
-pub fn handle_connection(edit connection: listener.Connection, experts: config.Tokens) {
+pub fn handle_connection(
+  edit connection: listener.Connection,
+  experts: config.Tokens,
+  folder: Path?,
+) {
   connection.mark_idle()
 
   // A bad greeting closes the connection, since the client may be speaking some other protocol.
@@ -37,7 +42,7 @@ pub fn handle_connection(edit connection: listener.Connection, experts: config.T
   match greeting {
     :cook => serve_cook(edit connection)
     :expert(token) => match auth_throttle.verify_token_text(connection.socket, token, experts) {
-      :valid(name) => serve_expert(edit connection, name)
+      :valid(name) => serve_expert(edit connection, name, folder)
       :invalid => connection.send(error_line("bad_token"))
       :try_later => connection.send(error_line("try_later"))
     }
@@ -109,7 +114,7 @@ fn report_place(change: fn() -> Place? fails Refusal) -> Text {
 
 // ## Experts
 
-fn serve_expert(edit connection: listener.Connection, name: Str) {
+fn serve_expert(edit connection: listener.Connection, name: Str, folder: Path?) {
   connection.send("OK expert {name}\n")
   var commands = CommandReader {}, watching: Watch? = none
   loop {
@@ -124,7 +129,11 @@ fn serve_expert(edit connection: listener.Connection, name: Str) {
         watch.tick,
         () => watching is some(view) and view.is_due(),
       ) else continue
-      match protocol.parse_expert_command(line) {
+      command = protocol.parse_expert_command(line)
+
+      // Earlier replies shouldn't be held back while this waits for the disk.
+      if command is :keep(_) | :teach(_, _) | :drop(_) | :correct(_, _) { connection.flush() }
+      match command {
         :top(limit) => protocol.listing("OK", protocol.row_lines(Hub.top(limit)))
         :watch(limit) => {
           watching = Watch(limit)
@@ -137,12 +146,12 @@ fn serve_expert(edit connection: listener.Connection, name: Str) {
         :answered(limit) => protocol.listing("OK", protocol.answered_lines(Hub.answered(limit)))
         :kept(limit) => protocol.listing("OK", protocol.answered_lines(Hub.kept(limit)))
         :show(id) => show(id)
-        :answer(id, text) => report(() => Hub.answer(id, text))
-        :correct(id, text) => report(() => Hub.correct(id, text))
-        :merge(from, into) => report(() => Hub.merge(from, into))
-        :keep(id) => confirm("kept", () => Hub.keep(Hub.record_to_keep(id)))
-        :teach(from, into) => report(() => teach(from, into))
-        :drop(id) => confirm("dropped", () => Hub.drop(id))
+        :answer(id, text) => report(() => keeper.answer(id, text))
+        :correct(id, text) => report(() => keeper.correct(folder, id, text))
+        :merge(from, into) => report(() => keeper.merge(from, into))
+        :keep(id) => confirm("kept", () => keeper.keep(folder, id))
+        :teach(from, into) => report(() => keeper.teach(folder, from, into))
+        :drop(id) => confirm("dropped", () => keeper.drop(folder, id))
         :quit => return connection.send("OK bye\n")
       }
     } catch BadLine(why) {
@@ -156,11 +165,6 @@ fn serve_expert(edit connection: listener.Connection, name: Str) {
 fn show(id: QuestionId) -> Text {
   detail = Hub.detail(id) catch Refusal(why) { return error_line(why.name) }
   protocol.listing("OK", protocol.detail_lines(detail))
-}
-
-fn teach(from: QuestionId, into: QuestionId) -> Size fails Refusal {
-  if Hub.lesson(from, into) is some(wording) { Hub.teach(into, wording) }
-  Hub.merge(from, into)
 }
 
 // Makes a change, and replies with the number of cooks who were told of it.

@@ -1,0 +1,100 @@
+// Makes the experts' changes. One to a standing question is checked, then saved, and only then
+// made, so nobody hears of a change that a crash could lose.
+//
+// Those changes take turns, so nothing that was checked can change during a save, except that cooks
+// may leave. Cooks never wait for a save, and nor do experts who are busy with other questions.
+import io
+import semaphore
+import tasks
+import ./broker { Hub }
+import ./desk { Refusal }
+import ./question { QuestionId }
+import ./shelf
+import ./standing { Kept }
+
+pub shared port Turns = semaphore.Semaphore
+
+pub shared port Saves = Progress { subject, set_subject }
+
+pub type Progress {
+  // The question that the latest turn was about, which needn't be standing.
+  latest: QuestionId? = none,
+}
+
+pub fn Progress.new() -> Progress { Progress {} }
+
+fn Progress.subject(self) -> QuestionId? { @latest }
+
+fn Progress.set_subject(edit self, id: QuestionId) { @latest = id }
+
+// ## Changes
+
+pub fn answer(id: QuestionId, text: Frozen<Text>) -> Size fails Refusal {
+  if Saves.subject() != id { return Hub.answer(id, text) }
+  in_turn(id, () => Hub.answer(id, text))
+}
+
+pub fn merge(from: QuestionId, into: QuestionId) -> Size fails Refusal {
+  if Saves.subject() != from and Saves.subject() != into { return Hub.merge(from, into) }
+  in_turn(from, () => Hub.merge(from, into))
+}
+
+pub fn correct(folder: Path?, id: QuestionId, text: Frozen<Text>) -> Size fails Refusal {
+  if Saves.subject() != id and Hub.record(id) is none { return Hub.correct(id, text) }
+  in_turn(id, () => {
+    if Hub.record(id) is some(kept) {
+      save(folder, id, Kept { ..kept, answer: kept.answer.corrected(text) })
+    }
+
+    Hub.correct(id, text)
+  })
+}
+
+pub fn keep(folder: Path?, id: QuestionId) fails Refusal {
+  in_turn(id, () => {
+    kept = Hub.record_to_keep(id)
+    save(folder, id, kept)
+    Hub.keep(kept)
+  })
+}
+
+pub fn teach(folder: Path?, from: QuestionId, into: QuestionId) -> Size fails Refusal {
+  in_turn(from, () => {
+    if Hub.lesson(from, into) is some(wording) {
+      kept = Hub.record(into) else panic("only a standing question has a lesson")
+      save(folder, into, Kept { ..kept, taught: kept.taught + [wording] })
+      Hub.teach(into, wording)
+    }
+
+    // All of its cooks may have left during the save.
+    Hub.merge(from, into) catch :no_such_question { 0 }
+  })
+}
+
+pub fn drop(folder: Path?, id: QuestionId) fails Refusal {
+  in_turn(id, () => {
+    if Hub.record(id) is not none { save(folder, id, none) }
+    Hub.drop(id)
+  })
+}
+
+// ## Saving
+
+fn in_turn<R>(subject: QuestionId, change: fn() -> R fails Refusal) -> R fails Refusal {
+  semaphore.with_permit(Turns, () => {
+    Saves.set_subject(subject)
+    change()
+  }) catch tasks.CancelReason(_) {
+    fail Refusal.not_saved
+  }
+}
+
+// Saves what a question's record is about to be. With no folder, nothing is saved.
+fn save(folder: Path?, id: QuestionId, kept: Kept?) fails Refusal {
+  path = folder else return
+  if kept == Hub.record(id) { return }
+  shelf.write(path, id, kept) catch io.Error(e) {
+    Log.line("couldn't save: {e}")
+    fail Refusal.not_saved
+  }
+}
