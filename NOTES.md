@@ -71,7 +71,7 @@
   matching, except with just one ingredient and one quantity, where it counts only if both wordings
   have it after a bare number. So "6 eggs" is "eggs, 6", but isn't "a 6 egg".
 - `not-saved` changes nothing. But if the disk fails both partway through a save and as that's being
-  undone, a restart before the next successful save may find the change made.
+  undone, a restart before the disk works again may find the change made.
 - A cook who leaves while a `KEEP` or `TEACH` is being saved doesn't stop it. Another expert's change
   to that question waits for the save.
 - Saved wordings are read afresh at each start. If new word lists would make one get `differs` or

@@ -12,13 +12,17 @@ import ./question { QuestionId }
 import ./shelf
 import ./standing { Kept }
 
+const repair_interval = 1s
+
 pub shared port Turns = semaphore.Semaphore
 
-pub shared port Saves = Progress { subject, set_subject }
+pub shared port Saves = Progress { subject, set_subject, unsure, set_unsure }
 
 pub type Progress {
   // The question that the latest turn was about, which needn't be standing.
   latest: QuestionId? = none,
+  // The one question whose file may not hold its record.
+  unsettled: QuestionId? = none,
 }
 
 pub fn Progress.new() -> Progress { Progress {} }
@@ -26,6 +30,10 @@ pub fn Progress.new() -> Progress { Progress {} }
 fn Progress.subject(self) -> QuestionId? { @latest }
 
 fn Progress.set_subject(edit self, id: QuestionId) { @latest = id }
+
+fn Progress.unsure(self) -> QuestionId? { @unsettled }
+
+fn Progress.set_unsure(edit self, id: QuestionId?) { @unsettled = id }
 
 // ## Changes
 
@@ -92,9 +100,32 @@ fn in_turn<R>(subject: QuestionId, change: fn() -> R fails Refusal) -> R fails R
 // Saves what a question's record is about to be. With no folder, nothing is saved.
 fn save(folder: Path?, id: QuestionId, kept: Kept?) fails Refusal {
   path = folder else return
-  if kept == Hub.record(id) { return }
-  shelf.write(path, id, kept) catch io.Error(e) {
+  if kept == Hub.record(id) and Saves.unsure() != id { return }
+  {
+    undo_failed_save(path)
+    Saves.set_unsure(id)
+    shelf.write(path, id, kept)
+    Saves.set_unsure(none)
+  } catch io.Error(e) {
     Log.line("couldn't save: {e}")
+    undo_failed_save(path) catch io.Error(_) {}  // It's tried again until it works.
     fail Refusal.not_saved
+  }
+}
+
+// A save can fail after it has changed its file. Nothing else is saved until that's put back, or
+// the folder could come to hold two questions that conflict.
+fn undo_failed_save(folder: Path) {
+  id = Saves.unsure() else return
+  as_cleanup(() => shelf.put_back(folder, id, Hub.record(id)))
+  Saves.set_unsure(none)
+}
+
+// Puts the folder right once the disk works again, even if no expert makes another change.
+pub fn run_repairs(folder: Path?) {
+  path = folder else return
+  while tasks.sleep(repair_interval) is :woke {
+    id = Saves.unsure() else continue
+    in_turn(id, () => undo_failed_save(path) catch io.Error(_) {}) catch Refusal(_) { return }
   }
 }

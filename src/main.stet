@@ -48,7 +48,9 @@ fn main() {
       port => Console.line("listening on {address.line_with_port(port)}"),
       connection => talk.handle_connection(edit connection, experts, folder),
       talk.send_goodbye,
-      background: watch.run_ticks,
+      background: () => {
+        _ = tasks.all(watch.run_ticks, () => keeper.run_repairs(folder))
+      },
     )
     if not has_listened { tasks.quit(1) }
   }

@@ -1001,21 +1001,114 @@ test "a second server can't use the same folder" {
 }
 
 test "a change that isn't saved isn't made, and cooks are still served" {
-  change = each("KEEP q3", "TEACH q2 q1", "CORRECT q1 Slowly.", "DROP q1")
-  with_standing(["bob", "cat"], () => {
-    _ = send("bob", "ASK {unthaw}\nASK thaw ham\nASK {thaw}")
-    _ = send("eve", "ANSWER q3 Slowly.")
-    _ = receive("bob")
+  change = each(Change.all)
+  with_changes_due(() => {
+    _ = send("cat", "COOK")
     set_disk_fault(:error)
-    expect send("eve", change) == "ERR not-saved\n"
+    expect send("eve", change.command) == "ERR not-saved\n"
     expect receive("bob") == ""
     expect send("eve", "KEPT\nTOP") == "OK 1\nq1 1 v1 {thaw}\nOK 1\nq2 1 t2 open {unthaw}\n"
     expect send("cat", "ASK {thaw}") == answered(5, 2)
     expect send("cat", "ASK {unthaw}\nASK carve duck").starts_with("OK matched t6 q2 2 ")
     expect send("eve", "ANSWER q4 Thinly.\nCORRECT q4 Thickly.") == "OK 1\nOK 1\n"
 
+    _ = send("cat", "QUIT")
     set_disk_fault(:ok)
-    expect send("eve", change).starts_with("OK ")
+    expect send("eve", change.command) == change.reply
+  })
+}
+
+// Leaves q1 standing, q2 open with a wording for it, and q3 answered, all followed by bob.
+fn with_changes_due(scenario: fn()) {
+  with_standing(["bob"], () => {
+    _ = send("bob", "ASK {unthaw}\nASK thaw ham\nASK {thaw}")
+    _ = send("eve", "ANSWER q3 Slowly.")
+    _ = receive("bob")
+    scenario()
+  })
+}
+
+// All that's saved of each standing question, newest first.
+fn standing_lines() -> List<Text> {
+  listing = send("eve", "KEPT")
+  listing.lines()[1..].flat_map(row => {
+    shown = send("eve", "SHOW {row.cut(' ').0}")
+    shown.lines()[1..].filter(line => not line.starts_with("asked")).map(line => Text(line))
+  })
+}
+
+const unchanged: List<Text> = ["question {thaw}", "answer v1 In the fridge."]
+
+table Change | command: Str         | reply: Str {
+  keep       | "KEEP q3"            | "OK kept\n"
+  teach      | "TEACH q2 q1"        | "OK 1\n"
+  correct    | "CORRECT q1 Slowly." | "OK 1\n"
+  drop       | "DROP q1"            | "OK dropped\n"
+}
+
+fn lines_after(change: Change) -> List<Text> {
+  match change {
+    :keep => ["question thaw ham", "answer v1 Slowly.", unchanged[0], unchanged[1]]
+    :teach => unchanged + ["taught {unthaw}"]
+    :correct => [unchanged[0], "answer v2 Slowly."]
+    :drop => []
+  }
+}
+
+test "a save that fails once its file has changed is undone, by the next one or soon anyway" {
+  change = each(Change.all)
+  with_changes_due(() => {
+    _ = send("bob", "ASK carve duck")
+
+    // A save syncs its file and then the folder, and a drop only has the folder.
+    set_disk_fault(:error_after(if change is :drop { 0 } else { 1 }))
+    expect send("eve", change.command) == "ERR not-saved\n"
+    set_disk_fault(:ok)
+    if each(true, false) {
+      expect send("eve", "ANSWER q4 Thinly.\nKEEP q4\nDROP q4") == "OK 1\nOK kept\nOK dropped\n"
+    } else {
+      wait(2s)
+    }
+
+    end_server(each(0..3))
+    restart()
+    expect standing_lines() == unchanged
+  })
+}
+
+test "keeping a question again saves it, if a failed drop may have removed it" {
+  with_standing([], () => {
+    set_disk_fault(:error)
+    expect send("eve", "DROP q1\nKEEP q1").lines() == ["ERR not-saved", "ERR not-saved"]
+    set_disk_fault(:ok)
+    expect send("eve", "KEEP q1") == "OK kept\n"
+    kill()
+    restart()
+    expect standing_lines() == unchanged
+  })
+}
+
+test "a full disk doesn't stop a drop, even after a save has failed" {
+  with_changes_due(() => {
+    expect send("eve", "KEEP q3") == "OK kept\n"
+    set_disk_fault(:full)
+    expect send("eve", "CORRECT q1 Slowly.\nDROP q3") == "ERR not-saved\nOK dropped\n"
+  })
+}
+
+test "whatever fails, a change is whole or absent, and it's there if anyone heard of it" {
+  change = each(Change.all)
+  with_changes_due(() => {
+    (reply, news) =
+      simulate(() => tasks.all(() => send("eve", change.command), () => receive("bob")))
+    power_loss()
+    restart()
+    found = standing_lines()
+    if reply == change.reply or news.starts_with("MERGED") or news.starts_with("CORRECTION") {
+      expect found == lines_after(change)
+    } else {
+      expect found == unchanged or found == lines_after(change)
+    }
   })
 }
 

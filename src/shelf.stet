@@ -30,6 +30,13 @@ pub fn write(folder: Path, id: QuestionId, kept: Kept?) {
   if kept is some(each) { io.save(path, encode(each)) } else { io.remove(path) }
 }
 
+// Like `write`, but needs no room on the disk if the file is right already.
+pub fn put_back(folder: Path, id: QuestionId, kept: Kept?) {
+  path: Path = "{folder}/{file_name(id)}"
+  is_right = kept is some(each) and io.exists(path) and io.read(path) == encode(each)
+  if is_right { io.sync(folder) } else { write(folder, id, kept) }
+}
+
 // A broker with the folder's standing questions.
 pub fn load(folder: Path) -> Broker {
   // The last run may have been killed before it had synced what this one is about to tell cooks.
