@@ -3,7 +3,7 @@
 //
 // Those changes take turns, so nothing that was checked can change during a save, except that cooks
 // may leave. Cooks never wait for a save, and nor do experts who are busy with other questions.
-import io
+import cores
 import semaphore
 import tasks
 import ./broker { Hub }
@@ -104,11 +104,11 @@ fn save(folder: Path?, id: QuestionId, kept: Kept?) fails Refusal {
   {
     undo_failed_save(path)
     Saves.set_unsure(id)
-    shelf.write(path, id, kept)
+    cores.without_blocking(() => shelf.write(path, id, kept))
     Saves.set_unsure(none)
-  } catch io.Error(e) {
+  } catch e {
     Log.line("couldn't save: {e}")
-    undo_failed_save(path) catch io.Error(_) {}  // It's tried again until it works.
+    undo_failed_save(path) catch _ {}  // It's tried again until it works.
     fail Refusal.not_saved
   }
 }
@@ -117,7 +117,8 @@ fn save(folder: Path?, id: QuestionId, kept: Kept?) fails Refusal {
 // the folder could come to hold two questions that conflict.
 fn undo_failed_save(folder: Path) {
   id = Saves.unsure() else return
-  as_cleanup(() => shelf.put_back(folder, id, Hub.record(id)))
+  kept = Hub.record(id)
+  as_cleanup(() => cores.without_blocking(() => shelf.put_back(folder, id, kept)))
   Saves.set_unsure(none)
 }
 
@@ -126,6 +127,6 @@ pub fn run_repairs(folder: Path?) {
   path = folder else return
   while tasks.sleep(repair_interval) is :woke {
     id = Saves.unsure() else continue
-    in_turn(id, () => undo_failed_save(path) catch io.Error(_) {}) catch Refusal(_) { return }
+    in_turn(id, () => undo_failed_save(path) catch _ {}) catch Refusal(_) { return }
   }
 }

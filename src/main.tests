@@ -1112,6 +1112,103 @@ test "whatever fails, a change is whole or absent, and it's there if anyone hear
   })
 }
 
+// ## Acting during a save
+
+// Sends each line at the same time, in every order that the simulation can find.
+fn at_once(steps: [(Str, Str)]) -> List<Text> {
+  simulate(only: [], () => tasks.map(steps, ((who, line)) => send(who, line)))
+}
+
+fn expect_same_after_restart() {
+  before = standing_lines()
+  power_loss()
+  restart()
+  expect standing_lines() == before
+}
+
+test "a cook who asks as two experts correct gets every version from their first, in order" {
+  with_standing(["bob"], () => {
+    _ = send("max", "EXPERT {max_token}")
+    replies = at_once([("eve", "CORRECT q1 eve"), ("max", "CORRECT q1 max"), ("bob", "ASK {thaw}")])
+    seen = replies[2] + receive("bob")
+    corrections = replies[..2].count(reply => reply == "OK 1\n")
+    due: List<Text> = ["CORRECTION q1 v2", "CORRECTION q1 v3"]
+    expect seen.lines()[1..].map(line => line.words().list().first_items(3).join(" "))
+      == ["ANSWER q1 v{3 - corrections}"] + due.last_items(corrections)
+    expect seen.ends_with(standing_lines()[1].trim_prefix("answer") + "\n")
+    expect_same_after_restart()
+  })
+}
+
+test "when two experts keep questions that read the same, one gets a conflict" {
+  with_cooks(["ann"], () => {
+    _ = send("max", "EXPERT {max_token}")
+    for id in ["q1", "q2"] {
+      _ = send("ann", "ASK {thaw}")
+      _ = send("eve", "ANSWER {id} Slowly.")
+    }
+
+    expect at_once([("eve", "KEEP q1"), ("max", "KEEP q2")]).sorted()
+      == ["ERR conflict\n", "OK kept\n"]
+    expect_same_after_restart()
+  })
+}
+
+test "a question that's corrected as it's kept is saved with the correction" {
+  with_changes_due(() => {
+    _ = send("max", "EXPERT {max_token}")
+    expect at_once([("eve", "KEEP q3"), ("max", "CORRECT q3 Quickly.")]) == ["OK kept\n", "OK 1\n"]
+    expect standing_lines().has("answer v2 Quickly.")
+    expect_same_after_restart()
+  })
+}
+
+test "a question is either taught or dealt with by another expert, and never both" {
+  rival = each("ANSWER q2 In water.", "MERGE q2 q3")
+  with_changes_due(() => {
+    _ = send("max", "EXPERT {max_token}")
+    replies = at_once([("eve", "TEACH q2 q1"), ("max", rival)])
+    is_taught = replies[0] == "OK 1\n"
+    expect replies.count(reply => reply.starts_with("OK")) == 1
+    expect standing_lines() == if is_taught { lines_after(:teach) } else { unchanged }
+    expect_same_after_restart()
+  })
+}
+
+test "a drop that races a change to its question is never undone by it" {
+  change = each(Change.teach, Change.correct)
+  with_changes_due(() => {
+    _ = send("max", "EXPERT {max_token}")
+    expect at_once([("eve", change.command), ("max", "DROP q1")])[1] == "OK dropped\n"
+    expect standing_lines() == []
+    expect_same_after_restart()
+  })
+}
+
+test "a question whose last cook leaves as it's kept or taught is saved just if that's accepted" {
+  change = each(Change.keep, Change.teach)
+  with_changes_due(() => {
+    reply = at_once([("eve", change.command), ("bob", "QUIT")])[0]
+    is_refused = reply == "ERR no-such-question\n"
+    expect is_refused or reply == change.reply or (change is :teach and reply == "OK 0\n")
+    expect standing_lines() == if is_refused { unchanged } else { lines_after(change) }
+    expect_same_after_restart()
+  })
+}
+
+test "a save that hangs holds up no cook, and no answer to another question" {
+  with_changes_due(() => {
+    _ = send("max", "EXPERT {max_token}")
+    set_disk_fault(:stalled("data"))
+    expect send("eve", "TOP 1\nCORRECT q1 Slowly.") == "OK 1\nq2 1 t2 open {unthaw}\n"
+    expect send("bob", "ASK {thaw}") == answered(5, 1)
+    expect send("max", "ANSWER q2 In water.") == "OK 1\n"
+    set_disk_fault(:ok)
+    expect receive("eve") == "OK 1\n"
+    expect receive("bob") == "ANSWER q2 v1 In water.\nCORRECTION q1 v2 Slowly.\n"
+  })
+}
+
 // ## Connections
 
 test "a bad greeting closes the connection" {
