@@ -27,7 +27,11 @@ pub fn lock(folder: Path) -> io.Lock {
 // Saves a question, or removes it if `kept` is none.
 pub fn write(folder: Path, id: QuestionId, kept: Kept?) {
   path: Path = "{folder}/{file_name(id)}"
-  if kept is some(each) { io.save(path, encode(each)) } else { io.remove(path) }
+  if kept is some(each) { return io.save(path, encode(each)) }
+
+  // A removal succeeds even if the whole folder is away, and the file would come back with it.
+  if not io.exists(folder) { fail io.error(folder, :missing) }
+  io.remove(path)
 }
 
 // Like `write`, but needs no room on the disk if the file is right already.

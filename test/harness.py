@@ -41,7 +41,7 @@ def longest_question(cook, number):
 
 
 @contextlib.contextmanager
-def running_broker(**settings):
+def running_broker(is_killed=False, **settings):
     _, most_files = resource.getrlimit(resource.RLIMIT_NOFILE)
     resource.setrlimit(resource.RLIMIT_NOFILE, (most_files, most_files))
     server = subprocess.Popen(
@@ -52,7 +52,9 @@ def running_broker(**settings):
     try:
         assert server.stdout.readline().startswith(b"listening on ")
         yield
-        server.terminate()
-        assert server.wait(10) == 0
+        if not is_killed:
+            server.terminate()
+            assert server.wait(10) == 0
     finally:
         server.kill()
+        server.wait()
