@@ -50,8 +50,8 @@ pub type Broker { desk: Desk = Desk.new(), mail: Mail = Mail.new() }
   claim every method except [merge] { desk.only_matches(old @desk, @desk) }
 
   // **No silent answers.** If the answer to a cook's question appears or changes, it's sent to
-  // them.
-  claim every method {
+  // them. An ask's is in its reply.
+  claim every method except [ask] {
     every cook: CookId, id: QuestionId {
       if @desk.answer_for(cook, id) is some(answer) and (old @desk).answer_for(cook, id) != answer {
         @mail.outbox(cook).is_overflowed
@@ -95,7 +95,24 @@ pub fn Broker.cook_count(self) -> Size { @desk.cooks.size }
 // Returns none if the cook isn't connected.
 pub fn Broker.ask(edit self, cook: CookId, wording: Frozen<Wording>) -> Place? fails Refusal {
   claim if succeeds { (result is not none) == (old @desk).cooks.has(cook) }
-  claim if succeeds and result is some(place) and not identical(@desk, old @desk) {
+
+  spec is_offered =
+    (old @desk).has_offer(cook, wording.meaning) and not (old @desk).is_waiting_on(cook, wording)
+
+  claim if succeeds and result is some(place) and is_offered {
+    desk.is_answered_by_standing(old @desk, @desk, cook, place, wording.meaning)
+  }
+
+  claim if succeeds and result is some(place) {
+    desk.answers_only(old @desk, @desk, cook, place)
+  } else {
+    identical(@desk, old @desk)
+  }
+
+  claim if succeeds
+      and result is some(place)
+      and not is_offered
+      and not identical(@desk, old @desk) {
     desk.is_joined(old @desk, @desk, cook, place.question, wording.meaning)
   }
 
@@ -104,9 +121,9 @@ pub fn Broker.ask(edit self, cook: CookId, wording: Frozen<Wording>) -> Place? f
   }
 
   claim if (old @desk).is_waiting_on(cook, wording) { succeeds and identical(@desk, old @desk) }
-  claim if fails { (old @desk).waiting_asks(cook) >= desk.max_waiting_per_cook }
+  claim if fails { (old @desk).is_at_a_limit(cook, wording.meaning) }
   claim desk.affects_only(cook, old @desk, @desk)
-  claim if succeeds and result is some(place) {
+  claim if succeeds and result is some(place) and not is_offered {
     @desk.holds(cook, place, wording.meaning)
       and (place.wording.meaning == wording.meaning
         or (place.origin is :merged and identical(@desk, old @desk)))

@@ -62,6 +62,14 @@ pub type Desk {
       or @by_meaning.get(question.wording.meaning) == id
   }
 
+  // A standing question is on the desk, with an answer, whether or not anyone follows it.
+  claim every id, entry in @standing.entries {
+    @is_answered(id) and @questions[id].wording == entry.wording
+  }
+
+  // **Standing questions.** Only an expert's keeping, teaching or dropping changes what's standing.
+  claim every method except [keep, teach, drop] { identical(@standing, old @standing) }
+
   // **Connections.** The claims below are about cooks who stay connected, and nothing else drops
   // one.
   claim every method except [disconnect] { keeps_cooks(old self, self) }
@@ -74,18 +82,20 @@ pub type Desk {
     }
   }
 
-  // Only an expert's command gives a cook an answer, or changes one.
-  claim every method except [answer, correct, merge, move_follower, follow] {
+  // Only an expert's command changes a cook's answer. One is given by that, or in an ask's reply.
+  claim every method except [answer, correct, merge, move_follower, follow, ask, join_standing] {
     every cook: CookId, id: QuestionId {
       @answer_for(cook, id) is none or @answer_for(cook, id) == (old self).answer_for(cook, id)
     }
   }
 
   // **Tickets.** Whatever anyone does, a connected cook keeps each ticket, for the same words.
-  claim every method except [unfollow] { keeps_tickets(old self, self) }
+  // `remove_ask` is one step of a rejection, too.
+  claim every method except [unfollow, remove_ask] { keeps_tickets(old self, self) }
 
   // **Automatic matches.** Only an expert's merge can put a cook with a question that means
-  // something else, or that they've rejected. `follow` is one step of a command.
+  // something else, or that they've rejected, except that a standing question takes the asks that
+  // it has been taught. `follow` is one step of a command.
   claim every method except [merge, move_follower, follow] { only_matches(old self, self) }
 
   // A cook's rejections are remembered until they disconnect, and no longer.
@@ -96,6 +106,22 @@ pub type Desk {
   }
   claim every cook: CookId, id: QuestionId {
     if @has_rejected(cook, id) { @cooks.has(cook) and Int(id) <= @last_question }
+  }
+
+  claim every method {
+    every cook: CookId, id: QuestionId {
+      if (old self).has_turned_down(cook, id) and @cooks.has(cook) { @has_turned_down(cook, id) }
+    }
+  }
+  claim every cook: CookId, id: QuestionId {
+    if @has_rejected(cook, id) { @has_turned_down(cook, id) }
+  }
+
+  // Only an ask adds to a cook's count of standing answers, and nothing takes from it.
+  claim every method except [ask, join_standing] {
+    every cook: CookId {
+      if @cooks.has(cook) { @standing_asks_of(cook) == (old self).standing_asks_of(cook) }
+    }
   }
 
   // No id is given out twice.
@@ -127,13 +153,35 @@ pub spec fn Desk.waiting_asks(self, cook: CookId) -> Int {
 
 // The cook is waiting at this place, with its ticket, for an ask with this meaning.
 pub spec fn Desk.holds(self, cook: CookId, place: Place, meaning: Meaning) -> Bool {
-  @is_open(place.question)
-    and @follows(cook, place.question)
+  @is_open(place.question) and @has_place(cook, place, meaning)
+}
+
+// The place has the cook's ticket for an ask with this meaning, and its question's latest answer.
+pub spec fn Desk.has_place(self, cook: CookId, place: Place, meaning: Meaning) -> Bool {
+  @follows(cook, place.question)
+    and place.answer == @questions[place.question].answer
     and place.waiting == @cooks_following(place.question).size
     and place.wording == @questions[place.question].wording
     and any ask in @asks(cook, place.question) {
       ask.ticket == place.ticket and ask.origin == place.origin and ask.wording.meaning == meaning
     }
+}
+
+// The standing question that would answer the cook's new ask with this meaning.
+pub spec fn Desk.offers(self, cook: CookId, meaning: Meaning, id: QuestionId) -> Bool {
+  @standing.leads_to(meaning, id) and not @has_turned_down(cook, id)
+}
+
+pub spec fn Desk.has_offer(self, cook: CookId, meaning: Meaning) -> Bool {
+  @standing.find(meaning) is some(id) and @offers(cook, meaning, id)
+}
+
+pub spec fn Desk.is_at_a_limit(self, cook: CookId, meaning: Meaning) -> Bool {
+  if @has_offer(cook, meaning) {
+    @standing_asks_of(cook) >= max_standing_asks_per_cook
+  } else {
+    @waiting_asks(cook) >= max_waiting_per_cook
+  }
 }
 
 pub spec fn Desk.is_answered(self, id: QuestionId) -> Bool {
@@ -208,7 +256,37 @@ pub spec fn only_matches(before: Desk, after: Desk) -> Bool {
       before.asks(cook, id).has(ask)
         or (ask.wording.meaning == after.questions[id].wording.meaning
           and not after.has_rejected(cook, id))
+        or before.offers(cook, ask.wording.meaning, id)
     }
+  }
+}
+
+// The place is at the standing question that the ask leads to, which the cook has never rejected,
+// and whose ingredients, quantities and negations are the ask's.
+pub spec fn is_answered_by_standing(
+  before: Desk,
+  after: Desk,
+  cook: CookId,
+  place: Place,
+  meaning: Meaning,
+) -> Bool {
+  before.offers(cook, meaning, place.question)
+    and details.are_alike(meaning, place.wording.meaning)
+    and after.has_place(cook, place, meaning)
+    and place.origin is :answered
+    and place.answer is not none
+    and after.standing_asks_of(cook) == before.standing_asks_of(cook) + 1
+}
+
+// Nobody's answer has appeared or changed, except the cook's at this place.
+pub spec fn answers_only(before: Desk, after: Desk, cook: CookId, place: Place) -> Bool {
+  every each: CookId, id: QuestionId {
+    after.answer_for(each, id)
+      == if each == cook and id == place.question {
+        place.answer
+      } else {
+        before.answer_for(each, id)
+      }
   }
 }
 
@@ -243,6 +321,7 @@ pub spec fn is_moved(before: Desk, after: Desk, cook: CookId, place: Place) -> B
     and not after.has_rejected(cook, place.question)
     and any id: QuestionId {
       id != place.question
+        and after.has_turned_down(cook, id)
         and after.asks(cook, id).size == before.asks(cook, id).size - 1
         and (after.has_rejected(cook, id) or not before.is_match(id, place.wording.meaning))
         and any ask in before.asks(cook, id) {
@@ -313,10 +392,24 @@ pub fn Desk.disconnect(edit self, cook: CookId) {
 // wording gets a ticket of its own, so that its match can be rejected.
 pub fn Desk.ask(edit self, cook: CookId, wording: Frozen<Wording>) -> Place fails Refusal {
   proved require @cooks.has(cook)
-  claim if succeeds { @holds(cook, result, wording.meaning) }
+
+  // **Standing answers.** A new ask gets one just when it reads as a standing question does, and
+  // the cook hasn't rejected that question. Any other waits at an open question.
+  spec is_offered =
+    (old self).has_offer(cook, wording.meaning) and not (old self).is_waiting_on(cook, wording)
+
+  claim if succeeds and is_offered {
+    is_answered_by_standing(old self, self, cook, result, wording.meaning)
+  }
+
+  claim if succeeds and not is_offered { @holds(cook, result, wording.meaning) }
+  claim if succeeds { answers_only(old self, self, cook, result) }
+  claim every each: CookId {
+    @standing_asks_of(each) == (old self).standing_asks_of(each) or (is_offered and each == cook)
+  }
 
   // **Asks.** The question means what was asked, unless an expert had already merged that ask.
-  claim if succeeds {
+  claim if succeeds and not is_offered {
     result.wording.meaning == wording.meaning
       or (result.origin is :merged and identical(self, old self))
   }
@@ -328,16 +421,16 @@ pub fn Desk.ask(edit self, cook: CookId, wording: Frozen<Wording>) -> Place fail
   claim if (old self).is_waiting_on(cook, wording) { succeeds and identical(self, old self) }
 
   // **Joining.** A new ask joins the question that matches it, or opens one that others can join.
-  claim if succeeds and not identical(self, old self) {
+  claim if succeeds and not is_offered and not identical(self, old self) {
     is_joined(old self, self, cook, result.question, wording.meaning)
   }
 
   // A cook is refused only at their limit, and that changes nothing. They never ask past it.
   claim if fails {
-    (old self).waiting_asks(cook) >= max_waiting_per_cook and identical(self, old self)
+    (old self).is_at_a_limit(cook, wording.meaning) and identical(self, old self)
   }
 
-  claim if not identical(self, old self) { (old self).waiting_asks(cook) < max_waiting_per_cook }
+  claim if not identical(self, old self) { not (old self).is_at_a_limit(cook, wording.meaning) }
 
   // A new ticket is behind all the others.
   claim if succeeds and not identical(self, old self) {
@@ -364,7 +457,18 @@ pub fn Desk.ask(edit self, cook: CookId, wording: Frozen<Wording>) -> Place fail
 
 fn Desk.join_standing(edit self, cook: CookId, id: QuestionId, wording: Frozen<Wording>) -> Place
     fails Refusal {
-  proved require @cooks.has(cook) and @standing.find(wording.meaning) == id
+  proved require @cooks.has(cook) and @offers(cook, wording.meaning, id)
+  claim fails == ((old self).standing_asks_of(cook) >= max_standing_asks_per_cook)
+  claim if fails { identical(self, old self) }
+  claim if succeeds {
+    is_answered_by_standing(old self, self, cook, result, wording.meaning)
+      and answers_only(old self, self, cook, result)
+      and @has_ticket(cook, result.question, result.ticket, wording)
+      and Int(result.ticket) > old @last_ticket
+  }
+
+  claim keeps_other_asks(old self, self, cook, id) and affects_only(cook, old self, self)
+  claim every ask in (old self).asks(cook, id) { @asks(cook, id).has(ask) }
 
   if @standing_asks_of(cook) >= max_standing_asks_per_cook { fail Refusal.too_many }
   @standing_asks.increment(cook)
@@ -379,6 +483,7 @@ fn Desk.find_waiting(self, cook: CookId, wording: Frozen<Wording>) -> Place? {
   claim if result is none { not @is_waiting_on(cook, wording) }
   claim if result is some(place) {
     @holds(cook, place, wording.meaning)
+      and @is_waiting_on(cook, wording)
       and @has_ticket(cook, place.question, place.ticket, wording)
       and (place.wording.meaning == wording.meaning or place.origin is :merged)
   }
@@ -459,7 +564,7 @@ fn Desk.split_off(edit self, cook: CookId, id: QuestionId, index: Size) -> Place
   spec rejected = (old @questions)[id].asks_of(cook)[index]
 
   claim result.ticket == rejected.ticket and @holds(cook, result, rejected.wording.meaning)
-  claim not @has_rejected(cook, result.question)
+  claim not @has_rejected(cook, result.question) and @has_turned_down(cook, id)
   claim @asks(cook, id).size == (old self).asks(cook, id).size - 1
   claim @has_rejected(cook, id) or not (old self).is_match(id, rejected.wording.meaning)
   claim result.question != id and affects_only(cook, old self, self)
@@ -467,17 +572,41 @@ fn Desk.split_off(edit self, cook: CookId, id: QuestionId, index: Size) -> Place
 
   ask = copy @questions[id].followers[cook][index]
   is_same = ask.wording.meaning == @questions[id].wording.meaning
-  if is_same { @rejected.get_or_insert(cook, Set()).add(id) }
-  @turned_down.get_or_insert(cook, Set()).add(id)
+  @remember_rejection(cook, id, is_same)
+  @remove_ask(cook, id, index)
+  @match_or_open(cook, ask.ticket, ask.wording, ask.is_apart or is_same)
+}
 
-  // A cook who has had the answer stays a follower, to get its corrections.
+// A cook who has had the answer stays a follower, to get its corrections.
+fn Desk.remove_ask(edit self, cook: CookId, id: QuestionId, index: Size) {
+  proved require @follows(cook, id) and index < @asks(cook, id).size
+  claim @asks(cook, id).size == (old self).asks(cook, id).size - 1
+  claim every ask in @asks(cook, id) { (old self).asks(cook, id).has(ask) }
+  claim every ask in (old self).asks(cook, id) {
+    ask == (old self).asks(cook, id)[index] or @asks(cook, id).has(ask)
+  }
+
+  claim keeps_questions(old self, self) and keeps_other_asks(old self, self, cook, id)
+  claim affects_only(cook, old self, self)
+
   if @questions[id].is_open() and @questions[id].followers[cook].size == 1 {
     @unfollow(cook, id)
   } else {
     @questions[id].remove_ask(cook, index)
   }
+}
 
-  @match_or_open(cook, ask.ticket, ask.wording, ask.is_apart or is_same)
+fn Desk.remember_rejection(edit self, cook: CookId, id: QuestionId, is_same: Bool) {
+  proved require @follows(cook, id)
+  claim identical(self, Desk { ..old self, rejected: @rejected, turned_down: @turned_down })
+  claim @has_turned_down(cook, id)
+  claim every each: CookId, question: QuestionId {
+    @has_rejected(each, question)
+      == ((old self).has_rejected(each, question) or (is_same and each == cook and question == id))
+  }
+
+  if is_same { @rejected.get_or_insert(cook, Set()).add(id) }
+  @turned_down.get_or_insert(cook, Set()).add(id)
 }
 
 // ## Experts
@@ -623,6 +752,12 @@ pub fn Desk.record_to_keep(self, id: QuestionId) -> Kept fails Refusal {
 // Makes an answered question standing, so that it outlasts its cooks and answers later ones. If it
 // has been forgotten since its record was made, it's brought back, with nothing taught.
 pub fn Desk.keep(edit self, kept: Kept) fails Refusal {
+  claim if succeeds {
+    @standing.has(kept.id) and standing.keeps_others(old @standing, @standing, kept.id)
+  }
+
+  claim if fails { identical(self, old self) }
+
   if @standing.has(kept.id) { return }
   if @questions.has(kept.id) {
     return @standing.add(kept.id, @record_to_keep(kept.id).wording)
@@ -648,6 +783,12 @@ pub fn Desk.lesson(self, from: QuestionId, into: QuestionId) -> Frozen<Wording>?
 
 // Leads later asks that read as `wording` does to a standing question.
 pub fn Desk.teach(edit self, id: QuestionId, wording: Frozen<Wording>) fails Refusal {
+  claim if succeeds {
+    @standing.leads_to(wording.meaning, id) and standing.keeps_others(old @standing, @standing, id)
+  }
+
+  claim if fails { identical(self, old self) }
+
   if @can_learn(id, wording) { @standing.teach(id, wording) }
 }
 
@@ -662,6 +803,10 @@ fn Desk.can_learn(self, id: QuestionId, wording: Frozen<Wording>) -> Bool fails 
 
 // Makes a standing question an ordinary answered one. Its cooks still get its corrections.
 pub fn Desk.drop(edit self, id: QuestionId) fails Refusal {
+  claim succeeds == (old @standing).has(id)
+  claim not @standing.has(id) and standing.keeps_others(old @standing, @standing, id)
+  claim if fails { identical(self, old self) }
+
   if not @questions.has(id) { fail Refusal.no_such_question }
   if not @standing.has(id) { fail Refusal.not_standing }
   @standing.remove(id)
@@ -719,6 +864,9 @@ fn Desk.match_or_open(
   claim Int(result.question) > old @last_question
     or (not stays_apart and (old self).is_match(result.question, wording.meaning))
   claim not @has_rejected(cook, result.question)
+  claim every each: CookId, id: QuestionId {
+    @answer_for(each, id) == (old self).answer_for(each, id)
+  }
 
   // A new question is opened only if there's none to join.
   claim stays_apart or is_joined(old self, self, cook, result.question, wording.meaning)

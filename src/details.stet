@@ -7,6 +7,8 @@ import ./meaning { Meaning, plural_mark }
 import ./terms { Term }
 import ./tokens
 
+pub spec fn are_alike(one: Meaning, other: Meaning) -> Bool { one == other or agree(one, other) }
+
 pub fn agree(one: Meaning, other: Meaning) -> Bool {
   (ours, theirs) = (one.terms(), other.terms())
 

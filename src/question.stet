@@ -22,7 +22,9 @@ pub data Ask { ticket: Ticket, wording: Frozen<Wording>, origin: Origin, is_apar
 pub data Answer { version: Int, text: Frozen<Text> }
 
 pub fn Answer.corrected(self, text: Frozen<Text>) -> Answer {
-  Answer { version: @version + 1, text }
+  var next = Answer { ..self, text }
+  next.version += 1
+  next
 }
 
 pub type Question {
@@ -46,7 +48,7 @@ pub spec fn Question.admits(self, ask: Ask) -> Bool {
   match ask.origin {
     :opened => ask.wording == @wording
     :matched => ask.wording.meaning == @wording.meaning
-    :answered => details.agree(ask.wording.meaning, @wording.meaning)
+    :answered => @answer is not none and details.are_alike(ask.wording.meaning, @wording.meaning)
     :merged => true
   }
 }
