@@ -70,6 +70,15 @@ pub type Desk {
   // **Standing questions.** Only an expert's keeping, teaching or dropping changes what's standing.
   claim every method except [keep, teach, drop] { identical(@standing, old @standing) }
 
+  // Only a correction changes a standing answer, so the one that's given is always the latest.
+  claim every method except [correct] {
+    every id: QuestionId {
+      if (old @standing).has(id) and @standing.has(id) {
+        @questions.get(id)?.answer == (old @questions).get(id)?.answer
+      }
+    }
+  }
+
   // **Connections.** The claims below are about cooks who stay connected, and nothing else drops
   // one.
   claim every method except [disconnect] { keeps_cooks(old self, self) }

@@ -48,6 +48,10 @@ pub fn merge(from: QuestionId, into: QuestionId) -> Size fails Refusal {
 }
 
 pub fn correct(folder: Path?, id: QuestionId, text: Frozen<Text>) -> Size fails Refusal {
+  claim before Hub.correct(_, _) {
+    last Hub.record(id) returned none or save(folder, id, _) returned _
+  }
+
   if Saves.subject() != id and Hub.record(id) is none { return Hub.correct(id, text) }
   in_turn(id, () => {
     if Hub.record(id) is some(kept) {
@@ -59,6 +63,8 @@ pub fn correct(folder: Path?, id: QuestionId, text: Frozen<Text>) -> Size fails 
 }
 
 pub fn keep(folder: Path?, id: QuestionId) fails Refusal {
+  claim before Hub.keep(kept) { save(folder, id, kept) returned _ }
+
   in_turn(id, () => {
     kept = Hub.record_to_keep(id)
     save(folder, id, kept)
@@ -67,6 +73,9 @@ pub fn keep(folder: Path?, id: QuestionId) fails Refusal {
 }
 
 pub fn teach(folder: Path?, from: QuestionId, into: QuestionId) -> Size fails Refusal {
+  claim before Hub.teach(_, _) { save(folder, into, _) returned _ }
+  claim before Hub.merge(_, _) { Hub.lesson(from, into) returned none or Hub.teach returned _ }
+
   in_turn(from, () => {
     if Hub.lesson(from, into) is some(wording) {
       kept = Hub.record(into) else panic("only a standing question has a lesson")
@@ -80,6 +89,10 @@ pub fn teach(folder: Path?, from: QuestionId, into: QuestionId) -> Size fails Re
 }
 
 pub fn drop(folder: Path?, id: QuestionId) fails Refusal {
+  claim before Hub.drop(_) {
+    Hub.record(id) returned none or save(folder, id, none) returned _
+  }
+
   in_turn(id, () => {
     if Hub.record(id) is not none { save(folder, id, none) }
     Hub.drop(id)
@@ -99,6 +112,10 @@ fn in_turn<R>(subject: QuestionId, change: fn() -> R fails Refusal) -> R fails R
 
 // Saves what a question's record is about to be. With no folder, nothing is saved.
 fn save(folder: Path?, id: QuestionId, kept: Kept?) fails Refusal {
+  claim if succeeds and folder is not none {
+    shelf.write(_, id, kept) returned _ or Hub.record(id) returned kept
+  }
+
   path = folder else return
   if kept == Hub.record(id) and Saves.unsure() != id { return }
   {

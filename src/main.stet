@@ -33,6 +33,12 @@ claim never uses Hub.keep except [talk.serve_expert, shelf.load]
 claim never uses Hub.teach except [talk.serve_expert, shelf.load]
 claim never uses Hub.drop except [talk.serve_expert]
 
+// **Saving.** Every change goes through the keeper, which saves it first if it has to be saved.
+claim never uses Hub.correct except [keeper.correct]
+claim never uses Hub.keep except [keeper.keep, shelf.load]
+claim never uses Hub.teach except [keeper.teach, shelf.load]
+claim never uses Hub.drop except [keeper.drop]
+
 // The exit code is 2 for a bad setting, and 1 for any other failure.
 fn main() {
   Options { listen: address } = cli.read<Options>("broker")
