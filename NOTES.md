@@ -72,8 +72,10 @@
   have it after a bare number. So "6 eggs" is "eggs, 6", but isn't "a 6 egg".
 - `not-saved` changes nothing. But if the disk fails both partway through a save and as that's being
   undone, a restart before the disk works again may find the change made.
-- A cook who leaves while a `KEEP` or `TEACH` is being saved doesn't stop it. Another expert's change
-  to that question waits for the save.
+- A cook who leaves while a `KEEP` or `TEACH` is being saved doesn't stop it, so `TEACH` can reply
+  `OK 0`. Another expert waits for a save only to change the questions in it, or to save something.
+- After a restart, tickets start again at t1, and questions just above the highest standing one. So a
+  number that wasn't standing can be used again.
 - Saved wordings are read afresh at each start. If new word lists would make one get `differs` or
   `conflict`, that's data that can't be read.
 - "A cup" is one cup, but "an egg" is the same as "eggs", and not the same as "1 egg".

@@ -1,13 +1,15 @@
 # Asked Once, Answered to All
 
 A broker for a cooking help desk. Cooks ask over TCP. Questions that mean the same are merged,
-experts see which have the most cooks waiting, and each answer is copied to everyone who asked.
+experts see which have the most cooks waiting, and each answer is copied to everyone who asked. An
+expert can make an answer *standing*, and then later cooks get it at once.
 
     stet build
-    EXPERTS=eve:change-this-to-a-random-token tmp/main --listen 127.0.0.1:7000
+    EXPERTS=eve:change-this-to-a-random-token DATA=data tmp/main --listen 127.0.0.1:7000
 
-`EXPERTS` is a comma-separated list of `name:token`. Everything is kept in memory, and there's no
-TLS, so put a TLS proxy in front of it if experts connect over a network that you don't trust.
+`EXPERTS` is a comma-separated list of `name:token`. `DATA` is the folder for standing questions, and
+without it nothing is saved. Everything else is kept in memory. There's no TLS, so put a TLS proxy in
+front of it if experts connect over a network that you don't trust.
 
 Connect with any line client, such as `nc 127.0.0.1 7000`. Here are two cooks and an expert:
 
@@ -45,8 +47,8 @@ cook's place in line, and a question (`q1`) is what they share with others.
 
 | A cook sends | The reply |
 |-|-|
-| `ASK text` | `OK how ticket question waiting wording`, where how is `opened`, `matched` or `merged` |
-| `REJECT ticket` | The same, for the question that the ticket has moved to |
+| `ASK text` | `OK how ticket question waiting wording`, where how is `opened`, `matched`, `merged` or `answered`. After `answered` comes the `ANSWER` |
+| `REJECT ticket` | The same, for the open question that the ticket has moved to |
 
 Between replies, a cook may be sent `ANSWER question version text`,
 `CORRECTION question version text` or `MERGED from into wording`.
@@ -56,20 +58,26 @@ Between replies, a cook may be sent `ANSWER question version text`,
 | `TOP [n]` | A listing of `question waiting oldest-ticket status wording`. The status is `open`, or `apart` if its cook rejected a question that looked the same |
 | `WATCH [n]` | `OK watching`, and then `BOARD n` with those rows whenever they change, at most once a second |
 | `UNWATCH` | `OK unwatched` |
-| `SHOW question` | A listing of `question wording`, any `answer version text`, and `asked count wording` for its 100 commonest wordings |
+| `SHOW question` | A listing of `question wording`, any `answer version text`, `asked count wording` for its 100 commonest wordings, and `taught wording` for each taught one, oldest first |
 | `ANSWERED [n]` | A listing of `question recipients version wording`, newest question first |
 | `ANSWER question text` | `OK` and the number of cooks who were told |
 | `CORRECT question text` | The same |
 | `MERGE from into` | The same. `from` has to be open. If `into` has an answer, the moved cooks get it |
+| `KEEP question` | `OK kept`. The question has to be answered, and is now standing |
+| `TEACH from into` | As for `MERGE`. `into` has to be standing, and learns `from`'s first wording |
+| `DROP question` | `OK dropped`. It loses its taught wordings, and is an ordinary answered question |
+| `KEPT [n]` | `ANSWERED`, for standing questions alone |
 
 A listing has up to 10 rows, or n, which is at most 1000. A question can have 500 bytes and an answer
 2000, and a cook can't ask more while they're waiting on 20 tickets. Asking in exactly the same words
-again gives the same ticket, and any other wording gives a new one.
+again gives the ticket that's waiting, and any other wording gives a new one. An ask that a standing
+question answers always gets a new ticket, outside the 20, and a connection can make 100 of those.
 
 The reasons are `bad-command`, `bad-text`, `too-long`, `no-question`, `too-many`, `full`,
 `no-such-ticket`, `not-a-match`, `no-such-question`, `already-answered`, `not-answered`,
-`same-question`, `bad-token` and `try-later`. An error closes the connection only on its first line.
-The server may also close it after `BYE full`, `BYE shutting-down` or `BYE too-slow`.
+`same-question`, `not-standing`, `apart`, `differs`, `conflict`, `not-saved`, `bad-token` and
+`try-later`. An error closes the connection only on its first line. The server may also close it
+after `BYE full`, `BYE shutting-down` or `BYE too-slow`.
 
 ## What matches
 Two questions match only if they're equal once filler words are dropped, synonyms are given one name
@@ -90,11 +98,40 @@ Some pairs match that a person could tell apart:
 `REJECT` is the way out. Each wording has its own ticket, so a cook can reject a match even with
 another question of their own.
 
+## Standing answers
+A standing question outlasts its cooks. A new ask that reads the same as its first wording, or a
+taught one, joins it ahead of any open question, unless that cook has rejected it.
+
+A question that was opened `apart` can't be kept or taught to another (`apart`), and no wording can
+lead to two standing questions (`conflict`). `TEACH` gets `differs` unless the two first wordings
+have the same listed ingredients, quantities and negations. With two ingredients, two quantities or
+a negation, those have to be in the same order too.
+
+**Other words are for the expert to judge.** `TEACH` accepts "thaw" for "roast", "frozen" for
+"fresh", "under 12 lb" for "over 12 lb", "per kg" for "per lb", and one food that isn't in
+src/words/ingredients.txt for another. Every later cook who uses that wording then gets the answer.
+To take back a wording, `DROP` the question while a cook still follows it, and `KEEP` it again.
+
+With `DATA`, standing questions survive a stop or a crash, with their numbers, wordings, answers and
+versions. Each change is saved before its `OK`, and before any cook hears of it. If that fails, the
+expert gets `not-saved`, and cooks are still served. The folder is created if it's missing, and only
+one server can use it at a time. Each question is a file, such as q1.standing. If one can't be read,
+the server names it and doesn't start. Restore that file, or remove it to give up that question.
+
 ## What's proved, and what's only tested
 These are proved:
-- **Matching.** Only an expert's merge can put a cook with a question that was read as a different
-  meaning. The place that an ask gets is for what was asked. A new ask joins the open question
-  that was read the same, unless that one is `apart` or the cook has rejected it.
+- **Matching.** Only an expert's merge, or a wording that an expert taught, can put a cook with a
+  question that was read as a different meaning. The place that an ask gets is for what was asked.
+  A new ask that gets no standing answer joins the open question that was read the same, unless that
+  one is `apart` or the cook has rejected it.
+- **Standing answers.** Within the limit, a new ask gets one just when it was read the same as one of
+  that question's wordings, and the cook has never rejected that question. No ask leads to two. The
+  ask was read the same as the first wording, or passes `TEACH`'s comparison with it. The reply has
+  the question's current answer, which only a correction changes. A question stays standing until
+  it's dropped, and its cooks go on following it after that.
+- **Saving.** A keep, a drop, a new taught wording, or a correction to a question that was found to
+  be standing, is made only after its save has succeeded. With `DATA`, a save succeeds only if it has
+  written the file, or was no change.
 - **Order.** Putting the terms that were read in a standard order never drops or adds an ingredient,
   a quantity or a negation. It reorders nothing in a question with a negation, a bare number, two
   ingredients or two amounts. Reducing a fraction and multiplying it don't round it.
@@ -104,23 +141,24 @@ These are proved:
   open question is left off only if the board is full, and it would come ahead of nothing there.
 - **Answers.** An open question can always be answered, and an answer can be corrected while any
   cook who had it is connected. Each is queued once for every cook who follows the question, and for
-  nobody else. No command gives a cook an answer, or changes one, without queuing it for them. The
-  exception is a cook with 1000 notices waiting, who is marked to be disconnected instead.
+  nobody else. No command gives a cook an answer, or changes one, without queuing it for them or
+  putting it in the reply to their ask. The exception is a cook with 1000 notices waiting, who is
+  marked to be disconnected instead.
 - **Mail.** What's queued for a connected cook stays, in order, until it's handed to their
   connection, once. Only an expert's command queues anything. A cook who has had an answer goes on
   following that question until they disconnect.
 - **Tickets.** A connected cook keeps every ticket, for the same words, through any merge or other
   command. An ask's ticket is always for its very words, and asking moves no other ticket. A cook
   who repeats words that they're waiting on gets that ticket back. A new ticket is behind all the
-  others, and the desk refuses one just when the cook is at their limit.
+  others, and the desk refuses one just when the cook is at the limit for that kind of ask.
 - **Rejections.** A cook can always reject a ticket, unless they hold it as its question's opener,
   and then the question is in their very words. The ticket leaves that question for a different open
   one with its own meaning, and the cook isn't matched automatically with a question of that meaning
   that they've rejected.
 - **Other cooks.** No cook's asking, rejecting or leaving changes another's questions or tickets.
   No command takes a cook off the desk, other than their own leaving.
-- **Experts.** A connection can answer, correct or merge only after the token check has accepted it.
-  That check is the server library's.
+- **Experts.** A connection can answer, correct, merge, keep, teach or drop only after the token
+  check has accepted it. That check is the server library's.
 
 The proofs start from a question that has been read, and stop at the queue. These are only tested:
 - Reading words, numbers and units into terms, and storing those as a meaning. So that different
@@ -130,23 +168,30 @@ The proofs start from a question that has been read, and stop at the queue. Thes
   misread.
 - That a temperature to cook to isn't one to cook at, that a closing "in", "on" or "to" counts
   (src/matching.tests), and that "how long can I" isn't "how long should I" (src/vocabulary.tests).
+- That `TEACH`'s comparison tells ingredients, quantities and negations apart (src/details.tests).
+- What a file holds, loading it, and refusing one that's damaged (src/shelf.tests). That what's saved
+  is what cooks were told, through crashes, a failing disk and experts who act during a save
+  (src/main.tests).
 - The word lists. src/vocabulary.tests has a second copy of each synonym, filler, link, negation,
   unit and solid, so a change to one of those has to be made in both places.
-- That the limit is 20, that cooks who reject a merge get back together, the count in an expert's
-  `OK`, and `SHOW` and `ANSWERED`. src/broker.tests compares the broker with a plain model, and
-  src/main.tests has the rest.
+- That the limits are 20 and 100, that cooks who reject a merge get back together, when `KEEP` and
+  `TEACH` are refused, the count in an expert's `OK`, and `SHOW`, `ANSWERED` and `KEPT`.
+  src/broker.tests compares the broker with a plain model, and src/main.tests has the rest.
 - Everything on a connection: parsing, writing replies, waking a cook and sending what was queued,
   noticing that a cook has gone, `try-later`, keeping tokens out of the log, and clients that act at
   once (src/main.tests).
 - Size. test/holiday_rush.py runs the built program with a crowd, at the largest sizes.
   test/full_house.py runs it out of memory and out of connections, and sees that experts still get
-  in. test/large_desk.py tries their listings on 700,000 questions.
+  in. test/large_desk.py tries their listings on 700,000 questions. test/standing_answers.py keeps
+  and teaches 1000 of the longest on a real disk, and kills the server.
 
-None of these rules is checked at run time.
+`TEACH`'s comparison is run on each wording as it's taught or loaded. None of the other rules is
+checked at run time.
 
 ## The code
 - **tokens**, **vocabulary**, **numbers**, **amounts**, **terms**, **prepositions** and **meaning**
-  read a question.
-- **question** and **desk** have the rules, **mail** has each cook's outbox, and **board** has what
-  experts see. **broker** joins them as the state that connections share.
+  read a question. **details** compares two for `TEACH`.
+- **question**, **standing** and **desk** have the rules, **mail** has each cook's outbox, and
+  **board** has what experts see. **broker** joins them as the state that connections share.
+- **keeper** makes the experts' changes, and saves them first in the files that **shelf** looks after.
 - **protocol** reads and writes lines, **talk** runs a connection, and **watch** pushes the board.
