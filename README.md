@@ -110,7 +110,7 @@ a negation, those have to be in the same order too.
 **Other words are for the expert to judge.** `TEACH` accepts "thaw" for "roast", "frozen" for
 "fresh", "under 12 lb" for "over 12 lb", "per kg" for "per lb", and one food that isn't in
 src/words/ingredients.txt for another. Every later cook who uses that wording then gets the answer.
-To take back a wording, `DROP` the question while a cook still follows it, and `KEEP` it again.
+To take back its wordings, `DROP` the question while a cook still follows it, and `KEEP` it again.
 
 With `DATA`, standing questions survive a stop or a crash, with their numbers, wordings, answers and
 versions. Each change is saved before its `OK`, and before any cook hears of it. If that fails, the
@@ -130,8 +130,8 @@ These are proved:
   the question's current answer, which only a correction changes. A question stays standing until
   it's dropped, and its cooks go on following it after that.
 - **Saving.** A keep, a drop, a new taught wording, or a correction to a question that was found to
-  be standing, is made only after its save has succeeded. With `DATA`, a save succeeds only if it has
-  written the file, or was no change.
+  be standing, is made only after its save has succeeded. With `DATA`, a save succeeds only if the
+  call that writes or removes the file has, or if nothing changed.
 - **Order.** Putting the terms that were read in a standard order never drops or adds an ingredient,
   a quantity or a negation. It reorders nothing in a question with a negation, a bare number, two
   ingredients or two amounts. Reducing a fraction and multiplying it don't round it.
