@@ -1,13 +1,7 @@
 # Notes
 
 ## Open questions about the spec
-- **Does a rejection follow a question that's taught to another?** It doesn't. If a cook rejects q2,
-  and an expert then teaches q2 to q1, the cook's next ask with q2's meaning is answered by q1, which
-  they can reject in turn. Rule 9 is taken to be about the question that they rejected, as rule 5 is.
-  The alternative is to count them as having rejected q1 too.
-- **Is a bound part of a quantity?** Not for `TEACH`: "over" and "under" are taken to be other words,
-  so an expert can teach "a turkey under 12 lb" to "a turkey over 12 lb". Counting them would also
-  refuse "more than 12 lb" for "over 12 lb".
+None.
 
 ## Rules that must always hold
 1. I'm never put automatically with a question that differs from mine in an ingredient, a quantity
@@ -19,7 +13,7 @@
 4. If I got an answer and I'm still connected, I get every correction to it, even if I've rejected
    that match since.
 5. If I reject a match, I keep my place in line, and I'm not put back there automatically.
-6. Only experts can answer, correct, merge, keep, teach or drop.
+6. Only experts can answer, correct, merge, keep, teach or drop, or answer and keep in one command.
 7. However many tickets I hold for one question, I count once, and get its answer and each
    correction once. Each merge or ask that reaches an answered question sends its `ANSWER`, even if
    I've had it. That isn't a copy for each ticket.
@@ -32,6 +26,7 @@
 11. No ask leads to two standing questions.
 12. With `DATA`, each change to a standing question is saved before its `OK`, and before any cook
     hears of it.
+13. Once I get `OK kept`, the question is standing, however soon its cooks leave.
 
 ## Other rules
 - A cook is one connection. Someone who connects twice counts twice, and someone who reconnects is a
@@ -60,6 +55,8 @@
 - A match can be rejected after its answer, and even by a cook who is waiting on 20 tickets.
 - Once a cook has rejected a question, in any words, their asks are placed as if it weren't standing.
   That holds if it's kept later, or dropped and kept again.
+- A rejection doesn't follow a question that's taught to another. If a cook rejects q2, and q2 is
+  then taught to q1, their next ask with q2's meaning is answered by q1. They can reject that too.
 - A plain `MERGE` isn't remembered: the next cook to use the merged wording opens a new question.
 - A question keeps its first wording after that cook leaves. Unless it's standing, it's forgotten,
   with any answer, when its last cook leaves, and then `CORRECT` gets `no-such-question`. Dropping
@@ -67,13 +64,20 @@
 - For `TEACH`, an ingredient that's named twice is two ingredients, and "not", "no" and "without" are
   different negations. A minus sign or "minus", a mark for feet or inches, and a point that may be a
   decimal point are part of a quantity.
+- For `TEACH`, "over" and "under" aren't part of a quantity. They're for the expert to judge.
 - For `TEACH`, "oz" is a weight if either wording has only solid foods. A plural counts as it does in
   matching, except with just one ingredient and one quantity, where it counts only if both wordings
   have it after a bare number. So "6 eggs" is "eggs, 6", but isn't "a 6 egg".
 - `not-saved` changes nothing. But if the disk fails both partway through a save and as that's being
   undone, a restart before the disk works again may find the change made.
-- A cook who leaves while a `KEEP` or `TEACH` is being saved doesn't stop it, so `TEACH` can reply
-  `OK 0`. Another expert waits for a save only to change the questions in it, or to save something.
+- `KEEP question text` answers and keeps, or does neither. Its refusals are `ANSWER`'s, and then
+  `apart`, `conflict` (rule 11) and `not-saved` (rule 12). After any of those three, the question is
+  still open, and its cooks have been sent nothing.
+- Its question stays open until the save is done. The cooks who follow it then are the ones who are
+  told and counted, including any who joined during the save.
+- A cook who leaves while a `KEEP` or `TEACH` is being saved doesn't stop it, so the reply can be
+  `OK kept 0` or `OK 0`. Another expert waits for a save only to change the questions in it, or to
+  save something.
 - After a restart, tickets start again at t1, and questions just above the highest standing one. So a
   number that wasn't standing can be used again.
 - Saved wordings are read afresh at each start. If new word lists would make one get `differs` or
