@@ -64,6 +64,7 @@ Between replies, a cook may be sent `ANSWER question version text`,
 | `CORRECT question text` | The same |
 | `MERGE from into` | The same. `from` has to be open. If `into` has an answer, the moved cooks get it |
 | `KEEP question` | `OK kept`. The question has to be answered, and is now standing |
+| `KEEP question text` | `OK kept` and the number of cooks who were told. The question has to be open, and is now answered and standing |
 | `TEACH from into` | As for `MERGE`. `into` has to be standing, and learns `from`'s first wording |
 | `DROP question` | `OK dropped`. It loses its taught wordings, and is an ordinary answered question |
 | `KEPT [n]` | `ANSWERED`, for standing questions alone |
@@ -101,6 +102,23 @@ another question of their own.
 ## Standing answers
 A standing question outlasts its cooks. A new ask that reads the same as its first wording, or a
 taught one, joins it ahead of any open question, unless that cook has rejected it.
+
+A question that isn't standing is forgotten when its last cook leaves, which may be as soon as their
+answer comes. So to be sure of keeping one, give the answer with `KEEP`:
+
+    ann> ASK How do I thaw a turkey?
+    ann< OK opened t1 q1 1 How do I thaw a turkey?
+    eve> KEEP q1 In the fridge.
+    eve< OK kept 1
+    ann< ANSWER q1 v1 In the fridge.
+    ann> QUIT
+    ann< OK bye
+    cat> ASK Best way to thaw a turkey
+    cat< OK answered t2 q1 1 How do I thaw a turkey?
+    cat< ANSWER q1 v1 In the fridge.
+
+That does both or neither. `ANSWER`'s refusals come first, so a question that has an answer gets
+`already-answered`. After `apart`, `conflict` or `not-saved`, it's still open, and `ANSWER` works.
 
 A question that was opened `apart` can't be kept or taught to another (`apart`), and no wording can
 lead to two standing questions (`conflict`). `TEACH` gets `differs` unless the two first wordings

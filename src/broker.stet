@@ -30,6 +30,7 @@ pub shared port Hub = Broker {
   merge,
   record,
   record_to_keep,
+  record_to_answer,
   keep,
   lesson,
   teach,
@@ -227,6 +228,10 @@ pub fn Broker.record(self, id: QuestionId) -> Kept? { @desk.record(id) }
 
 pub fn Broker.record_to_keep(self, id: QuestionId) -> Kept fails Refusal {
   @desk.record_to_keep(id)
+}
+
+pub fn Broker.record_to_answer(self, id: QuestionId, text: Frozen<Text>) -> Kept fails Refusal {
+  @desk.record_to_answer(id, text)
 }
 
 pub fn Broker.keep(edit self, kept: Kept) fails Refusal { @desk.keep(kept) }

@@ -752,7 +752,18 @@ pub fn Desk.record(self, id: QuestionId) -> Kept? {
 pub fn Desk.record_to_keep(self, id: QuestionId) -> Kept fails Refusal {
   if @record(id) is some(kept) { return kept }
   question = @questions.get(id) else fail Refusal.no_such_question
-  answer = question.answer else fail Refusal.not_answered
+  @first_record(id, question, question.answer else fail Refusal.not_answered)
+}
+
+// What an open question's record would be if it were given this answer and kept.
+pub fn Desk.record_to_answer(self, id: QuestionId, text: Frozen<Text>) -> Kept fails Refusal {
+  question = @questions.get(id) else fail Refusal.no_such_question
+  if not question.is_open() { fail Refusal.already_answered }
+  @first_record(id, question, Answer { version: 1, text })
+}
+
+fn Desk.first_record(self, id: QuestionId, question: Question, answer: Answer) -> Kept
+    fails Refusal {
   if question.is_apart { fail Refusal.apart }
   if @standing.find(question.wording.meaning) is not none { fail Refusal.conflict }
   Kept { id, wording: question.wording, taught: [], answer }

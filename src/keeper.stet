@@ -72,6 +72,19 @@ pub fn keep(folder: Path?, id: QuestionId) fails Refusal {
   })
 }
 
+// The answer is given only once it's saved, so a refusal leaves the question open.
+pub fn answer_and_keep(folder: Path?, id: QuestionId, text: Frozen<Text>) -> Size fails Refusal {
+  in_turn(id, () => {
+    kept = Hub.record_to_answer(id, text)
+    save(folder, id, kept)
+
+    // All of its cooks may have left during the save, and then keeping it brings it back.
+    told = Hub.answer(id, text) catch :no_such_question { 0 }
+    Hub.keep(kept)
+    told
+  })
+}
+
 pub fn teach(folder: Path?, from: QuestionId, into: QuestionId) -> Size fails Refusal {
   claim before Hub.teach(_, _) { save(folder, into, _) returned _ }
   claim before Hub.merge(_, _) { Hub.lesson(from, into) returned none or Hub.teach returned _ }

@@ -930,6 +930,103 @@ test "a question that's dropped and kept again has lost its taught wordings" {
   })
 }
 
+// ## Answering and keeping at once
+
+const fridge = "ANSWER q1 v1 In the fridge.\n"
+
+// Runs `scenario` once ann and bob are waiting at q1.
+fn with_two_waiting(cooks: [Str], scenario: fn()) {
+  with_cooks(cooks, () => {
+    expect send("ann", "COOK\nASK {thaw}") == "OK cook\nOK opened t1 q1 1 {thaw}\n"
+    expect send("bob", "COOK\nASK How to defrost turkey") == "OK cook\nOK matched t2 q1 2 {thaw}\n"
+    scenario()
+  })
+}
+
+// Eve answers and keeps q1, its cooks leave, and then it answers cat.
+fn keep_for_cat() {
+  expect send("eve", "KEEP q1 In the fridge.") == "OK kept 2\n"
+  for cook in ["ann", "bob"] {
+    expect receive(cook) == fridge
+    close(cook)
+  }
+
+  wait(1s)
+  expect send("eve", "TOP") == "OK 0\n"
+  expect send("eve", "KEPT") == "OK 1\nq1 0 v1 {thaw}\n"
+  expect send("cat", "ASK Best way to thaw a turkey") == answered(3, 1)
+}
+
+test "an answer that's given with KEEP outlasts its cooks" {
+  with_two_waiting(["cat"], keep_for_cat)
+}
+
+test "a question that's answered with KEEP can be corrected, taught and dropped" {
+  with_two_waiting(["cat", "dee"], () => {
+    keep_for_cat()
+    expect send("eve", "CORRECT q1 A day per 4 lb.") == "OK 1\n"
+    expect receive("cat") == "CORRECTION q1 v2 A day per 4 lb.\n"
+    expect send("dee", "ASK {unthaw}") == "OK opened t4 q2 1 {unthaw}\n"
+    expect send("eve", "TEACH q2 q1") == "OK 1\n"
+    expect send("eve", "DROP q1\nKEPT") == "OK dropped\nOK 0\n"
+  })
+}
+
+test "KEEP doesn't replace an answer, whether or not it's standing" {
+  with_two_waiting([], () => {
+    expect send("eve", "ANSWER q1 In the fridge.") == "OK 2\n"
+    expect send("eve", "KEEP q1 In cold water.\nKEPT") == "ERR already-answered\nOK 0\n"
+    expect send("eve", "KEEP q1\nKEEP q1 In cold water.") == "OK kept\nERR already-answered\n"
+    expect send("eve", "SHOW q1").lines().has("answer v1 In the fridge.")
+    expect receive("ann") == fridge
+  })
+}
+
+test "a bad KEEP with a text leaves the question open" {
+  with_two_waiting([], () => {
+    expect send("eve", "KEEP q9 In the fridge.") == "ERR no-such-question\n"
+    for spaces in ["", "   ", " \t"] {
+      expect send("eve", "KEEP q1{spaces}") == "ERR not-answered\n"
+    }
+
+    expect send("eve", "KEEP q1 {"x".repeat(2001)}") == "ERR too-long\n"
+    expect send("eve", "KEEP q1 Eat it\rraw.") == "ERR bad-text\n"
+    expect send("eve", "KEEP t1 In the fridge.") == "ERR bad-command\n"
+    expect send("ann", "KEEP q1 In the fridge.") == "ERR bad-command\n"
+    expect send("eve", "TOP") == "OK 1\nq1 2 t1 open {thaw}\n"
+
+    longest = "x".repeat(2000)
+    expect send("eve", each("KEEP q1 {longest}", "keep  q1\t {longest} ")) == "OK kept 2\n"
+    expect receive("bob") == "ANSWER q1 v1 {longest}\n"
+  })
+}
+
+test "a question that's apart can't be answered with KEEP" {
+  with_two_waiting([], () => {
+    expect send("bob", "REJECT t2") == "OK opened t2 q2 1 How to defrost turkey\n"
+    expect send("eve", "KEEP q2 In cold water.") == "ERR apart\n"
+    expect send("eve", "KEEP q1 In the fridge.") == "OK kept 1\n"
+    expect receive("ann") == fridge
+    expect receive("bob") == ""
+
+    // Now it would conflict too, and then it has an answer as well.
+    expect send("eve", "KEEP q2 In cold water.") == "ERR apart\n"
+    expect send("eve", "ANSWER q2 In water.\nKEEP q2 In water.") == "OK 1\nERR already-answered\n"
+  })
+}
+
+test "a question that reads the same as a standing one is left open by KEEP" {
+  with_cooks(["ann"], () => {
+    _ = send("ann", "ASK {thaw}")
+    _ = send("eve", "ANSWER q1 In the fridge.")
+    _ = send("ann", "ASK {thaw}")
+    expect send("eve", "KEEP q1\nKEEP q2 In cold water.") == "OK kept\nERR conflict\n"
+    expect receive("ann") == ""
+    expect send("eve", "TOP\nKEPT") == "OK 1\nq2 1 t2 open {thaw}\nOK 1\nq1 1 v1 {thaw}\n"
+    expect send("eve", "DROP q1\nKEEP q2 In cold water.") == "OK dropped\nOK kept 1\n"
+  })
+}
+
 // ## Restarts
 // A scene's DATA is "data", unless it's set.
 

@@ -29,6 +29,7 @@ pub type ExpertCommand =
   | correct(QuestionId, Frozen<Text>)
   | merge(from: QuestionId, into: QuestionId)
   | keep(QuestionId)
+  | answer_and_keep(QuestionId, Frozen<Text>)
   | teach(from: QuestionId, into: QuestionId)
   | drop(QuestionId)
   | quit
@@ -74,6 +75,10 @@ pub fn parse_expert_command(line: [u8]) -> ExpertCommand {
     ("MERGE", rest) => {
       (from, into) = parse_two_ids(rest)
       :merge(from, into)
+    }
+    ("KEEP", rest) if rest.has(' ') => {
+      (id, text) = parse_answer(rest)
+      :answer_and_keep(id, text)
     }
     ("KEEP", id) => :keep(parse_id(id))
     ("TEACH", rest) => {

@@ -132,7 +132,10 @@ fn serve_expert(edit connection: listener.Connection, name: Str, folder: Path?) 
       command = protocol.parse_expert_command(line)
 
       // Earlier replies shouldn't be held back while this waits for the disk.
-      if command is :keep(_) | :teach(_, _) | :drop(_) | :correct(_, _) { connection.flush() }
+      if command is :keep(_) | :answer_and_keep(_, _) | :teach(_, _) | :drop(_) | :correct(_, _) {
+        connection.flush()
+      }
+
       match command {
         :top(limit) => protocol.listing("OK", protocol.row_lines(Hub.top(limit)))
         :watch(limit) => {
@@ -150,6 +153,8 @@ fn serve_expert(edit connection: listener.Connection, name: Str, folder: Path?) 
         :correct(id, text) => report(() => keeper.correct(folder, id, text))
         :merge(from, into) => report(() => keeper.merge(from, into))
         :keep(id) => confirm("kept", () => keeper.keep(folder, id))
+        :answer_and_keep(id, text) =>
+          report(() => keeper.answer_and_keep(folder, id, text), "OK kept")
         :teach(from, into) => report(() => keeper.teach(folder, from, into))
         :drop(id) => confirm("dropped", () => keeper.drop(folder, id))
         :quit => return connection.send("OK bye\n")
@@ -168,9 +173,9 @@ fn show(id: QuestionId) -> Text {
 }
 
 // Makes a change, and replies with the number of cooks who were told of it.
-fn report(change: fn() -> Size fails Refusal) -> Text {
+fn report(change: fn() -> Size fails Refusal, heading: Str = "OK") -> Text {
   told = change() catch Refusal(why) { return error_line(why.name) }
-  "OK {told}\n"
+  "{heading} {told}\n"
 }
 
 fn confirm(word: Str, change: fn() fails Refusal) -> Text {
