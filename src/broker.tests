@@ -26,6 +26,7 @@ type Step =
   | correct(Recent)
   | merge(Recent, Recent)
   | keep(Recent)
+  | answer_and_keep(Recent)
   | teach(Recent, Recent)
   | drop(Recent)
 
@@ -195,6 +196,17 @@ fn Model.keep(edit self, question: Int) -> Refusal? {
   none
 }
 
+// Returns the number of cooks who were told, or why none was.
+fn Model.answer_and_keep(edit self, question: Int) -> (Int?, Refusal?) {
+  if not @exists(question) { return (none, :no_such_question) }
+  if not @is_open(question) { return (none, :already_answered) }
+  Thread { dish, is_apart, .. } = @threads[question - 1]
+  if is_apart { return (none, :apart) }
+  if @standing_for(dish) is not none { return (none, :conflict) }
+  @threads[question - 1].stands_for = [dish]
+  (@answer(question), none)
+}
+
 fn Model.teach(edit self, from: Int, into: Int) -> Refusal? {
   if not @exists(from) or not @exists(into) { return :no_such_question }
   if from == into { return :same_question }
@@ -306,6 +318,18 @@ fn compare(steps: [Step]) {
         expect refusal(() => broker.keep(broker.record_to_keep(QuestionId(newest - recent))))
           == model.keep(newest - recent)
       }
+      :answer_and_keep(recent) => {
+        id = QuestionId(newest - recent)
+        var count: Int? = none
+        why = refusal(() => {
+          kept = broker.record_to_answer(id, text)
+          count = broker.answer(id, text)
+          broker.keep(kept)
+          expect broker.record(id) == kept
+        })
+
+        expect (count, why) == model.answer_and_keep(newest - recent)
+      }
       :teach(from, into) => {
         (open, kept) = (QuestionId(newest - from), QuestionId(newest - into))
         why = refusal(() => {
@@ -361,12 +385,13 @@ test "the broker agrees with the model through a long day" {
 
 fn random_standing_step(edit rng: random.Rng) -> Step {
   recent = Recent(rng.below(6))
-  match rng.below(16) {
+  match rng.below(17) {
     0..=2 => :ask(Seat(rng.below(4)), Dish.all[rng.below(5)], 0)
     3 => :answer(recent)
     4..=5 => :keep(recent)
     6..=9 => :teach(Recent(rng.below(2)), recent)
     10 => :drop(recent)
+    11 => :answer_and_keep(recent)
     else => random_step(edit rng)
   }
 }
