@@ -1136,16 +1136,18 @@ fn standing_lines() -> List<Text> {
 
 const unchanged: List<Text> = ["question {thaw}", "answer v1 In the fridge."]
 
-table Change | command: Str         | reply: Str {
-  keep       | "KEEP q3"            | "OK kept\n"
-  teach      | "TEACH q2 q1"        | "OK 1\n"
-  correct    | "CORRECT q1 Slowly." | "OK 1\n"
-  drop       | "DROP q1"            | "OK dropped\n"
+table Change      | command: Str         | reply: Str {
+  keep            | "KEEP q3"            | "OK kept\n"
+  answer_and_keep | "KEEP q2 In water."  | "OK kept 1\n"
+  teach           | "TEACH q2 q1"        | "OK 1\n"
+  correct         | "CORRECT q1 Slowly." | "OK 1\n"
+  drop            | "DROP q1"            | "OK dropped\n"
 }
 
 fn lines_after(change: Change) -> List<Text> {
   match change {
     :keep => ["question thaw ham", "answer v1 Slowly.", unchanged[0], unchanged[1]]
+    :answer_and_keep => ["question {unthaw}", "answer v1 In water.", unchanged[0], unchanged[1]]
     :teach => unchanged + ["taught {unthaw}"]
     :correct => [unchanged[0], "answer v2 Slowly."]
     :drop => []
@@ -1201,7 +1203,8 @@ test "whatever fails, a change is whole or absent, and it's there if anyone hear
     power_loss()
     restart()
     found = standing_lines()
-    if reply == change.reply or news.starts_with("MERGED") or news.starts_with("CORRECTION") {
+    is_heard = ["ANSWER", "MERGED", "CORRECTION"].any(word => news.starts_with(word))
+    if reply == change.reply or is_heard {
       expect found == lines_after(change)
     } else {
       expect found == unchanged or found == lines_after(change)
@@ -1289,6 +1292,88 @@ test "a question whose last cook leaves as it's kept or taught is saved just if 
     is_refused = reply == "ERR no-such-question\n"
     expect is_refused or reply == change.reply or (change is :teach and reply == "OK 0\n")
     expect standing_lines() == if is_refused { unchanged } else { lines_after(change) }
+    expect_same_after_restart()
+  })
+}
+
+test "when two experts answer with KEEP or otherwise, the cook gets just the one that wins" {
+  rival = each("ANSWER q2 Slowly.", "KEEP q2 Slowly.", "MERGE q2 q3", "TEACH q2 q1")
+  with_changes_due(() => {
+    _ = send("max", "EXPERT {max_token}")
+    replies = at_once([("eve", "KEEP q2 In water."), ("max", rival)])
+    news = receive("bob")
+    expect news.count("ANSWER") == 1
+    if replies[0] == "OK kept 1\n" {
+      expect replies[1] == "ERR already-answered\n" and news == "ANSWER q2 v1 In water.\n"
+      expect standing_lines() == lines_after(:answer_and_keep)
+    } else {
+      expect replies[1].starts_with("OK ") and not news.contains("In water.")
+      expect not standing_lines().has("answer v1 In water.")
+    }
+
+    expect_same_after_restart()
+  })
+}
+
+test "a KEEP with a text that races another for the same meaning answers nobody if it loses" {
+  with_changes_due(() => {
+    _ = send("max", "EXPERT {max_token}")
+    expect send("bob", "ASK thaw ham") == "OK opened t5 q4 1 thaw ham\n"
+    replies = at_once([("eve", "KEEP q4 Quickly."), ("max", "KEEP q3")])
+    if replies[0] == "OK kept 1\n" {
+      expect replies[1] == "ERR conflict\n" and receive("bob") == "ANSWER q4 v1 Quickly.\n"
+    } else {
+      expect replies == ["ERR conflict\n", "OK kept\n"] and receive("bob") == ""
+    }
+
+    expect_same_after_restart()
+  })
+}
+
+test "a cook who asks as a question is answered with KEEP gets the answer once" {
+  with_two_waiting(["cat"], () => {
+    replies = at_once([("eve", "KEEP q1 In the fridge."), ("cat", "ASK {thaw}")])
+    expect [replies[0], replies[1] + receive("cat")]
+      == if replies[1].starts_with("OK matched") {
+        ["OK kept 3\n", "OK matched t3 q1 3 {thaw}\n{fridge}"]
+      } else {
+        ["OK kept 2\n", answered(3, 3)]
+      }
+  })
+}
+
+test "an answer with KEEP waits for its save, and goes to the cooks who are there by then" {
+  with_two_waiting(["cat", "dee"], () => {
+    _ = send("max", "EXPERT {max_token}")
+    set_disk_fault(:stalled("data"))
+    expect send("eve", "TOP\nKEEP q1 In the fridge.") == "OK 1\nq1 2 t1 open {thaw}\n"
+    expect send("cat", "ASK {thaw}") == "OK matched t3 q1 3 {thaw}\n"
+    expect send("dee", "ASK {thaw}") == "OK matched t4 q1 4 {thaw}\n"
+    expect send("ann", "QUIT") == "OK bye\n"
+    expect send("bob", "REJECT t2") == "OK opened t2 q2 1 How to defrost turkey\n"
+    expect send("max", "CORRECT q1 Slowly.") == ""
+
+    set_disk_fault(:ok)
+    expect receive("eve") == "OK kept 2\n" and receive("max") == "OK 2\n"
+    for cook in ["cat", "dee"] { expect receive(cook) == "{fridge}CORRECTION q1 v2 Slowly.\n" }
+
+    expect receive("bob") == ""
+    expect_same_after_restart()
+  })
+}
+
+test "an answer with KEEP stands even if all of its cooks leave during the save" {
+  with_two_waiting(["cat", "dee"], () => {
+    set_disk_fault(:stalled("data"))
+    expect send("eve", "KEEP q1 In the fridge.") == ""
+    for cook in ["ann", "bob"] { expect send(cook, "QUIT") == "OK bye\n" }
+
+    expect send("cat", "ASK {thaw}") == "OK opened t3 q2 1 {thaw}\n"
+
+    set_disk_fault(:ok)
+    expect receive("eve") == "OK kept 0\n"
+    expect send("eve", "TOP\nKEPT") == "OK 1\nq2 1 t3 open {thaw}\nOK 1\nq1 0 v1 {thaw}\n"
+    expect send("dee", "ASK {thaw}") == answered(4, 1)
     expect_same_after_restart()
   })
 }
