@@ -227,14 +227,34 @@ pub fn Broker.merge(edit self, from: QuestionId, into: QuestionId) -> Size fails
 pub fn Broker.record(self, id: QuestionId) -> Kept? { @desk.record(id) }
 
 pub fn Broker.record_to_keep(self, id: QuestionId) -> Kept fails Refusal {
+  claim if succeeds { result.id == id }
+
   @desk.record_to_keep(id)
 }
 
 pub fn Broker.record_to_answer(self, id: QuestionId, text: Frozen<Text>) -> Kept fails Refusal {
+  claim succeeds
+    == (@desk.is_open(id)
+      and not @desk.questions[id].is_apart
+      and @desk.standing.find(@desk.questions[id].wording.meaning) is none)
+  claim if succeeds {
+    result == Kept {
+      id,
+      wording: @desk.questions[id].wording,
+      taught: [],
+      answer: Answer { version: 1, text },
+    }
+  }
+
   @desk.record_to_answer(id, text)
 }
 
-pub fn Broker.keep(edit self, kept: Kept) fails Refusal { @desk.keep(kept) }
+pub fn Broker.keep(edit self, kept: Kept) fails Refusal {
+  // **Keeping.** The question is standing, even if it had been forgotten.
+  claim if succeeds { @desk.standing.has(kept.id) }
+
+  @desk.keep(kept)
+}
 
 pub fn Broker.lesson(self, from: QuestionId, into: QuestionId) -> Frozen<Wording>? fails Refusal {
   @desk.lesson(from, into)

@@ -64,6 +64,9 @@ pub fn correct(folder: Path?, id: QuestionId, text: Frozen<Text>) -> Size fails 
 
 pub fn keep(folder: Path?, id: QuestionId) fails Refusal {
   claim before Hub.keep(kept) { save(folder, id, kept) returned _ }
+  claim if succeeds {
+    last Hub.record_to_keep(id) returned kept and Hub.keep(kept) returned _
+  }
 
   in_turn(id, () => {
     kept = Hub.record_to_keep(id)
@@ -74,6 +77,21 @@ pub fn keep(folder: Path?, id: QuestionId) fails Refusal {
 
 // The answer is given only once it's saved, so a refusal leaves the question open.
 pub fn answer_and_keep(folder: Path?, id: QuestionId, text: Frozen<Text>) -> Size fails Refusal {
+  // No cook hears of an answer that hasn't been saved.
+  claim before Hub.answer(answered, given) {
+    answered == id
+      and given == text
+      and last Hub.record_to_answer(id, text) returned kept
+      and save(folder, id, kept) returned _
+  }
+
+  claim before Hub.keep(kept) { save(folder, id, kept) returned _ and Hub.answer called }
+
+  // It's been kept, whatever its cooks did meanwhile.
+  claim if succeeds {
+    last Hub.record_to_answer(id, text) returned kept and Hub.keep(kept) returned _
+  }
+
   in_turn(id, () => {
     kept = Hub.record_to_answer(id, text)
     save(folder, id, kept)

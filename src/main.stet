@@ -34,6 +34,7 @@ claim never uses Hub.teach except [talk.serve_expert, shelf.load]
 claim never uses Hub.drop except [talk.serve_expert]
 
 // **Saving.** Every change goes through the keeper, which saves it first if it has to be saved.
+claim never uses Hub.answer except [keeper.answer, keeper.answer_and_keep]
 claim never uses Hub.correct except [keeper.correct]
 claim never uses Hub.keep except [keeper.keep, keeper.answer_and_keep, shelf.load]
 claim never uses Hub.teach except [keeper.teach, shelf.load]
