@@ -11,6 +11,7 @@ from harness import TOKEN, Client, longest_question, running_broker
 
 STANDING = int(os.environ.get("STANDING", "1000"))
 COOKS = 200
+HURRIED_COOKS = 600
 STANDING_ASKS = 100
 ANSWER, CORRECTION = "a" * 2000, "c" * 2000
 
@@ -85,6 +86,30 @@ def lost_folder(folder):
     report("the folder goes missing, and comes back")
 
 
+def hurry():
+    """Each question is answered with KEEP, and its cooks leave as soon as they're told."""
+    expert = Client(f"EXPERT {TOKEN}")
+    for n in range(1, STANDING + 1):
+        cooks = [Client("COOK") for _ in range(HURRIED_COOKS if n == 1 else 1)]
+        for cook in cooks:
+            assert cook.call(f"ASK {longest_question(0, n)}").split()[3] == f"q{n}"
+        expert.send(f"KEEP q{n} {ANSWER}")
+        for cook in cooks:
+            assert cook.receive() == f"ANSWER q{n} v1 {ANSWER}"
+            cook.close()
+        assert expert.receive() == f"OK kept {len(cooks)}"
+    report(f"{STANDING} of the longest are answered and kept at once, and their cooks leave")
+
+
+def latecomers():
+    for n in range(1, STANDING + 1):
+        cook = Client("COOK")
+        assert cook.call(f"ASK {longest_question(0, n)}").startswith(f"OK answered t{n} q{n} 1 ")
+        assert cook.receive() == f"ANSWER q{n} v1 {ANSWER}"
+        cook.close()
+    report("each answers a later cook after a kill")
+
+
 with tempfile.TemporaryDirectory() as parent:
     data = os.path.join(parent, "data")
     with running_broker(is_killed=True, DATA=data):
@@ -93,3 +118,9 @@ with tempfile.TemporaryDirectory() as parent:
         crowd()
     with running_broker(DATA=data):
         lost_folder(data)
+
+with tempfile.TemporaryDirectory() as data:
+    with running_broker(is_killed=True, DATA=data):
+        hurry()
+    with running_broker(DATA=data):
+        latecomers()
