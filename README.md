@@ -145,11 +145,13 @@ These are proved:
 - **Standing answers.** Within the limit, a new ask gets one just when it was read the same as one of
   that question's wordings, and the cook has never rejected that question. No ask leads to two. The
   ask was read the same as the first wording, or passes `TEACH`'s comparison with it. The reply has
-  the question's current answer, which only a correction changes. A question stays standing until
-  it's dropped, and its cooks go on following it after that.
+  the question's current answer, which only a correction changes. Either form of `KEEP` succeeds
+  only by making its question standing, even if its cooks have all left during the save. It stays
+  standing until it's dropped, and its cooks go on following it after that.
 - **Saving.** A keep, a drop, a new taught wording, or a correction to a question that was found to
   be standing, is made only after its save has succeeded. With `DATA`, a save succeeds only if the
-  call that writes or removes the file has, or if nothing changed.
+  call that writes or removes the file has, or if nothing changed. An answer that comes with `KEEP`
+  is given only after that text has been saved, at version 1.
 - **Order.** Putting the terms that were read in a standard order never drops or adds an ingredient,
   a quantity or a negation. It reorders nothing in a question with a negation, a bare number, two
   ingredients or two amounts. Reducing a fraction and multiplying it don't round it.
@@ -189,7 +191,7 @@ The proofs start from a question that has been read, and stop at the queue. Thes
 - That `TEACH`'s comparison tells ingredients, quantities and negations apart (src/details.tests).
 - What a file holds, loading it, and refusing one that's damaged (src/shelf.tests). That what's saved
   is what cooks were told, through crashes, a failing disk and experts who act during a save
-  (src/main.tests).
+  (src/main.tests). That a question whose cooks all left during its save is kept with that answer.
 - The word lists. src/vocabulary.tests has a second copy of each synonym, filler, link, negation,
   unit and solid, so a change to one of those has to be made in both places.
 - That the limits are 20 and 100, that cooks who reject a merge get back together, when `KEEP` and
@@ -201,7 +203,7 @@ The proofs start from a question that has been read, and stop at the queue. Thes
 - Size. test/holiday_rush.py runs the built program with a crowd, at the largest sizes.
   test/full_house.py runs it out of memory and out of connections, and sees that experts still get
   in. test/large_desk.py tries their listings on 700,000 questions. test/standing_answers.py keeps
-  and teaches 1000 of the longest on a real disk, and kills the server.
+  1000 of the longest in each way, and teaches as many, on a real disk, and kills the server.
 
 `TEACH`'s comparison is run on each wording as it's taught or loaded. None of the other rules is
 checked at run time.
