@@ -137,40 +137,41 @@ one server can use it at a time. Each question is a file, such as q1.standing. I
 the server names it and doesn't start. Restore that file, or remove it to give up that question.
 
 ## What's proved, and what's only tested
-These are proved:
+The *desk* is the part of the server that holds the cooks, tickets and questions. These are proved:
 - **Matching.** Only an expert's merge, or a wording that an expert taught, can put a cook with a
-  question that was read as a different meaning. The place that an ask gets is for what was asked.
-  A new ask that gets no standing answer joins the open question that was read the same, unless that
-  one is `apart` or the cook has rejected it.
-- **Standing answers.** Within the limit, a new ask gets one just when it was read the same as one of
-  that question's wordings, and the cook has never rejected that question. No ask leads to two. The
-  ask was read the same as the first wording, or passes `TEACH`'s comparison with it. The reply has
-  the question's current answer, which only a correction changes. Either form of `KEEP` succeeds
-  only by making its question standing, even if its cooks have all left during the save. It stays
-  standing until it's dropped, and its cooks go on following it after that.
-- **Saving.** A keep, a drop, a new taught wording, or a correction to a question that was found to
-  be standing, is made only after its save has succeeded. With `DATA`, a save succeeds only if the
-  call that writes or removes the file has, or if nothing changed. An answer that comes with `KEEP`
-  is given only after that text has been saved, at version 1.
-- **Order.** Putting the terms that were read in a standard order never drops or adds an ingredient,
-  a quantity or a negation. It reorders nothing in a question with a negation, a bare number, two
-  ingredients or two amounts. Reducing a fraction and multiplying it don't round it.
+  question that was read as a different meaning. The reply to an ask names the question that it's
+  with. A new ask that gets no standing answer joins the open question that was read the same,
+  unless that one is `apart` or the cook has rejected it.
+- **Standing answers.** Up to the limit of 100, a new ask gets one just when it was read the same as
+  one of that question's wordings, and the cook has never rejected that question. The ask was read
+  the same as the first wording, or passes `TEACH`'s comparison with it. No ask leads to two
+  standing questions. The reply has the current answer, which only a correction changes.
+- **Keeping.** Either form of `KEEP` succeeds only by making its question standing, even if its
+  cooks have all left during the save. It stays standing until it's dropped, and its cooks go on
+  following it after that.
+- **Saving comes first.** A keep, a drop, a new taught wording or a correction to a question that's
+  found to be standing is made only after its save has reported success. For `KEEP` with a text,
+  that save is given the very text that the cooks then get. That a change survives a restart is only
+  tested.
+- **Word order.** Sorting what was read into a standard order never drops or adds an ingredient, a
+  quantity or a negation. Nothing is sorted in a question with a negation, a number with no unit,
+  two ingredients or two amounts. Reducing or multiplying a fraction never rounds it.
 - **Counts.** Each waiting count is the number of different connected cooks who follow that
   question. After a merge, those are the cooks who followed either one.
 - **The board.** It has the most cooks first, and then the oldest ticket, with no question twice. An
   open question is left off only if the board is full, and it would come ahead of nothing there.
-- **Answers.** An open question can always be answered, and an answer can be corrected while any
-  cook who had it is connected. Each is queued once for every cook who follows the question, and for
-  nobody else. No command gives a cook an answer, or changes one, without queuing it for them or
-  putting it in the reply to their ask. The exception is a cook with 1000 notices waiting, who is
-  marked to be disconnected instead.
+- **Answers.** The desk accepts an answer to any open question, and a correction while any cook who
+  had the answer is connected. (Correcting a standing answer can still get `not-saved`.) Each is
+  queued once for every cook who follows the question, and for nobody else. No command gives a cook
+  an answer, or changes one, without queuing it for them or putting it in the reply to their ask.
+  The exception is a cook with 1000 notices waiting, who is marked to be disconnected instead.
 - **Mail.** What's queued for a connected cook stays, in order, until it's handed to their
   connection, once. Only an expert's command queues anything. A cook who has had an answer goes on
   following that question until they disconnect.
 - **Tickets.** A connected cook keeps every ticket, for the same words, through any merge or other
   command. An ask's ticket is always for its very words, and asking moves no other ticket. A cook
   who repeats words that they're waiting on gets that ticket back. A new ticket is behind all the
-  others, and the desk refuses one just when the cook is at the limit for that kind of ask.
+  others. Apart from `full`, one is refused just when the cook is at their limit of 20 or 100.
 - **Rejections.** A cook can always reject a ticket, unless they hold it as its question's opener,
   and then the question is in their very words. The ticket leaves that question for a different open
   one with its own meaning, and the cook isn't matched automatically with a question of that meaning
@@ -180,7 +181,8 @@ These are proved:
 - **Experts.** A connection can answer, correct, merge, keep, teach or drop only after the token
   check has accepted it. That check is the server library's.
 
-The proofs start from a question that has been read, and stop at the queue. These are only tested:
+The proofs start from a question that has been read, or a command that has reached the desk. They
+stop at a cook's queue, and short of the disk. These are only tested:
 - Reading words, numbers and units into terms, and storing those as a meaning. So that different
   ingredients, quantities and negations are *read* as different rests on tests: src/matching.tests
   draws questions, src/vocabulary.tests tries each listed word in a name or a plural, and
@@ -189,17 +191,20 @@ The proofs start from a question that has been read, and stop at the queue. Thes
 - That a temperature to cook to isn't one to cook at, that a closing "in", "on" or "to" counts
   (src/matching.tests), and that "how long can I" isn't "how long should I" (src/vocabulary.tests).
 - That `TEACH`'s comparison tells ingredients, quantities and negations apart (src/details.tests).
-- What a file holds, loading it, and refusing one that's damaged (src/shelf.tests). That what's saved
-  is what cooks were told, through crashes, a failing disk and experts who act during a save
-  (src/main.tests). That a question whose cooks all left during its save is kept with that answer.
+  It's known to miss some, such as "2 more hours" and "2 more days". REVIEWS.md lists them.
+- That a save goes to `DATA` at all, reports a failed write, and holds the right answer and taught
+  wordings. So these rest on tests: that what's saved is what cooks were told, through crashes, a
+  failing disk and experts who act during a save (src/main.tests), and that a file is loaded as it
+  was written, or refused if it's damaged (src/shelf.tests).
+- That a question whose cooks all left during its save is kept with the right answer.
 - The word lists. src/vocabulary.tests has a second copy of each synonym, filler, link, negation,
   unit and solid, so a change to one of those has to be made in both places.
 - That the limits are 20 and 100, that cooks who reject a merge get back together, when `KEEP` and
   `TEACH` are refused, the count in an expert's `OK`, and `SHOW`, `ANSWERED` and `KEPT`.
   src/broker.tests compares the broker with a plain model, and src/main.tests has the rest.
-- Everything on a connection: parsing, writing replies, waking a cook and sending what was queued,
-  noticing that a cook has gone, `try-later`, keeping tokens out of the log, and clients that act at
-  once (src/main.tests).
+- Everything on a connection: parsing, passing each command on to the desk, writing replies, waking
+  a cook and sending what was queued, noticing that a cook has gone, `try-later`, keeping tokens out
+  of the log, and clients that act at once (src/main.tests).
 - Size. test/holiday_rush.py runs the built program with a crowd, at the largest sizes.
   test/full_house.py runs it out of memory and out of connections, and sees that experts still get
   in. test/large_desk.py tries their listings on 700,000 questions. test/standing_answers.py keeps
