@@ -102,3 +102,101 @@ but they could hurt a user.
 These are settled already, and behave as written, though each can now give a standing answer with no
 expert looking: the pairs under "What matches" in README.md, `TEACH` with "thaw" for "roast" or
 "over" for "under", and a rejection that doesn't follow a taught question.
+
+## 2027-01-09, a second review, at 826efc9
+
+### What I tried
+All of it was on the built program, in places that the review above didn't go. The code hasn't
+changed since then, so its bugs still stand.
+- About 170 pairs for matching without `TEACH`, mostly the same words in another order or role.
+- 200,000 random asks and 8,800 `TEACH`s, made of listed words, numerals and odd characters. Nothing
+  panicked, and 500 standing questions were the same after a restart.
+- Thirty cooks asking and rejecting while three experts merged, answered, corrected, kept and
+  dropped. No notice was out of order, and the last `BOARD` agreed with what the cooks had been told.
+- Writes, syncs, renames and removals that fail, also during the undo, for `KEEP`, `CORRECT`, `TEACH`
+  and `DROP`. A restart always agreed with the reply. Slow writes, syncs and renames, and a stop
+  during a save. I made these faults with strace's `inject`.
+- Memory filled by questions, rejections, standing answers and cooks who don't read, and a restart
+  with it full.
+- Odd values of `EXPERTS` and `DATA`, and the one-minute limits on silent clients.
+
+### Bugs
+Bugs 5 and 6 need no `TEACH`. On a fresh server, ann asks A and bob asks B. Bob should get
+`OK opened t2 q2 …`, but gets `OK matched t2 q1 2 …`. After `KEEP q1 text`, every later cook who asks
+B gets A's answer at once.
+
+**5. Questions match when their quantity measures different things.**
+
+| A | B |
+|-|-|
+| How much uncooked rice to make 3 cups? | How much does 3 cups of uncooked rice make? |
+| How much rice to make 3 cups cooked? | How much cooked rice does 3 cups make? |
+| How much popcorn to make 8 cups? | How much does 8 cups of popcorn make? |
+| Is cooked chicken safe for 20 minutes? | Is chicken cooked 20 minutes safe? |
+| Is it safe to freeze leftover turkey 5 days? | Is 5-day leftover turkey safe to freeze? |
+
+In the first three, A's quantity is what comes out and B's is what goes in. So the rice's answers are
+about 1 cup and about 9, and B was told "1 cup." In the fourth, A's time is on the table and B's is in
+the oven, and B was told "Yes." SPEC.md says that questions that differ in quantity are never merged
+automatically, and README.md says that word order counts unless a question "can only be read one
+way". None of these is among the kinds of miss that it lists.
+
+**6. "Is it OK not to…" matches "Shouldn't I…", which takes the opposite answer.**
+
+| A | B |
+|-|-|
+| Shouldn't I refrigerate pumpkin pie? | Is it OK not to refrigerate pumpkin pie? |
+| Shouldn't I thaw the turkey? | Is it OK not to thaw the turkey? |
+| Don't you cook the ham? | Is it OK to not cook the ham? |
+
+A asks whether to do it, and B whether to leave it undone, so they differ in negation (SPEC.md, and
+rules 1 and 9). With `KEEP q1 Yes.` for the first A, a cook who asks whether it's OK not to
+refrigerate the pie gets `ANSWER q1 v1 Yes.`
+
+**7. Strangers who don't read their replies can stop every expert from seeing the board.** Start with
+`STET_MEMORY=64M`.
+1. 100 cooks each ask 18 different questions, such as "roast 7 turkeys for 12". `TOP 1000` works.
+2. More cooks connect until one gets `BYE full`, which takes 380. Each has a 4 KB receive buffer.
+3. One of those sends `ASK freeze gravy`, padded with "!" to 500 bytes.
+4. Each of them sends `ASK freeze gravy` up to 24,000 times, and reads nothing.
+
+NOTES.md says that when memory is nearly used up, "experts can carry on", and that each cook counts
+as 64 KB. So `TOP` should give its ten rows. Instead an expert who sends `TOP` has the connection
+reset, with no `ERR` or `BYE`, and so does one who sends `WATCH`. Signing in again doesn't help. It
+lasted for about a minute after that one burst, and `ANSWER` still worked. The resets also came at
+256M, with four times as many cooks.
+
+**8. With memory nearly full of standing questions, `KEPT` and `ANSWERED` cut the expert off.** With
+`STET_MEMORY=64M`, have cooks ask "roast N turkeys" for each N, give each `KEEP question Yes.`, and
+let the cooks leave. By 85,000 questions, even `KEPT 1` resets the expert's connection, though cooks
+don't get `full` until about 88,000. By then `KEPT` and `ANSWERED` do it too, on a new connection each
+time. They should give their rows, by the same line of NOTES.md, and `KEPT` is how an expert would
+find what to `DROP`. `TOP` and `SHOW` still work. It also happened by 65,000 with answers of 200
+bytes, and by 335,000 at 256M.
+
+**9. A save that's slow at its rename holds up every cook and expert.** This takes a stalled disk.
+With `DATA`, and q2 open, attach `strace -f -p PID -e inject=renameat:delay_enter=8s:when=1`. Eve sends
+`KEEP q2 Two hours.` A second later, a cook sends `ASK freeze gravy`.
+
+The cook should get a reply at once, and so should another expert's `ANSWER` to it, as they do when
+the write or the sync is what's slow. NOTES.md says that another expert waits for a save only to
+change the questions in it, or to save something. Instead nobody was served until the rename was
+done: 8 seconds here, and 70 with a delay of 70.
+
+### For the owner to decide
+- **Should a stop send cooks what's queued for them before `BYE shutting-down`?** With a sync that
+  takes a second, send `KEEP q2 X` and then SIGTERM. The expert gets `OK kept 1`, but the cook gets
+  only the `BYE`. With a sound disk and 200 `ANSWER`s in one burst as it was stopped, 10 runs of 30
+  lost some, and at worst 200 got `OK 1` while 120 cooks got an answer. Rule 3 has no exception for
+  this, but it may be the server library's way of stopping. No answer was lost when the stop came
+  after the `OK`.
+- **Should an empty `DATA` be refused?** `DATA=` counts as unset, as it would be from a mistyped
+  variable in a start script. Nothing is logged, `KEEP` gives `OK kept 1`, and a restart loses it all.
+- **Should "lb." match "lb"?** "How long do I roast a 12 lb. turkey?" doesn't match the same question
+  without the point, and nor does "2 tbsp. butter". That errs on the safe side, but it's a common
+  spelling.
+- **Should these be kept apart?** Each can be read two ways, and matches:
+  - "4 1/4-lb burgers" (four quarter-pounders) and "4.25 lb burgers"
+  - "two, three lb chickens" and "two - three lb chickens"
+  - "Is an egg a day safe?" and "Are eggs safe for 24 hours?"
+  - "Is it time to carve the turkey?" and "How long to carve a turkey?"
