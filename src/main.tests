@@ -162,6 +162,32 @@ test "how much time I can is how long I can" {
   ]))
 }
 
+fn expect_apart(first: Str, second: Str) {
+  with_cooks([], () => expect_places([(first, "opened q1"), (second, "opened q2")]))
+}
+
+fn expect_match(first: Str, second: Str) {
+  with_cooks([], () => expect_places([(first, "opened q1"), (second, "matched q1")]))
+}
+
+test "whether I may leave something undone isn't whether I should do it" {
+  (first, second) = each(
+    ("Shouldn't I refrigerate pumpkin pie?", "Is it OK not to refrigerate pumpkin pie?"),
+    ("Don't you cook the ham?", "Is it OK to not cook the ham?"),
+    ("Can I not thaw the turkey?", "Shouldn't I thaw the turkey?"),
+    ("Can I not thaw the turkey?", "Is it OK not to thaw the turkey?"),
+  )
+  expect_apart(first, second)
+}
+
+test "the ways to ask whether I may leave something undone match" {
+  (first, second) = each(
+    ("Is it OK not to thaw the turkey?", "Is it okay to not defrost my turkey?"),
+    ("Can I not thaw the turkey?", "Can we not thaw the turkey?"),
+  )
+  expect_match(first, second)
+}
+
 // ## The board
 
 test "experts see the most cooks first, and then the oldest ticket" {
