@@ -191,6 +191,43 @@ test "however far on it is, a pause says where a negation stops" {
   }
 }
 
+// ## What a yes would mean
+
+// Before "not", a yes to the first line says to do it, and to the second that it can be left
+// undone. A yes to the third could be taken either way.
+const leads: List<Text> = [
+  "|should i|do i|do you|are we|is it|please",
+  "is it ok|is it OK|Is it okay|is it possible",
+  "can i|Can we|can you|could I",
+]
+
+test "questions about not doing something match just when a yes means the same to them" (
+  seed: u64,
+) {
+  var rng = random.new(seed)
+  start = pick(edit rng, "|hi,|turkey:|gravy|if it's frozen,|when|why|how|how many days")
+  rest = "{pick(edit rng, "not|not to|to not")} {samples[rng.below(samples.size)]} ham"
+  for one in leads {
+    for other in leads {
+      first = meaning_of("{start} {pick(edit rng, one)} {rest}")
+      second = meaning_of("{start} {pick(edit rng, other)} {rest}")
+      expect (first == second) == (one == other)
+    }
+  }
+}
+
+test "each of two negations has its own lead" {
+  ways = leads.map(line => Text(line.cut('|').0))
+  expect_all_different(
+    ways.flat_map(one => ways.map(other => "{one} not thaw ham, or {other} not bake it?"))
+  )
+}
+
+test "asking for a limit doesn't hide a negation's lead" {
+  start = each("how long", "for how long", "how much time")
+  expect_all_different(leads.map(line => "{start} {line.cut('|').0} not baste ham"))
+}
+
 // ## Small words with nothing after them
 
 fn expect_same(texts: [Text]) {
