@@ -113,7 +113,10 @@ None.
   count, so "what temp to cook it" matches the "at" form.
 - Right after "how long" or "how much time", the phrases "can I", "can we", "can you", "could I", "is
   it ok", "is it okay" and "is it possible" ask for the limit. There they match one another, and not
-  "do I", "should I" or "to". Elsewhere they're fillers.
+  "do I", "should I" or "to".
+- Right before "not" or "to not", "is it ok", "is it okay" and "is it possible" match only one
+  another, and so do "can I", "can we", "can you" and "could I". That holds after "how long" too.
+  `TEACH` leaves this to the expert. Anywhere else, those seven phrases are fillers.
 - A question of nothing but filler words is refused, and so is any line with a control character
   other than a tab.
 - Commands can be in either case. A client can be silent for as long as it likes after its first

@@ -25,6 +25,8 @@ test "other words are for the expert to judge" {
     ("cook a 1 lb ham", "how long will a 16 oz ham take"),
     ("boil 16 oz of milk", "scald 16 oz of milk"),
     ("freeze at -18 celsius", "is minus 18°C cold enough"),
+    ("Shouldn't I thaw the turkey?", "Is it OK not to thaw the turkey?"),
+    ("Can I not thaw the turkey?", "Is it OK to not thaw the turkey?"),
   )
   expect can_teach(one, other)
 }

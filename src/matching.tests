@@ -69,7 +69,7 @@ data Facts { first: Portion, second: Portion, time: Int }
 // Each is a way to ask about a first and a second portion, and a time.
 const frames: List<Text> = [
   "How long to boil <first>, <second>, <time>?|time for boiling <first>; <second>; <time>",
-  "<first> instead of <second> for <time>|Can I <first> in place of <second> for <time>, please?",
+  "<first> instead of <second> for <time>|Can I please <first> in place of <second> for <time>?",
   "Hi! Is it OK to freeze <first> and <second> in <time>?|freezing <first> & <second> in <time>",
 ]
 

@@ -3,6 +3,7 @@
 // There's no score for being close. A missed match costs an expert one MERGE, while a wrong one
 // could send a cook the roasting time for someone else's bird.
 import ./amounts { Amount }
+import ./fillers
 import ./numbers
 import ./prepositions
 import ./terms { Kind, Term }
@@ -17,8 +18,11 @@ fn Meaning.of(arranged: [Term]) -> Meaning {
   Meaning { lines: arranged.map(term => "{Int(term.kind)} {term.name}").join("\n") }
 }
 
+// The terms that `TEACH` compares. What a filler says is for the expert to judge.
 pub fn Meaning.terms(self) -> List<Term> {
-  @lines.split('\n').map(line => read_line(line) else panic("each line was written from a term"))
+  @lines.split('\n').map(line => {
+    fillers.without_note(read_line(line) else panic("each line was written from a term"))
+  })
 }
 
 fn read_line(line: Str) -> Term? {
@@ -79,7 +83,11 @@ fn read_terms(words: [Text], amount_term: fn(Amount) -> Term) -> List<Term> {
       :filler => none
     }
 
-    if term is some(next) { add(edit found, next, last_word, is_after_filler) }
+    if term is some(next) {
+      before = words[..words.size - rest.size]
+      add(edit found, fillers.with_note(next, before, rest), last_word, is_after_filler)
+    }
+
     is_after_filler = phrase.sense is :filler
     rest = rest[phrase.size..]
   }

@@ -150,16 +150,23 @@ test "only words that name no ingredient, quantity or negation are fillers" {
 // After "how long" or "how much time", these ask for the most that's allowed, and not what's best.
 const permissions = "can i, can we, can you, could i, is it ok, is it okay, is it possible"
 
-test "a filler says nothing, unless it asks for a limit right after how long or how much time" {
+test "a filler says nothing, unless it asks for a limit after how long, or comes before not" {
   rest = each("chill dough", "to leave turkey out", "not baste a 12 lb turkey")
-  limit = meaning_of("how long can i {rest}")
-  expect limit != meaning_of("how long {rest}")
+  expect meaning_of("how long can i {rest}") != meaning_of("how long {rest}")
   for topic in spelled(sense => is_kind(sense, :topic)) + ["how long,", "how long ahead", ""] {
     for filler in spelled(sense => sense is :filler) {
       is_duration = topic.ends_with("how long") or topic == "how much time"
-      is_limit = is_duration and phrases_in(permissions).has(tokens.split(filler))
-      expected = if is_limit { limit } else { meaning_of("{topic} it {rest}") }
-      expect meaning_of("{topic} {filler} {rest}") == expected
+      is_permission = phrases_in(permissions).has(tokens.split(filler))
+      start = if is_duration and is_permission { "how long can i" } else { topic }
+      lead = if not is_permission or not rest.starts_with("not") {
+        "it"
+      } else if filler.starts_with("is it") {
+        "it is it ok"
+      } else {
+        "it can i"
+      }
+
+      expect meaning_of("{topic} {filler} {rest}") == meaning_of("{start} {lead} {rest}")
     }
   }
 }

@@ -1,0 +1,32 @@
+// The few places where a filler says something. It's still dropped, and the term beside it gets a
+// note. So a note can keep two questions apart, but never changes how the rest of one is read.
+import ./terms { Term }
+
+// No name has this in it, since a bracket is read as a pause.
+const note_start = '('
+
+// The phrases that ask what's allowed. "Is it OK not to" asks to leave something undone, while
+// "can I not" may ask that or its opposite.
+type Permission = is_it_ok | can_i
+
+// `rest` begins with the term's own words, and `before` has those that come earlier.
+pub fn with_note(take term: Term, before: [Text], rest: [Text]) -> Term {
+  note = note_for(before, rest) else return term
+  Term { ..term, name: "{term.name}{Char(note_start)}{note}" }
+}
+
+pub fn without_note(term: Term) -> Term { Term { ..term, name: term.name.cut(note_start).0 } }
+
+fn note_for(before: [Text], rest: [Text]) -> Text? {
+  if rest[0] != "not" { return none }
+  lead = if before.last() == "to" { before[..before.size - 1] } else { before }
+  (try (permission(lead.last_items(2)) else permission(lead.last_items(3)))).name
+}
+
+fn permission(words: [Text]) -> Permission? {
+  match words {
+    ["is", "it", "ok" | "okay" | "possible"] => :is_it_ok
+    ["can", "i" | "we" | "you"] | ["could", "i"] => :can_i
+    else => none
+  }
+}
