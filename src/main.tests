@@ -188,6 +188,27 @@ test "the ways to ask whether I may leave something undone match" {
   expect_match(first, second)
 }
 
+test "the same words in another order don't match if their quantity may measure something else" {
+  (first, second) = each(
+    ("How much uncooked rice to make 3 cups?", "How much does 3 cups of uncooked rice make?"),
+    ("How much rice to make 3 cups cooked?", "How much cooked rice does 3 cups make?"),
+    ("How much pasta to make 2 lb?", "How much does 2 lb of pasta make?"),
+    ("Is cooked chicken safe for 20 minutes?", "Is chicken cooked 20 minutes safe?"),
+    ("Is cooked chicken safe at 140F?", "Is chicken cooked 140F safe?"),
+    ("Is it safe to freeze leftover turkey 5 days?", "Is 5-day leftover turkey safe to freeze?"),
+  )
+  expect_apart(first, second)
+}
+
+test "a question with a quantity can still be reworded" {
+  (first, second) = each(
+    ("Is cooked chicken safe for 20 minutes?", "Hi, is my cooked chicken safe for twenty mins?"),
+    ("How long do I cook 2 cups of rice?", "Cooking time for 2 cups of rice"),
+    ("How long do I roast a 12 lb turkey?", "My turkey is 12 lbs. How long to roast?"),
+  )
+  expect_match(first, second)
+}
+
 // ## The board
 
 test "experts see the most cooks first, and then the oldest ticket" {
