@@ -265,6 +265,27 @@ test "two measures are converted exactly, or not at all" {
   expect meaning_of("7 dozen") == meaning_of("84")
 }
 
+fn in_every_order(parts: [Text]) -> List<Text> {
+  if parts.size == 1 { return copy parts }
+  parts.flat_map(first => {
+    in_every_order(parts.filter(part => part != first)).map(rest => "{first} {rest}")
+  })
+}
+
+// A time or a temperature may belong to any step, and where the answer is a quantity too, the one
+// that's given may be what goes in or what comes out. Any other can only be the food's size.
+test "word order counts just where a quantity could measure more than one thing" {
+  topic = each("safe", "how long", "how much time", "how", "how much", "how many")
+  for measure in Measure.all {
+    is_of_a_step =
+      measure.scale is "seconds" | "months" | "fahrenheit" | "celsius" | "degrees" | "unclear"
+    has_order = is_of_a_step or measure == :dozen or topic is "how much" | "how many"
+    texts = in_every_order([topic, "freeze", "cooked", "ham", "7 {measure.symbol()}"])
+    meanings = Set.of(texts.map(text => meaning_of(text)))
+    expect meanings.size == if has_order { texts.size } else { 1 }
+  }
+}
+
 // Nobody measures these in a jug. Their plurals are left out.
 const never_poured = """
   turkey, turkey breast, chicken, chicken breast, duck, goose, ham, gammon, pork, salt pork, beef
