@@ -87,6 +87,9 @@ None.
   "1 to 2 lb" isn't "1 to 32 oz". Cups and spoons are American. Metric never matches imperial.
 - "Oz" may be fluid ounces, so ounces match pounds only if every food in the question is in
   src/words/solids.txt. Any unlisted word may be a food.
+- Word order counts in any question with a time or a temperature as a quantity, which includes a
+  bare C. It counts too where a question with any quantity asks "how much" or "how many". "How much
+  time" is "how long".
 - A numeral that could be read two ways, such as 1,000, 1.500 or 80/20, matches only its own
   spelling.
 - So does "a third", unless it's "a third of" or "two and a third", and a number before "pound cake"

@@ -3,7 +3,7 @@
 import ./terms { Term }
 
 // No name has this in it, since a bracket is read as a pause.
-const note_start = '('
+const note_start = " ("
 
 // The phrases that ask what's allowed. "Is it OK not to" asks to leave something undone, while
 // "can I not" may ask that or its opposite.
@@ -12,10 +12,10 @@ type Permission = is_it_ok | can_i
 // `rest` begins with the term's own words, and `before` has those that come earlier.
 pub fn with_note(take term: Term, before: [Text], rest: [Text]) -> Term {
   note = note_for(before, rest) else return term
-  Term { ..term, name: "{term.name}{Char(note_start)}{note}" }
+  Term { ..term, name: "{term.name}{note_start}{note}" }
 }
 
-pub fn without_note(term: Term) -> Term { Term { ..term, name: term.name.cut(note_start).0 } }
+pub fn without_note(term: Term) -> Term { Term { ..term, name: term.name.cut_text(note_start).0 } }
 
 fn note_for(before: [Text], rest: [Text]) -> Text? {
   if rest[0] != "not" { return none }

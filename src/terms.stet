@@ -1,5 +1,6 @@
 // The parts of a question that carry its meaning, and which differences in their order matter.
 import ./tokens
+import ./vocabulary
 
 pub type Kind =
   | topic   // what the cook wants to know, such as "how long"
@@ -38,8 +39,14 @@ pub fn arrange(terms: [Term]) -> List<Term> {
     without_links(result) == without_links(terms)
   }
 
+  // And so it does if a lone amount could measure more than one thing.
+  claim if terms.any(is_time_or_temperature)
+      or (terms.any(asks_how_much) and terms.any(term => term.kind is :amount)) {
+    without_links(result) == without_links(terms)
+  }
+
   var kept = without_idle_links(terms)
-  if not can_reorder(kept) { return kept }
+  if has_unclear_amount(terms) or not can_reorder(kept) { return kept }
   kept.sort_by(term => Int(term.kind))
   kept
 }
@@ -76,6 +83,22 @@ fn link_matters(earlier: [Term], link: Str, after: Kind) -> Bool {
   before = earlier.last()?.kind else return not is_weak
   not is_weak or before is :number or (before is not :topic and after is not :topic | :action)
 }
+
+// Only its place says which step a time or a temperature belongs to, as in "cooked 20 minutes" and
+// "safe for 20 minutes". With "how much", it says whether any amount goes in or comes out.
+fn has_unclear_amount(terms: [Term]) -> Bool {
+  terms.any(is_time_or_temperature)
+    or (terms.any(asks_how_much) and terms.any(term => term.kind is :amount))
+}
+
+// An amount's name is its number and then its unit.
+fn is_time_or_temperature(term: Term) -> Bool {
+  term.kind is :amount
+    and term.name.words().get(1) is some(unit)
+    and (vocabulary.is_time(unit) or vocabulary.is_temperature(unit))
+}
+
+fn asks_how_much(term: Term) -> Bool { term.kind is :topic and term.name == "how much" }
 
 // Order is what tells "butter instead of oil" from "oil instead of butter", and "not safe to
 // freeze" from "safe not to freeze". It can only be ignored when there's at most one term in each

@@ -37,6 +37,11 @@ pub fn can_end_name(action: Str) -> Bool {
   action is "bake" | "boil" | "brine" | "fry" | "rinse" | "roast" | "smoke" | "wash"
 }
 
+pub fn is_time(unit: Str) -> Bool { unit is "min" | "hour" | "day" | "week" | "month" }
+
+// A bare C may be Celsius.
+pub fn is_temperature(unit: Str) -> Bool { unit is "f" | "celsius" | "degrees" | "c" }
+
 fn read_lists(lists: [[u8]]) -> Map<List<Text>, Sense> {
   var found = Map<List<Text>, Sense>()
   for list in lists {
