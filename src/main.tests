@@ -188,6 +188,17 @@ test "the ways to ask whether I may leave something undone match" {
   expect_match(first, second)
 }
 
+test "how many days I can isn't how many days I should" {
+  with_cooks([], () => expect_places([
+    ("How many days can I brine a turkey?", "opened q1"),
+    ("How many days should I brine a turkey?", "opened q2"),
+    ("How many days is it OK to brine a turkey?", "matched q1"),
+    ("How many days to brine a turkey?", "matched q2"),
+    ("How many hours can I leave turkey out?", "opened q3"),
+    ("How many hours should I leave turkey out?", "opened q4"),
+  ]))
+}
+
 test "the same words in another order don't match if their quantity may measure something else" {
   (first, second) = each(
     ("How much uncooked rice to make 3 cups?", "How much does 3 cups of uncooked rice make?"),
