@@ -265,6 +265,26 @@ test "two measures are converted exactly, or not at all" {
   expect meaning_of("7 dozen") == meaning_of("84")
 }
 
+// Units of time that units.txt doesn't have.
+const other_times = "second, seconds, sec, secs, night, nights, wk, wks, year, years, yr, yrs"
+
+test "after how many and any word, a filler counts just if it asks for the limit of a time" {
+  (start, rest) = each(("how many", "brine ham"), ("Ham: for how many", "to leave it out"))
+  times = phrases_in(other_times)
+    + Measure.all
+      .filter(measure => measure.scale is "seconds" | "months")
+      .flat_map(measure => phrases_in(measure.spellings))
+  for phrase in listed(sense => sense is :unit(_)) + phrases_in("{other_times}, eggs, times") {
+    asked = "{start} {phrase.join(" ")}"
+    (limit, best) = (meaning_of("{asked} can i {rest}"), meaning_of("{asked} should i {rest}"))
+    expect (limit != best) == times.has(phrase)
+    for filler in listed(sense => sense is :filler) {
+      expected = if phrases_in(permissions).has(filler) { limit } else { best }
+      expect meaning_of("{asked} {filler.join(" ")} {rest}") == expected
+    }
+  }
+}
+
 fn in_every_order(parts: [Text]) -> List<Text> {
   if parts.size == 1 { return copy parts }
   parts.flat_map(first => {
