@@ -116,7 +116,8 @@ None.
   count, so "what temp to cook it" matches the "at" form.
 - Right after "how long" or "how much time", the phrases "can I", "can we", "can you", "could I", "is
   it ok", "is it okay" and "is it possible" ask for the limit. There they match one another, and not
-  "do I", "should I" or "to".
+  "do I", "should I" or "to". The same goes right after "how many" and a unit of time, which is a
+  listed one, or seconds, nights or years.
 - Right before "not" or "to not", "is it ok", "is it okay" and "is it possible" match only one
   another, and so do "can I", "can we", "can you" and "could I". That holds after "how long" too.
   `TEACH` leaves this to the expert. Anywhere else, those seven phrases are fillers.

@@ -1,6 +1,7 @@
 // The few places where a filler says something. It's still dropped, and the term beside it gets a
 // note. So a note can keep two questions apart, but never changes how the rest of one is read.
 import ./terms { Term }
+import ./vocabulary
 
 // No name has this in it, since a bracket is read as a pause.
 const note_start = " ("
@@ -18,9 +19,20 @@ pub fn with_note(take term: Term, before: [Text], rest: [Text]) -> Term {
 pub fn without_note(term: Term) -> Term { Term { ..term, name: term.name.cut_text(note_start).0 } }
 
 fn note_for(before: [Text], rest: [Text]) -> Text? {
-  if rest[0] != "not" { return none }
+  if rest[0] == "not" { return (try permission_before_not(before)).name }
+  if asks_for_limit(before, rest) { "limit" } else { none }
+}
+
+fn permission_before_not(before: [Text]) -> Permission? {
   lead = if before.last() == "to" { before[..before.size - 1] } else { before }
-  (try (permission(lead.last_items(2)) else permission(lead.last_items(3)))).name
+  permission(lead.last_items(2)) else permission(lead.last_items(3))
+}
+
+// "How many days can I" asks for the most that's allowed. "How long can I" is in the word lists.
+fn asks_for_limit(before: [Text], rest: [Text]) -> Bool {
+  before.last_items(2) is ["how", "many" | "much"]
+    and vocabulary.is_time_word(rest[0])
+    and [2, 3].any(size => permission(rest[1..].first_items(size)) is not none)
 }
 
 fn permission(words: [Text]) -> Permission? {

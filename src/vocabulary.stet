@@ -39,6 +39,12 @@ pub fn can_end_name(action: Str) -> Bool {
 
 pub fn is_time(unit: Str) -> Bool { unit is "min" | "hour" | "day" | "week" | "month" }
 
+// Any spelling of a unit of time, including a few that are never converted, and so aren't listed.
+pub fn is_time_word(word: Text) -> Bool {
+  (senses.get([word]) is some(:unit(unit)) and is_time(unit.name))
+    or word.trim_suffix("s") is "second" | "sec" | "night" | "wk" | "year" | "yr"
+}
+
 // A bare C may be Celsius.
 pub fn is_temperature(unit: Str) -> Bool { unit is "f" | "celsius" | "degrees" | "c" }
 
