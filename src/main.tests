@@ -199,6 +199,8 @@ test "how many days I can isn't how many days I should" {
   ]))
 }
 
+test "A2 milk isn't 2 milk" { expect_apart("Can I use A2 milk?", "Can I use 2 milk?") }
+
 test "the same words in another order don't match if their quantity may measure something else" {
   (first, second) = each(
     ("How much uncooked rice to make 3 cups?", "How much does 3 cups of uncooked rice make?"),
