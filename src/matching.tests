@@ -421,3 +421,20 @@ test "wherever an ingredient, a quantity or a negation is put in, it changes the
     expect Set.of(meanings).size == meanings.size
   }
 }
+
+test "wherever it is, a letter that's joined to a digit after it is part of a name" (seed: u64) {
+  var rng = random.new(seed)
+  (before, after) = (draw_words(edit rng).join(" "), draw_words(edit rng).join(" "))
+  number = pick(edit rng, "2|1|12 lb|1.5|1/2 cup|1,000|20 min")
+  names = ["a", "b", "e", "x"].map(letter => "{letter}{number}") + [number, "a {number}"]
+  meanings = names.map(name => meaning_of("{before} {name} {after}"))
+  for at in 0..4 { expect meanings.count(each => each == meanings[at]) == 1 }
+
+  expect meaning_of("{before} A{number} {after}") == meanings[0]
+}
+
+test "a name that starts with a letter and a digit doesn't hide the word before it" {
+  for first in samples + [""] {
+    expect_all_different(["", "to", "in"].map(word => "{first} {word} A2 milk"))
+  }
+}
