@@ -83,6 +83,8 @@ None.
 - Saved wordings are read afresh at each start. If new word lists would make one get `differs` or
   `conflict`, that's data that can't be read.
 - "A cup" is one cup, but "an egg" is the same as "eggs", and not the same as "1 egg".
+- An "a" that's joined to a digit after it counts, so "A2 milk" isn't "2 milk". `TEACH` leaves that
+  to the expert.
 - Units are converted only where that's exact, and only in a question with no bare number, since
   "1 to 2 lb" isn't "1 to 32 oz". Cups and spoons are American. Metric never matches imperial.
 - "Oz" may be fluid ounces, so ounces match pounds only if every food in the question is in

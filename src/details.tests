@@ -27,6 +27,7 @@ test "other words are for the expert to judge" {
     ("freeze at -18 celsius", "is minus 18°C cold enough"),
     ("Shouldn't I thaw the turkey?", "Is it OK not to thaw the turkey?"),
     ("Can I not thaw the turkey?", "Is it OK to not thaw the turkey?"),
+    ("roast a12 lb turkey", "roast a 12 lb turkey"),
   )
   expect can_teach(one, other)
 }

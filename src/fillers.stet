@@ -1,6 +1,7 @@
 // The few places where a filler says something. It's still dropped, and the term beside it gets a
 // note. So a note can keep two questions apart, but never changes how the rest of one is read.
 import ./terms { Term }
+import ./tokens
 import ./vocabulary
 
 // No name has this in it, since a bracket is read as a pause.
@@ -19,6 +20,7 @@ pub fn with_note(take term: Term, before: [Text], rest: [Text]) -> Term {
 pub fn without_note(term: Term) -> Term { Term { ..term, name: term.name.cut_text(note_start).0 } }
 
 fn note_for(before: [Text], rest: [Text]) -> Text? {
+  if before.last() == tokens.joint { return "a" }
   if rest[0] == "not" { return (try permission_before_not(before)).name }
   if asks_for_limit(before, rest) { "limit" } else { none }
 }

@@ -63,11 +63,12 @@ fn has_kind(found: [Term], kind: Kind) -> Bool { found.any(term => term.kind == 
 fn read_terms(words: [Text], amount_term: fn(Amount) -> Term) -> List<Term> {
   var found = List<Term>(), rest = words, is_after_filler = false
   while rest.first() is some(word) {
+    before = words[..words.size - rest.size]
     phrase = phrase_at(rest) else unlisted(word)
 
     // The longer reading wins, so "a cup" is an amount, and "half and half" is an ingredient.
     if amounts.amount_at(rest) is some(amount) and amount.size >= phrase.size {
-      found.push(amount_term(amount))
+      found.push(fillers.with_note(amount_term(amount), before, rest))
       rest = rest[amount.size..]
       continue
     }
@@ -84,7 +85,6 @@ fn read_terms(words: [Text], amount_term: fn(Amount) -> Term) -> List<Term> {
     }
 
     if term is some(next) {
-      before = words[..words.size - rest.size]
       add(edit found, fillers.with_note(next, before, rest), last_word, is_after_filler)
     }
 
@@ -105,6 +105,7 @@ fn phrase_at(words: [Text]) -> Phrase? {
     ["no", next, ..] if next == tokens.hyphen and is_action_at(words[2..]) => {
       Phrase { ..try vocabulary.phrase_at(words), size: 2 }
     }
+    [first, ..] if first == tokens.joint => Phrase { sense: :filler, size: 1 }
     else => vocabulary.phrase_at(words)
   }
 }

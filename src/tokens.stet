@@ -13,12 +13,16 @@ pub const hyphen = "-#"
 // A hyphen that's typed against the front of a number. Any other dash there may be just a pause.
 pub const minus = "\u{2212}"
 
+// Follows an "a" that's typed against a digit, as in "A2 milk".
+pub const joint = "a#"
+
 pub fn split(text: Str) -> List<Text> {
   chars = unicode.nfc(text).char_list().map(plain_form)
   var tokens = List<Text>(), start = 0
   while start < chars.size {
     end = token_end(chars, start)
     if token_at(chars, start, end, tokens.last() else "") is some(token) { tokens.push(token) }
+    if chars[start..end] is ['a' | 'A'] and is_digit_at(chars, end) { tokens.push(joint) }
     start = end
   }
 

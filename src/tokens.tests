@@ -19,6 +19,7 @@ test "marks that could change a quantity or an ingredient are kept" {
   expect spaced("no—sugar, 1—2") == "no , sugar , 1 - 2"
   expect spaced("2% milk, 2:1") == "2 % milk , 2 :# 1"
   expect spaced("use.5 cups") == "use .# 5 cups"
+  expect spaced("A2, a 2, B2") == "a {joint} 2 , a 2 , b 2"
   expect spaced("1 T or 1 t") == "1 T or 1 t"
   expect spaced("roast 🦃") == "roast 🦃"
   expect spaced("pâté") != spaced("pâte")
