@@ -27,6 +27,7 @@ None.
 12. With `DATA`, each change to a standing question is saved before its `OK`, and before any cook
     hears of it.
 13. Once I get `OK kept`, the question is standing, however soon its cooks leave.
+14. No wording that `TEACH` would now refuse leads to a standing answer, even if it was taught before.
 
 ## Other rules
 - A cook is one connection. Someone who connects twice counts twice, and someone who reconnects is a
@@ -80,8 +81,9 @@ None.
   save something.
 - After a restart, tickets start again at t1, and questions just above the highest standing one. So a
   number that wasn't standing can be used again.
-- Saved wordings are read afresh at each start. If new word lists would make one get `differs` or
-  `conflict`, that's data that can't be read.
+- Saved wordings are read afresh at each start. A taught one that would now get `differs` is left
+  out, and named in the log at each start until its question is next saved. One that would get
+  `conflict` is data that can't be read.
 - "A cup" is one cup, but "an egg" is the same as "eggs", and not the same as "1 egg".
 - An "a" that's joined to a digit after it counts, so "A2 milk" isn't "2 milk". `TEACH` leaves that
   to the expert.

@@ -60,9 +60,15 @@ pub fn load(folder: Path) -> Broker {
   loaded
 }
 
+// `TEACH` may be stricter than it was when a wording was saved. One that's left out stays in the
+// file until its question is next saved.
 fn restore(edit loaded: Broker, kept: Kept) {
   loaded.keep(kept)
-  for wording in kept.taught { loaded.teach(kept.id, wording) }
+  for wording in kept.taught {
+    loaded.teach(kept.id, wording) catch :differs {
+      Log.line("q{Int(kept.id)}: left out a taught wording that now differs: {wording.text}")
+    }
+  }
 }
 
 fn file_name(id: QuestionId) -> Text { "q{Int(id)}{extension}" }

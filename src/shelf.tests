@@ -59,12 +59,29 @@ test "a file under another question's name isn't loaded" {
 }
 
 // Only a change to the word lists, or a mix of two folders, could leave these.
-test "saved wordings get the checks that an expert's would" {
-  (second, why) = each(
-    (standing_question(2, "defrost turkey"), "conflict"),
-    (standing_question(2, "roast turkey", ["defrost turkey"]), "conflict"),
-    (standing_question(2, "thaw ham", ["thaw gammon"]), "differs"),
+test "saved wordings can't lead to two questions" {
+  second = each(
+    standing_question(2, "defrost turkey"),
+    standing_question(2, "roast turkey", ["defrost turkey"]),
   )
   save_all([standing_question(1, "thaw turkey"), second])
-  expect load_error().ends_with(why)
+  expect load_error().ends_with("conflict")
+}
+
+test "a saved wording that differs from its question is left out, and the rest is loaded" {
+  save_all([standing_question(1, "thaw ham", ["unthaw ham", "thaw gammon", "de-ice ham"])])
+  var loaded = load("data")
+  expect loaded.record(QuestionId(1))
+    == standing_question(1, "thaw ham", ["unthaw ham", "de-ice ham"])
+  expect loaded.ask(loaded.connect(), read("thaw gammon"))?.question == QuestionId(2)
+}
+
+test "a wording that's left out doesn't conflict with a question that has it now" {
+  (was, now) = each((1, 2), (2, 1))
+  save_all([
+    standing_question(was, "thaw ham", ["thaw gammon"]),
+    standing_question(now, "thaw gammon"),
+  ])
+  var loaded = load("data")
+  expect loaded.ask(loaded.connect(), read("thaw gammon"))?.question == QuestionId(now)
 }
