@@ -1,5 +1,6 @@
 // These tests run the real main on a simulated network and clock, so a wait takes no time and a
 // race can be repeated.
+import codec
 import net
 import tasks
 import server/scenarios {
@@ -941,6 +942,48 @@ test "a wording can be taught if only its other words differ" {
   })
 }
 
+// Ann's wording is kept, and eve tries to teach it bob's, which cat then asks too.
+fn expect_lesson(kept: Str, taught: Str, is_accepted: Bool) {
+  with_cooks(["ann", "bob", "cat"], () => {
+    _ = send("ann", "ASK {kept}")
+    expect send("bob", "ASK {taught}") == "OK opened t2 q2 1 {taught}\n"
+    expect send("eve", "KEEP q1 Yes.") == "OK kept 1\n"
+    replies = [send("eve", "TEACH q2 q1"), send("cat", "ASK {taught}")]
+    if is_accepted {
+      expect replies == ["OK 1\n", "OK answered t3 q1 3 {kept}\nANSWER q1 v1 Yes.\n"]
+    } else {
+      expect replies == ["ERR differs\n", "OK matched t3 q2 2 {taught}\n"]
+    }
+  })
+}
+
+const more_hours = "Can I leave the turkey out 2 more hours?"
+const more_days = "Can I leave the turkey out 2 more days?"
+const more_hrs = "Is turkey ok sitting out 2 more hrs?"
+
+test "the same number with another unit can't be taught" {
+  roast = "How long do I roast"
+  (kept, taught) = each(
+    (more_hours, more_days),
+    ("{roast} a 5,5 kg turkey?", "{roast} a 5,5 lb turkey?"),
+    ("Is 1 heaped tsp of salt enough for gravy?", "Is 1 heaped cup of salt enough for gravy?"),
+    ("Is a third cup of salt enough?", "Is a third teaspoon of salt enough?"),
+    ("{roast} turkey at 200 deg. C?", "{roast} turkey at 200 deg. F?"),
+    ("{roast} turkey at 200ºC?", "{roast} turkey at 200ºF?"),
+    ("{roast} turkey at 200℃?", "{roast} turkey at 200℉?"),
+  )
+  expect_lesson(kept, taught, is_accepted: false)
+}
+
+test "a wording can be taught with the same unit, or with one that's no number's" {
+  (kept, taught) = each(
+    (more_hours, more_hrs),
+    ("How long do I roast a 12 lb turkey?", "How many hours for a 12 lb turkey?"),
+    ("How much turkey for 12 people?", "For 12 people, how many pounds of turkey?"),
+  )
+  expect_lesson(kept, taught, is_accepted: true)
+}
+
 test "a merge's refusals come first, and then not-standing, apart, differs and conflict" {
   with_standing(["bob", "cat"], () => {
     _ = send("bob", "ASK thaw ham\nASK roast turkey")
@@ -1147,6 +1190,28 @@ test "data that can't be read stops the server from starting, with a message" {
     ended = scenarios.run_command("--listen 127.0.0.1:8090")
     expect ended.exit_code == 1 and ended.stdout == ""
     expect ended.stderr.contains("q1.standing") and ended.stderr.contains("is damaged")
+  })
+}
+
+// The q1.standing of a server that accepted both `more_days` and `more_hrs` for `more_hours`.
+const loosely_taught = """
+  549a06df85b766766b5f9de6e8b3f762582743616e2049206c6561766520746865207475726b6579206f75742032206d
+  6f726520646179733f58244973207475726b6579206f6b2073697474696e67206f75742032206d6f7265206872733f01
+  445965732e01582843616e2049206c6561766520746865207475726b6579206f75742032206d6f726520686f7572733f
+  """
+
+test "a wording that was taught before it would have been refused leads to no answer" {
+  with_cooks([], () => {
+    kill()
+    file = codec.from_hex(loosely_taught.replace("\n", "")) else panic("it's hex")
+    scenarios.write_file("data/q1.standing", file)
+    since = checkpoint()
+    restart(["ann", "bob"])
+    expect send("eve", "SHOW q1")
+      == "OK 3\nquestion {more_hours}\nanswer v1 Yes.\ntaught {more_hrs}\n"
+    expect since.was_logged(more_days) and not since.was_logged(more_hrs)
+    expect send("ann", "ASK {more_days}") == "OK opened t1 q2 1 {more_days}\n"
+    expect send("bob", "ASK {more_hrs}") == "OK answered t2 q1 1 {more_hours}\nANSWER q1 v1 Yes.\n"
   })
 }
 
