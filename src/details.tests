@@ -1,3 +1,6 @@
+import random
+import ./vocabulary
+
 fn meaning_of(text: Str) -> Meaning { (meaning.read(text) else panic("no question")).meaning }
 
 // Whether an expert could teach one to the other. It has to be the same both ways round.
@@ -68,6 +71,70 @@ test "order counts with two ingredients, two quantities or a negation" {
   )
   expect not can_teach(one, other)
   expect can_teach(one, "{one} I wonder")
+}
+
+// ## Units
+
+fn pick(edit rng: random.Rng, choices: Str) -> Text {
+  options = choices.split('|').list()
+  Text(options[rng.below(options.size)])
+}
+
+const numerals = "2|two|1.5|2 1/2|½|twenty-one|5,5|2.250|1,000|11/2|1234567890|a third|a fifth"
+  + "|a dozen|two hundred|a thousand|a couple|１２|2-3"
+
+test "a unit is part of a quantity just if it's at most one word after the number" (seed: u64) {
+  var rng = random.new(seed)
+  units = vocabulary.all_units()
+  (one, other) = (units[rng.below(units.size)], units[rng.below(units.size)])
+  start = pick(edit rng, "Is|Can I leave ham out|Don't add") + " " + pick(edit rng, numerals)
+  end = pick(edit rng, "|?| of salt enough|, then 5 kg")
+  near = pick(edit rng, " |-| more | heaped | of | (level) |, |+ | turkey | not ")
+  far = pick(edit rng, " or so | people, how many |, how many | of the | in my | is it ")
+  for spelling in one {
+    expect can_teach("{start}{near}{spelling}{end}", "{start}{near}{other[0]}{end}")
+      == (one == other)
+    expect can_teach("{start}{far}{spelling}{end}", "{start}{far}{other[0]}{end}")
+  }
+}
+
+// The wordings on one line have one quantity, and no two lines do.
+fn expect_quantities(lines: [Text]) {
+  for one in lines {
+    for other in lines {
+      for first in one.split('|') {
+        for second in other.split('|') {
+          expect can_teach("ham at {first}", "ham at {second}") == (one == other)
+        }
+      }
+    }
+  }
+}
+
+test "a word between a number and its unit doesn't change the quantity" {
+  expect_quantities([
+    "2 hours|2 more hours|another 2 hrs|two extra hours|120 more minutes|2+ hours",
+    "12 hours|12 more hours|a dozen more hours",
+    "2 days|2 more days|48 whole hrs",
+    "2|2 more|2 years|2 more nights|2 or so hours",
+    "2 thirds hour",
+    "an extra hour|a whole hr",
+    "an extra day",
+    "length|a few hours|a few days|a couple",
+  ])
+  expect can_teach("What temp for a ham, C or F?", "What temp for a ham?")
+  expect not can_teach("freeze 2 oz cups", "freeze 2 oz pints")
+}
+
+test "the scale of a temperature is part of it, however its degrees are written" {
+  scales =
+    "°C| Celsius| deg. C| deg.C| degree C| degs C| degrees, C| degrees (C)| degC|ºC| º C|℃|˚C"
+      + "|*C|° Celsius| degrees centigrade|Cº| more deg. C"
+  fahrenheit =
+    scales.replace("Celsius", "F").replace("centigrade", "F").replace("C", "F").replace("℃", "℉")
+  number = each("60", "200", "-18", "60,5")
+  lines = [scales + "|oC", fahrenheit, "°| degrees| deg."]
+  expect_quantities(lines.map(line => line.split('|').map(end => "{number}{end}").join("|")))
 }
 
 // ## Drawn questions

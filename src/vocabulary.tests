@@ -233,6 +233,12 @@ table Measure     | scale: Str    | size: Int | spellings: Str {
 
 fn Measure.symbol(self) -> Str { @spellings.cut(',').0 }
 
+// The spellings of each unit. A dozen is a number.
+pub fn all_units() -> List<List<Text>> {
+  measures = Measure.all.filter(measure => measure != :dozen)
+  measures.map(measure => measure.spellings.split(',').map(spelling => Text(spelling.trim())))
+}
+
 fn Measure.base(self) -> Text? {
   :unit(unit) = senses[tokens.split(@symbol())] else panic("{@name} isn't a unit")
   unit.base
