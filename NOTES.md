@@ -65,6 +65,13 @@ None.
 - For `TEACH`, an ingredient that's named twice is two ingredients, and "not", "no" and "without" are
   different negations. A minus sign or "minus", a mark for feet or inches, and a point that may be a
   decimal point are part of a quantity.
+- For `TEACH`, a listed unit is part of a quantity if it comes after the number with at most one word
+  between, so "2 more hours" is "2 hours". Fillers are words, punctuation isn't, and "extra-large" is
+  two. So is the C or F in "deg. C", ºC, ℃ and their like. Any other unit is the expert's to judge.
+- That number can be in any digits, or a word such as "third", "hundred", "dozen" or "couple". "A"
+  is one in "an extra hour", but not before a plural, as in "a few hours".
+- Wordings in which `TEACH` finds different details never match (rule 14). So "an extra hour" doesn't
+  match "the extra hour".
 - For `TEACH`, "over" and "under" aren't part of a quantity. They're for the expert to judge.
 - For `TEACH`, "oz" is a weight if either wording has only solid foods. A plural counts as it does in
   matching, except with just one ingredient and one quantity, where it counts only if both wordings

@@ -4,6 +4,7 @@ must only panic explicitly
 
 import ./amounts
 import ./meaning { Meaning, plural_mark }
+import ./respelling { unit_mark }
 import ./terms { Term }
 import ./tokens
 
@@ -31,10 +32,11 @@ fn find(all: [Term], is_solid: Bool) -> List<Term> {
   })
 }
 
-// These aren't read with the number that they change, but -18°C isn't 18°C, and 9" isn't 9.
+// These aren't read with the number that they change, but -18°C isn't 18°C, 9" isn't 9, and 5,5 kg
+// isn't 5,5 lb.
 fn quantity_mark(name: Str) -> Term? {
   mark = if name == "minus" { tokens.minus } else { name }
-  if mark == tokens.minus or mark is "'" | "\"" | ".#" {
+  if mark == tokens.minus or mark is "'" | "\"" | ".#" or mark.starts_with(unit_mark) {
     Term { kind: :word, name: mark }
   } else {
     none

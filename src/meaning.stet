@@ -6,12 +6,18 @@ import ./amounts { Amount }
 import ./fillers
 import ./numbers
 import ./prepositions
+import ./respelling
 import ./terms { Kind, Term }
 import ./tokens
 import ./vocabulary { Phrase }
 
 // A line for each term. One is kept for every ask, and a list of Terms is many times larger.
+//
+// Where `TEACH` reads other terms, those follow a blank line. So wordings that match always get the
+// same verdict from it, and one that it would refuse can't reach an answer by way of another.
 pub type Meaning { lines: Text }
+
+const blank_line = "\n\n"
 
 // No name has a line break in it, so different terms give different lines.
 fn Meaning.of(arranged: [Term]) -> Meaning {
@@ -20,7 +26,8 @@ fn Meaning.of(arranged: [Term]) -> Meaning {
 
 // The terms that `TEACH` compares. What a filler says is for the expert to judge.
 pub fn Meaning.terms(self) -> List<Term> {
-  @lines.split('\n').map(line => {
+  (matched, respelled) = @lines.cut_text(blank_line)
+  (respelled else matched).split('\n').map(line => {
     fillers.without_note(read_line(line) else panic("each line was written from a term"))
   })
 }
@@ -36,9 +43,24 @@ pub type Wording { pub readonly text: Text, pub readonly meaning: Meaning }
 // Returns none if the text asks nothing.
 pub fn read(text: Str) -> Frozen<Wording>? {
   words = tokens.split(text)
-  arranged = terms.arrange(find_terms(words))
+  found = find_terms(words)
+  arranged = terms.arrange(found)
   if arranged.is_empty() { return none }
-  Frozen.of(Wording { text, meaning: Meaning.of(arranged + prepositions.find(words)) })
+  var meaning = Meaning.of(arranged + prepositions.find(words))
+  if respelled_terms(words, found) is some(others) {
+    meaning.lines = "{meaning.lines}{blank_line}{Meaning.of(others).lines}"
+  }
+
+  Frozen.of(Wording { text, meaning })
+}
+
+// What `TEACH` reads, or none if that's just what was found for matching.
+fn respelled_terms(words: [Text], found: [Term]) -> List<Term>? {
+  respelled = respelling.respell(copy words)
+  if respelled == words { return none }
+  others = find_terms(respelled)
+  if others == found { return none }
+  terms.arrange(others.filter(term => term.kind is not :link))
 }
 
 // A bare number may share the unit of a later one, and "1 to 2 lb" isn't "1 to 32 oz". So units are
