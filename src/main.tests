@@ -984,6 +984,16 @@ test "a wording can be taught with the same unit, or with one that's no number's
   expect_lesson(kept, taught, is_accepted: true)
 }
 
+test "an ingredient with 's after it is that ingredient" {
+  apostrophe = each("'", "’")
+  (kept, taught, is_accepted) = each(
+    ("My turkey's still frozen, what now?", "My chicken's still frozen, what now?", false),
+    ("How do I cook a turkey's giblets?", "How do I cook a duck's giblets?", false),
+    ("How do I thaw a turkey?", "My turkey's frozen, how do I thaw it?", true),
+  )
+  expect_lesson(kept.replace("'", apostrophe), taught.replace("'", apostrophe), is_accepted)
+}
+
 test "a merge's refusals come first, and then not-standing, apart, differs and conflict" {
   with_standing(["bob", "cat"], () => {
     _ = send("bob", "ASK thaw ham\nASK roast turkey")
