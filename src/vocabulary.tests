@@ -1,6 +1,7 @@
 // A second opinion on the lists in words/. An entry that makes two things the same, or makes a word
 // vanish, has to be written down here too, so one slip in a list can't merge different questions.
 // A new ingredient and its plural need nothing here.
+import ./details
 import ./meaning { Meaning }
 
 fn meaning_of(text: Str) -> Meaning { (meaning.read(text) else panic("no question")).meaning }
@@ -380,6 +381,29 @@ test "a food whose name starts with an action or a state is one thing" {
     burnt ends
     """)
   for name in names { expect_a_name(name[0], name[1]) }
+}
+
+// ## Endings
+
+test "TEACH reads each ingredient and unit the same with 's after it, and matching doesn't" {
+  (start, end) = each(("my", "frozen"), ("thaw a 16 oz", "giblets"), ("not 2", "breast, or ham"))
+  for name in spelled(sense => is_kind(sense, :ingredient) or sense is :unit(_)) {
+    if name[..] is "°" | "%" { continue }
+    with_ending = meaning_of("{start} {name}'s {end}")
+    expect meaning_of("{start} {name.upper_ascii()}’S {end}") == with_ending
+    expect details.agree(with_ending, meaning_of("{start} {name} is {end}"))
+    expect with_ending != meaning_of("{start} {name} is {end}")
+    if is_kind(senses[tokens.split(name)], :ingredient) {
+      expect not details.agree(with_ending, meaning_of("{start} yuzu's {end}"))
+    }
+  }
+}
+
+test "only the words before an 's say which ingredient it is" {
+  expect details.agree(meaning_of("my yogurt's frozen"), meaning_of("thaw yogurt"))
+  expect details.agree(meaning_of("my frozen yogurt's?"), meaning_of("thaw frozen yogurt"))
+  expect meaning_of("my yogurt's frozen") != meaning_of("my frozen yogurt's?")
+  expect meaning_of("my turkey's frozen") == meaning_of("my frozen turkey's?")
 }
 
 // ## Plurals
