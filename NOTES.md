@@ -72,6 +72,8 @@ None.
   is one in "an extra hour", but not before a plural, as in "a few hours".
 - Wordings in which `TEACH` finds different details never match (rule 14). So "an extra hour" doesn't
   match "the extra hour".
+- For `TEACH`, a listed ingredient or unit with "'s" after it, in a straight or curly apostrophe, is
+  that ingredient or unit. In matching, "turkey's" isn't "turkey".
 - For `TEACH`, "over" and "under" aren't part of a quantity. They're for the expert to judge.
 - For `TEACH`, "oz" is a weight if either wording has only solid foods. A plural counts as it does in
   matching, except with just one ingredient and one quantity, where it counts only if both wordings

@@ -13,7 +13,10 @@ pub const unit_mark = "unit#"
 data UnitSpan { unit: Unit, start: Size, end: Size }
 
 pub fn respell(take words: List<Text>) -> List<Text> {
-  for at in reverse 0..words.size { respell_scale(edit words, at) }
+  for at in reverse 0..words.size {
+    drop_ending(edit words, at)
+    respell_scale(edit words, at)
+  }
 
   var at = 0
   while at < words.size { at = attach_unit(edit words, at) }
@@ -25,6 +28,14 @@ fn splice(edit words: List<Text>, start: Size, end: Size, take replacement: List
   rest = words.split_off(end)
   words.truncate(start)
   words.append(replacement + rest)
+}
+
+// The "'s" of an ingredient or a unit becomes a pause, so "turkey's breast" is still just turkey.
+fn drop_ending(edit words: List<Text>, at: Size) {
+  stem = Text(words[at].strip_suffix("'s") else return)
+  if vocabulary.ends_ingredient_or_unit(words[..at], stem) {
+    splice(edit words, at, at + 1, [stem, tokens.pause])
+  }
 }
 
 // ## Temperatures

@@ -32,6 +32,16 @@ pub fn phrase_at(words: [Text]) -> Phrase? {
   none
 }
 
+// Whether `word` is a listed one, by itself or with the last few words before it.
+pub fn ends_ingredient_or_unit(before: [Text], word: Text) -> Bool {
+  for size in 0..longest_phrase {
+    sense = senses.get(before.last_items(size) + [word]) else continue
+    if sense is :unit(_) | :term(Term { kind: :ingredient, .. }) { return true }
+  }
+
+  false
+}
+
 // These actions are also things to eat, as in "pot roast" and "liquid smoke".
 pub fn can_end_name(action: Str) -> Bool {
   action is "bake" | "boil" | "brine" | "fry" | "rinse" | "roast" | "smoke" | "wash"
