@@ -141,5 +141,6 @@ None.
 - A cook who closes their sending side has left. A cook who is 1000 notices behind, or who reads
   nothing for a minute while there's something to send, is disconnected.
 - When memory is nearly used up, new cooks and new asks get `full`, and experts can carry on.
-  Each connected cook counts as 64 KB toward that, besides their questions.
+  Each connected cook counts as 64 KB toward that, besides their questions. One who doesn't read
+  their replies has to before any more of their commands are run.
 - Cooks can't have the last sixteenth of the connections, which are left for experts.

@@ -1577,6 +1577,30 @@ test "a cook who stalls in the middle of a line is dropped after a minute, and i
   })
 }
 
+test "a line is the same wherever it's cut, even if news goes out between its pieces" {
+  (size, ending) = (each(2100, 2101), each("\n", "\r\n"))
+  line = "{"ASK thaw ham".pad_start(size)}{ending}"
+  cut = each(1, 2099, line.size - 2, line.size - 1)
+  with_cooks(["ann"], () => {
+    _ = write_bytes("ann", "ASK freeze gravy\n{line[..cut]}", 1s)
+    expect send("eve", "ANSWER q1 No.") == "OK 1\n"
+    reply = if size == 2100 { "OK opened t2 q2 1 thaw ham\n" } else { "ERR too-long\n" }
+    expect write_bytes("ann", line[cut..], 1s).bytes().utf8_lossy() == "ANSWER q1 v1 No.\n{reply}"
+    wait(10m)
+    expect send("ann", "QUIT") == "OK bye\n"
+  })
+}
+
+test "a cook who stalls in a line that came with an earlier one is dropped after a minute" {
+  with_cooks(["ann"], () => {
+    _ = write_bytes("ann", "ASK freeze gravy\n{each("ASK", "x".repeat(3000))}", 1s)
+    wait(55s)
+    expect send("eve", "TOP") == "OK 1\nq1 1 t1 open freeze gravy\n"
+    wait(10s)
+    expect send("eve", "TOP") == "OK 0\n"
+  })
+}
+
 test "a cook who reads nothing holds up nobody, and is dropped after a minute" {
   with_cooks(["ann", "bo"], () => {
     for cook in ["ann", "bo"] { _ = send(cook, "ASK freeze gravy") }

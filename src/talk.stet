@@ -9,17 +9,19 @@ import ./desk { Place, Refusal }
 import ./keeper
 import ./mail { Outbox }
 import ./meaning { Wording }
-import ./protocol { BadLine, error_line, max_line_size }
+import ./protocol { BadLine, CookCommand, error_line, max_line_size }
 import ./question { CookId, QuestionId }
 import ./watch { Watch }
 
-// A connection has no memory limit of its own, since what an expert's listing needs grows with the
-// desk. What a client can make it hold is bounded by the longest line and the outbox.
+// Nothing enforces `memory_per_connection`, and experts lose the board if cooks hold more. So all
+// of a cook's input goes through a CommandReader, and all of their output through a Writer.
 pub const options: listener.Options = listener.Options {
   shutdown_timeout: 4s,
   files_per_connection: 0,
   memory_per_connection: 64 << 10,
 }
+
+const max_short_line_size = 64
 
 // However a cook's connection ends, this is dropped, and they stop being counted.
 unique type Visit { cook: CookId } cleanup Hub.disconnect(cook)
@@ -36,9 +38,7 @@ pub fn handle_connection(
     return connection.send(error_line(why.name))
   }
 
-  // A wait for an answer can be long and silent. TCP keepalive drops a client that has died.
-  connection.read_timeout = connection.idle_timeout
-  connection.idle_timeout = forever
+  connection.read_timeout = options.idle_timeout
   match greeting {
     :cook => serve_cook(edit connection)
     :expert(token) => match auth_throttle.verify_token_text(connection.socket, token, experts) {
@@ -54,16 +54,16 @@ pub fn handle_connection(
 fn serve_cook(edit connection: listener.Connection) {
   if Hub.cook_count() >= max_cooks() or not has_room() { fail listener.EndReason.full }
   visit = Visit { cook: Hub.connect() }
-  var commands = CommandReader {}, reply = "OK cook\n"
+  var commands = CommandReader {}, writer = Writer {}, reply = "OK cook\n"
   loop {
     // Nothing has waited since the command ran, so these notices are all older than its reply.
     outbox = Hub.collect_mail(visit.cook)
-    if not deliver(edit connection, outbox, reply) { return }
+    if not deliver(edit connection, edit writer, outbox, reply) { return }
     connection.mark_idle()
     reply = {
       line =
         commands.read(edit connection, broker.doorbell(visit.cook), () => Hub.has_mail(visit.cook))
-      match line.map(bytes => protocol.parse_cook_command(bytes)) {
+      match line.map(bytes => parse_cook_command(bytes)) {
         none => ""
         some(:ask(wording)) => ask(visit.cook, wording)
         some(:reject(ticket)) => report_place(() => Hub.reject(visit.cook, ticket))
@@ -77,14 +77,28 @@ fn serve_cook(edit connection: listener.Connection) {
   // Leave before sending, so that nothing more can be added to the last of the mail.
   outbox = Hub.collect_mail(visit.cook)
   _ = take visit
-  _ = deliver(edit connection, outbox, "OK bye\n")
+  _ = deliver(edit connection, edit writer, outbox, "OK bye\n")
+}
+
+// Reading a long question takes some 50 KB, which the connection's heap would hold on to. So that's
+// done in a heap of its own, unless it can't be started, as in a shutdown.
+fn parse_cook_command(line: [u8]) -> CookCommand {
+  if line.size <= max_short_line_size { return protocol.parse_cook_command(line) }
+  tasks.isolated(() => protocol.parse_cook_command(line)) catch tasks.StopReport(_) {
+    protocol.parse_cook_command(line)
+  }
 }
 
 // Sends a cook's notices and then the reply. Returns false if the connection has to end.
-fn deliver(edit connection: listener.Connection, outbox: Outbox, reply: Str) -> Bool {
-  for notice in outbox.notices { connection.send(protocol.notice_line(notice)) }
+fn deliver(
+  edit connection: listener.Connection,
+  edit writer: Writer,
+  outbox: Outbox,
+  reply: Str,
+) -> Bool {
+  for notice in outbox.notices { writer.send(edit connection, protocol.notice_line(notice)) }
 
-  connection.send(if outbox.is_overflowed { "BYE too-slow\n" } else { reply })
+  writer.send(edit connection, if outbox.is_overflowed { "BYE too-slow\n" } else { reply })
   not outbox.is_overflowed
 }
 
@@ -187,7 +201,7 @@ fn confirm(word: Str, change: fn() fails Refusal) -> Text {
 
 // A line that's too long doesn't end the connection, which would cost a cook their places. It's
 // dropped a piece at a time, so that news still goes out while the rest of it is on its way.
-type CommandReader { is_too_long: Bool = false }
+type CommandReader { unfinished: List<u8> = [], is_too_long: Bool = false }
 
 // Returns none if there's no command yet, and there may be news to send first.
 fn CommandReader.read(
@@ -196,14 +210,50 @@ fn CommandReader.read(
   news: tasks.Notify,
   has_news: concurrent nonblocking fn() -> Bool,
 ) -> List<u8>? {
-  line = connection.read_line_or(max_line_size, news, has_news) catch :too_long {
+  // The listener reads 4 KB at a time only while its buffer keeps being emptied, and then 64 KB.
+  if not connection.buffered().has('\n') { @hold_buffered(edit connection) }
+
+  // A wait for an answer can be long and silent. TCP keepalive drops a client that has died.
+  is_mid_line = @is_too_long or not @unfinished.is_empty()
+  connection.idle_timeout = if is_mid_line { options.idle_timeout } else { forever }
+  rest = connection.read_line_or(max_line_size, news, has_news) catch :too_long {
     connection.skip(max_line_size)
     @is_too_long = true
     return none
   }
 
-  if line is not none and replace(edit @is_too_long, false) { fail BadLine.too_long }
+  @finish(try rest, connection.had_crlf)
+}
+
+fn CommandReader.hold_buffered(edit self, edit connection: listener.Connection) {
+  @unfinished.extend(connection.buffered())
+  connection.skip(connection.buffered_size())
+  if @unfinished.size > max_line_size + "\r".size {
+    @unfinished = []
+    @is_too_long = true
+  }
+}
+
+fn CommandReader.finish(edit self, take rest: List<u8>, had_crlf: Bool) -> List<u8> {
+  var line = replace(edit @unfinished, []) + rest
+  if not had_crlf and line.ends_with("\r") { _ = line.pop() }
+  if replace(edit @is_too_long, false) or line.size > max_line_size { fail BadLine.too_long }
   line
+}
+
+// The listener holds back up to 64 KB of replies while more commands are waiting. With this, a
+// client who doesn't read has to wait much sooner.
+type Writer { unflushed: Int = 0 }
+
+const max_unflushed = 4 << 10
+
+fn Writer.send(edit self, edit connection: listener.Connection, text: Str) {
+  connection.send(text)
+  @unflushed += text.size
+  if @unflushed >= max_unflushed {
+    connection.flush()
+    @unflushed = 0
+  }
 }
 
 // The listener calls this whenever a connection ends, unless handle_connection returned normally.
