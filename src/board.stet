@@ -1,9 +1,16 @@
-// What experts see of the desk.
+// What experts see of the desk. They need it most when memory is nearly full, so nothing here makes
+// a list of everything on the desk.
+import crc
 import ./desk { Desk, Refusal }
 import ./meaning { Wording }
 import ./question { Answer, Question, QuestionId, Ticket }
 
 const max_wordings_shown = 100
+
+// A question's wordings are counted a share at a time, which takes a pass through its asks for
+// each.
+const asks_per_share = 4096
+const max_shares = 16
 
 pub data Row {
   id: QuestionId,
@@ -28,15 +35,19 @@ pub data Detail {
 pub fn top(desk: Desk, limit: Size) -> List<Row> {
   claim is_board(result, desk, limit)
 
-  var rows = open_rows(desk)
-  rows.sort_by(row => (-row.waiting, Int(row.oldest)))
-
-  prove every i in 0..rows.size {
-    every j in i..rows.size { not is_ahead(rows[j], rows[i]) }
+  var rows = List<Row>()
+  for id, question in desk.questions {
+    if question.is_open() { rank(edit rows, open_row(desk, id), limit, is_ahead) }
   }
 
-  rows.truncate(limit)
   rows
+}
+
+// Puts an item in its place, unless `limit` others would come before it.
+fn rank<T>(edit ranked: List<T>, take item: T, limit: Size, comes_before: fn(T, T) -> Bool) {
+  at = ranked.partition_point(other => not comes_before(item, other))
+  ranked.insert(at, item)
+  ranked.truncate(limit)
 }
 
 pub spec fn is_board(rows: [Row], desk: Desk, limit: Size) -> Bool {
@@ -62,27 +73,19 @@ spec fn is_passed_over(desk: Desk, id: QuestionId, row: Row) -> Bool {
     })
 }
 
-fn open_rows(desk: Desk) -> List<Row> {
-  claim every row in result { row.waiting == desk.cooks_following(row.id).size }
-  claim every row in result { describes(row, desk) }
-  claim result.all_distinct(row => row.id)
-  claim every id: QuestionId {
-    if desk.is_open(id) { result.any(row => row.id == id) }
-  }
+fn open_row(desk: Desk, id: QuestionId) -> Row {
+  proved require desk.is_open(id)
+  claim result.id == id and result.waiting == desk.cooks_following(id).size
+  claim describes(result, desk)
 
-  var rows = List<Row>()
-  for id, question in desk.questions {
-    if not question.is_open() { continue }
-    rows.push(Row {
-      id,
-      waiting: desk.waiting(id),
-      oldest: oldest_ticket(question),
-      is_apart: question.is_apart,
-      wording: question.wording,
-    })
+  question = desk.questions[id]
+  Row {
+    id,
+    waiting: desk.waiting(id),
+    oldest: oldest_ticket(question),
+    is_apart: question.is_apart,
+    wording: question.wording,
   }
-
-  rows
 }
 
 spec fn describes(row: Row, desk: Desk) -> Bool {
@@ -93,7 +96,7 @@ spec fn describes(row: Row, desk: Desk) -> Bool {
     and is_oldest(row.oldest, desk.questions[row.id])
 }
 
-spec fn is_ahead(row: Row, other: Row) -> Bool {
+fn is_ahead(row: Row, other: Row) -> Bool {
   row.waiting > other.waiting
     or (row.waiting == other.waiting and Int(row.oldest) < Int(other.oldest))
 }
@@ -109,29 +112,55 @@ spec fn is_oldest(ticket: Ticket, question: Question) -> Bool {
 
 // The newest `limit` of the wanted questions whose answers can still be corrected.
 pub fn answered(desk: Desk, limit: Size, is_wanted: fn(QuestionId) -> Bool) -> List<AnsweredRow> {
-  var rows = desk.questions.filter_map((id, question) => {
-    version = (try question.answer).version
-    if not is_wanted(id) { return none }
-    AnsweredRow { id, recipients: question.followers.size, version, wording: question.wording }
-  })
+  var rows = List<AnsweredRow>()
 
-  rows.sort_by(row => -Int(row.id))
-  rows.truncate(limit)
+  // The newest are mostly last, and starting with them saves moving rows down.
+  for at in reverse 0..desk.questions.size {
+    id = desk.questions.key_at(at)
+    question = desk.questions.value_at(at)
+    version = (question.answer else continue).version
+    if not is_wanted(id) { continue }
+    row = AnsweredRow {
+      id,
+      recipients: question.followers.size,
+      version,
+      wording: question.wording,
+    }
+
+    rank(edit rows, row, limit, (one, other) => Int(one.id) > Int(other.id))
+  }
+
   rows
 }
 
-// The commonest wordings come first.
 pub fn detail(desk: Desk, id: QuestionId) -> Detail fails Refusal {
   question = desk.questions.get(id) else fail Refusal.no_such_question
-  var counts = Map<Str, Int>()
-  for _, asks in question.followers {
-    for ask in asks { counts.increment(ask.wording.text) }
-  }
-
-  commonest = counts.into_list().sorted_by(((text, count)) => (-count, text))
-  asked = commonest.first_items(max_wordings_shown).map(((text, count)) => (Text(text), count))
+  asked = commonest_wordings(question)
   taught = desk.standing.entries.get(id)?.taught else []
   Detail { wording: question.wording, answer: question.answer, asked, taught }
+}
+
+// The commonest come first. After many merges, one question may have most of the desk's asks.
+fn commonest_wordings(question: Question) -> List<(Text, Int)> {
+  ask_count = question.followers.map((_, asks) => asks.size).sum()
+  shares = min(ask_count.ceil_div(asks_per_share), max_shares)
+  var commonest = List<(Str, Int)>(), counts = Map<Str, Int>()
+  for share in 0..shares {
+    for _, asks in question.followers {
+      for ask in asks {
+        text = ask.wording.text[..]
+        if Int(crc.crc32c(0, text)) % shares == share { counts.increment(text) }
+      }
+    }
+
+    for text, count in counts {
+      rank(edit commonest, (text, count), max_wordings_shown, (a, b) => (-a.1, a.0) < (-b.1, b.0))
+    }
+
+    counts.clear()
+  }
+
+  commonest.map(((text, count)) => (Text(text), count))
 }
 
 fn oldest_ticket(question: Question) -> Ticket {

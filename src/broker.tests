@@ -348,6 +348,11 @@ fn compare(steps: [Step]) {
     expect broker.top(1000).map(row => (Int(row.waiting), Int(row.oldest), Int(row.id)))
       == model.board()
     expect kept_rows(broker) == model.kept()
+    for limit in 1..=3 {
+      expect broker.top(limit) == broker.top(1000).first_items(limit)
+      expect broker.kept(limit) == broker.kept(1000).first_items(limit)
+    }
+
     for seat, cook in cooks {
       expect broker.collect_mail(cook).notices.map(describe) == replace(edit model.mail[seat], [])
     }

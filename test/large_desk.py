@@ -34,7 +34,7 @@ with running_broker():
         tickets[cook] += ask_and_merge(expert, cook, first)
 
     detail = expert.listing("SHOW q1")
-    assert len(detail) == 102 and detail[2:4] == ["asked 1 dish 0", "asked 1 dish 1"]
+    assert detail[2:] == sorted(f"asked 1 dish {n}" for n in range(QUESTIONS))[:100]
 
     # Each rejection opens a question.
     opened = {
