@@ -28,6 +28,7 @@ None.
     hears of it.
 13. Once I get `OK kept`, the question is standing, however soon its cooks leave.
 14. No wording that `TEACH` would now refuse leads to a standing answer, even if it was taught before.
+15. When memory is nearly used up, an expert's listings still give their rows.
 
 ## Other rules
 - A cook is one connection. Someone who connects twice counts twice, and someone who reconnects is a

@@ -152,26 +152,27 @@ fn answer_line(id: QuestionId, answer: Answer) -> Text {
   "ANSWER {show_id(id)} {show_answer(answer)}\n"
 }
 
-pub fn row_lines(rows: [Row]) -> List<Text> {
-  rows.map(row => {
-    status = if row.is_apart { "apart" } else { "open" }
-    "{show_id(row.id)} {row.waiting} {show_ticket(row.oldest)} {status} {row.wording.text}\n"
-  })
+// Starts a listing, with the number of lines that follow.
+pub fn heading_line(heading: Str, size: Size) -> Text { "{heading} {size}\n" }
+
+pub fn row_line(row: Row) -> Text {
+  status = if row.is_apart { "apart" } else { "open" }
+  "{show_id(row.id)} {row.waiting} {show_ticket(row.oldest)} {status} {row.wording.text}\n"
 }
 
-pub fn answered_lines(rows: [AnsweredRow]) -> List<Text> {
-  rows.map(row => "{show_id(row.id)} {row.recipients} v{row.version} {row.wording.text}\n")
+pub fn answered_line(row: AnsweredRow) -> Text {
+  "{show_id(row.id)} {row.recipients} v{row.version} {row.wording.text}\n"
 }
 
-pub fn detail_lines(detail: Detail) -> List<Text> {
+// All of a question's listing, up to its taught wordings.
+pub fn detail_lines(detail: Detail) -> Text {
   var lines: List<Text> = ["question {detail.wording.text}\n"]
   if detail.answer is some(answer) { lines.push("answer {show_answer(answer)}\n") }
   lines += detail.asked.map(((text, count)) => "asked {count} {text}\n")
-  lines + detail.taught.map(wording => "taught {wording.text}\n")
+  heading_line("OK", lines.size + detail.taught.size) + lines.join("")
 }
 
-// A heading with the number of lines, and then the lines.
-pub fn listing(heading: Str, lines: [Text]) -> Text { "{heading} {lines.size}\n{lines.join("")}" }
+pub fn taught_line(wording: Frozen<Wording>) -> Text { "taught {wording.text}\n" }
 
 fn show_answer(answer: Answer) -> Text { "v{answer.version} {answer.text.value}" }
 

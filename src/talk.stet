@@ -13,8 +13,8 @@ import ./protocol { BadLine, CookCommand, error_line, max_line_size }
 import ./question { CookId, QuestionId }
 import ./watch { Watch }
 
-// Nothing enforces `memory_per_connection`, and experts lose the board if cooks hold more. So all
-// of a cook's input goes through a CommandReader, and all of their output through a Writer.
+// Nothing enforces `memory_per_connection`, and experts lose the board if cooks hold more. So
+// commands are read by a CommandReader, and replies are sent by a Writer.
 pub const options: listener.Options = listener.Options {
   shutdown_timeout: 4s,
   files_per_connection: 0,
@@ -130,10 +130,10 @@ fn report_place(change: fn() -> Place? fails Refusal) -> Text {
 
 fn serve_expert(edit connection: listener.Connection, name: Str, folder: Path?) {
   connection.send("OK expert {name}\n")
-  var commands = CommandReader {}, watching: Watch? = none
+  var commands = CommandReader {}, writer = Writer {}, watching: Watch? = none
   loop {
-    if edit watching is some(view) and view.next_update() is some(update) {
-      connection.send(update)
+    if edit watching is some(view) and view.next_update() is some(rows) {
+      writer.send_listing(edit connection, "BOARD", rows, protocol.row_line)
     }
 
     connection.mark_idle()
@@ -151,7 +151,10 @@ fn serve_expert(edit connection: listener.Connection, name: Str, folder: Path?) 
       }
 
       match command {
-        :top(limit) => protocol.listing("OK", protocol.row_lines(Hub.top(limit)))
+        :top(limit) => {
+          writer.send_listing(edit connection, "OK", Hub.top(limit), protocol.row_line)
+          continue
+        }
         :watch(limit) => {
           watching = Watch(limit)
           "OK watching\n"
@@ -160,9 +163,18 @@ fn serve_expert(edit connection: listener.Connection, name: Str, folder: Path?) 
           watching = none
           "OK unwatched\n"
         }
-        :answered(limit) => protocol.listing("OK", protocol.answered_lines(Hub.answered(limit)))
-        :kept(limit) => protocol.listing("OK", protocol.answered_lines(Hub.kept(limit)))
-        :show(id) => show(id)
+        :answered(limit) => {
+          writer.send_listing(edit connection, "OK", Hub.answered(limit), protocol.answered_line)
+          continue
+        }
+        :kept(limit) => {
+          writer.send_listing(edit connection, "OK", Hub.kept(limit), protocol.answered_line)
+          continue
+        }
+        :show(id) => {
+          show(edit connection, edit writer, id)
+          continue
+        }
         :answer(id, text) => report(() => keeper.answer(id, text))
         :correct(id, text) => report(() => keeper.correct(folder, id, text))
         :merge(from, into) => report(() => keeper.merge(from, into))
@@ -177,13 +189,17 @@ fn serve_expert(edit connection: listener.Connection, name: Str, folder: Path?) 
       error_line(why.name)
     }
 
-    connection.send(reply)
+    writer.send(edit connection, reply)
   }
 }
 
-fn show(id: QuestionId) -> Text {
-  detail = Hub.detail(id) catch Refusal(why) { return error_line(why.name) }
-  protocol.listing("OK", protocol.detail_lines(detail))
+fn show(edit connection: listener.Connection, edit writer: Writer, id: QuestionId) {
+  detail = Hub.detail(id) catch Refusal(why) {
+    return writer.send(edit connection, error_line(why.name))
+  }
+
+  start = protocol.detail_lines(detail)
+  writer.send_lines(edit connection, start, detail.taught, protocol.taught_line)
 }
 
 // Makes a change, and replies with the number of cooks who were told of it.
@@ -254,6 +270,33 @@ fn Writer.send(edit self, edit connection: listener.Connection, text: Str) {
     connection.flush()
     @unflushed = 0
   }
+}
+
+fn Writer.send_listing<T>(
+  edit self,
+  edit connection: listener.Connection,
+  heading: Str,
+  rows: [T],
+  line: fn(T) -> Text,
+) {
+  @send_lines(edit connection, protocol.heading_line(heading, rows.size), rows, line)
+}
+
+// Sends `start` and then each row's line. There may be no room to hold all of those at once.
+fn Writer.send_lines<T>(
+  edit self,
+  edit connection: listener.Connection,
+  take start: Text,
+  rows: [T],
+  line: fn(T) -> Text,
+) {
+  var piece = start
+  for row in rows {
+    if piece.size >= max_unflushed { @send(edit connection, replace(edit piece, "")) }
+    piece.add(line(row))
+  }
+
+  @send(edit connection, piece)
 }
 
 // The listener calls this whenever a connection ends, unless handle_connection returned normally.
