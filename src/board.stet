@@ -37,6 +37,15 @@ pub fn top(desk: Desk, limit: Size) -> List<Row> {
 
   var rows = List<Row>()
   for id, question in desk.questions {
+    invariant every row in rows { row.waiting == desk.cooks_following(row.id).size }
+    invariant every row in rows { describes(row, desk) and not _rest.has(row.id) }
+    invariant rows.all_distinct(row => row.id) and is_in_order(rows) and rows.size <= limit
+    invariant every seen: QuestionId {
+      if desk.is_open(seen) and not _rest.has(seen) and not rows.any(row => row.id == seen) {
+        rows.size == limit and every row in rows { not is_passed_over(desk, seen, row) }
+      }
+    }
+
     if question.is_open() { rank(edit rows, open_row(desk, id), limit, is_ahead) }
   }
 
@@ -63,6 +72,12 @@ pub spec fn is_board(rows: [Row], desk: Desk, limit: Size) -> Bool {
         rows.size == limit and every row in rows { not is_passed_over(desk, id, row) }
       }
     }
+}
+
+spec fn is_in_order(rows: [Row]) -> Bool {
+  every i in 0..rows.size {
+    every j in i..rows.size { not is_ahead(rows[j], rows[i]) }
+  }
 }
 
 spec fn is_passed_over(desk: Desk, id: QuestionId, row: Row) -> Bool {
