@@ -46,7 +46,10 @@ pub fn top(desk: Desk, limit: Size) -> List<Row> {
       }
     }
 
-    if question.is_open() { rank(edit rows, open_row(desk, id), limit, is_ahead) }
+    if not question.is_open() { continue }
+    rank(edit rows, open_row(desk, id), limit, (one, other) => {
+      (other.waiting, Int(one.oldest)) < (one.waiting, Int(other.oldest))
+    })
   }
 
   rows
@@ -111,7 +114,7 @@ spec fn describes(row: Row, desk: Desk) -> Bool {
     and is_oldest(row.oldest, desk.questions[row.id])
 }
 
-fn is_ahead(row: Row, other: Row) -> Bool {
+spec fn is_ahead(row: Row, other: Row) -> Bool {
   row.waiting > other.waiting
     or (row.waiting == other.waiting and Int(row.oldest) < Int(other.oldest))
 }
