@@ -1,15 +1,20 @@
 # Notes
 
 ## Open questions about the spec
-None.
+- **Is "a" a number for `TEACH`?** Since "a cup" is one cup, it's taken for one before a word and a
+  single unit, so "an extra day" gets `differs` against "an extra hour". The price is that "on a hot
+  day" has a quantity too, and doesn't match "on the hot day".
+- **Which rule wins in "how long can I not"?** After "how long", "can I" matches "is it OK", and
+  before "not" it doesn't. With both, they're kept apart.
 
 ## Rules that must always hold
 1. I'm never put automatically with a question that differs from mine in an ingredient, a quantity
    or a negation. This goes as far as the word lists and the rules below do, and README.md gives
-   that limit.
+   that limit. Only an expert can put me with a question that those rules keep apart from mine.
 2. The number shown as waiting is the number of different connected cooks who follow that question,
    even after merges.
-3. If I'm waiting for a question when it's answered, I get the answer, once.
+3. If I'm waiting for a question when it's answered, I get the answer, once, unless the server stops
+   while it's still queued.
 4. If I got an answer and I'm still connected, I get every correction to it, even if I've rejected
    that match since.
 5. If I reject a match, I keep my place in line, and I'm not put back there automatically.
@@ -27,7 +32,8 @@ None.
 12. With `DATA`, each change to a standing question is saved before its `OK`, and before any cook
     hears of it.
 13. Once I get `OK kept`, the question is standing, however soon its cooks leave.
-14. No wording that `TEACH` would now refuse leads to a standing answer, even if it was taught before.
+14. No wording that `TEACH` would now refuse leads to a standing answer, even if it was taught
+    before.
 15. When memory is nearly used up, an expert's listings still give their rows.
 
 ## Other rules
@@ -66,13 +72,14 @@ None.
 - For `TEACH`, an ingredient that's named twice is two ingredients, and "not", "no" and "without" are
   different negations. A minus sign or "minus", a mark for feet or inches, and a point that may be a
   decimal point are part of a quantity.
-- For `TEACH`, a listed unit is part of a quantity if it comes after the number with at most one word
-  between, so "2 more hours" is "2 hours". Fillers are words, punctuation isn't, and "extra-large" is
-  two. So is the C or F in "deg. C", ºC, ℃ and their like. Any other unit is the expert's to judge.
-- That number can be in any digits, or a word such as "third", "hundred", "dozen" or "couple". "A"
-  is one in "an extra hour", but not before a plural, as in "a few hours".
-- Wordings in which `TEACH` finds different details never match (rule 14). So "an extra hour" doesn't
-  match "the extra hour".
+- For `TEACH`, a listed unit is part of a quantity if it comes after the number with at most one
+  word between, so "2 more hours" is "2 hours". So is the C or F in "deg. C", ºC, ℃ and their like.
+  Any other unit is the expert's to judge.
+- In that count, a filler is a word, punctuation is none, and "extra-large" is two. The number can
+  be in any digits, or a word such as "third", "hundred", "dozen" or "couple". "A" is one in "an
+  extra hour", but not before a plural, as in "a few hours".
+- Wordings in which `TEACH` finds different details never match (rule 14). So "an extra hour"
+  doesn't match "the extra hour".
 - For `TEACH`, a listed ingredient or unit with "'s" after it, in a straight or curly apostrophe, is
   that ingredient or unit. In matching, "turkey's" isn't "turkey".
 - For `TEACH`, "over" and "under" aren't part of a quantity. They're for the expert to judge.
@@ -89,6 +96,8 @@ None.
 - A cook who leaves while a `KEEP` or `TEACH` is being saved doesn't stop it, so the reply can be
   `OK kept 0` or `OK 0`. Another expert waits for a save only to change the questions in it, or to
   save something.
+- Whatever follows the question in `KEEP` is its answer, even "q1". `KEEP` of a standing question
+  doesn't write its file again if someone has removed it. An empty `DATA` is the same as none.
 - After a restart, tickets start again at t1, and questions just above the highest standing one. So a
   number that wasn't standing can be used again.
 - Saved wordings are read afresh at each start. A taught one that would now get `differs` is left
@@ -104,6 +113,7 @@ None.
 - Word order counts in any question with a time or a temperature as a quantity, which includes a
   bare C. It counts too where a question with any quantity asks "how much" or "how many". "How much
   time" is "how long".
+- A point after a unit is a pause, so "12 lb. turkey" doesn't match "12 lb turkey".
 - A numeral that could be read two ways, such as 1,000, 1.500 or 80/20, matches only its own
   spelling.
 - So does "a third", unless it's "a third of" or "two and a third", and a number before "pound cake"
@@ -128,10 +138,10 @@ None.
 - The temperature to cook something *to* is never the one to cook it *at*, wherever the "to" stands.
   So "to what temp do I cook it" matches "what temp do I cook it to". The "to" of a verb doesn't
   count, so "what temp to cook it" matches the "at" form.
-- Right after "how long" or "how much time", the phrases "can I", "can we", "can you", "could I", "is
-  it ok", "is it okay" and "is it possible" ask for the limit. There they match one another, and not
-  "do I", "should I" or "to". The same goes right after "how many" and a unit of time, which is a
-  listed one, or seconds, nights or years.
+- Right after "how long" or "how much time", the phrases "can I", "can we", "can you", "could I",
+  "is it ok", "is it okay" and "is it possible" ask for the limit. There they match one another, and
+  not "do I", "should I" or "to". The same goes right after "how many" and a unit of time, which is
+  a listed one, or seconds, nights or years.
 - Right before "not" or "to not", "is it ok", "is it okay" and "is it possible" match only one
   another, and so do "can I", "can we", "can you" and "could I". That holds after "how long" too.
   `TEACH` leaves this to the expert. Anywhere else, those seven phrases are fillers.
@@ -142,6 +152,6 @@ None.
 - A cook who closes their sending side has left. A cook who is 1000 notices behind, or who reads
   nothing for a minute while there's something to send, is disconnected.
 - When memory is nearly used up, new cooks and new asks get `full`, and experts can carry on.
-  Each connected cook counts as 64 KB toward that, besides their questions. One who doesn't read
-  their replies has to before any more of their commands are run.
+  Each connected cook counts as 64 KB toward that, besides their questions. Once a cook's unread
+  replies have filled their connection, their next commands wait until they read.
 - Cooks can't have the last sixteenth of the connections, which are left for experts.

@@ -78,7 +78,13 @@ The reasons are `bad-command`, `bad-text`, `too-long`, `no-question`, `too-many`
 `no-such-ticket`, `not-a-match`, `no-such-question`, `already-answered`, `not-answered`,
 `same-question`, `not-standing`, `apart`, `differs`, `conflict`, `not-saved`, `bad-token` and
 `try-later`. An error closes the connection only on its first line. The server may also close it
-after `BYE full`, `BYE shutting-down` or `BYE too-slow`.
+after `BYE full`, `BYE shutting-down` or `BYE too-slow`. A stop can drop answers that were still
+queued, even though the expert got `OK`.
+
+When memory is nearly used up, new cooks and new asks get `full`, and an expert's listings still
+give their rows. A cook who doesn't read has to wait, and is disconnected after a minute. Answers,
+corrections and rejections are never refused for memory, so enough of those can still use up the
+rest.
 
 ## What matches
 Two questions match only if they're equal once filler words are dropped, synonyms are given one name
@@ -87,6 +93,17 @@ counts, except in a question with just one ingredient that can only be read one 
 errs toward keeping questions apart, and an expert merges the rest. The lists are in src/words/, and
 are built into the program. NOTES.md says where a filler, a small word such as "to", a plural or a
 hyphen still counts.
+
+These differences count too, each as far as its limit:
+- **"Is it OK not to"**, "can I not" and "shouldn't I" are three questions. The phrase has to be
+  right before "not" or "to not", so "is it OK for me not to" still matches "shouldn't I".
+- **Word order** always counts with a time or a temperature, and with any quantity where the
+  question asks "how much" or "how many". "A year" isn't read as a quantity, since its unit isn't
+  listed, and nor is "for days". Other quantities can still move, as in "12 lb turkey" and "turkey
+  is 12 lb".
+- **"How many days can I"** isn't "how many days should I", and likewise for other units of time.
+  Nothing can stand between, so "how many more days can I" still matches its "should I".
+- **"A2 milk"** isn't "2 milk". With a space, the "a" is a filler.
 
 The broker has no grammar, so questions are kept apart only as far as the lists and those rules go.
 Some pairs match that a person could tell apart:
@@ -124,17 +141,33 @@ A question that was opened `apart` can't be kept or taught to another (`apart`),
 lead to two standing questions (`conflict`). `TEACH` gets `differs` unless the two first wordings
 have the same listed ingredients, quantities and negations. With two ingredients, two quantities or
 a negation, those have to be in the same order too.
+- A listed unit is part of a quantity if it follows the number with at most one word between, as in
+  "2 more hours", "5,5 kg" and "an extra day". So is the C or F in "deg. C", ºC and ℃. Any other
+  unit is the expert's to judge, as in "2 or so hours", "another hour" and "2 years".
+- A listed ingredient with "'s" after it is that ingredient. Only `TEACH` reads it so, and
+  "turkey's" doesn't match "turkey" by itself.
 
 **Other words are for the expert to judge.** `TEACH` accepts "thaw" for "roast", "frozen" for
-"fresh", "under 12 lb" for "over 12 lb", "per kg" for "per lb", and one food that isn't in
-src/words/ingredients.txt for another. Every later cook who uses that wording then gets the answer.
-To take back its wordings, `DROP` the question while a cook still follows it, and `KEEP` it again.
+"fresh", "is it OK not to" for "shouldn't I", "under 12 lb" for "over 12 lb", "per kg" for "per lb",
+and one food that isn't in src/words/ingredients.txt for another. Every later cook who uses that
+wording then gets the answer. To take back its wordings, `DROP` the question while a cook still
+follows it, and `KEEP` it again.
 
 With `DATA`, standing questions survive a stop or a crash, with their numbers, wordings, answers and
 versions. Each change is saved before its `OK`, and before any cook hears of it. If that fails, the
 expert gets `not-saved`, and cooks are still served. The folder is created if it's missing, and only
 one server can use it at a time. Each question is a file, such as q1.standing. If one can't be read,
 the server names it and doesn't start. Restore that file, or remove it to give up that question.
+A saved taught wording that would now get `differs` is left out and named in the log. Its question
+stays standing, with its answer and its other wordings.
+
+## Known bugs
+REVIEWS.md has the steps for these, as its bugs 3, 4 and 9. Its others are fixed.
+- `TEACH` misses some different numbers: "two hundred" for "two", "a hundred cookies" for "cookies",
+  "2 3-lb" for "2-3 lb", and numbers in full-width digits.
+- If the `DATA` folder is replaced while a server runs, a second server can start on it, and one may
+  overwrite what the other keeps.
+- A disk that stalls as a save renames its file holds up every cook and expert until it's done.
 
 ## What's proved, and what's only tested
 The *desk* is the part of the server that holds the cooks, tickets and questions. These are proved:
@@ -155,7 +188,9 @@ The *desk* is the part of the server that holds the cooks, tickets and questions
   tested.
 - **Word order.** Sorting what was read into a standard order never drops or adds an ingredient, a
   quantity or a negation. Nothing is sorted in a question with a negation, a number with no unit,
-  two ingredients or two amounts. Reducing or multiplying a fraction never rounds it.
+  two ingredients or two amounts. Nor is it with an amount that was read as a time or a temperature,
+  or one that goes with what was read as "how much". Which those are is only tested. Reducing or
+  multiplying a fraction never rounds it.
 - **Counts.** Each waiting count is the number of different connected cooks who follow that
   question. After a merge, those are the cooks who followed either one.
 - **The board.** It has the most cooks first, and then the oldest ticket, with no question twice. An
@@ -190,12 +225,13 @@ stop at a cook's queue, and short of the disk. These are only tested:
   misread.
 - That a temperature to cook to isn't one to cook at, that a closing "in", "on" or "to" counts
   (src/matching.tests), and that "how long can I" isn't "how long should I" (src/vocabulary.tests).
-- That `TEACH`'s comparison tells ingredients, quantities and negations apart (src/details.tests).
-  It's known to miss some, such as "2 more hours" and "2 more days". REVIEWS.md lists them.
+  Those two files also have "is it OK not to", "how many days can I" and "A2".
+- That `TEACH`'s comparison tells ingredients, quantities and negations apart (src/details.tests),
+  with or without "'s" (src/vocabulary.tests). "Known bugs" has some that it misses.
 - That a save goes to `DATA` at all, reports a failed write, and holds the right answer and taught
   wordings. So these rest on tests: that what's saved is what cooks were told, through crashes, a
   failing disk and experts who act during a save (src/main.tests), and that a file is loaded as it
-  was written, or refused if it's damaged (src/shelf.tests).
+  was written, less any wording that now differs, or refused if it's damaged (src/shelf.tests).
 - That a question whose cooks all left during its save is kept with the right answer.
 - The word lists. src/vocabulary.tests has a second copy of each synonym, filler, link, negation,
   unit and solid, so a change to one of those has to be made in both places.
@@ -207,15 +243,18 @@ stop at a cook's queue, and short of the disk. These are only tested:
   of the log, and clients that act at once (src/main.tests).
 - Size. test/holiday_rush.py runs the built program with a crowd, at the largest sizes.
   test/full_house.py runs it out of memory and out of connections, and sees that experts still get
-  in. test/large_desk.py tries their listings on 700,000 questions. test/standing_answers.py keeps
-  1000 of the longest in each way, and teaches as many, on a real disk, and kills the server.
+  in. test/full_memory.py fills memory in several ways, including with cooks who don't read, and
+  tries every listing. test/large_desk.py tries their listings on 700,000 questions.
+  test/standing_answers.py keeps 1000 of the longest in each way, and teaches as many, on a real
+  disk, and kills the server.
 
 `TEACH`'s comparison is run on each wording as it's taught or loaded. None of the other rules is
 checked at run time.
 
 ## The code
-- **tokens**, **vocabulary**, **numbers**, **amounts**, **terms**, **prepositions** and **meaning**
-  read a question. **details** compares two for `TEACH`.
+- **tokens**, **vocabulary**, **numbers**, **amounts**, **terms**, **prepositions**, **fillers** and
+  **meaning** read a question. For `TEACH`, **respelling** finds more in one, and **details**
+  compares two.
 - **question**, **standing** and **desk** have the rules, **mail** has each cook's outbox, and
   **board** has what experts see. **broker** joins them as the state that connections share.
 - **keeper** makes the experts' changes, and saves them first in the files that **shelf** looks after.
