@@ -118,6 +118,8 @@ test "a word between a number and its unit doesn't change the quantity" {
     "2 days|2 more days|48 whole hrs",
     "2|2 more|2 years|2 more nights|2 or so hours",
     "2 thirds hour",
+    "20 min|a third of hour|a third of an hour",
+    "a third of day|8 hours",
     "an extra hour|a whole hr",
     "an extra day",
     "length|a few hours|a few days|a couple",

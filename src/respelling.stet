@@ -85,6 +85,7 @@ fn attach_unit(edit words: List<Text>, at: Size) -> Size {
   span = find_unit(words, end, 1) else return end
   var moved = copy words[at..end]
   if amount.unit is some(dozen) { moved = ["{amount.number.times(dozen.factor)}"] }
+  if moved is ["a", "third"] { moved = ["1/3"] }  // It was only a number with "of" after it.
   moved.extend(words[span.start..span.end])
   next = at + moved.size
   moved += [tokens.pause] + words[end..span.start] + [tokens.pause]
