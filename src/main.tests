@@ -674,6 +674,24 @@ test "a cook can reject a match after its answer, and still gets the corrections
   })
 }
 
+test "a cook who is waiting on twenty can still reject, and then has one more to wait for" {
+  with_cooks(["ann", "bob"], () => {
+    _ = send("ann", "ASK freeze gravy")
+    _ = send("bob", "ASK freezing gravy")
+    expect send("eve", "ANSWER q1 Yes.") == "OK 2\n"
+    _ = receive("bob")
+    for n in 1..=20 {
+      expect send("bob", "ASK boil {n} eggs") == "OK opened t{n + 2} q{n + 1} 1 boil {n} eggs\n"
+    }
+
+    expect send("bob", "REJECT t2") == "OK opened t2 q22 1 freezing gravy\n"
+    _ = send("eve", "ANSWER q2 Briefly.")
+    expect send("bob", "ASK thaw ham") == "ANSWER q2 v1 Briefly.\nERR too-many\n"
+    _ = send("eve", "ANSWER q3 Briefly.")
+    expect send("bob", "ASK thaw ham") == "ANSWER q3 v1 Briefly.\nOK opened t23 q23 1 thaw ham\n"
+  })
+}
+
 test "a cook can reject only their own matches" {
   with_cooks(["ann", "bo"], () => {
     _ = send("ann", "ASK wash turkey")
@@ -984,6 +1002,19 @@ test "a wording can be taught with the same unit, or with one that's no number's
   expect_lesson(kept, taught, is_accepted: true)
 }
 
+test "an a before one word and a unit is a quantity, so it doesn't match the" {
+  sit_out = "How long can ham sit out"
+  expect_lesson("{sit_out} on a hot day?", "{sit_out} on the hot day?", is_accepted: false)
+}
+
+test "a filler before not, or a point after a unit, keeps apart wordings that can be taught" {
+  (kept, taught) = each(
+    ("How long can I not baste a turkey?", "How long is it OK not to baste a turkey?"),
+    ("How long do I roast a 12 lb turkey?", "How long do I roast a 12 lb. turkey?"),
+  )
+  expect_lesson(kept, taught, is_accepted: true)
+}
+
 test "an ingredient with 's after it is that ingredient" {
   apostrophe = each("'", "’")
   (kept, taught, is_accepted) = each(
@@ -1031,6 +1062,17 @@ test "cooks who reject a taught wording get back together, and are corrected aft
     }
 
     expect send("eve", "SHOW q1") == "ERR no-such-question\n"
+  })
+}
+
+test "a rejection doesn't follow a question that's taught to another" {
+  with_standing(["cat", "bob"], () => {
+    expect send("cat", "ASK {unthaw}") == "OK opened t2 q2 1 {unthaw}\n"
+    expect send("bob", "ASK How do I unthaw my turkey?") == "OK matched t3 q2 2 {unthaw}\n"
+    expect send("bob", "REJECT t3") == "OK opened t3 q3 1 How do I unthaw my turkey?\n"
+    expect send("eve", "TEACH q2 q1") == "OK 1\n"
+    expect send("bob", "ASK {unthaw}") == answered(4, 2)
+    expect send("bob", "REJECT t4") == "OK opened t4 q4 1 {unthaw}\n"
   })
 }
 
@@ -1092,6 +1134,14 @@ test "KEEP doesn't replace an answer, whether or not it's standing" {
     expect send("eve", "KEEP q1\nKEEP q1 In cold water.") == "OK kept\nERR already-answered\n"
     expect send("eve", "SHOW q1").lines().has("answer v1 In the fridge.")
     expect receive("ann") == fridge
+  })
+}
+
+test "whatever follows the question in KEEP is its answer, even another question's number" {
+  with_standing(["bob"], () => {
+    _ = send("bob", "ASK {unthaw}")
+    expect send("eve", "KEEP q2 q1") == "OK kept 1\n"
+    expect receive("bob") == "ANSWER q2 v1 q1\n"
   })
 }
 
@@ -1210,11 +1260,18 @@ const loosely_taught = """
   445965732e01582843616e2049206c6561766520746865207475726b6579206f75742032206d6f726520686f7572733f
   """
 
-test "a wording that was taught before it would have been refused leads to no answer" {
+// Runs `scenario` with that file in the folder, and the server down.
+fn with_loosely_taught(scenario: fn()) {
   with_cooks([], () => {
     kill()
     file = codec.from_hex(loosely_taught.replace("\n", "")) else panic("it's hex")
     scenarios.write_file("data/q1.standing", file)
+    scenario()
+  })
+}
+
+test "a wording that was taught before it would have been refused leads to no answer" {
+  with_loosely_taught(() => {
     since = checkpoint()
     restart(["ann", "bob"])
     expect send("eve", "SHOW q1")
@@ -1222,6 +1279,23 @@ test "a wording that was taught before it would have been refused leads to no an
     expect since.was_logged(more_days) and not since.was_logged(more_hrs)
     expect send("ann", "ASK {more_days}") == "OK opened t1 q2 1 {more_days}\n"
     expect send("bob", "ASK {more_hrs}") == "OK answered t2 q1 1 {more_hours}\nANSWER q1 v1 Yes.\n"
+  })
+}
+
+test "a wording that's left out is logged at each start, until its question is next saved" {
+  with_loosely_taught(() => {
+    for _ in 0..2 {
+      start_up = checkpoint()
+      restart()
+      expect start_up.was_logged(more_days)
+    }
+
+    expect send("eve", "CORRECT q1 No.") == "OK 0\n"
+    since = checkpoint()
+    restart()
+    expect not since.was_logged(more_days)
+    expect send("eve", "SHOW q1")
+      == "OK 3\nquestion {more_hours}\nanswer v2 No.\ntaught {more_hrs}\n"
   })
 }
 
