@@ -11,7 +11,7 @@ import ./tokens
 pub spec fn are_alike(one: Meaning, other: Meaning) -> Bool { one == other or agree(one, other) }
 
 pub fn agree(one: Meaning, other: Meaning) -> Bool {
-  (ours, theirs) = (one.terms(), other.terms())
+  (ours, theirs) = (one.terms_for_teach(), other.terms_for_teach())
 
   // Other words can make "16 oz" unclear in just one of them, as "take" does.
   is_solid = meaning.is_solid(ours) or meaning.is_solid(theirs)

@@ -6,35 +6,20 @@ import ./amounts { Amount }
 import ./fillers
 import ./numbers
 import ./prepositions
+import ./reading { Reading }
 import ./respelling
 import ./terms { Kind, Term }
 import ./tokens
 import ./vocabulary { Phrase }
 
-// A line for each term. One is kept for every ask, and a list of Terms is many times larger.
-//
-// Where `TEACH` reads other terms, those follow a blank line. So wordings that match always get the
-// same verdict from it, and one that it would refuse can't reach an answer by way of another.
-pub type Meaning { lines: Text }
+// A packed Reading. What `TEACH` finds is part of it, so wordings that match always get the same
+// verdict from `TEACH`, and one that it would refuse can't reach an answer by way of another.
+pub type Meaning { packed: List<u8> }
 
-const blank_line = "\n\n"
-
-// No name has a line break in it, so different terms give different lines.
-fn Meaning.of(arranged: [Term]) -> Meaning {
-  Meaning { lines: arranged.map(term => "{Int(term.kind)} {term.name}").join("\n") }
-}
-
-// The terms that `TEACH` compares. What a filler says is for the expert to judge.
-pub fn Meaning.terms(self) -> List<Term> {
-  (matched, respelled) = @lines.cut_text(blank_line)
-  (respelled else matched).split('\n').map(line => {
-    fillers.without_note(read_line(line) else panic("each line was written from a term"))
-  })
-}
-
-fn read_line(line: Str) -> Term? {
-  (kind, name) = line.cut(' ')
-  Term { kind: try Kind.all.get(try kind.to_int()), name: try name }
+// What a filler says is left out, since that's for the expert to judge.
+pub fn Meaning.terms_for_teach(self) -> List<Term> {
+  found = reading.unpack(@packed)
+  (found.respelled else found.terms).map(fillers.without_note)
 }
 
 // A question as a cook typed it.
@@ -42,16 +27,19 @@ pub type Wording { pub readonly text: Text, pub readonly meaning: Meaning }
 
 // Returns none if the text asks nothing.
 pub fn read(text: Str) -> Frozen<Wording>? {
-  words = tokens.split(text)
+  found = try read_words(tokens.split(text))
+  Frozen.of(Wording { text, meaning: Meaning { packed: found.pack() } })
+}
+
+fn read_words(words: [Text]) -> Reading? {
   found = find_terms(words)
   arranged = terms.arrange(found)
   if arranged.is_empty() { return none }
-  var meaning = Meaning.of(arranged + prepositions.find(words))
-  if respelled_terms(words, found) is some(others) {
-    meaning.lines = "{meaning.lines}{blank_line}{Meaning.of(others).lines}"
+  Reading {
+    terms: arranged,
+    prepositions: prepositions.find(words),
+    respelled: respelled_terms(words, found),
   }
-
-  Frozen.of(Wording { text, meaning })
 }
 
 // What `TEACH` reads, or none if that's just what was found for matching.

@@ -355,12 +355,7 @@ test "any text can be read, and spaces around it don't matter" (text: Text) {
   expect read(text)?.meaning == read(" {text} ")?.meaning
 }
 
-test "a meaning keeps all of its terms" (text: Text) {
-  found = find_terms(tokens.split(text))
-  read_back = Meaning.of(found).lines.lines().map(line => {
-    (kind, name) = line.cut(' ')
-    Term { kind: Kind.all[kind.to_int() else panic("no kind")], name: name else panic("no name") }
-  })
-
-  expect read_back == found
+test "a meaning keeps all that was read" (text: Text) {
+  expect read(text).map(wording => reading.unpack(wording.meaning.packed))
+    == read_words(tokens.split(text))
 }

@@ -1,27 +1,29 @@
 // Finds the small words that count even where a link would be dropped: a closing "in", "on" or
 // "to", and the "to" of a temperature to reach. English moves these about, so they're kept beside
 // the other terms, and "to what temp do I cook it" is "what temp do I cook it to".
-import ./terms { Kind, Term }
+import ./terms { Kind }
 import ./tokens
 import ./vocabulary
+
+// In a question with several temperatures, the count says which one the word goes with.
+pub data Preposition { word: Text, temperatures_after: Size }
 
 // A listed phrase, or any other word. A filler has no kind.
 data Piece { first_word: Str, name: Text, kind: Kind? }
 
 // The result is in a standard order.
-pub fn find(words: [Text]) -> List<Term> {
+pub fn find(words: [Text]) -> List<Preposition> {
   if not words.any(word => can_count(word)) { return [] }
   pieces = split(words)
-  var names = List<Text>()
+  var found = List<Preposition>()
   for at, piece in pieces {
     if piece.kind != :link or not can_count(piece.name) { continue }
     rest = rest_after(pieces[..at], piece.name, pieces[at + 1..]) else continue
-
-    // In a question with several temperatures, this says which one the word goes with.
-    names.push_unique("{piece.name} {rest.count(later => later.name == "temperature")}")
+    temperatures_after = rest.count(later => later.name == "temperature")
+    found.push_unique(Preposition { word: piece.name, temperatures_after })
   }
 
-  names.sorted().map(name => Term { kind: :link, name })
+  found.sorted_by(each => (each.word[..], each.temperatures_after))
 }
 
 fn can_count(word: Str) -> Bool { word is "in" | "on" | "to" }
