@@ -6,8 +6,6 @@ import ./vocabulary { Unit }
 // A bare C is short for both cups and Celsius. Above this, it's an oven and not a measuring cup.
 const most_cups = 100
 
-const or_fluid = " or fl oz"
-
 // An amount that was found, and how many tokens it has.
 pub data Amount { number: Number, unit: Unit?, size: Size }
 
@@ -49,19 +47,14 @@ pub fn Amount.as_written(self) -> Term { term_for(@number, @unit?.name) }
 // weight only if the food is solid.
 pub fn Amount.converted(self, is_solid: Bool) -> Term {
   unit = @unit else return @as_written()
-  if unit.name == "oz" and not is_solid { return term_for(@number, "oz{or_fluid}") }
+  if unit.name == "oz" and not is_solid { return Term { ..@as_written(), may_be_fluid: true } }
   term_for(@number.times(unit.factor), unit.base)
 }
 
-// A converted amount, once its food is known to be solid.
-pub fn as_weight(amount: Term) -> Term {
-  Term { ..amount, name: amount.name.trim_suffix(or_fluid) }
-}
-
-fn term_for(number: Number, unit: Text?) -> Term {
+fn term_for(value: Number, unit: Text?) -> Term {
   match unit {
-    some("c") if number.is_over(most_cups) => Term { kind: :amount, name: "{number} celsius" }
-    some(name) => Term { kind: :amount, name: "{number} {name}" }
-    none => Term { kind: :number, name: "{number}" }
+    some("c") if value.is_over(most_cups) => Term { kind: :amount, name: "celsius", value }
+    some(name) => Term { kind: :amount, name, value }
+    none => Term { kind: :number, name: "", value }
   }
 }

@@ -2,9 +2,7 @@
 // An expert may teach one wording to another only if these agree.
 must only panic explicitly
 
-import ./amounts
-import ./meaning { Meaning, plural_mark }
-import ./respelling { unit_mark }
+import ./meaning { Meaning }
 import ./terms { Term }
 import ./tokens
 
@@ -26,21 +24,18 @@ pub fn agree(one: Meaning, other: Meaning) -> Bool {
 fn find(all: [Term], is_solid: Bool) -> List<Term> {
   all.filter_map(term => match term.kind {
     :ingredient | :number | :negation => term
-    :amount => if is_solid { amounts.as_weight(term) } else { term }
-    :word | :comparison => quantity_mark(term.name)
+    :amount => Term { ..term, may_be_fluid: term.may_be_fluid and not is_solid }
+    :word | :comparison => quantity_mark(term)
     :topic | :action | :state | :common | :link => none
   })
 }
 
 // These aren't read with the number that they change, but -18°C isn't 18°C, 9" isn't 9, and 5,5 kg
 // isn't 5,5 lb.
-fn quantity_mark(name: Str) -> Term? {
-  mark = if name == "minus" { tokens.minus } else { name }
-  if mark == tokens.minus or mark is "'" | "\"" | ".#" or mark.starts_with(unit_mark) {
-    Term { kind: :word, name: mark }
-  } else {
-    none
-  }
+fn quantity_mark(term: Term) -> Term? {
+  if term.name == "minus" { return Term { kind: :word, name: tokens.minus } }
+  is_mark = term.name == tokens.minus or term.name[..] is "'" | "\"" | ".#"
+  if is_mark or term.is_marked_unit { term } else { none }
 }
 
 fn is_ordered(found: [Term]) -> Bool {
@@ -53,6 +48,7 @@ fn is_ordered(found: [Term]) -> Bool {
 fn starts_with_count(found: [Term]) -> Bool { found.first()?.kind == :number }
 
 // A plural is only marked after a quantity, so it's part of the order.
-fn in_any_order(found: [Term]) -> List<(Int, Text)> {
-  found.map(term => (Int(term.kind), Text(term.name.trim_suffix(plural_mark)))).sorted()
+fn in_any_order(found: [Term]) -> List<Term> {
+  singular = found.map(term => Term { ..term, is_plural: false })
+  singular.sorted_by(term => (Int(term.kind), term.name[..]))
 }

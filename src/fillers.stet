@@ -1,28 +1,24 @@
 // The few places where a filler says something. It's still dropped, and the term beside it gets a
 // note. So a note can keep two questions apart, but never changes how the rest of one is read.
-import ./terms { Term }
+import ./terms { Note }
 import ./tokens
 import ./vocabulary
-
-// No name has this in it, since a bracket is read as a pause.
-const note_start = " ("
 
 // The phrases that ask what's allowed. "Is it OK not to" asks to leave something undone, while
 // "can I not" may ask that or its opposite.
 type Permission = is_it_ok | can_i
 
-// `rest` begins with the term's own words, and `before` has those that come earlier.
-pub fn with_note(take term: Term, before: [Text], rest: [Text]) -> Term {
-  note = note_for(before, rest) else return term
-  Term { ..term, name: "{term.name}{note_start}{note}" }
-}
+// The note for a term. `rest` begins with its own words, and `before` has those that come earlier.
+pub fn note_for(before: [Text], rest: [Text]) -> Note? {
+  if before.last() == tokens.joint { return :after_a }
+  if rest[0] != "not" {
+    return if asks_for_limit(before, rest) { :limit } else { none }
+  }
 
-pub fn without_note(term: Term) -> Term { Term { ..term, name: term.name.cut_text(note_start).0 } }
-
-fn note_for(before: [Text], rest: [Text]) -> Text? {
-  if before.last() == tokens.joint { return "a" }
-  if rest[0] == "not" { return (try permission_before_not(before)).name }
-  if asks_for_limit(before, rest) { "limit" } else { none }
+  match try permission_before_not(before) {
+    :is_it_ok => :is_it_ok
+    :can_i => :can_i
+  }
 }
 
 fn permission_before_not(before: [Text]) -> Permission? {

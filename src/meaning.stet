@@ -19,7 +19,7 @@ pub type Meaning { packed: List<u8> }
 // What a filler says is left out, since that's for the expert to judge.
 pub fn Meaning.terms_for_teach(self) -> List<Term> {
   found = reading.unpack(@packed)
-  (found.respelled else found.terms).map(fillers.without_note)
+  (found.respelled else found.terms).map(term => Term { ..term, note: none })
 }
 
 // A question as a cook typed it.
@@ -63,9 +63,7 @@ fn find_terms(words: [Text]) -> List<Term> {
 
 // Whether everything that may be a food is one that's weighed.
 pub fn is_solid(found: [Term]) -> Bool {
-  found.all(
-    term => not may_be_food(term) or vocabulary.is_solid(term.name.trim_suffix(plural_mark))
-  )
+  found.all(term => not may_be_food(term) or vocabulary.is_solid(term.name))
 }
 
 fn has_kind(found: [Term], kind: Kind) -> Bool { found.any(term => term.kind == kind) }
@@ -73,30 +71,28 @@ fn has_kind(found: [Term], kind: Kind) -> Bool { found.any(term => term.kind == 
 fn read_terms(words: [Text], amount_term: fn(Amount) -> Term) -> List<Term> {
   var found = List<Term>(), rest = words, is_after_filler = false
   while rest.first() is some(word) {
-    before = words[..words.size - rest.size]
+    note = fillers.note_for(words[..words.size - rest.size], rest)
     phrase = phrase_at(rest) else unlisted(word)
 
     // The longer reading wins, so "a cup" is an amount, and "half and half" is an ingredient.
     if amounts.amount_at(rest) is some(amount) and amount.size >= phrase.size {
-      found.push(fillers.with_note(amount_term(amount), before, rest))
+      found.push(Term { ..amount_term(amount), note })
       rest = rest[amount.size..]
       continue
     }
 
     last_word = rest[phrase.size - 1]
     term: Term? = match phrase.sense {
-      :term(listed) => if is_counted(listed, found) {
-        with_plural(listed, last_word)
-      } else {
-        listed
+      :term(listed) => Term {
+        ..listed,
+        is_plural: is_counted(listed, found) and is_plural(last_word),
+        note,
       }
-      :unit(unit) => with_plural(Term { kind: :word, name: unit.name }, last_word)
+      :unit(unit) => Term { kind: :word, name: unit.name, is_plural: is_plural(last_word), note }
       :filler => none
     }
 
-    if term is some(next) {
-      add(edit found, fillers.with_note(next, before, rest), last_word, is_after_filler)
-    }
+    if take term is some(next) { add(edit found, next, last_word, is_after_filler) }
 
     is_after_filler = phrase.sense is :filler
     rest = rest[phrase.size..]
@@ -139,24 +135,20 @@ fn add(edit found: List<Term>, take term: Term, last_word: Str, is_after_filler:
 
 fn may_be_food(term: Term) -> Bool { term.kind is :ingredient | :word }
 
-pub const plural_mark = ", plural"
-
 // Only the plural tells "4 cheese pies" from "a 4 cheese pie", and "for days" from "for the day".
-fn with_plural(term: Term, last_word: Str) -> Term {
-  is_plural = last_word.ends_with("s") and last_word != "celsius"
-  if is_plural { Term { ..term, name: term.name + plural_mark } } else { term }
-}
+fn is_plural(word: Str) -> Bool { word.ends_with("s") and word != "celsius" }
 
 fn is_counted(term: Term, earlier: [Term]) -> Bool {
   term.kind is :ingredient and earlier.any(each => each.kind is :number | :amount)
 }
 
-// A numeral that wasn't read is marked, or the unclear "11/2" would have the same name as 5.5.
 fn unlisted(word: Str) -> Phrase {
   term = if word == tokens.pause {
     Term { kind: :link, name: word }
   } else if numbers.is_numeral(word) {
-    Term { kind: :number, name: "spelled {word}" }
+    Term { kind: :number, name: word }
+  } else if tokens.marked_unit(word) is some(name) {
+    Term { kind: :word, name, is_marked_unit: true }
   } else {
     Term { kind: :word, name: word }
   }

@@ -1,4 +1,6 @@
 // Reads numbers exactly, whether they're written as 1.5, 1 1/2 or one and a half.
+import cursor { Cursor }
+import leb128
 import ./tokens
 
 // It's in lowest terms, so equal numbers are equal values.
@@ -32,6 +34,15 @@ pub Number is Shown {
   fn text(self) -> Text {
     if @bottom == 1 { "{@top}" } else { "{@top}/{@bottom}" }
   }
+}
+
+pub fn Number.pack_onto(self, edit out: List<u8>) {
+  leb128.put(edit out, u64(@top))
+  leb128.put(edit out, u64(@bottom))
+}
+
+pub fn unpack(edit input: Cursor) -> Number {
+  Number { top: Int(input.varint()), bottom: Int(input.varint()) }
 }
 
 // Finds the longest number that `words` begins with.

@@ -2,8 +2,9 @@
 // a list of Terms is many times larger.
 import cursor { Cursor }
 import leb128
+import ./numbers
 import ./prepositions { Preposition }
-import ./terms { Kind, Term }
+import ./terms { Kind, Note, Term }
 
 pub data Reading {
   terms: List<Term>,
@@ -45,25 +46,57 @@ fn read_reading(packed: [u8]) -> Reading {
 }
 
 // ## Terms
+// Each starts with a header, which is its kind plus whichever of these bits it has. The commonest
+// come first, so that most headers take one byte.
+
+const kind_bits = 15
+const has_value = 1 << 4
+const is_plural = 1 << 5
+const may_be_fluid = 1 << 6
+const is_marked_unit = 1 << 7
+const has_note = 1 << 8
+
+claim every kind: Kind { Int(kind) <= kind_bits }
+
+fn header_for(term: Term) -> Int {
+  var header = Int(term.kind)
+  if term.value is not none { header += has_value }
+  if term.is_plural { header += is_plural }
+  if term.may_be_fluid { header += may_be_fluid }
+  if term.is_marked_unit { header += is_marked_unit }
+  if term.note is not none { header += has_note }
+  header
+}
 
 fn put_terms(edit out: List<u8>, all: [Term]) {
   put_int(edit out, all.size)
   for term in all {
-    put_int(edit out, Int(term.kind))
+    put_int(edit out, header_for(term))
     cursor.put_length_prefixed(edit out, term.name)
+    if term.value is some(value) { value.pack_onto(edit out) }
+    if term.note is some(note) { put_int(edit out, Int(note)) }
   }
 }
 
 fn read_terms(edit input: Cursor) -> List<Term> {
   var all = List<Term>()
   for _ in 0..read_int(edit input) {
-    all.push(Term { kind: Kind.all[read_int(edit input)], name: read_text(edit input) })
+    header = read_int(edit input)
+    all.push(Term {
+      kind: Kind.all[header & kind_bits],
+      name: read_text(edit input),
+      value: if (header & has_value) != 0 { numbers.unpack(edit input) } else { none },
+      is_plural: (header & is_plural) != 0,
+      may_be_fluid: (header & may_be_fluid) != 0,
+      is_marked_unit: (header & is_marked_unit) != 0,
+      note: if (header & has_note) != 0 { Note.all[read_int(edit input)] } else { none },
+    })
   }
 
   all
 }
 
-// ## Numbers and text
+// ## Counts and text
 
 // One that's under 128 takes a byte.
 fn put_int(edit out: List<u8>, value: Int) { leb128.put(edit out, u64(value)) }

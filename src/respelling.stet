@@ -6,9 +6,6 @@ import ./numbers
 import ./tokens
 import ./vocabulary { Unit }
 
-// Starts a token that stands for the unit of a number that can't be read, as in "5,5 kg".
-pub const unit_mark = "unit#"
-
 // A unit that was found, and which tokens it has.
 data UnitSpan { unit: Unit, start: Size, end: Size }
 
@@ -119,8 +116,9 @@ fn find_unit(words: [Text], from: Size, most_words: Int) -> UnitSpan? {
   none
 }
 
+// This is for a unit that can't be made part of an amount, such as the one in "5,5 kg".
 fn mark(edit words: List<Text>, span: UnitSpan) {
-  splice(edit words, span.start, span.end, ["{unit_mark}{span.unit.name}"])
+  splice(edit words, span.start, span.end, [tokens.mark_unit(span.unit.name)])
 }
 
 fn is_word(token: Str) -> Bool { token.chars.any(char => unicode.is_letter(char)) }

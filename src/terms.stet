@@ -1,4 +1,5 @@
 // The parts of a question that carry its meaning, and which differences in their order matter.
+import ./numbers { Number }
 import ./tokens
 import ./vocabulary
 
@@ -15,8 +16,29 @@ pub type Kind =
   | word    // anything else. It may be an ingredient that isn't in the lists.
   | link    // a pause or a word such as "in", which only matters between two things
 
-// All the synonyms of a term have the same name.
-pub data Term { kind: Kind, name: Text }
+// What a filler beside a term says about it.
+pub type Note =
+  | after_a   // the number in "A2 milk"
+  | limit     // the "days" in "how many days can I"
+  | is_it_ok  // the "not" in "is it OK not to"
+  | can_i     // the "not" in "can I not"
+
+// All the synonyms of a term are equal.
+pub data Term {
+  kind: Kind,
+  // The first spelling of a listed phrase or unit, or else a token as it was typed. An amount is
+  // named by its unit, and a number that has a value has no name.
+  name: Text,
+  // Only an amount or a number has one, and not if it could be read two ways, as 1,000 could.
+  value: Number? = none,
+  // It's only set where a plural counts.
+  is_plural: Bool = false,
+  // It's an amount in ounces, of something that may be poured.
+  may_be_fluid: Bool = false,
+  // It's a word that `TEACH` takes for a unit, as it does the "kg" in "5,5 kg".
+  is_marked_unit: Bool = false,
+  note: Note? = none,
+}
 
 pub spec fn without_links(terms: [Term]) -> [Term] { terms.filter(term => term.kind is not :link) }
 
@@ -91,11 +113,8 @@ fn has_unclear_amount(terms: [Term]) -> Bool {
     or (terms.any(asks_how_much) and terms.any(term => term.kind is :amount))
 }
 
-// An amount's name is its number and then its unit.
 fn is_time_or_temperature(term: Term) -> Bool {
-  term.kind is :amount
-    and term.name.words().get(1) is some(unit)
-    and (vocabulary.is_time(unit) or vocabulary.is_temperature(unit))
+  term.kind is :amount and (vocabulary.is_time(term.name) or vocabulary.is_temperature(term.name))
 }
 
 fn asks_how_much(term: Term) -> Bool { term.kind is :topic and term.name == "how much" }

@@ -16,6 +16,13 @@ pub const minus = "\u{2212}"
 // Follows an "a" that's typed against a digit, as in "A2 milk".
 pub const joint = "a#"
 
+const unit_mark = "unit#"
+
+// A token that can only be read as this unit. `split` never gives one, but respelling does.
+pub fn mark_unit(name: Str) -> Text { "{unit_mark}{name}" }
+
+pub fn marked_unit(token: Str) -> Str? { token.strip_prefix(unit_mark) }
+
 pub fn split(text: Str) -> List<Text> {
   chars = unicode.nfc(text).char_list().map(plain_form)
   var tokens = List<Text>(), start = 0
