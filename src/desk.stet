@@ -34,6 +34,10 @@ pub data Place {
   answer: Answer?,
 }
 
+// What a rejected question meant, beside the cook's ask. A cook gets no standing answer from either
+// kind, but only the first is closed to them while it's open.
+pub type Rejection = same_meaning | other_meaning
+
 pub type Desk {
   // Each connected cook, and the questions that they follow.
   pub readonly cooks: Map<CookId, Set<QuestionId>> = Map(),
@@ -41,10 +45,7 @@ pub type Desk {
   pub readonly standing: Book = Book.new(),
   // The open question that a new ask with each meaning joins.
   by_meaning: Map<Meaning, QuestionId> = Map(),
-  // The questions that each cook has rejected, though they meant the same as what was asked.
-  rejected: Map<CookId, Set<QuestionId>> = Map(),
-  // Those, and the ones that meant something else. None of them gives that cook a standing answer.
-  turned_down: Map<CookId, Set<QuestionId>> = Map(),
+  rejections: Map<CookId, Map<QuestionId, Rejection>> = Map(),
   // How many of each cook's asks have been given a standing answer.
   standing_asks: Map<CookId, Int> = Map(),
   last_cook: Int = 0,
@@ -107,23 +108,17 @@ pub type Desk {
   // it has been taught. `follow` is one step of a command.
   claim every method except [merge, move_follower, follow] { only_matches(old self, self) }
 
-  // A cook's rejections are remembered until they disconnect, and no longer.
+  // A cook's rejections are remembered until they disconnect, and no longer. One can only be
+  // replaced by a rejection with the same meaning.
   claim every method {
     every cook: CookId, id: QuestionId {
-      if (old self).has_rejected(cook, id) and @cooks.has(cook) { @has_rejected(cook, id) }
+      if (old self).rejection(cook, id) is some(earlier) and @cooks.has(cook) {
+        @rejection(cook, id) == earlier or @rejection(cook, id) == :same_meaning
+      }
     }
   }
   claim every cook: CookId, id: QuestionId {
-    if @has_rejected(cook, id) { @cooks.has(cook) and Int(id) <= @last_question }
-  }
-
-  claim every method {
-    every cook: CookId, id: QuestionId {
-      if (old self).has_turned_down(cook, id) and @cooks.has(cook) { @has_turned_down(cook, id) }
-    }
-  }
-  claim every cook: CookId, id: QuestionId {
-    if @has_rejected(cook, id) { @has_turned_down(cook, id) }
+    @rejection(cook, id) is none or (@cooks.has(cook) and Int(id) <= @last_question)
   }
 
   // Only an ask adds to a cook's count of standing answers, and nothing takes from it.
@@ -178,7 +173,7 @@ pub spec fn Desk.has_place(self, cook: CookId, place: Place, meaning: Meaning) -
 
 // The standing question that would answer the cook's new ask with this meaning.
 pub spec fn Desk.offers(self, cook: CookId, meaning: Meaning, id: QuestionId) -> Bool {
-  @standing.leads_to(meaning, id) and not @has_turned_down(cook, id)
+  @standing.leads_to(meaning, id) and @rejection(cook, id) is none
 }
 
 pub spec fn Desk.has_offer(self, cook: CookId, meaning: Meaning) -> Bool {
@@ -205,12 +200,8 @@ pub spec fn Desk.answer_for(self, cook: CookId, id: QuestionId) -> Answer? {
   if @follows(cook, id) { @questions[id].answer } else { none }
 }
 
-pub fn Desk.has_rejected(self, cook: CookId, id: QuestionId) -> Bool {
-  @rejected.has(cook) and @rejected[cook].has(id)
-}
-
-pub fn Desk.has_turned_down(self, cook: CookId, id: QuestionId) -> Bool {
-  @turned_down.has(cook) and @turned_down[cook].has(id)
+pub fn Desk.rejection(self, cook: CookId, id: QuestionId) -> Rejection? {
+  copy (try @rejections.get(cook)).get(id)
 }
 
 pub fn Desk.standing_asks_of(self, cook: CookId) -> Int { @standing_asks.get(cook) else 0 }
@@ -264,7 +255,7 @@ pub spec fn only_matches(before: Desk, after: Desk) -> Bool {
     every ask in after.asks(cook, id) {
       before.asks(cook, id).has(ask)
         or (ask.wording.meaning == after.questions[id].wording.meaning
-          and not after.has_rejected(cook, id))
+          and after.rejection(cook, id) != :same_meaning)
         or before.offers(cook, ask.wording.meaning, id)
     }
   }
@@ -308,7 +299,7 @@ pub spec fn is_joined(
   meaning: Meaning,
 ) -> Bool {
   (any id: QuestionId {
-    before.is_match(id, meaning) and before.has_rejected(cook, id)
+    before.is_match(id, meaning) and before.rejection(cook, id) == :same_meaning
   })
     or (after.is_match(joined, meaning)
       and every id: QuestionId { id == joined or not before.is_match(id, meaning) })
@@ -327,12 +318,13 @@ spec fn as_merged(asks: [Ask]) -> [Ask] { asks.map(ask => Ask { ..ask, origin: :
 // what it does. If the one that it left means that too, the rejection is remembered.
 pub spec fn is_moved(before: Desk, after: Desk, cook: CookId, place: Place) -> Bool {
   after.holds(cook, place, place.wording.meaning)
-    and not after.has_rejected(cook, place.question)
+    and after.rejection(cook, place.question) != :same_meaning
     and any id: QuestionId {
       id != place.question
-        and after.has_turned_down(cook, id)
+        and after.rejection(cook, id) is not none
         and after.asks(cook, id).size == before.asks(cook, id).size - 1
-        and (after.has_rejected(cook, id) or not before.is_match(id, place.wording.meaning))
+        and (after.rejection(cook, id) == :same_meaning
+          or not before.is_match(id, place.wording.meaning))
         and any ask in before.asks(cook, id) {
           ask.ticket == place.ticket and ask.wording.meaning == place.wording.meaning
         }
@@ -391,8 +383,7 @@ pub fn Desk.disconnect(edit self, cook: CookId) {
     @unfollow(cook, @cooks[cook].key_at(0))
   }
 
-  @rejected.swap_remove(cook)
-  @turned_down.swap_remove(cook)
+  @rejections.swap_remove(cook)
   @standing_asks.swap_remove(cook)
   @cooks.swap_remove(cook)
 }
@@ -455,7 +446,7 @@ pub fn Desk.ask(edit self, cook: CookId, wording: Frozen<Wording>) -> Place fail
   }
 
   if @find_waiting(cook, wording) is some(place) { return place }
-  if @standing.find(wording.meaning) is some(id) and not @has_turned_down(cook, id) {
+  if @standing.find(wording.meaning) is some(id) and @rejection(cook, id) is none {
     return @join_standing(cook, id, wording)
   }
 
@@ -573,9 +564,10 @@ fn Desk.split_off(edit self, cook: CookId, id: QuestionId, index: Size) -> Place
   spec rejected = (old @questions)[id].asks_of(cook)[index]
 
   claim result.ticket == rejected.ticket and @holds(cook, result, rejected.wording.meaning)
-  claim not @has_rejected(cook, result.question) and @has_turned_down(cook, id)
+  claim @rejection(cook, result.question) != :same_meaning and @rejection(cook, id) is not none
   claim @asks(cook, id).size == (old self).asks(cook, id).size - 1
-  claim @has_rejected(cook, id) or not (old self).is_match(id, rejected.wording.meaning)
+  claim @rejection(cook, id) == :same_meaning
+    or not (old self).is_match(id, rejected.wording.meaning)
   claim result.question != id and affects_only(cook, old self, self)
   claim @questions[result.question].wording.meaning == rejected.wording.meaning
 
@@ -607,15 +599,16 @@ fn Desk.remove_ask(edit self, cook: CookId, id: QuestionId, index: Size) {
 
 fn Desk.remember_rejection(edit self, cook: CookId, id: QuestionId, is_same: Bool) {
   proved require @follows(cook, id)
-  claim identical(self, Desk { ..old self, rejected: @rejected, turned_down: @turned_down })
-  claim @has_turned_down(cook, id)
+  claim identical(self, Desk { ..old self, rejections: @rejections })
+  claim @rejection(cook, id)
+    == if is_same { :same_meaning } else { (old self).rejection(cook, id) else :other_meaning }
   claim every each: CookId, question: QuestionId {
-    @has_rejected(each, question)
-      == ((old self).has_rejected(each, question) or (is_same and each == cook and question == id))
+    (each == cook and question == id)
+      or @rejection(each, question) == (old self).rejection(each, question)
   }
 
-  if is_same { @rejected.get_or_insert(cook, Set()).add(id) }
-  @turned_down.get_or_insert(cook, Set()).add(id)
+  edit rejection = @rejections.get_or_insert(cook, Map()).get_or_insert(id, :other_meaning)
+  if is_same { rejection = :same_meaning }
 }
 
 // ## Experts
@@ -883,7 +876,7 @@ fn Desk.match_or_open(
   claim @questions[result.question].wording.meaning == wording.meaning
   claim Int(result.question) > old @last_question
     or (not stays_apart and (old self).is_match(result.question, wording.meaning))
-  claim not @has_rejected(cook, result.question)
+  claim @rejection(cook, result.question) != :same_meaning
   claim every each: CookId, id: QuestionId {
     @answer_for(each, id) == (old self).answer_for(each, id)
   }
@@ -896,7 +889,7 @@ fn Desk.match_or_open(
   }
 
   matching = copy @by_meaning.get(wording.meaning)
-  is_apart = stays_apart or (matching is some(found) and @has_rejected(cook, found))
+  is_apart = stays_apart or (matching is some(found) and @rejection(cook, found) == :same_meaning)
   existing = if is_apart { none } else { matching }
   ask = Ask { ticket, wording, origin: if existing is none { :opened } else { :matched }, is_apart }
   id = existing else @open(wording, is_apart)

@@ -63,7 +63,8 @@ pub fn Question.add(edit self, cook: CookId, asks: [Ask]) {
   proved require asks.size > 0 and every ask in asks { @admits(ask) }
   claim @asks_of(cook) == (old self).asks_of(cook) + asks
 
-  @followers.get_or_insert(cook, []).extend(asks)
+  // Most cooks have just one ask here, and a list that's extended has room for several.
+  if @followers.has(cook) { @followers[cook].extend(asks) } else { @followers[cook] = copy asks }
 }
 
 // The cook stays a follower, so on an open question this can't be their only ask.
