@@ -62,6 +62,9 @@ pub fn Question.new(wording: Frozen<Wording>, is_apart: Bool) -> Question {
 pub fn Question.add(edit self, cook: CookId, asks: [Ask]) {
   proved require asks.size > 0 and every ask in asks { @admits(ask) }
   claim @asks_of(cook) == (old self).asks_of(cook) + asks
+  claim every other: CookId {
+    other == cook or @followers.get(other) == (old @followers).get(other)
+  }
 
   // Most cooks have just one ask here, and a list that's extended has room for several.
   if @followers.has(cook) { @followers[cook].extend(asks) } else { @followers[cook] = copy asks }
