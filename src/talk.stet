@@ -5,6 +5,7 @@ import server/auth_throttle
 import server/config
 import server/listener
 import ./broker { Hub }
+import ./buffering { CommandReader, Writer }
 import ./desk { Place, Refusal }
 import ./keeper
 import ./mail { Outbox }
@@ -13,8 +14,8 @@ import ./protocol { BadLine, CookCommand, error_line, max_line_size }
 import ./question { CookId, QuestionId }
 import ./watch { Watch }
 
-// Nothing enforces `memory_per_connection`, and experts lose the board if cooks hold more. So
-// commands are read by a CommandReader, and replies are sent by a Writer.
+// A connection stays within `memory_per_connection` only if its commands are read by a
+// CommandReader, and its replies are sent by a Writer.
 pub const options: listener.Options = listener.Options {
   shutdown_timeout: 4s,
   files_per_connection: 0,
@@ -54,7 +55,7 @@ pub fn handle_connection(
 fn serve_cook(edit connection: listener.Connection) {
   if Hub.cook_count() >= max_cooks() or not has_room() { fail listener.EndReason.full }
   visit = Visit { cook: Hub.connect() }
-  var commands = CommandReader {}, writer = Writer {}, reply = "OK cook\n"
+  var commands = CommandReader(options.idle_timeout), writer = Writer(), reply = "OK cook\n"
   loop {
     // Nothing has waited since the command ran, so these notices are all older than its reply.
     outbox = Hub.collect_mail(visit.cook)
@@ -63,7 +64,7 @@ fn serve_cook(edit connection: listener.Connection) {
     reply = {
       line =
         commands.read(edit connection, broker.doorbell(visit.cook), () => Hub.has_mail(visit.cook))
-      match line.map(bytes => parse_cook_command(bytes)) {
+      match line.map(bytes => parse_in_own_heap(bytes)) {
         none => ""
         some(:ask(wording)) => ask(visit.cook, wording)
         some(:reject(ticket)) => report_place(() => Hub.reject(visit.cook, ticket))
@@ -82,7 +83,7 @@ fn serve_cook(edit connection: listener.Connection) {
 
 // Reading a long question takes some 50 KB, which the connection's heap would hold on to. So that's
 // done in a heap of its own, unless it can't be started, as in a shutdown.
-fn parse_cook_command(line: [u8]) -> CookCommand {
+fn parse_in_own_heap(line: [u8]) -> CookCommand {
   if line.size <= max_short_line_size { return protocol.parse_cook_command(line) }
   tasks.isolated(() => protocol.parse_cook_command(line)) catch tasks.StopReport(_) {
     protocol.parse_cook_command(line)
@@ -130,7 +131,7 @@ fn report_place(change: fn() -> Place? fails Refusal) -> Text {
 
 fn serve_expert(edit connection: listener.Connection, name: Str, folder: Path?) {
   connection.send("OK expert {name}\n")
-  var commands = CommandReader {}, writer = Writer {}, watching: Watch? = none
+  var commands = CommandReader(options.idle_timeout), writer = Writer(), watching: Watch? = none
   loop {
     if edit watching is some(view) and view.next_update() is some(rows) {
       writer.send_listing(edit connection, "BOARD", rows, protocol.row_line)
@@ -213,91 +214,7 @@ fn confirm(word: Str, change: fn() fails Refusal) -> Text {
   "OK {word}\n"
 }
 
-// ## Both
-
-// A line that's too long doesn't end the connection, which would cost a cook their places. It's
-// dropped a piece at a time, so that news still goes out while the rest of it is on its way.
-type CommandReader { unfinished: List<u8> = [], is_too_long: Bool = false }
-
-// Returns none if there's no command yet, and there may be news to send first.
-fn CommandReader.read(
-  edit self,
-  edit connection: listener.Connection,
-  news: tasks.Notify,
-  has_news: concurrent nonblocking fn() -> Bool,
-) -> List<u8>? {
-  // The listener reads 4 KB at a time only while its buffer keeps being emptied, and then 64 KB.
-  if not connection.buffered().has('\n') { @hold_buffered(edit connection) }
-
-  // A wait for an answer can be long and silent. TCP keepalive drops a client that has died.
-  is_mid_line = @is_too_long or not @unfinished.is_empty()
-  connection.idle_timeout = if is_mid_line { options.idle_timeout } else { forever }
-  rest = connection.read_line_or(max_line_size, news, has_news) catch :too_long {
-    connection.skip(max_line_size)
-    @is_too_long = true
-    return none
-  }
-
-  @finish(try rest, connection.had_crlf)
-}
-
-fn CommandReader.hold_buffered(edit self, edit connection: listener.Connection) {
-  @unfinished.extend(connection.buffered())
-  connection.skip(connection.buffered_size())
-  if @unfinished.size > max_line_size + "\r".size {
-    @unfinished = []
-    @is_too_long = true
-  }
-}
-
-fn CommandReader.finish(edit self, take rest: List<u8>, had_crlf: Bool) -> List<u8> {
-  var line = replace(edit @unfinished, []) + rest
-  if not had_crlf and line.ends_with("\r") { _ = line.pop() }
-  if replace(edit @is_too_long, false) or line.size > max_line_size { fail BadLine.too_long }
-  line
-}
-
-// The listener holds back up to 64 KB of replies while more commands are waiting. With this, a
-// client who doesn't read has to wait much sooner.
-type Writer { unflushed: Int = 0 }
-
-const max_unflushed = 4 << 10
-
-fn Writer.send(edit self, edit connection: listener.Connection, text: Str) {
-  connection.send(text)
-  @unflushed += text.size
-  if @unflushed >= max_unflushed {
-    connection.flush()
-    @unflushed = 0
-  }
-}
-
-fn Writer.send_listing<T>(
-  edit self,
-  edit connection: listener.Connection,
-  heading: Str,
-  rows: [T],
-  line: fn(T) -> Text,
-) {
-  @send_lines(edit connection, protocol.heading_line(heading, rows.size), rows, line)
-}
-
-// Sends `start` and then each row's line. There may be no room to hold all of those at once.
-fn Writer.send_lines<T>(
-  edit self,
-  edit connection: listener.Connection,
-  take start: Text,
-  rows: [T],
-  line: fn(T) -> Text,
-) {
-  var piece = start
-  for row in rows {
-    if piece.size >= max_unflushed { @send(edit connection, replace(edit piece, "")) }
-    piece.add(line(row))
-  }
-
-  @send(edit connection, piece)
-}
+// ## Ending
 
 // The listener calls this whenever a connection ends, unless handle_connection returned normally.
 pub fn send_goodbye(socket: net.Conn, reason: listener.EndReason) {
