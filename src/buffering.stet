@@ -3,7 +3,7 @@
 // more.
 import tasks
 import server/listener
-import ./protocol { BadLine, max_line_size }
+import ./protocol { BadLine, Reply, max_line_size }
 
 // ## Reading
 
@@ -78,29 +78,13 @@ pub fn Writer.send(edit self, edit connection: listener.Connection, text: Str) {
   }
 }
 
-pub fn Writer.send_listing<T>(
-  edit self,
-  edit connection: listener.Connection,
-  heading: Str,
-  rows: [T],
-  line: fn(T) -> Text,
-) {
-  @send_lines(edit connection, protocol.heading_line(heading, rows.size), rows, line)
-}
-
-// Sends `start` and then each row's line. There may be no room to hold all of those at once.
-pub fn Writer.send_lines<T>(
-  edit self,
-  edit connection: listener.Connection,
-  take start: Text,
-  rows: [T],
-  line: fn(T) -> Text,
-) {
-  var piece = start
-  for row in rows {
+// A listing's lines are gathered into pieces, since each send may be a write to the socket.
+pub fn Writer.send_reply(edit self, edit connection: listener.Connection, reply: Reply) {
+  var piece = ""
+  protocol.write_reply(reply, line => {
     if piece.size >= max_unflushed { @send(edit connection, replace(edit piece, "")) }
-    piece.add(line(row))
-  }
+    piece.add(line)
+  })
 
   @send(edit connection, piece)
 }

@@ -34,6 +34,17 @@ pub type ExpertCommand =
   | drop(QuestionId)
   | quit
 
+// What an expert is sent.
+pub type Reply =
+  | ok(word: Text)
+  | told(cooks: Size)
+  | kept_and_told(cooks: Size)
+  | error(reason: Text)
+  | top(List<Row>)
+  | board(List<Row>)
+  | answered(List<AnsweredRow>)
+  | detail(Detail)
+
 // ## Reading
 
 pub fn parse_greeting(line: [u8]) -> Greeting {
@@ -152,27 +163,42 @@ fn answer_line(id: QuestionId, answer: Answer) -> Text {
   "ANSWER {show_id(id)} {show_answer(answer)}\n"
 }
 
-// Starts a listing, with the number of lines that follow.
-pub fn heading_line(heading: Str, size: Size) -> Text { "{heading} {size}\n" }
+// Passes a reply to `write` a line or so at a time. There may be no room to hold all of a listing.
+pub fn write_reply<E>(reply: Reply, write: fn(Str) fails E) {
+  match reply {
+    :ok(word) => write("OK {word}\n")
+    :told(cooks) => write("OK {cooks}\n")
+    :kept_and_told(cooks) => write("OK kept {cooks}\n")
+    :error(reason) => write(error_line(reason))
+    :top(rows) => write_listing("OK", rows, row_line, write)
+    :board(rows) => write_listing("BOARD", rows, row_line, write)
+    :answered(rows) => write_listing("OK", rows, answered_line, write)
+    :detail(detail) => write_detail(detail, write)
+  }
+}
 
-pub fn row_line(row: Row) -> Text {
+fn write_listing<T, E>(heading: Str, rows: [T], line: fn(T) -> Text, write: fn(Str) fails E) {
+  write("{heading} {rows.size}\n")
+  for row in rows { write(line(row)) }
+}
+
+fn row_line(row: Row) -> Text {
   status = if row.is_apart { "apart" } else { "open" }
   "{show_id(row.id)} {row.waiting} {show_ticket(row.oldest)} {status} {row.wording.text}\n"
 }
 
-pub fn answered_line(row: AnsweredRow) -> Text {
+fn answered_line(row: AnsweredRow) -> Text {
   "{show_id(row.id)} {row.recipients} v{row.version} {row.wording.text}\n"
 }
 
-// All of a question's listing, up to its taught wordings.
-pub fn detail_lines(detail: Detail) -> Text {
+// Only the taught wordings have no limit, so the lines before them go together.
+fn write_detail<E>(detail: Detail, write: fn(Str) fails E) {
   var lines: List<Text> = ["question {detail.wording.text}\n"]
   if detail.answer is some(answer) { lines.push("answer {show_answer(answer)}\n") }
   lines += detail.asked.map(((text, count)) => "asked {count} {text}\n")
-  heading_line("OK", lines.size + detail.taught.size) + lines.join("")
+  write("OK {lines.size + detail.taught.size}\n" + lines.join(""))
+  for wording in detail.taught { write("taught {wording.text}\n") }
 }
-
-pub fn taught_line(wording: Frozen<Wording>) -> Text { "taught {wording.text}\n" }
 
 fn show_answer(answer: Answer) -> Text { "v{answer.version} {answer.text.value}" }
 

@@ -10,8 +10,8 @@ import ./desk { Place, Refusal }
 import ./keeper
 import ./mail { Outbox }
 import ./meaning { Wording }
-import ./protocol { BadLine, CookCommand, error_line, max_line_size }
-import ./question { CookId, QuestionId }
+import ./protocol { BadLine, CookCommand, ExpertCommand, Reply, error_line, max_line_size }
+import ./question { CookId }
 import ./watch { Watch }
 
 // A connection stays within `memory_per_connection` only if its commands are read by a
@@ -134,84 +134,72 @@ fn serve_expert(edit connection: listener.Connection, name: Str, folder: Path?) 
   var commands = CommandReader(options.idle_timeout), writer = Writer(), watching: Watch? = none
   loop {
     if edit watching is some(view) and view.next_update() is some(rows) {
-      writer.send_listing(edit connection, "BOARD", rows, protocol.row_line)
+      writer.send_reply(edit connection, :board(rows))
     }
 
     connection.mark_idle()
-    reply = {
+    reply: Reply? = {
       line = commands.read(
         edit connection,
         watch.tick,
         () => watching is some(view) and view.is_due(),
       ) else continue
       command = protocol.parse_expert_command(line)
-
-      // Earlier replies shouldn't be held back while this waits for the disk.
-      if command is :keep(_) | :answer_and_keep(_, _) | :teach(_, _) | :drop(_) | :correct(_, _) {
-        connection.flush()
-      }
-
-      match command {
-        :top(limit) => {
-          writer.send_listing(edit connection, "OK", Hub.top(limit), protocol.row_line)
-          continue
-        }
-        :watch(limit) => {
-          watching = Watch(limit)
-          "OK watching\n"
-        }
-        :unwatch => {
-          watching = none
-          "OK unwatched\n"
-        }
-        :answered(limit) => {
-          writer.send_listing(edit connection, "OK", Hub.answered(limit), protocol.answered_line)
-          continue
-        }
-        :kept(limit) => {
-          writer.send_listing(edit connection, "OK", Hub.kept(limit), protocol.answered_line)
-          continue
-        }
-        :show(id) => {
-          show(edit connection, edit writer, id)
-          continue
-        }
-        :answer(id, text) => report(() => keeper.answer(id, text))
-        :correct(id, text) => report(() => keeper.correct(folder, id, text))
-        :merge(from, into) => report(() => keeper.merge(from, into))
-        :keep(id) => confirm("kept", () => keeper.keep(folder, id))
-        :answer_and_keep(id, text) =>
-          report(() => keeper.answer_and_keep(folder, id, text), "OK kept")
-        :teach(from, into) => report(() => keeper.teach(folder, from, into))
-        :drop(id) => confirm("dropped", () => keeper.drop(folder, id))
-        :quit => return connection.send("OK bye\n")
+      carry_out(command, edit connection, edit watching, folder) catch Refusal(why) {
+        :error(why.name)
       }
     } catch BadLine(why) {
-      error_line(why.name)
+      :error(why.name)
     }
 
-    writer.send(edit connection, reply)
+    writer.send_reply(edit connection, reply else break)
+  }
+
+  connection.send("OK bye\n")
+}
+
+// Returns none if the expert has quit.
+fn carry_out(
+  command: ExpertCommand,
+  edit connection: listener.Connection,
+  edit watching: Watch?,
+  folder: Path?,
+) -> Reply? {
+  match command {
+    :top(limit) => :top(Hub.top(limit))
+    :answered(limit) => :answered(Hub.answered(limit))
+    :kept(limit) => :answered(Hub.kept(limit))
+    :show(id) => :detail(Hub.detail(id))
+    :watch(limit) => {
+      watching = Watch(limit)
+      :ok("watching")
+    }
+    :unwatch => {
+      watching = none
+      :ok("unwatched")
+    }
+    :answer(id, text) => :told(keeper.answer(id, text))
+    :merge(from, into) => :told(keeper.merge(from, into))
+    :correct(id, text) => with_save(edit connection, () => :told(keeper.correct(folder, id, text)))
+    :teach(from, into) => with_save(edit connection, () => :told(keeper.teach(folder, from, into)))
+    :answer_and_keep(id, text) =>
+      with_save(edit connection, () => :kept_and_told(keeper.answer_and_keep(folder, id, text)))
+    :keep(id) => with_save(edit connection, () => {
+      keeper.keep(folder, id)
+      :ok("kept")
+    })
+    :drop(id) => with_save(edit connection, () => {
+      keeper.drop(folder, id)
+      :ok("dropped")
+    })
+    :quit => none
   }
 }
 
-fn show(edit connection: listener.Connection, edit writer: Writer, id: QuestionId) {
-  detail = Hub.detail(id) catch Refusal(why) {
-    return writer.send(edit connection, error_line(why.name))
-  }
-
-  start = protocol.detail_lines(detail)
-  writer.send_lines(edit connection, start, detail.taught, protocol.taught_line)
-}
-
-// Makes a change, and replies with the number of cooks who were told of it.
-fn report(change: fn() -> Size fails Refusal, heading: Str = "OK") -> Text {
-  told = change() catch Refusal(why) { return error_line(why.name) }
-  "{heading} {told}\n"
-}
-
-fn confirm(word: Str, change: fn() fails Refusal) -> Text {
-  change() catch Refusal(why) { return error_line(why.name) }
-  "OK {word}\n"
+// Makes a change that may wait for the disk. Earlier replies shouldn't be held back meanwhile.
+fn with_save(edit connection: listener.Connection, change: fn() -> Reply fails Refusal) -> Reply {
+  connection.flush()
+  change()
 }
 
 // ## Ending
