@@ -11,7 +11,7 @@ import ./desk { Desk, Place, Refusal }
 import ./mail { Mail, Merge, Notice, Outbox }
 import ./meaning { Wording }
 import ./question { Answer, CookId, QuestionId, Ticket }
-import ./standing { Kept }
+import ./standing { Record }
 
 pub shared port Hub = Broker {
   connect,
@@ -162,6 +162,7 @@ pub fn Broker.collect_mail(edit self, cook: CookId) -> Outbox {
 }
 
 // ## What experts see
+// `top`, `answered` and `kept` give the rows for the commands of those names.
 
 pub fn Broker.top(self, limit: Size) -> List<Row> {
   claim board.is_board(result, @desk, limit)
@@ -224,21 +225,21 @@ pub fn Broker.merge(edit self, from: QuestionId, into: QuestionId) -> Size fails
   @tell(moved, :merged(@merge_notice(from, into)))
 }
 
-pub fn Broker.record(self, id: QuestionId) -> Kept? { @desk.record(id) }
+pub fn Broker.record(self, id: QuestionId) -> Record? { @desk.record(id) }
 
-pub fn Broker.record_to_keep(self, id: QuestionId) -> Kept fails Refusal {
+pub fn Broker.record_to_keep(self, id: QuestionId) -> Record fails Refusal {
   claim if succeeds { result.id == id }
 
   @desk.record_to_keep(id)
 }
 
-pub fn Broker.record_to_answer(self, id: QuestionId, text: Frozen<Text>) -> Kept fails Refusal {
+pub fn Broker.record_to_answer(self, id: QuestionId, text: Frozen<Text>) -> Record fails Refusal {
   claim succeeds
     == (@desk.is_open(id)
       and not @desk.questions[id].is_apart
       and @desk.standing.find(@desk.questions[id].wording.meaning) is none)
   claim if succeeds {
-    result == Kept {
+    result == Record {
       id,
       wording: @desk.questions[id].wording,
       taught: [],
@@ -249,11 +250,11 @@ pub fn Broker.record_to_answer(self, id: QuestionId, text: Frozen<Text>) -> Kept
   @desk.record_to_answer(id, text)
 }
 
-pub fn Broker.keep(edit self, kept: Kept) fails Refusal {
+pub fn Broker.keep(edit self, record: Record) fails Refusal {
   // **Keeping.** The question is standing, even if it had been forgotten.
-  claim if succeeds { @desk.standing.has(kept.id) }
+  claim if succeeds { @desk.standing.has(record.id) }
 
-  @desk.keep(kept)
+  @desk.keep(record)
 }
 
 pub fn Broker.lesson(self, from: QuestionId, into: QuestionId) -> Frozen<Wording>? fails Refusal {

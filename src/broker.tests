@@ -322,10 +322,10 @@ fn compare(steps: [Step]) {
         id = QuestionId(newest - recent)
         var count: Int? = none
         why = refusal(() => {
-          kept = broker.record_to_answer(id, text)
+          record = broker.record_to_answer(id, text)
           count = broker.answer(id, text)
-          broker.keep(kept)
-          expect broker.record(id) == kept
+          broker.keep(record)
+          expect broker.record(id) == record
         })
 
         expect (count, why) == model.answer_and_keep(newest - recent)

@@ -7,7 +7,7 @@ must only panic explicitly
 import ./details
 import ./meaning { Meaning, Wording }
 import ./question { Answer, Ask, CookId, Origin, Question, QuestionId, Ticket }
-import ./standing { Book, Kept }
+import ./standing { Book, Record }
 
 part desk/cooks, desk/rejections, desk/answers, desk/keeping, desk/steps, desk/specs
 

@@ -10,7 +10,7 @@ import ./broker { Hub }
 import ./desk { Refusal }
 import ./question { QuestionId }
 import ./shelf
-import ./standing { Kept }
+import ./standing { Record }
 
 const repair_interval = 1s
 
@@ -54,8 +54,8 @@ pub fn correct(folder: Path?, id: QuestionId, text: Frozen<Text>) -> Size fails 
 
   if Saves.subject() != id and Hub.record(id) is none { return Hub.correct(id, text) }
   in_turn(id, () => {
-    if Hub.record(id) is some(kept) {
-      save(folder, id, Kept { ..kept, answer: kept.answer.corrected(text) })
+    if Hub.record(id) is some(record) {
+      save(folder, id, Record { ..record, answer: record.answer.corrected(text) })
     }
 
     Hub.correct(id, text)
@@ -63,15 +63,15 @@ pub fn correct(folder: Path?, id: QuestionId, text: Frozen<Text>) -> Size fails 
 }
 
 pub fn keep(folder: Path?, id: QuestionId) fails Refusal {
-  claim before Hub.keep(kept) { save(folder, id, kept) returned _ }
+  claim before Hub.keep(record) { save(folder, id, record) returned _ }
   claim if succeeds {
-    last Hub.record_to_keep(id) returned kept and Hub.keep(kept) returned _
+    last Hub.record_to_keep(id) returned record and Hub.keep(record) returned _
   }
 
   in_turn(id, () => {
-    kept = Hub.record_to_keep(id)
-    save(folder, id, kept)
-    Hub.keep(kept)
+    record = Hub.record_to_keep(id)
+    save(folder, id, record)
+    Hub.keep(record)
   })
 }
 
@@ -81,24 +81,24 @@ pub fn answer_and_keep(folder: Path?, id: QuestionId, text: Frozen<Text>) -> Siz
   claim before Hub.answer(answered, given) {
     answered == id
       and given == text
-      and last Hub.record_to_answer(id, text) returned kept
-      and save(folder, id, kept) returned _
+      and last Hub.record_to_answer(id, text) returned record
+      and save(folder, id, record) returned _
   }
 
-  claim before Hub.keep(kept) { save(folder, id, kept) returned _ and Hub.answer called }
+  claim before Hub.keep(record) { save(folder, id, record) returned _ and Hub.answer called }
 
   // It's been kept, whatever its cooks did meanwhile.
   claim if succeeds {
-    last Hub.record_to_answer(id, text) returned kept and Hub.keep(kept) returned _
+    last Hub.record_to_answer(id, text) returned record and Hub.keep(record) returned _
   }
 
   in_turn(id, () => {
-    kept = Hub.record_to_answer(id, text)
-    save(folder, id, kept)
+    record = Hub.record_to_answer(id, text)
+    save(folder, id, record)
 
     // All of its cooks may have left during the save, and then keeping it brings it back.
     told = Hub.answer(id, text) catch :no_such_question { 0 }
-    Hub.keep(kept)
+    Hub.keep(record)
     told
   })
 }
@@ -109,8 +109,8 @@ pub fn teach(folder: Path?, from: QuestionId, into: QuestionId) -> Size fails Re
 
   in_turn(from, () => {
     if Hub.lesson(from, into) is some(wording) {
-      kept = Hub.record(into) else panic("only a standing question has a lesson")
-      save(folder, into, Kept { ..kept, taught: kept.taught + [wording] })
+      record = Hub.record(into) else panic("only a standing question has a lesson")
+      save(folder, into, Record { ..record, taught: record.taught + [wording] })
       Hub.teach(into, wording)
     }
 
@@ -142,17 +142,17 @@ fn in_turn<R>(subject: QuestionId, change: fn() -> R fails Refusal) -> R fails R
 }
 
 // Saves what a question's record is about to be. With no folder, nothing is saved.
-fn save(folder: Path?, id: QuestionId, kept: Kept?) fails Refusal {
+fn save(folder: Path?, id: QuestionId, record: Record?) fails Refusal {
   claim if succeeds and folder is not none {
-    shelf.write(_, id, kept) returned _ or Hub.record(id) returned kept
+    shelf.write(_, id, record) returned _ or Hub.record(id) returned record
   }
 
   path = folder else return
-  if kept == Hub.record(id) and Saves.unsure() != id { return }
+  if record == Hub.record(id) and Saves.unsure() != id { return }
   {
     undo_failed_save(path)
     Saves.set_unsure(id)
-    cores.without_blocking(() => shelf.write(path, id, kept))
+    cores.without_blocking(() => shelf.write(path, id, record))
     Saves.set_unsure(none)
   } catch e {
     Log.line("couldn't save: {e}")
@@ -165,8 +165,8 @@ fn save(folder: Path?, id: QuestionId, kept: Kept?) fails Refusal {
 // the folder could come to hold two questions that conflict.
 fn undo_failed_save(folder: Path) {
   id = Saves.unsure() else return
-  kept = Hub.record(id)
-  as_cleanup(() => cores.without_blocking(() => shelf.put_back(folder, id, kept)))
+  record = Hub.record(id)
+  as_cleanup(() => cores.without_blocking(() => shelf.put_back(folder, id, record)))
   Saves.set_unsure(none)
 }
 

@@ -9,7 +9,7 @@ import ./broker { Broker }
 import ./desk { Refusal }
 import ./meaning { Wording }
 import ./question { Answer, QuestionId }
-import ./standing { Kept }
+import ./standing { Record }
 
 const extension = ".standing"
 
@@ -24,10 +24,10 @@ pub fn lock(folder: Path) -> io.Lock {
   io.lock("{folder}/", 5s)
 }
 
-// Saves a question, or removes it if `kept` is none.
-pub fn write(folder: Path, id: QuestionId, kept: Kept?) {
+// Saves a question, or removes it if `record` is none.
+pub fn write(folder: Path, id: QuestionId, record: Record?) {
   path: Path = "{folder}/{file_name(id)}"
-  if kept is some(each) { return io.save(path, encode(each)) }
+  if record is some(each) { return io.save(path, encode(each)) }
 
   // A removal succeeds even if the whole folder is away, and the file would come back with it.
   if not io.exists(folder) { fail io.error(folder, :missing) }
@@ -35,10 +35,10 @@ pub fn write(folder: Path, id: QuestionId, kept: Kept?) {
 }
 
 // Like `write`, but needs no room on the disk if the file is right already.
-pub fn put_back(folder: Path, id: QuestionId, kept: Kept?) {
+pub fn put_back(folder: Path, id: QuestionId, record: Record?) {
   path: Path = "{folder}/{file_name(id)}"
-  is_right = kept is some(each) and io.exists(path) and io.read(path) == encode(each)
-  if is_right { io.sync(folder) } else { write(folder, id, kept) }
+  is_right = record is some(each) and io.exists(path) and io.read(path) == encode(each)
+  if is_right { io.sync(folder) } else { write(folder, id, record) }
 }
 
 // A broker with the folder's standing questions.
@@ -50,9 +50,9 @@ pub fn load(folder: Path) -> Broker {
   for name in io.list_names(folder) {
     if not name.ends_with(extension) { continue }
     path: Path = "{folder}/{name}"
-    kept = decode(io.read(path)) else fail error.other("{path} is damaged")
-    if name != file_name(kept.id) { fail error.other("{path} holds another question") }
-    restore(edit loaded, kept) catch Refusal(why) {
+    record = decode(io.read(path)) else fail error.other("{path} is damaged")
+    if name != file_name(record.id) { fail error.other("{path} holds another question") }
+    restore(edit loaded, record) catch Refusal(why) {
       fail error.other("{path} has a wording that's now refused: {why.name}")
     }
   }
@@ -62,37 +62,37 @@ pub fn load(folder: Path) -> Broker {
 
 // `TEACH` may be stricter than it was when a wording was saved. One that's left out stays in the
 // file until its question is next saved.
-fn restore(edit loaded: Broker, kept: Kept) {
-  loaded.keep(kept)
-  for wording in kept.taught {
-    loaded.teach(kept.id, wording) catch :differs {
-      Log.line("q{Int(kept.id)}: left out a taught wording that now differs: {wording.text}")
+fn restore(edit loaded: Broker, record: Record) {
+  loaded.keep(record)
+  for wording in record.taught {
+    loaded.teach(record.id, wording) catch :differs {
+      Log.line("q{Int(record.id)}: left out a taught wording that now differs: {wording.text}")
     }
   }
 }
 
 fn file_name(id: QuestionId) -> Text { "q{Int(id)}{extension}" }
 
-fn encode(kept: Kept) -> List<u8> {
+fn encode(record: Record) -> List<u8> {
   body = bytes.encode(Saved {
-    number: Int(kept.id),
-    wording: kept.wording.text,
-    taught: kept.taught.map(wording => wording.text),
-    version: kept.answer.version,
-    answer: kept.answer.text.value,
+    number: Int(record.id),
+    wording: record.wording.text,
+    taught: record.taught.map(wording => wording.text),
+    version: record.answer.version,
+    answer: record.answer.text.value,
   })
 
   concat([crc.crc32c(0, body).be_bytes(), body])
 }
 
-fn decode(file: [u8]) -> Kept? {
+fn decode(file: [u8]) -> Record? {
   checksum = try file.be32(0)
   if checksum != crc.crc32c(0, file[4..]) { return none }
   saved = try bytes.try_decode<Saved>(file[4..])
   var taught = List<Frozen<Wording>>()
   for text in saved.taught { taught.push(try meaning.read(text)) }
 
-  Kept {
+  Record {
     id: QuestionId(saved.number),
     wording: try meaning.read(saved.wording),
     taught,

@@ -4,8 +4,8 @@ with Fs, Disk, FileInfo, FileControl = FakeDisk.new()
 
 fn read(text: Str) -> Frozen<Wording> { meaning.read(text) else panic("no question") }
 
-fn standing_question(number: Int, wording: Str, taught: [Str] = []) -> Kept {
-  Kept {
+fn standing_question(number: Int, wording: Str, taught: [Str] = []) -> Record {
+  Record {
     id: QuestionId(number),
     wording: read(wording),
     taught: taught.map(read),
@@ -13,9 +13,9 @@ fn standing_question(number: Int, wording: Str, taught: [Str] = []) -> Kept {
   }
 }
 
-fn save_all(all: [Kept]) {
+fn save_all(all: [Record]) {
   io.make_folders("data")
-  for kept in all { write("data", kept.id, kept) }
+  for record in all { write("data", record.id, record) }
 }
 
 fn load_error() -> Text {

@@ -9,7 +9,7 @@ import ./question { Answer, QuestionId }
 pub data Entry { wording: Frozen<Wording>, taught: List<Frozen<Wording>> = [] }
 
 // All of a standing question that survives a restart.
-pub data Kept {
+pub data Record {
   id: QuestionId,
   wording: Frozen<Wording>,
   taught: List<Frozen<Wording>>,

@@ -2,52 +2,52 @@
 part of desk
 
 // Returns none unless the question is standing.
-pub fn Desk.record(self, id: QuestionId) -> Kept? {
+pub fn Desk.record(self, id: QuestionId) -> Record? {
   entry = try @standing.entries.get(id)
-  Kept { id, wording: entry.wording, taught: entry.taught, answer: try @questions[id].answer }
+  Record { id, wording: entry.wording, taught: entry.taught, answer: try @questions[id].answer }
 }
 
 // What a question's record would be if it were kept.
-pub fn Desk.record_to_keep(self, id: QuestionId) -> Kept fails Refusal {
-  if @record(id) is some(kept) { return kept }
+pub fn Desk.record_to_keep(self, id: QuestionId) -> Record fails Refusal {
+  if @record(id) is some(record) { return record }
   question = @questions.get(id) else fail Refusal.no_such_question
   @first_record(id, question, question.answer else fail Refusal.not_answered)
 }
 
 // What an open question's record would be if it were given this answer and kept.
-pub fn Desk.record_to_answer(self, id: QuestionId, text: Frozen<Text>) -> Kept fails Refusal {
+pub fn Desk.record_to_answer(self, id: QuestionId, text: Frozen<Text>) -> Record fails Refusal {
   question = @questions.get(id) else fail Refusal.no_such_question
   if not question.is_open() { fail Refusal.already_answered }
   @first_record(id, question, Answer { version: 1, text })
 }
 
-fn Desk.first_record(self, id: QuestionId, question: Question, answer: Answer) -> Kept
+fn Desk.first_record(self, id: QuestionId, question: Question, answer: Answer) -> Record
     fails Refusal {
   if question.is_apart { fail Refusal.apart }
   if @standing.find(question.wording.meaning) is not none { fail Refusal.conflict }
-  Kept { id, wording: question.wording, taught: [], answer }
+  Record { id, wording: question.wording, taught: [], answer }
 }
 
 // Makes an answered question standing, so that it outlasts its cooks and answers later ones. If it
 // has been forgotten since its record was made, it's brought back, with nothing taught.
-pub fn Desk.keep(edit self, kept: Kept) fails Refusal {
+pub fn Desk.keep(edit self, record: Record) fails Refusal {
   claim if succeeds {
-    @standing.has(kept.id) and standing.keeps_others(old @standing, @standing, kept.id)
+    @standing.has(record.id) and standing.keeps_others(old @standing, @standing, record.id)
   }
 
   claim if fails { identical(self, old self) }
 
-  if @standing.has(kept.id) { return }
-  if @questions.has(kept.id) {
-    return @standing.add(kept.id, @record_to_keep(kept.id).wording)
+  if @standing.has(record.id) { return }
+  if @questions.has(record.id) {
+    return @standing.add(record.id, @record_to_keep(record.id).wording)
   }
 
-  if @standing.find(kept.wording.meaning) is not none { fail Refusal.conflict }
-  var question = Question(kept.wording, false)
-  question.set_answer(kept.answer)
-  @questions[kept.id] = question
-  @last_question = max(@last_question, Int(kept.id))
-  @standing.add(kept.id, kept.wording)
+  if @standing.find(record.wording.meaning) is not none { fail Refusal.conflict }
+  var question = Question(record.wording, false)
+  question.set_answer(record.answer)
+  @questions[record.id] = question
+  @last_question = max(@last_question, Int(record.id))
+  @standing.add(record.id, record.wording)
 }
 
 // The wording that `into` would learn if `from` were taught to it, or none if it has one that reads
