@@ -16,34 +16,34 @@ const repair_interval = 1s
 
 pub shared port Turns = semaphore.Semaphore
 
-pub shared port Saves = Progress { subject, set_subject, unsure, set_unsure }
+pub shared port Saves = Progress { is_subject, set_subject, unsure_question, set_unsure_question }
 
 pub type Progress {
   // The question that the latest turn was about, which needn't be standing.
-  latest: QuestionId? = none,
+  subject: QuestionId? = none,
   // The one question whose file may not hold its record.
-  unsettled: QuestionId? = none,
+  unsure: QuestionId? = none,
 }
 
 pub fn Progress.new() -> Progress { Progress {} }
 
-fn Progress.subject(self) -> QuestionId? { @latest }
+fn Progress.is_subject(self, id: QuestionId) -> Bool { @subject == id }
 
-fn Progress.set_subject(edit self, id: QuestionId) { @latest = id }
+fn Progress.set_subject(edit self, id: QuestionId) { @subject = id }
 
-fn Progress.unsure(self) -> QuestionId? { @unsettled }
+fn Progress.unsure_question(self) -> QuestionId? { @unsure }
 
-fn Progress.set_unsure(edit self, id: QuestionId?) { @unsettled = id }
+fn Progress.set_unsure_question(edit self, id: QuestionId?) { @unsure = id }
 
 // ## Changes
 
 pub fn answer(id: QuestionId, text: Frozen<Text>) -> Size fails Refusal {
-  if Saves.subject() != id { return Hub.answer(id, text) }
+  if can_skip_turn([id]) { return Hub.answer(id, text) }
   in_turn(id, () => Hub.answer(id, text))
 }
 
 pub fn merge(from: QuestionId, into: QuestionId) -> Size fails Refusal {
-  if Saves.subject() != from and Saves.subject() != into { return Hub.merge(from, into) }
+  if can_skip_turn([from, into]) { return Hub.merge(from, into) }
   in_turn(from, () => Hub.merge(from, into))
 }
 
@@ -52,7 +52,8 @@ pub fn correct(folder: Path?, id: QuestionId, text: Frozen<Text>) -> Size fails 
     last Hub.record(id) returned none or save(folder, id, _) returned _
   }
 
-  if Saves.subject() != id and Hub.record(id) is none { return Hub.correct(id, text) }
+  // A correction has to be saved only if its question is standing.
+  if can_skip_turn([id]) and Hub.record(id) is none { return Hub.correct(id, text) }
   in_turn(id, () => {
     if Hub.record(id) is some(record) {
       save(folder, id, Record { ..record, answer: record.answer.corrected(text) })
@@ -130,7 +131,14 @@ pub fn drop(folder: Path?, id: QuestionId) fails Refusal {
   })
 }
 
-// ## Saving
+// ## Turns
+
+// Whether a change that saves nothing can be made to these questions at once, even during a save.
+//
+// A turn relies only on its subject and on the records of standing questions, and such a change
+// alters no record. So it can't undo what a turn has checked, unless it's to the subject. No turn
+// can begin before the change is made, as long as the caller doesn't wait in between.
+fn can_skip_turn(questions: [QuestionId]) -> Bool { not questions.any(id => Saves.is_subject(id)) }
 
 fn in_turn<R>(subject: QuestionId, change: fn() -> R fails Refusal) -> R fails Refusal {
   semaphore.with_permit(Turns, () => {
@@ -141,6 +149,8 @@ fn in_turn<R>(subject: QuestionId, change: fn() -> R fails Refusal) -> R fails R
   }
 }
 
+// ## Saving
+
 // Saves what a question's record is about to be. With no folder, nothing is saved.
 fn save(folder: Path?, id: QuestionId, record: Record?) fails Refusal {
   claim if succeeds and folder is not none {
@@ -148,12 +158,12 @@ fn save(folder: Path?, id: QuestionId, record: Record?) fails Refusal {
   }
 
   path = folder else return
-  if record == Hub.record(id) and Saves.unsure() != id { return }
+  if record == Hub.record(id) and Saves.unsure_question() != id { return }
   {
     undo_failed_save(path)
-    Saves.set_unsure(id)
+    Saves.set_unsure_question(id)
     cores.without_blocking(() => shelf.write(path, id, record))
-    Saves.set_unsure(none)
+    Saves.set_unsure_question(none)
   } catch e {
     Log.line("couldn't save: {e}")
     undo_failed_save(path) catch _ {}  // It's tried again until it works.
@@ -164,17 +174,17 @@ fn save(folder: Path?, id: QuestionId, record: Record?) fails Refusal {
 // A save can fail after it has changed its file. Nothing else is saved until that's put back, or
 // the folder could come to hold two questions that conflict.
 fn undo_failed_save(folder: Path) {
-  id = Saves.unsure() else return
+  id = Saves.unsure_question() else return
   record = Hub.record(id)
   as_cleanup(() => cores.without_blocking(() => shelf.put_back(folder, id, record)))
-  Saves.set_unsure(none)
+  Saves.set_unsure_question(none)
 }
 
 // Puts the folder right once the disk works again, even if no expert makes another change.
 pub fn run_repairs(folder: Path?) {
   path = folder else return
   while tasks.sleep(repair_interval) is :woke {
-    id = Saves.unsure() else continue
+    id = Saves.unsure_question() else continue
     in_turn(id, () => undo_failed_save(path) catch _ {}) catch Refusal(_) { return }
   }
 }
