@@ -342,6 +342,13 @@ test "a to belongs to one of two temperatures, or to one that isn't named" {
   expect_all_different(["To what is turkey cooked?", "At what is turkey cooked?"])
 }
 
+test "a to still leads up to a temperature across how long can I" {
+  expect_all_different([
+    "the limit to how long can I heat ham",
+    "the limit how long can I heat ham",
+  ])
+}
+
 test "the ways to ask about a temperature to reach match one another" {
   temperature = each("what temp", "what internal temperature", "how many degrees")
   food = each("ham", "a 12 lb turkey", "ham with glaze")

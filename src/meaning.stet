@@ -71,17 +71,19 @@ fn has_kind(found: [Term], kind: Kind) -> Bool { found.any(term => term.kind == 
 fn read_terms(words: [Text], amount_term: fn(Amount) -> Term) -> List<Term> {
   var found = List<Term>(), rest = words, is_after_filler = false
   while rest.first() is some(word) {
-    note = fillers.note_for(words[..words.size - rest.size], rest)
+    before = words[..words.size - rest.size]
     phrase = phrase_at(rest) else unlisted(word)
 
     // The longer reading wins, so "a cup" is an amount, and "half and half" is an ingredient.
     if amounts.amount_at(rest) is some(amount) and amount.size >= phrase.size {
+      note = fillers.note_for(before, rest[..amount.size], rest[amount.size..])
       found.push(Term { ..amount_term(amount), note })
       rest = rest[amount.size..]
       continue
     }
 
     last_word = rest[phrase.size - 1]
+    note = fillers.note_for(before, rest[..phrase.size], rest[phrase.size..])
     term: Term? = match phrase.sense {
       :term(listed) => Term {
         ..listed,
@@ -89,12 +91,12 @@ fn read_terms(words: [Text], amount_term: fn(Amount) -> Term) -> List<Term> {
         note,
       }
       :unit(unit) => Term { kind: :word, name: unit.name, is_plural: is_plural(last_word), note }
-      :filler => none
+      :filler(_) => none
     }
 
     if take term is some(next) { add(edit found, next, last_word, is_after_filler) }
 
-    is_after_filler = phrase.sense is :filler
+    is_after_filler = phrase.sense is :filler(_)
     rest = rest[phrase.size..]
   }
 
@@ -111,7 +113,7 @@ fn phrase_at(words: [Text]) -> Phrase? {
     ["no", next, ..] if next == tokens.hyphen and is_action_at(words[2..]) => {
       Phrase { ..try vocabulary.phrase_at(words), size: 2 }
     }
-    [first, ..] if first == tokens.joint => Phrase { sense: :filler, size: 1 }
+    [first, ..] if first == tokens.joint => Phrase { sense: :filler(none), size: 1 }
     else => vocabulary.phrase_at(words)
   }
 }

@@ -1,9 +1,10 @@
 // Finds the small words that count even where a link would be dropped: a closing "in", "on" or
 // "to", and the "to" of a temperature to reach. English moves these about, so they're kept beside
 // the other terms, and "to what temp do I cook it" is "what temp do I cook it to".
+import ./fillers
 import ./terms { Kind }
 import ./tokens
-import ./vocabulary
+import ./vocabulary { Phrase }
 
 // In a question with several temperatures, the count says which one the word goes with.
 pub data Preposition { word: Text, temperatures_after: Size }
@@ -29,21 +30,33 @@ pub fn find(words: [Text]) -> List<Preposition> {
 fn can_count(word: Str) -> Bool { word is "in" | "on" | "to" }
 
 fn split(words: [Text]) -> List<Piece> {
-  var pieces = List<Piece>(), rest = words
+  var pieces = List<Piece>(), rest = words, is_after_how_long = false
   while rest.first() is some(first_word) {
     phrase = vocabulary.phrase_at(rest)
-    pieces.push(match phrase?.sense {
-      some(:term(term)) => Piece { first_word, name: term.name, kind: term.kind }
-      some(:unit(unit)) => Piece { first_word, name: unit.name, kind: :word }
-      some(:filler) => Piece { first_word, name: "", kind: none }
-      none if first_word == tokens.pause => Piece { first_word, name: first_word, kind: :link }
-      none => Piece { first_word, name: first_word, kind: :word }
-    })
+    size = phrase?.size else 1
 
-    rest = rest[(phrase?.size else 1)..]
+    // "How long can I" is one piece.
+    if not (is_after_how_long and phrase?.sense is some(:filler(some(_)))) {
+      pieces.push(piece_for(first_word, phrase))
+    }
+
+    is_after_how_long = fillers.is_how_long(rest[..size])
+    rest = rest[size..]
   }
 
   pieces
+}
+
+fn piece_for(first_word: Str, phrase: Phrase?) -> Piece {
+  from first_word
+
+  match phrase?.sense {
+    some(:term(term)) => Piece { first_word, name: term.name, kind: term.kind }
+    some(:unit(unit)) => Piece { first_word, name: unit.name, kind: :word }
+    some(:filler(_)) => Piece { first_word, name: "", kind: none }
+    none if first_word == tokens.pause => Piece { first_word, name: first_word, kind: :link }
+    none => Piece { first_word, name: first_word, kind: :word }
+  }
 }
 
 // What follows the word and any temperature that it leads up to, or none if the word doesn't count.

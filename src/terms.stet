@@ -19,7 +19,7 @@ pub type Kind =
 // What a filler beside a term says about it.
 pub type Note =
   | after_a   // the number in "A2 milk"
-  | limit     // the "days" in "how many days can I"
+  | limit     // the "how long" in "how long can I", or the "days" in "how many days can I"
   | is_it_ok  // the "not" in "is it OK not to"
   | can_i     // the "not" in "can I not"
 

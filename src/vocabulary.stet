@@ -6,8 +6,12 @@ import ./tokens
 // One of this unit is `factor` of the unit named `base`. A dozen has no base.
 pub data Unit { name: Text, factor: Int, base: Text? }
 
+// The fillers that ask what's allowed. "Is it OK not to" asks to leave something undone, while "can
+// I not" may ask that or its opposite.
+pub type Permission = is_it_ok | can_i
+
 // What a phrase stands for. A filler is dropped from the question.
-pub type Sense = term(Term) | unit(Unit) | filler
+pub type Sense = term(Term) | unit(Unit) | filler(Permission?)
 
 // A phrase that was found, and how many tokens it has.
 pub data Phrase { sense: Sense, size: Size }
@@ -30,6 +34,11 @@ pub fn phrase_at(words: [Text]) -> Phrase? {
   }
 
   none
+}
+
+// Returns none unless these words are the whole of one.
+pub fn permission(words: [Text]) -> Permission? {
+  if senses.get(words) is some(:filler(kind)) { kind } else { none }
 }
 
 // Whether `word` is a listed one, by itself or with the last few words before it.
@@ -86,7 +95,8 @@ fn entries(list: [u8]) -> List<Text> {
 }
 
 fn sense_in(section: Str, name: Str, definition: Str?) -> Sense {
-  if section == "filler" { return :filler }
+  if section == "filler" { return :filler(none) }
+  if Permission.from_name(section) is some(kind) { return :filler(kind) }
   if section == "unit" { return :unit(read_unit(name, definition)) }
   :term(Term { kind: Kind.from_name(section) else panic("no section is named {section}"), name })
 }

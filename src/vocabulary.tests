@@ -10,7 +10,10 @@ fn phrases_in(text: Str) -> List<List<Text>> {
   text.replace("\n", ",").split(',').map(phrase => tokens.split(phrase))
 }
 
-pub fn all_phrases() -> List<List<Text>> { senses.keys() }
+// The listed phrases, and those that ask for a limit.
+pub fn all_phrases() -> List<List<Text>> {
+  senses.keys() + limit_phrases().map(phrase => tokens.split(phrase))
+}
 
 fn listed(is_wanted: fn(Sense) -> Bool) -> List<List<Text>> {
   senses.keys().filter(phrase => is_wanted(senses[phrase]))
@@ -55,7 +58,6 @@ const interchangeable = """
   chickpeas, garbanzo beans
   pie crust, pie shell
   how long, for how long, how much time, time, how long do i need to, how long does it take
-  how long can i, how long can we, how long can you, how long could i, how long is it ok, how long is it okay, how long is it possible, for how long can i, for how long can we, for how long can you, for how long could i, for how long is it ok, for how long is it okay, for how long is it possible, how much time can i, how much time can we, how much time can you, how much time could i, how much time is it ok, how much time is it okay, how much time is it possible
   temperature, temp, what temperature, what temp, how hot
   how, best way, what is the best way, what's the best way
   how much, how many
@@ -145,17 +147,31 @@ test "only words that name no ingredient, quantity or negation are fillers" {
     can i, can we, can you, could i, is it ok, is it okay, is it possible, what is, what's, whats
     hi, hello, hey, please, pls, thanks, thank you, quick question
     """)
-  expect listed(sense => sense is :filler).sorted() == harmless.sorted()
+  expect listed(sense => sense is :filler(_)).sorted() == harmless.sorted()
 }
 
 // After "how long" or "how much time", these ask for the most that's allowed, and not what's best.
 const permissions = "can i, can we, can you, could i, is it ok, is it okay, is it possible"
 
+// Each of those after each way to ask how long.
+fn limit_phrases() -> List<Text> {
+  ["how long", "for how long", "how much time"].flat_map(start => {
+    permissions.split(',').map(permission => "{start} {permission.trim()}")
+  })
+}
+
+test "the ways to ask for a limit are read alike" {
+  for phrase in limit_phrases() {
+    expect meaning_of("x {phrase} y") == meaning_of("x how long can i y")
+  }
+}
+
 test "a filler says nothing, unless it asks for a limit after how long, or comes before not" {
   rest = each("chill dough", "to leave turkey out", "not baste a 12 lb turkey")
   expect meaning_of("how long can i {rest}") != meaning_of("how long {rest}")
-  for topic in spelled(sense => is_kind(sense, :topic)) + ["how long,", "how long ahead", ""] {
-    for filler in spelled(sense => sense is :filler) {
+  topics = spelled(sense => is_kind(sense, :topic)) + limit_phrases()
+  for topic in topics + ["how long,", "how long ahead", ""] {
+    for filler in spelled(sense => sense is :filler(_)) {
       is_duration = topic.ends_with("how long") or topic == "how much time"
       is_permission = phrases_in(permissions).has(tokens.split(filler))
       start = if is_duration and is_permission { "how long can i" } else { topic }
@@ -285,7 +301,7 @@ test "after how many and any word, a filler counts just if it asks for the limit
     asked = "{start} {phrase.join(" ")}"
     (limit, best) = (meaning_of("{asked} can i {rest}"), meaning_of("{asked} should i {rest}"))
     expect (limit != best) == times.has(phrase)
-    for filler in listed(sense => sense is :filler) {
+    for filler in listed(sense => sense is :filler(_)) {
       expected = if phrases_in(permissions).has(filler) { limit } else { best }
       expect meaning_of("{asked} {filler.join(" ")} {rest}") == expected
     }
@@ -337,7 +353,8 @@ fn spelled(is_wanted: fn(Sense) -> Bool) -> List<Text> {
   listed(is_wanted).map(phrase => phrase.join(" "))
 }
 
-const separators: List<Text> = spelled(sense => sense is :filler or is_kind(sense, :link)) + [","]
+const separators: List<Text> =
+  spelled(sense => sense is :filler(_) or is_kind(sense, :link)) + [","]
 
 // Side by side, the two words don't match any other way to have both in a question.
 fn expect_a_name(first: Str, second: Str) {

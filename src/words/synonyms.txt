@@ -2,7 +2,6 @@
 # terms.stet says what each section is for.
 [topic]
 how long, for how long, how much time, time, timing, how long do i need to, how long does it take
-how long can i, how long can we, how long can you, how long could i, how long is it ok, how long is it okay, how long is it possible, for how long can i, for how long can we, for how long can you, for how long could i, for how long is it ok, for how long is it okay, for how long is it possible, how much time can i, how much time can we, how much time can you, how much time could i, how much time is it ok, how much time is it okay, how much time is it possible
 temperature, temp, what temperature, what temp, how hot
 how, best way, what is the best way, what's the best way
 how much, how many
@@ -140,6 +139,12 @@ to
 # A bare "can" isn't here, since it may be a can of pumpkin.
 [filler]
 a, an, the, of, i, i'm, me, my, we, our, you, your, it, is, are, be, do, does, should
-can i, can we, can you, could i, is it ok, is it okay, is it possible
 what is, what's, whats
 hi, hello, hey, please, pls, thanks, thank you, quick question
+
+# These are fillers too, but they ask what's allowed. fillers.stet finds the places where that counts.
+[can_i]
+can i, can we, can you, could i
+
+[is_it_ok]
+is it ok, is it okay, is it possible
