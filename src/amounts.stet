@@ -43,12 +43,15 @@ fn with_unit(number: Number, words: [Text], unit_start: Size) -> Amount? {
 
 pub fn Amount.as_written(self) -> Term { term_for(@number, @unit?.name) }
 
+// How many it is of the smallest unit of its kind, so 24 for "2 dozen".
+pub fn Amount.in_base_units(self) -> Number { @number.times(@unit?.factor else 1) }
+
 // The same amount in the smallest unit of its kind. Cooks say "oz" for fluid ounces too, so it's a
 // weight only if the food is solid.
 pub fn Amount.converted(self, is_solid: Bool) -> Term {
   unit = @unit else return @as_written()
   if unit.name == "oz" and not is_solid { return Term { ..@as_written(), may_be_fluid: true } }
-  term_for(@number.times(unit.factor), unit.base)
+  term_for(@in_base_units(), unit.base)
 }
 
 fn term_for(value: Number, unit: Text?) -> Term {

@@ -1,6 +1,7 @@
 // Reads numbers exactly, whether they're written as 1.5, 1 1/2 or one and a half.
 import cursor { Cursor }
 import leb128
+import unicode
 import ./tokens
 
 // It's in lowest terms, so equal numbers are equal values.
@@ -68,6 +69,13 @@ pub fn numeral_at(words: [Text]) -> Numeral? {
 }
 
 pub fn is_numeral(word: Str) -> Bool { is_in_digits(word) or number_words.has(word) }
+
+// For `TEACH`, this also includes the numbers that matching takes for words.
+pub fn may_be_number(word: Str) -> Bool {
+  is_numeral(word)
+    or word.chars.all(char => unicode.is_digit(char))
+    or unread_number_words.has(word.trim_suffix("s"))
+}
 
 fn is_in_digits(word: Str) -> Bool { word.bytes.any(byte => byte.is_digit()) }
 
@@ -146,3 +154,9 @@ const multiples_of_ten: List<Text> = [
 
 const number_words: Set<Text> =
   Set.of(small_numbers + multiples_of_ten + ["half", "third", "quarter"])
+
+// `TEACH` takes these for numbers too, with or without an "s".
+const unread_number_words: List<Text> = [
+  "couple", "hundred", "thousand", "million", "halve", "third", "quarter", "fourth", "fifth",
+  "sixth", "eighth", "tenth", "sixteenth",
+]

@@ -1,7 +1,7 @@
 // Respells a question for `TEACH`, which finds more in it than matching does. A missed detail only
 // keeps two questions from matching, but it would let an expert teach one to the other.
 import unicode
-import ./amounts
+import ./amounts { Amount }
 import ./numbers
 import ./tokens
 import ./vocabulary { Unit }
@@ -80,19 +80,22 @@ fn attach_unit(edit words: List<Text>, at: Size) -> Size {
 
   // "2 more hours" becomes "2 hours, more", and "a dozen more hours" becomes "12 hours, more".
   span = find_unit(words, end, 1) else return end
-  var moved = copy words[at..end]
-  if amount.unit is some(dozen) { moved = ["{amount.number.times(dozen.factor)}"] }
-  if moved is ["a", "third"] { moved = ["1/3"] }  // It was only a number with "of" after it.
-  moved.extend(words[span.start..span.end])
-  next = at + moved.size
-  moved += [tokens.pause] + words[end..span.start] + [tokens.pause]
-  splice(edit words, at, span.end, moved)
+  quantity = as_numeral(amount, words[at..end]) + words[span.start..span.end]
+  aside = [tokens.pause] + words[end..span.start] + [tokens.pause]
+  next = at + quantity.size
+  splice(edit words, at, span.end, quantity + aside)
   next
+}
+
+// Words for a count that a unit can follow. They're its own if those are a numeral by themselves,
+// as "a dozen" and "a third" aren't, and otherwise it's written in digits.
+fn as_numeral(count: Amount, own: [Text]) -> List<Text> {
+  if numbers.numeral_at(own)?.size == own.size { copy own } else { ["{count.in_base_units()}"] }
 }
 
 // "An extra hour" is one of them, but "a few hours" and "a ham, C or F?" aren't.
 fn unit_of_unread_number(words: [Text], at: Size) -> UnitSpan? {
-  if is_number(words[at]) { return find_unit(words, at + 1, 1) }
+  if numbers.may_be_number(words[at]) { return find_unit(words, at + 1, 1) }
   if words[at][..] is not "a" | "an" { return none }
   span = try find_unit(words, at + 1, 1)
   is_one =
@@ -104,7 +107,10 @@ fn unit_of_unread_number(words: [Text], at: Size) -> UnitSpan? {
 fn find_unit(words: [Text], from: Size, most_words: Int) -> UnitSpan? {
   var passed = 0
   for start in from..words.size {
-    if is_number(words[start]) or amounts.amount_at(words[start..]) is not none { break }
+    if numbers.may_be_number(words[start]) or amounts.amount_at(words[start..]) is not none {
+      break
+    }
+
     if vocabulary.phrase_at(words[start..]) is some(phrase) and phrase.sense is :unit(unit) {
       return UnitSpan { unit, start, end: start + phrase.size }
     }
@@ -122,11 +128,3 @@ fn mark(edit words: List<Text>, span: UnitSpan) {
 }
 
 fn is_word(token: Str) -> Bool { token.chars.any(char => unicode.is_letter(char)) }
-
-// This includes numbers that matching takes for words.
-fn is_number(word: Str) -> Bool {
-  numbers.is_numeral(word)
-    or word.chars.all(char => unicode.is_digit(char))
-    or word.trim_suffix("s") is "couple" | "hundred" | "thousand" | "million" | "halve" | "third"
-      | "quarter" | "fourth" | "fifth" | "sixth" | "eighth" | "tenth" | "sixteenth"
-}
