@@ -1,7 +1,6 @@
 import random
+import ./helpers { meaning_of, pick }
 import ./vocabulary
-
-fn meaning_of(text: Str) -> Meaning { (meaning.read(text) else panic("no question")).meaning }
 
 // Whether an expert could teach one to the other. It has to be the same both ways round.
 fn can_teach(one: Str, other: Str) -> Bool {
@@ -74,11 +73,6 @@ test "order counts with two ingredients, two quantities or a negation" {
 }
 
 // ## Units
-
-fn pick(edit rng: random.Rng, choices: Str) -> Text {
-  options = choices.split('|').list()
-  Text(options[rng.below(options.size)])
-}
 
 const numerals = "2|two|1.5|2 1/2|½|twenty-one|5,5|2.250|1,000|11/2|1234567890|a third|a fifth"
   + "|a dozen|two hundred|a thousand|a couple|１２|2-3"
@@ -164,7 +158,7 @@ fn spell(draft: Draft) -> Text {
   draft.map(((padding, detail)) => "{padding.text} {detail.text}").join(" ")
 }
 
-// The ticket's rule, on what was meant and not on what was read.
+// The rule for `TEACH` in README.md, on what was meant and not on what was read.
 fn is_teachable(one: [Detail], other: [Detail]) -> Bool {
   has_order = one.count(detail => detail.is_food) > 1
     or one.count(detail => detail.is_quantity) > 1

@@ -1,15 +1,9 @@
 // Tries rule 1 of NOTES.md on drawn questions. What a question says is known from how it was made,
 // so none of this depends on how it's read.
 import random
-import ./meaning { Meaning }
+import ./helpers { expect_all_different, expect_same, meaning_of, pick }
+import ./meaning
 import ./vocabulary
-
-fn meaning_of(text: Str) -> Meaning? { meaning.read(text)?.meaning }
-
-fn pick(edit rng: random.Rng, choices: Str) -> Text {
-  options = choices.split('|').list()
-  Text(options[rng.below(options.size)])
-}
 
 // ## Questions that are made from facts
 
@@ -153,12 +147,6 @@ const samples: List<Text> = [
   "never",
 ]
 
-fn expect_all_different(texts: [Text]) {
-  for index, text in texts {
-    expect texts[..index].filter(other => meaning_of(other) == meaning_of(text)) == []
-  }
-}
-
 test "wherever it is, a word that says where, or that joins two things, changes the question" {
   for first in samples + [""] {
     for second in samples {
@@ -230,10 +218,6 @@ test "asking for a limit doesn't hide a negation's lead" {
 
 // ## Small words with nothing after them
 
-fn expect_same(texts: [Text]) {
-  expect texts.filter(text => meaning_of(text) != meaning_of(texts[0])) == []
-}
-
 const endings: List<Text> = [
   "", "?", " please", ", please?", "? Thanks", " pls, thank you!", "...", "? Is it ok?",
 ]
@@ -255,7 +239,7 @@ test "a closing word doesn't stop the rest of a question from being reworded" {
     "How long do I roast a turkey {word} for?",
     "Turkey: how long should I roast it {word}?",
   ])
-  expect meaning_of("{word}, please") is none
+  expect meaning.read("{word}, please") is none
 }
 
 test "a small word isn't closing if it has an object, or is part of a phrase" {
@@ -424,7 +408,7 @@ test "wherever an ingredient, a quantity or a negation is put in, it changes the
     after = pick(edit rng, " | |-") + words[at..].join(" ")
     details = ["duck", "goose", "yuzu", "7", "8", "7 lb", "7 kg", "never", "non"]
     meanings = details.map(detail => meaning_of("{before} {detail}{after}"))
-    expect not meanings.has(meaning_of(words.join(" ")))
+    expect meanings.all(each => each != meaning.read(words.join(" "))?.meaning)
     expect Set.of(meanings).size == meanings.size
   }
 }

@@ -1,14 +1,4 @@
-fn meaning_of(text: Str) -> Meaning { (read(text) else panic("{text} asks nothing")).meaning }
-
-fn expect_same(texts: [Str]) {
-  for text in texts { expect meaning_of(text) == meaning_of(texts[0]) }
-}
-
-fn expect_all_different(texts: [Str]) {
-  for index, text in texts {
-    for other in texts[..index] { expect meaning_of(text) != meaning_of(other) }
-  }
-}
+import ./helpers { expect_all_different, expect_same, meaning_of }
 
 test "different wordings of one question match" {
   expect_same([

@@ -2,9 +2,7 @@
 // vanish, has to be written down here too, so one slip in a list can't merge different questions.
 // A new ingredient and its plural need nothing here.
 import ./details
-import ./meaning { Meaning }
-
-fn meaning_of(text: Str) -> Meaning { (meaning.read(text) else panic("no question")).meaning }
+import ./helpers { meaning_of }
 
 fn phrases_in(text: Str) -> List<List<Text>> {
   text.replace("\n", ",").split(',').map(phrase => tokens.split(phrase))
