@@ -1,5 +1,3 @@
-// These tests run the real main on a simulated network and clock, so a wait takes no time and a
-// race can be repeated.
 import codec
 import net
 import tasks
@@ -7,29 +5,13 @@ import server/scenarios {
   checkpoint, close, kill, power_loss, send_sigterm, set_disk_fault, start, wait, write_bytes,
   write_bytes_until,
 }
+import ./scenes/helpers {
+  Ending, answered, at_once, end_server, eve_token, fridge, max_token, more_days, more_hours,
+  more_hrs, receive, restart, send, teach_unthaw, thaw, unthaw, with_cooks, with_standing,
+  with_two_waiting,
+}
 
 with scenarios
-
-const eve_token = "eve-0123456789abcdef"
-const max_token = "max-0123456789abcdef"
-
-// Starts the server, connects the cooks and an expert named eve, and runs `scenario`.
-fn with_cooks(cooks: [Str], scenario: fn()) {
-  settings = ["--listen", "127.0.0.1:8090", "EXPERTS=eve:{eve_token},max:{max_token}"]
-  scenarios.run(main, settings: settings.map(setting => setting[..]), () => {
-    expect send("eve", "EXPERT {eve_token}") == "OK expert eve\n"
-    for cook in cooks { expect send(cook, "COOK") == "OK cook\n" }
-
-    scenario()
-  })
-}
-
-// Sends a line on the named connection, which stays open, and returns what arrives within a second.
-fn send(connection: Str, line: Str) -> Text {
-  write_bytes(connection, "{line}\n", 1s).bytes().utf8_lossy()
-}
-
-fn receive(connection: Str) -> Text { write_bytes(connection, "", 1s).bytes().utf8_lossy() }
 
 // ## Asking
 
@@ -62,8 +44,9 @@ test "a cook who has gone isn't counted, and a question goes with its last cook"
 }
 
 test "cooks who ask at once share one question" {
-  with_cooks(["0", "1", "2"], () => {
-    replies = simulate(only: [], () => tasks.map_index(3, i => send("{i}", "ASK freeze gravy")))
+  with_cooks(["ann", "bo", "cy"], () => {
+    gravy = "ASK freeze gravy"
+    replies = at_once([("ann", gravy), ("bo", gravy), ("cy", gravy)])
     expect replies.sorted() == [
       "OK matched t2 q1 2 freeze gravy\n",
       "OK matched t3 q1 3 freeze gravy\n",
@@ -437,8 +420,8 @@ test "when two experts answer as a cook asks, one answer wins, and the cook isn'
   with_cooks(["ann", "bo"], () => {
     _ = send("max", "EXPERT {max_token}")
     _ = send("ann", "ASK freeze gravy")
-    steps = [("eve", "ANSWER q1 Yes."), ("max", "ANSWER q1 No."), ("bo", "ASK freeze gravy")]
-    replies = simulate(only: [], () => tasks.map(steps, ((who, line)) => send(who, line)))
+    replies =
+      at_once([("eve", "ANSWER q1 Yes."), ("max", "ANSWER q1 No."), ("bo", "ASK freeze gravy")])
     (winner, answer) = if replies[0].starts_with("OK") { (0, "Yes.") } else { (1, "No.") }
     expect replies[1 - winner] == "ERR already-answered\n"
     expect receive("ann") == "ANSWER q1 v1 {answer}\n"
@@ -455,8 +438,7 @@ test "when two experts answer as a cook asks, one answer wins, and the cook isn'
 test "a cook who quits gets every answer that the expert was told they'd get" {
   with_cooks(["ann"], () => {
     _ = send("ann", "ASK freeze gravy")
-    steps = [("eve", "ANSWER q1 Yes."), ("ann", "QUIT")]
-    replies = simulate(only: [], () => tasks.map(steps, ((who, line)) => send(who, line)))
+    replies = at_once([("eve", "ANSWER q1 Yes."), ("ann", "QUIT")])
     expect replies
       == if replies[0] == "OK 1\n" {
         ["OK 1\n", "ANSWER q1 v1 Yes.\nOK bye\n"]
@@ -495,8 +477,7 @@ test "cooks see corrections from two experts in the same order" {
     for cook in ["ann", "bo"] { _ = send(cook, "ASK freeze gravy") }
 
     _ = send("eve", "ANSWER q1 No.")
-    experts = ["eve", "max"]
-    _ = simulate(only: [], () => tasks.map(experts, name => send(name, "CORRECT q1 {name}")))
+    _ = at_once([("eve", "CORRECT q1 eve"), ("max", "CORRECT q1 max")])
     seen = receive("ann")
     expect receive("bo") == seen
     expect seen.lines().map(line => line.cut_last(' ').0)
@@ -708,28 +689,13 @@ test "a rejection that races a merge and an answer always leaves the cook waitin
     _ = send("max", "EXPERT {max_token}")
     _ = send("ann", "ASK wash turkey\nASK wash duck")
     _ = send("bo", "ASK rinse turkey")
-    steps = [("eve", "MERGE q1 q2"), ("max", "ANSWER q2 No."), ("bo", "REJECT t3")]
-    replies = simulate(only: [], () => tasks.map(steps, ((who, line)) => send(who, line)))
+    replies = at_once([("eve", "MERGE q1 q2"), ("max", "ANSWER q2 No."), ("bo", "REJECT t3")])
     expect replies[2].ends_with("OK opened t3 q3 1 rinse turkey\n")
     expect send("eve", "TOP").starts_with("OK 1\nq3 1 t3 ")
   })
 }
 
 // ## Standing questions
-
-const thaw = "How do I thaw a turkey?"
-
-// Runs `scenario` once q1 is standing, and the cook who asked it has left.
-fn with_standing(cooks: [Str], scenario: fn()) {
-  with_cooks(cooks, () => {
-    expect send("ann", "COOK\nASK {thaw}") == "OK cook\nOK opened t1 q1 1 {thaw}\n"
-    expect send("eve", "KEEP q1") == "ERR not-answered\n"
-    expect send("eve", "ANSWER q1 In the fridge.") == "OK 1\n"
-    expect send("eve", "KEEP q1") == "OK kept\n"
-    expect send("ann", "QUIT") == "ANSWER q1 v1 In the fridge.\nOK bye\n"
-    scenario()
-  })
-}
 
 test "a standing question outlasts its cooks, and can be shown, corrected and merged into" {
   with_standing(["bob"], () => {
@@ -782,11 +748,6 @@ test "only an expert can change or list what's standing" {
     expect send("eve", each("KEEP", "TEACH q1", "DROP t1", "DROP q1 q1")) == "ERR bad-command\n"
     expect send("eve", "KEPT") == "OK 1\nq1 0 v1 {thaw}\n"
   })
-}
-
-// What a cook is sent when q1 answers their ask.
-fn answered(ticket: Int, waiting: Int, answer: Str = "v1 In the fridge.") -> Text {
-  "OK answered t{ticket} q1 {waiting} {thaw}\nANSWER q1 {answer}\n"
 }
 
 test "a later cook gets the corrected answer, and no expert has to act" {
@@ -887,16 +848,6 @@ test "a merge sends its answer even to a cook who has had it" {
 
 // ## Teaching
 
-const unthaw = "how do you unthaw a turkey"
-
-// With q1 standing, bob's wording is taught to it, and then answers cat.
-fn teach_unthaw() {
-  expect send("bob", "ASK {unthaw}") == "OK opened t2 q2 1 {unthaw}\n"
-  expect send("eve", "TEACH q2 q1") == "OK 1\n"
-  expect receive("bob") == "MERGED q2 q1 {thaw}\nANSWER q1 v1 In the fridge.\n"
-  expect send("cat", "ASK Hi, how do I unthaw a turkey?") == answered(3, 2)
-}
-
 test "a taught wording answers later cooks, and is shown last" {
   with_standing(["bob", "cat"], () => {
     teach_unthaw()
@@ -974,10 +925,6 @@ fn expect_lesson(kept: Str, taught: Str, is_accepted: Bool) {
     }
   })
 }
-
-const more_hours = "Can I leave the turkey out 2 more hours?"
-const more_days = "Can I leave the turkey out 2 more days?"
-const more_hrs = "Is turkey ok sitting out 2 more hrs?"
 
 test "the same number with another unit can't be taught" {
   roast = "How long do I roast"
@@ -1087,17 +1034,6 @@ test "a question that's dropped and kept again has lost its taught wordings" {
 
 // ## Answering and keeping at once
 
-const fridge = "ANSWER q1 v1 In the fridge.\n"
-
-// Runs `scenario` once ann and bob are waiting at q1.
-fn with_two_waiting(cooks: [Str], scenario: fn()) {
-  with_cooks(cooks, () => {
-    expect send("ann", "COOK\nASK {thaw}") == "OK cook\nOK opened t1 q1 1 {thaw}\n"
-    expect send("bob", "COOK\nASK How to defrost turkey") == "OK cook\nOK matched t2 q1 2 {thaw}\n"
-    scenario()
-  })
-}
-
 // Eve answers and keeps q1, its cooks leave, and then it answers cat.
 fn keep_for_cat() {
   expect send("eve", "KEEP q1 In the fridge.") == "OK kept 2\n"
@@ -1193,20 +1129,12 @@ test "a question that reads the same as a standing one is left open by KEEP" {
 // ## Restarts
 // A scene's DATA is "data", unless it's set.
 
-// Starts the server again once it has ended. Eve signs in, and the cooks are new ones.
-fn restart(cooks: [Str] = []) {
-  start([])
-  close("eve")
-  expect send("eve", "EXPERT {eve_token}") == "OK expert eve\n"
-  for cook in cooks { expect send(cook, "COOK") == "OK cook\n" }
-}
-
 test "a standing question survives a stop or a crash, and so does its drop" {
-  way = each(0..3)
+  ending = each(Ending.all)
   with_standing(["bob", "cat"], () => {
     teach_unthaw()
     expect send("eve", "CORRECT q1 A day per 4 lb.") == "OK 2\n"
-    end_server(way)
+    end_server(ending)
     restart(["dee"])
     expect send("eve", "KEPT") == "OK 1\nq1 0 v2 {thaw}\n"
     expect send("eve", "SHOW q1").ends_with("\nanswer v2 A day per 4 lb.\ntaught {unthaw}\n")
@@ -1216,18 +1144,10 @@ test "a standing question survives a stop or a crash, and so does its drop" {
     expect receive("dee") == "CORRECTION q1 v3 Slowly.\n"
 
     expect send("eve", "DROP q1\nCORRECT q1 Quickly.") == "OK dropped\nOK 1\n"
-    end_server(way)
+    end_server(ending)
     restart()
     expect send("eve", "KEPT\nANSWERED\nTOP") == "OK 0\nOK 0\nOK 0\n"
   })
-}
-
-fn end_server(way: Int) {
-  match way {
-    0 => send_sigterm()
-    1 => kill()
-    else => power_loss()
-  }
 }
 
 test "without DATA, nothing is saved" {
@@ -1378,7 +1298,7 @@ test "a save that fails once its file has changed is undone, by the next one or 
       wait(2s)
     }
 
-    end_server(each(0..3))
+    end_server(each(Ending.all))
     restart()
     expect standing_lines() == unchanged
   })
@@ -1422,11 +1342,6 @@ test "whatever fails, a change is whole or absent, and it's there if anyone hear
 }
 
 // ## Acting during a save
-
-// Sends each line at the same time, in every order that the simulation can find.
-fn at_once(steps: [(Str, Str)]) -> List<Text> {
-  simulate(only: [], () => tasks.map(steps, ((who, line)) => send(who, line)))
-}
 
 fn expect_same_after_restart() {
   before = standing_lines()
