@@ -230,17 +230,17 @@ stop at a cook's queue, and short of the disk. These are only tested:
   with or without "'s" (src/vocabulary.tests). "Known bugs" has some that it misses.
 - That a save goes to `DATA` at all, reports a failed write, and holds the right answer and taught
   wordings. So these rest on tests: that what's saved is what cooks were told, through crashes, a
-  failing disk and experts who act during a save (src/main.tests), and that a file is loaded as it
+  failing disk and experts who act during a save (src/scenes/), and that a file is loaded as it
   was written, less any wording that now differs, or refused if it's damaged (src/shelf.tests).
 - That a question whose cooks all left during its save is kept with the right answer.
 - The word lists. src/vocabulary.tests has a second copy of each synonym, filler, link, negation,
   unit and solid, so a change to one of those has to be made in both places.
 - That the limits are 20 and 100, that cooks who reject a merge get back together, when `KEEP` and
   `TEACH` are refused, the count in an expert's `OK`, and `SHOW`, `ANSWERED` and `KEPT`.
-  src/broker.tests compares the broker with a plain model, and src/main.tests has the rest.
+  src/broker.tests compares the broker with a plain model, and src/scenes/ has the rest.
 - Everything on a connection: parsing, passing each command on to the desk, writing replies, waking
   a cook and sending what was queued, noticing that a cook has gone, `try-later`, keeping tokens out
-  of the log, and clients that act at once (src/main.tests).
+  of the log, and clients that act at once (src/scenes/).
 - Size. test/holiday_rush.py runs the built program with a crowd, at the largest sizes.
   test/full_house.py runs it out of memory and out of connections, and sees that experts still get
   in. test/full_memory.py fills memory in several ways, including with cooks who don't read, and

@@ -1,7 +1,7 @@
 #!/usr/bin/env python3
 """Runs the built broker with a crowd of cooks on real sockets, at the largest sizes it allows.
 
-COOKS sets the size of the crowd. Behavior and races are tested in src/main.tests.
+COOKS sets the size of the crowd. Behavior and races are tested in src/scenes.
 """
 import os
 import time
