@@ -6,9 +6,10 @@ such limits.
 import socket
 import time
 
-from harness import ASKS_PER_COOK, PORT, TOKEN, Client, longest_question, running_broker
+from harness import (
+    ASKS_PER_COOK, PORT, TOKEN, Client, cooks_until_full, longest_question, running_broker,
+)
 
-MOST_COOKS = 5000
 STALLERS = 100
 SHIFT = 20
 
@@ -16,15 +17,12 @@ SHIFT = 20
 def fill_memory():
     """Connects cooks with the longest questions, until one is turned away."""
     cooks = []
-    for index in range(MOST_COOKS):
-        cook = Client("COOK", ("OK cook", "BYE full"))
-        if cook.greeting == "BYE full":
-            return cooks
+    for index, cook in enumerate(cooks_until_full()):
         cooks.append(cook)
-        cook.send("\n".join(f"ASK {longest_question(index, n)}" for n in range(ASKS_PER_COOK)))
-        for reply in [cook.receive() for _ in range(ASKS_PER_COOK)]:
+        asks = [f"ASK {longest_question(index, n)}" for n in range(ASKS_PER_COOK)]
+        for reply in cook.call_all(asks):
             assert reply.startswith("OK opened ") or reply == "ERR full", reply
-    raise AssertionError("memory never ran out")
+    return cooks
 
 
 def out_of_memory():
@@ -58,10 +56,9 @@ def out_of_memory():
 
 def out_of_connections():
     expert, cooks = Client(f"EXPERT {TOKEN}"), []
-    while (cook := Client("COOK", ("OK cook", "BYE full"))).greeting == "OK cook":
+    for cook in cooks_until_full():
         assert cook.call("ASK freeze gravy").startswith("OK ")
         cooks.append(cook)
-        assert len(cooks) < MOST_COOKS, "connections never ran out"
 
     assert len(cooks) > 100, "it was full too soon"
     assert Client(f"EXPERT {TOKEN}").listing("TOP") == [f"q1 {len(cooks)} t1 open freeze gravy"]
@@ -72,11 +69,10 @@ def out_of_connections():
 def experts_get_in(asks, stall):
     """However strangers have filled it, a shift of experts can sign in within a few seconds."""
     crowd = []
-    while (cook := Client("COOK", ("OK cook", "BYE full"))).greeting == "OK cook":
+    for cook in cooks_until_full():
         for n in range(asks):
             cook.call(f"ASK {longest_question(len(crowd), n)}")
         crowd.append(cook)
-        assert len(crowd) < MOST_COOKS, "it never filled up"
 
     for _ in range(STALLERS):
         crowd.append(socket.create_connection(("127.0.0.1", PORT)))

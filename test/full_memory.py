@@ -3,10 +3,9 @@
 rows. A scene has no such limit.
 """
 import itertools
-import socket
 import time
 
-from harness import ASKS_PER_COOK, PORT, TOKEN, Client, running_broker
+from harness import ASKS_PER_COOK, TOKEN, Client, cooks_until_full, running_broker
 
 GRAVY = "freeze gravy".ljust(500, "!")
 ROWS = 1000
@@ -15,22 +14,14 @@ WATCHERS = 10
 
 def connect_strangers():
     """Cooks with hardly any room to receive, until one is turned away."""
-    strangers = []
-    while True:
-        stranger = socket.socket()
-        stranger.setsockopt(socket.SOL_SOCKET, socket.SO_RCVBUF, 4096)
-        stranger.connect(("127.0.0.1", PORT))
-        stranger.sendall(b"COOK\n")
-        if stranger.recv(100) == b"BYE full\n":
-            return strangers
-        strangers.append(stranger)
+    return list(cooks_until_full(receive_buffer=4096))
 
 
 def flood(strangers, lines):
     """Each sends as much of `lines` as will go without a wait, and reads nothing."""
     for stranger in strangers:
-        stranger.setblocking(False)
-        stranger.send(lines.encode())
+        stranger.socket.setblocking(False)
+        stranger.socket.send(lines.encode())
 
 
 def for_seconds(seconds):
@@ -53,8 +44,7 @@ def strangers_read_nothing():
 
     strangers = connect_strangers()
     assert len(strangers) > 300, "it was full too soon"
-    strangers[0].sendall(f"ASK {GRAVY}\n".encode())
-    assert strangers[0].recv(10) == b"OK opened "
+    assert strangers[0].call(f"ASK {GRAVY}").startswith("OK opened ")
     flood(strangers, "ASK freeze gravy\n" * 24_000)
     for _ in for_seconds(4):
         assert len(expert.listing("TOP")) == 10
@@ -65,14 +55,9 @@ def strangers_read_nothing():
     assert cooks[0].receive() == "ANSWER q1 v1 Yes."
 
 
-def call_all(client, lines):
-    client.socket.sendall("".join(f"{line}\n" for line in lines).encode())
-    return [client.receive() for _ in lines]
-
-
 def ask_all(cook, texts):
     """The questions that were opened, which are fewer once memory is full."""
-    replies = call_all(cook, [f"ASK {text}" for text in texts])
+    replies = cook.call_all([f"ASK {text}" for text in texts])
     assert all(reply.startswith("OK opened ") or reply == "ERR full" for reply in replies), replies
     return [reply.split()[3] for reply in replies if reply != "ERR full"]
 
@@ -83,7 +68,7 @@ def batches(text):
 
 
 def tell(expert, cook, commands, notices_each=1):
-    assert all(reply.startswith("OK ") for reply in call_all(expert, commands))
+    expert.call_all_ok(commands)
     for _ in range(len(commands) * notices_each):
         assert cook.receive()
 
@@ -125,15 +110,15 @@ def wordings_of_one_question(expert):
 def open_questions(expert):
     """A rejection opens a question, even for a cook who is waiting on twenty."""
     cooks, texts = [], batches(lambda n: f"boil {n} eggs")
-    while (cook := Client("COOK", ("OK cook", "BYE full"))).greeting == "OK cook":
+    for cook in cooks_until_full():
         cooks.append(cook)
         tickets = []
         for _ in range(25):
-            replies = call_all(cook, [f"ASK {text}" for text in next(texts)])
+            replies = cook.call_all([f"ASK {text}" for text in next(texts)])
             places = [reply.split() for reply in replies if reply != "ERR full"]
             tell(expert, cook, [f"MERGE {place[3]} q2" for place in places], 2)
             tickets += [place[2] for place in places]
-        call_all(cook, [f"REJECT {ticket}" for ticket in tickets])
+        cook.call_all([f"REJECT {ticket}" for ticket in tickets])
     return cooks
 
 
@@ -142,9 +127,9 @@ def unread(lines):
         cooks = [Client("COOK") for _ in range(250)]
         for cook, texts in zip(cooks, batches(lambda n: f"{n} ".ljust(500, "+"))):
             ask_all(cook, texts[1:])
-        strangers = [cook.socket for cook in cooks] + connect_strangers()
+        strangers = cooks + connect_strangers()
         flood(strangers, lines * (400_000 // len(lines)))
-        return cooks + strangers
+        return strangers
 
     return fill
 

@@ -6,7 +6,7 @@ COOKS sets the size of the crowd. Behavior and races are tested in src/scenes.
 import os
 import time
 
-from harness import ASKS_PER_COOK, TOKEN, Client, longest_question, running_broker
+from harness import ASKS_PER_COOK, TOKEN, Client, longest_question, report, running_broker
 
 COOKS = int(os.environ.get("COOKS", "900"))
 WORDINGS = [
@@ -14,11 +14,6 @@ WORDINGS = [
     "Roasting time for a twelve-pound turkey",
     "how long to roast 192 oz of turkey",
 ]
-
-
-def report(stage, started=[time.monotonic()]):
-    print(f"{time.monotonic() - started[0]:6.2f}s  {stage}", flush=True)
-    started[0] = time.monotonic()
 
 
 def rush():
@@ -32,8 +27,7 @@ def rush():
     report(f"{COOKS} cooks ask one question")
 
     for index, cook in enumerate(cooks):
-        cook.send("\n".join(f"ASK {longest_question(index, n)}" for n in range(ASKS_PER_COOK)))
-        replies = [cook.receive() for _ in range(ASKS_PER_COOK)]
+        replies = cook.call_all([f"ASK {longest_question(index, n)}" for n in range(ASKS_PER_COOK)])
         assert all(reply.startswith("OK opened ") for reply in replies[:-1]), replies
         assert replies[-1] == "ERR too-many"
     report("each fills their quota with the longest questions")

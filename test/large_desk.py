@@ -6,17 +6,10 @@ QUESTIONS = 700_000
 COOKS = 500
 
 
-def call_all(client, lines):
-    client.send("\n".join(lines))
-    replies = [client.receive().split() for _ in lines]
-    assert all(reply[0] == "OK" for reply in replies), replies
-    return replies
-
-
 def ask_and_merge(expert, cook, first):
     """Merging into an answered question makes room for more asks, so few sockets are needed."""
-    places = call_all(cook, [f"ASK dish {first + n}" for n in range(ASKS_PER_COOK)])
-    call_all(expert, [f"MERGE {place[3]} q1" for place in places])
+    places = cook.call_all_ok([f"ASK dish {first + n}" for n in range(ASKS_PER_COOK)])
+    expert.call_all_ok([f"MERGE {place[3]} q1" for place in places])
     for _ in places:
         assert cook.receive().startswith("MERGED ") and cook.receive() == "ANSWER q1 v1 Yes."
     return [place[2] for place in places]
@@ -38,7 +31,7 @@ with running_broker():
 
     # Each rejection opens a question.
     opened = {
-        cook: call_all(cook, [f"REJECT {ticket}" for ticket in tickets[cook]]) for cook in cooks
+        cook: cook.call_all_ok([f"REJECT {ticket}" for ticket in tickets[cook]]) for cook in cooks
     }
     board = expert.listing("TOP 1000")
     oldest = [f"1 t{n + 2} open dish {n}" for n in range(1000)]
@@ -52,7 +45,7 @@ with running_broker():
     for cook, places in opened.items():
         for first in range(0, len(places), 500):
             batch = [place[3] for place in places[first : first + 500]]
-            call_all(expert, [f"ANSWER {question} No." for question in batch])
+            expert.call_all_ok([f"ANSWER {question} No." for question in batch])
             assert all(cook.receive() == f"ANSWER {question} v1 No." for question in batch)
 
     newest = [place[3] for place in opened[cooks[-1]][::-1][:1000]]

@@ -5,20 +5,14 @@ STANDING sets how many are kept, and how many wordings one of them is taught.
 """
 import os
 import tempfile
-import time
 
-from harness import TOKEN, Client, longest_question, running_broker
+from harness import TOKEN, Client, longest_question, report, running_broker
 
 STANDING = int(os.environ.get("STANDING", "1000"))
 COOKS = 200
 HURRIED_COOKS = 600
 STANDING_ASKS = 100
 ANSWER, CORRECTION = "a" * 2000, "c" * 2000
-
-
-def report(stage, started=[time.monotonic()]):
-    print(f"{time.monotonic() - started[0]:6.2f}s  {stage}", flush=True)
-    started[0] = time.monotonic()
 
 
 def rewording(number):
