@@ -96,7 +96,12 @@ fn token_at(chars: [Char], start: Int, end: Int, previous: Str) -> Text? {
   }
 }
 
-fn text_of(chars: [Char]) -> Text { chars.map(char => "{char}").join("") }
+fn text_of(chars: [Char]) -> Text {
+  var text = ""
+  for char in chars { text.push_char(char) }
+
+  text
+}
 
 // In "use.5 cups", there's no telling whether the point belongs to the number.
 fn starts_number(chars: [Char], at: Int) -> Bool {

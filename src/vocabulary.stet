@@ -21,6 +21,7 @@ const synonyms: [u8] = embed "words/synonyms.txt"
 const units: [u8] = embed "words/units.txt"
 const senses: Map<List<Text>, Sense> = read_lists([ingredients, synonyms, units])
 const longest_phrase: Size = senses.keys().map(phrase => phrase.size).max() else 0
+const longest_from: Map<Text, Size> = longest_by_first_word()
 
 const solids_list: [u8] = embed "words/solids.txt"
 const solids: Set<Text> = Set.of(entries(solids_list))
@@ -29,7 +30,8 @@ pub fn is_solid(ingredient: Str) -> Bool { solids.has(ingredient) }
 
 // Finds the longest listed phrase that `words` begins with, so "peanut butter" isn't butter.
 pub fn phrase_at(words: [Text]) -> Phrase? {
-  for size in reverse 1..=min(longest_phrase, words.size) {
+  longest = try longest_from.get(try words.first())
+  for size in reverse 1..=min(longest, words.size) {
     if senses.get(words[..size]) is some(sense) { return Phrase { sense, size } }
   }
 
@@ -84,6 +86,16 @@ fn read_lists(lists: [[u8]]) -> Map<List<Text>, Sense> {
         if found.put(tokens.split(phrase), sense) is not none { panic("{phrase} is listed twice") }
       }
     }
+  }
+
+  found
+}
+
+// Most words start no long phrase, so this saves looking for one.
+fn longest_by_first_word() -> Map<Text, Size> {
+  var found = Map<Text, Size>()
+  for phrase, _ in senses {
+    found[phrase[0]] = max(phrase.size, found.get(phrase[0]) else 0)
   }
 
   found
