@@ -17,7 +17,8 @@
 6. Only experts can answer, correct, merge, keep, teach or drop.
 7. No ask leads to two standing questions.
 8. A standing answer reaches me in its latest version. With `DATA` that holds after a restart too,
-   since each change to a standing question is saved before its `OK`, and before any cook hears of it.
+   since each change to a standing question is saved before its `OK`, and before any cook hears of
+   it.
 9. Once an expert gets `OK kept`, the question is standing, however soon its cooks leave.
 10. When memory is nearly used up, an expert's listings still give their rows.
 
@@ -55,8 +56,8 @@ These add to what SPEC.md and README.md say.
 - Rejecting a question whose first wording has a different meaning, which only a merge or a taught
   wording leads to, matches the ask afresh among the open questions. So cooks who asked the same get
   back together.
-- Once a cook has rejected a question, in any words, their asks are placed as if it weren't standing.
-  That holds if it's kept later, or dropped and kept again.
+- Once a cook has rejected a question, in any words, their asks are placed as if it weren't
+  standing. That holds if it's kept later, or dropped and kept again.
 - A rejection doesn't follow a question that's taught to another. If a cook rejects q2, and q2 is
   then taught to q1, their next ask with q2's meaning is answered by q1. They can reject that too.
 
@@ -72,18 +73,19 @@ These add to what SPEC.md and README.md say.
   undone, a restart before the disk works again may find the change made.
 - `KEEP` of a standing question doesn't write its file again if someone has removed it.
 - An empty `DATA` is the same as none.
-- After a restart, tickets start again at t1, and questions just above the highest standing one. So a
-  number that wasn't standing can be used again.
-- Saved wordings are read afresh at each start. One that would now get `conflict` stops the start, as
-  a damaged file does.
+- After a restart, tickets start again at t1, and questions just above the highest standing one. So
+  a number that wasn't standing can be used again.
+- Saved wordings are read afresh at each start. One that would now get `conflict` stops the start,
+  as a damaged file does.
 
 ### What `TEACH` compares
 - An ingredient that's named twice is two ingredients, and "not", "no" and "without" are different
   negations.
 - A minus sign or "minus", a mark for feet or inches, and a point that may be a decimal point are
   part of a quantity.
-- Between a number and its unit, a filler counts as a word, punctuation as none, and "extra-large" as
-  two. The number can be in any digits, or a word such as "third", "hundred", "dozen" or "couple".
+- Between a number and its unit, a filler counts as a word, punctuation as none, and "extra-large"
+  as two. The number can be in any digits, or a word such as "third", "hundred", "dozen" or
+  "couple".
 - "A" is a number before one word and a single unit, as in "an extra hour" and "on a hot day". It
   isn't one before a plural, as in "a few hours".
 - A listed unit with "'s" after it is that unit. The apostrophe can be straight or curly, as it can
@@ -120,8 +122,8 @@ These add to what SPEC.md and README.md say.
   "peel the apples" isn't "peel apples". It doesn't count beside a common word such as "use".
 - Bake, boil, brine, fry, rinse, roast, smoke and wash are part of a name when they come right after
   a food, so "egg wash" isn't "wash eggs".
-- A hyphen after "no" counts, so "no-egg noodles" isn't "no egg noodles", but "no-bake" is "no bake".
-  "With no" is "without", except in such a name.
+- A hyphen after "no" counts, so "no-egg noodles" isn't "no egg noodles", but "no-bake" is "no
+  bake". "With no" is "without", except in such a name.
 - A pause anywhere after a negation, or right after a bare number, counts. So do "in", "on", "and",
   and "to" before a quantity. A pause or "and" doesn't count at the end of the question.
 - A closing "in", "on" or "to" counts, even before "please", "thanks" or another small word, as in
@@ -129,22 +131,22 @@ These add to what SPEC.md and README.md say.
 - The temperature to cook something *to* is never the one to cook it *at*, wherever the "to" stands.
   So "to what temp do I cook it" matches "what temp do I cook it to". The "to" of a verb doesn't
   count, so "what temp to cook it" matches the "at" form.
-- Seven phrases ask what's allowed: "can I", "can we", "can you", "could I", "is it ok", "is it okay"
-  and "is it possible". They're fillers, except in the two places below.
+- Seven phrases ask what's allowed: "can I", "can we", "can you", "could I", "is it ok", "is it
+  okay" and "is it possible". They're fillers, except in the two places below.
 - They ask for the limit right after "how long" or "how much time", which are the same, and right
-  after "how many" and a unit of time, which is a listed one, or seconds, nights or years. There they
-  match one another, and not "do I", "should I" or "to".
-- Right before "not" or "to not", the three that begin with "is it" match only one another, and so do
-  the other four. That holds after "how long" too, so "how long can I not" isn't "how long is it OK
-  not to".
+  after "how many" and a unit of time, which is a listed one, or seconds, nights or years. There
+  they match one another, and not "do I", "should I" or "to".
+- Right before "not" or "to not", the three that begin with "is it" match only one another, and so
+  do the other four. That holds after "how long" too, so "how long can I not" isn't "how long is it
+  OK not to".
 
 ### Connections
 - A question of nothing but filler words is refused, and so is any line with a control character
   other than a tab.
 - Commands can be in either case. A client can be silent for as long as it likes after its first
   line, but for only a minute before that or in the middle of a line.
-- A cook who closes their sending side has left, and is sent nothing more. A cook who is 1000 notices
-  behind is disconnected.
+- A cook who closes their sending side has left, and is sent nothing more. A cook who is 1000
+  notices behind is disconnected.
 - The desk has no cap beyond memory and connections. Each connected cook counts as 64 KB of memory,
   besides their questions.
 - Cooks can't have the last sixteenth of the connections, which are left for experts.
