@@ -86,6 +86,8 @@ pub fn Desk.merge(edit self, from: QuestionId, into: QuestionId) -> List<CookId>
 
     invariant keeps_tickets(old self, self)
 
+    // Each cook is listed once, so this one hasn't been moved yet.
+    prove not cooks[..at].has(cook) and @follows(cook, from)
     @move_follower(cook, from, into)
   }
 

@@ -142,7 +142,7 @@ a, an, the, of, i, i'm, me, my, we, our, you, your, it, is, are, be, do, does, s
 what is, what's, whats
 hi, hello, hey, please, pls, thanks, thank you, quick question
 
-# These are fillers too, but they ask what's allowed. fillers.stet finds the places where that counts.
+# These are fillers too, but they ask what's allowed. fillers.stet finds where that counts.
 [can_i]
 can i, can we, can you, could i
 
