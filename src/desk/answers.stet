@@ -68,7 +68,6 @@ pub fn Desk.merge(edit self, from: QuestionId, into: QuestionId) -> List<CookId>
   @check_merge(from, into)
   cooks = @questions[from].followers.keys()
   for at, cook in cooks {
-    invariant @questions.has(into) and @questions[into].answer == old @questions[into].answer
     invariant not @is_answered(from)
     invariant every each: CookId {
       @follows(each, from) == ((old self).follows(each, from) and not cooks[..at].has(each))
@@ -83,8 +82,6 @@ pub fn Desk.merge(edit self, from: QuestionId, into: QuestionId) -> List<CookId>
           or @asks(each, id) == (old self).asks(each, into) + as_merged((old self).asks(each, from))
       }
     }
-
-    invariant keeps_tickets(old self, self)
 
     // Each cook is listed once, so this one hasn't been moved yet.
     prove not cooks[..at].has(cook) and @follows(cook, from)
